@@ -1,0 +1,61 @@
+// How a pan warms and cools. Temperatures are whole thousandths of a degree Celsius, so that the
+// rules about them can be proved exactly.
+import json { Json }
+import ./curve { Curve, Percent }
+import ./timeline { StepCount, step_ms }
+
+pub const degree = 1000
+pub const room_temperature = 20 * degree
+pub const full_flame = 100
+const heat_per_percent = 3 * degree
+pub const hottest = room_temperature + full_flame * heat_per_percent
+
+pub type Temperature = Int where room_temperature <= it <= hottest
+
+// In each step, a pan closes one part in `inertia` of the gap between itself and its flame.
+pub table Metal | label: Str  | manner: Str | inertia: Int {
+  copper        | "Copper"    | "quick"     | 12
+  steel         | "Steel"     | "steady"    | 24
+  iron          | "Cast iron" | "slow"      | 40
+}
+
+pub Metal is Json
+
+// Where a pan would settle if it were left over this flame.
+pub fn settling_point(level: Percent) -> Temperature { room_temperature + level * heat_per_percent }
+
+// A pan's temperature after one more step over this flame.
+pub fn warm(metal: Metal, now: Temperature, level: Percent) -> Temperature {
+  // A pan moves toward its flame and never past it, and it never jumps.
+  claim min(now, settling_point(level)) <= result <= max(now, settling_point(level))
+  claim (result - now).abs() <= 25 * degree
+
+  now + (settling_point(level) - now) / metal.inertia
+}
+
+// The pan's temperature at the start of each step, and then at the end of the last.
+pub fn temperatures(metal: Metal, flame: Curve, steps: StepCount) -> List<Temperature> {
+  claim result.size == steps + 1 and result[0] == room_temperature
+  claim every step in 0..steps {
+    result[step + 1] == warm(metal, result[step], flame.at(step))
+  }
+
+  var history: List<Temperature> = [room_temperature]
+  for step in 0..steps { history.push(warm(metal, history[step], flame.at(step))) }
+  history
+}
+
+// The millisecond at which the pan first gets as hot as `target`, if it ever does.
+pub fn time_to_reach(history: [Temperature], target: Temperature) -> Int? {
+  require history.size > 0 and history[0] < target
+  claim (result is none) == history.all(reached => reached < target)
+  claim if result is some(ms) {
+    0 <= ms < (history.size - 1) * step_ms
+      and history[ms / step_ms + 1] >= target
+      and every step in 0..=(ms / step_ms) { history[step] < target }
+  }
+
+  end = try history.find_where(reached => reached >= target)
+  (before, after) = (history[end - 1], history[end])
+  (end - 1) * step_ms + (target - before - 1) * step_ms / (after - before)
+}
