@@ -1,0 +1,105 @@
+// A batch is a recipe for a scoop of kernels. The same recipe always pours the same kernels.
+import json { Json }
+import ./chance { chance }
+import ./harmony { Chord, Octave, Pitch, Root, Voice, chord_tones }
+import ./heat { degree }
+
+pub const max_kernels = 500
+pub const min_degrees = 120
+pub const max_degrees = 260
+
+pub type KernelCount = Int where 1 <= it <= max_kernels
+pub type Degrees = Int where min_degrees <= it <= max_degrees
+pub type PoppingPoint = Int where min_degrees * degree <= it <= max_degrees * degree
+
+// A variety of corn names a batch within its pan, and gives it a color.
+pub table Corn | label: Str | color: Literal {
+  gold         | "Gold"     | "#ffcf56"
+  ruby         | "Ruby"     | "#ff7d8a"
+  blue         | "Blue"     | "#74bcff"
+  jade         | "Jade"     | "#6fe0b0"
+  plum         | "Plum"     | "#c9a0ff"
+  pearl        | "Pearl"    | "#f3e9da"
+}
+
+// Which of the chord's notes go to the kernels that pop first.
+pub table Contour | label: Str {
+  scattered       | "Scattered"
+  rising          | "Rising"
+  falling         | "Falling"
+}
+
+pub Corn is Json
+pub Contour is Json
+
+pub data Batch is Json {
+  key corn: Corn,
+  count: KernelCount = 300,
+  root: Root = :c,
+  chord: Chord = :pentatonic,
+  low_octave: Octave = 4,
+  high_octave: Octave = 5,
+  coolest: Degrees = 150,
+  hottest: Degrees = 220,
+  voice: Voice = :wood,
+  contour: Contour = :scattered,
+  seed: u16 = 0,
+} where low_octave <= high_octave and coolest <= hottest
+
+// `number` counts from 0 within the batch. `heft`, from 0 to 1, is how loudly the kernel pops.
+pub data Kernel {
+  corn: Corn,
+  number: Int,
+  pops_at: PoppingPoint,
+  pitch: Pitch,
+  voice: Voice,
+  heft: F64,
+}
+
+pub fn Batch.chord_name(self) -> Text { "{@root.label} {@chord.label}" }
+
+pub fn Batch.kernels(self) -> List<Kernel> {
+  claim result.size == @count
+  claim every kernel in result { @coolest * degree <= kernel.pops_at <= @hottest * degree }
+
+  tones = chord_tones(@root, @chord, @low_octave, @high_octave)
+  var kernels = List<Kernel>()
+  for number in 0..@count {
+    // Each kernel has a slice of the spread to itself, so even a small batch fills out the bell.
+    rank = (F64(number) + chance(@seed, 3 * number)) / F64(@count)
+    kernels.push(Kernel {
+      corn: @corn,
+      number,
+      pops_at: @popping_point(rank),
+      pitch: pick_tone(tones, @contour, rank, chance(@seed, 3 * number + 1)),
+      voice: @voice,
+      heft: chance(@seed, 3 * number + 2),
+    })
+  }
+
+  kernels
+}
+
+fn Batch.popping_point(self, rank: F64) -> PoppingPoint {
+  spread = (@hottest - @coolest) * degree
+  @coolest * degree + (bell(rank) * F64(spread)).to_int_clamped(0, spread)
+}
+
+// Crowds evenly spaced numbers from 0 to 1 toward the middle, by a logistic curve with its ends cut
+// off. The thin ends are the first lone pops and the stragglers.
+fn bell(rank: F64) -> F64 {
+  reach = 4.0
+  cut_off = 1.0 / (1.0 + reach.exp())
+  share = cut_off + rank * (1.0 - 2.0 * cut_off)
+  0.5 + (share / (1.0 - share)).ln() / (2.0 * reach)
+}
+
+fn pick_tone(tones: [Pitch], contour: Contour, rank: F64, luck: F64) -> Pitch {
+  place = match contour {
+    :scattered => luck
+    :rising => 0.7 * rank + 0.3 * luck
+    :falling => 0.7 * (1.0 - rank) + 0.3 * luck
+  }
+
+  tones[(place * F64(tones.size)).to_int_clamped(0, tones.size - 1)]
+}
