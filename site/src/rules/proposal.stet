@@ -1,0 +1,96 @@
+// Works backward from a sketched swell to the flame that would perform it.
+//
+// Kernels pop from the coolest up, so "n pops by now" means "as hot as the nth kernel by now". The
+// flame steers the pan along those temperatures. In a rest it holds the pan just short of the next
+// kernel, which is the best start that the next swell could have.
+import ./curve { Curve, Percent }
+import ./heat { Metal, Temperature, full_flame, room_temperature, warm }
+import ./swell { parts_per_pop, running_demand }
+import ./timeline { StepCount }
+
+// How the pan stands against the sketch at the end of a step.
+pub type Standing = on_time | too_slow | out_of_kernels
+
+pub data Proposal { flame: Curve, standings: List<Standing> }
+
+pub fn propose(
+  metal: Metal,
+  popping_points: [Temperature],
+  swell: Curve,
+  steps: StepCount,
+) -> Proposal {
+  claim result.flame.heights.size == steps and result.standings.size == steps
+
+  // A proposed flame stays within the burner's range, since its levels are Percents. A level
+  // outside that range would be a panic, so this proves that no sketch can lead to one.
+  claim never panics
+
+  // The pan is only blamed for being slow where the burner had nothing more to give.
+  claim every step in 0..steps {
+    if result.standings[step] == :too_slow { result.flame.heights[step] == 100 }
+  }
+
+  points = popping_points.sorted()
+  demand = running_demand(swell, steps)
+  last_goal = heat_to_pop(points, demand[steps - 1] / parts_per_pop)
+
+  var levels = List<Percent>(), standings = List<Standing>()
+  var now: Temperature = room_temperature, peak: Temperature = room_temperature
+  for parts in demand {
+    due = parts / parts_per_pop
+    goal = heat_to_pop(points, due)
+    needed = if peak >= goal { 0 } else { lowest_flame_to_reach(metal, now, goal) }
+    glide = if peak >= last_goal { 0 } else { highest_flame_within(metal, now, aim(points, parts)) }
+    level = max(needed, glide)
+
+    now = warm(metal, now, level)
+    peak = max(peak, now)
+    levels.push(level)
+    standings.push(standing(peak < goal, due > points.size and swell.at(levels.size - 1) > 0))
+  }
+
+  Proposal { flame: Curve { heights: levels }, standings }
+}
+
+table standing(is_behind: Bool, wants_more: Bool) -> Standing {
+  true  | _     => :too_slow
+  false | true  => :out_of_kernels
+  false | false => :on_time
+}
+
+// How hot the pan has to get to pop this many of the sorted kernels, or else all that there are.
+fn heat_to_pop(points: [Temperature], count: Size) -> Temperature {
+  points[..min(count, points.size)].last() else room_temperature
+}
+
+// A temperature between the last kernel that's due and the next, by how nearly due the next is.
+// Before the first pop it's just short of the first kernel, so that the pan is preheated.
+fn aim(points: [Temperature], parts: Size) -> Int {
+  due = parts / parts_per_pop
+  (last, next) = (heat_to_pop(points, due), heat_to_pop(points, due + 1))
+  if due == 0 { return next - 1 }
+  min(last + (next - last) * (parts % parts_per_pop) / parts_per_pop, next - 1)
+}
+
+// The lowest flame that gets the pan to `goal` in one step, or full flame if none does.
+fn lowest_flame_to_reach(metal: Metal, now: Temperature, goal: Int) -> Percent {
+  claim result == 100 or warm(metal, now, result) >= goal
+  claim every level in 0..result { warm(metal, now, level) < goal }
+
+  for level in 0..full_flame {
+    if warm(metal, now, level) >= goal { return level }
+  }
+
+  full_flame
+}
+
+// The highest flame that leaves the pan no hotter than `limit`, or no flame if all are too hot.
+fn highest_flame_within(metal: Metal, now: Temperature, limit: Int) -> Percent {
+  claim result == 0 or warm(metal, now, result) <= limit
+
+  for level in reverse 1..=full_flame {
+    if warm(metal, now, level) <= limit { return level }
+  }
+
+  0
+}

@@ -1,0 +1,76 @@
+import ./batch { Batch }
+import ./curve { Point }
+import ./heat { temperatures }
+
+const steps = 80
+
+fn points_of(batch: Batch) -> List<Temperature> {
+  batch.kernels().map(kernel => Temperature(kernel.pops_at))
+}
+
+fn plateau(from: Int, to: Int, height: Percent) -> Curve {
+  Curve.through([Point { step: from, height }, Point { step: to, height }])
+}
+
+// Heats the pan forward, and counts the kernels that have popped by the end of each step.
+fn popped_by_step(metal: Metal, points: [Temperature], flame: Curve) -> List<Int> {
+  history = temperatures(metal, flame, steps)
+  var peak = 0, counts = List<Int>()
+  for reached in history[1..] {
+    peak = max(peak, reached)
+    counts.push(points.count(point => point <= peak))
+  }
+
+  counts
+}
+
+test "a gentle swell is followed to within a few kernels" {
+  metal = each(Metal.copper, Metal.steel, Metal.iron)
+  points = points_of(Batch { corn: :gold, count: 400, coolest: 150, hottest: 190 })
+
+  // Ten pops a second, from 10 s to 15 s.
+  proposal = propose(metal, points, plateau(40, 59, 25), steps)
+  popped = popped_by_step(metal, points, proposal.flame)
+  expect proposal.standings.all(it => it == :on_time)
+  expect popped[39] == 0
+  expect popped[49] is 25..=27
+  expect popped[79] is 50..=52
+  expect proposal.flame.heights[60..].all(level => level == 0)
+}
+
+test "a roar from a cold pan is late until full flame gets there" {
+  // At full flame, copper is at 142.0° after six steps and 156.8° after seven.
+  proposal = propose(:copper, List.filled(40, Temperature(150_000)), plateau(0, 0, 100), 8)
+  expect proposal.standings.map(it => it == :too_slow)
+    == [true, true, true, true, true, true, false, false]
+  expect proposal.flame.heights == [100, 100, 100, 100, 100, 100, 73, 0]
+}
+
+test "running out of kernels isn't blamed on the flame" {
+  // Ten pops a step, for five steps, from 25 kernels.
+  proposal = propose(:copper, List.filled(25, Temperature(150_000)), plateau(40, 44, 50), steps)
+  expect proposal.standings[41..46]
+    == [:on_time, :out_of_kernels, :out_of_kernels, :out_of_kernels, :on_time]
+}
+
+test "an empty pan or a blank sketch leaves the burner off" {
+  expect propose(:steel, [], plateau(0, 9, 80), 10).flame.heights.all(level => level == 0)
+  expect propose(:steel, [150_000], Curve {}, 10).flame.heights.all(level => level == 0)
+}
+
+test "the pan is marked too slow exactly where fewer have popped than were due" (
+  metal: Metal,
+  batch: Batch,
+  swell: Curve,
+) {
+  points = points_of(batch)
+  proposal = propose(metal, points.reversed(), swell, steps)
+  popped = popped_by_step(metal, points, proposal.flame)
+  for step, parts in running_demand(swell, steps) {
+    due = min(parts / 1000, batch.count)
+    expect (proposal.standings[step] == :too_slow) == (popped[step] < due)
+
+    // Nothing pops in a step that began with no pops owed, so rests are silent.
+    if step > 0 and popped[step - 1] >= due { expect popped[step] == popped[step - 1] }
+  }
+}
