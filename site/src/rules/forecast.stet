@@ -1,0 +1,59 @@
+// What will happen in one pan during a pass. The pictures and the sound both come from this.
+import ./batch { Corn, Kernel, max_kernels }
+import ./curve { Curve }
+import ./heat { Temperature, temperatures, time_to_reach }
+import ./pan { Burner, Pan }
+import ./proposal { Proposal, Standing, propose }
+import ./timeline { StepCount }
+
+// A kernel, and the millisecond at which it pops, if it does. No two on the stove share an `id`.
+pub data Fate { id: Int, kernel: Kernel, at: Int? }
+
+// `flame` is the one that heats the pan. There are no `standings` unless it was proposed.
+pub data Forecast {
+  flame: Curve,
+  standings: List<Standing>,
+  temperatures: List<Temperature>,
+  fates: List<Fate>,
+}
+
+pub fn forecast(burner: Burner, pan: Pan, steps: StepCount) -> Forecast {
+  // There's one fate for each kernel that was poured, and a fate has room for only one pop.
+  claim result.fates.size == pan.poured()
+
+  // A kernel stays unpopped only if the pan never gets hot enough for it.
+  claim every fate in result.fates {
+    (fate.at is none) == result.temperatures.all(reached => reached < fate.kernel.pops_at)
+  }
+
+  kernels = kernels_in(pan)
+  Proposal { flame, standings } = match pan.sketch {
+    some(sketch) => propose(pan.metal, kernels.map(it => Temperature(it.pops_at)), sketch, steps)
+    none => Proposal { flame: pan.flame, standings: [] }
+  }
+
+  history = temperatures(pan.metal, flame, steps)
+  fates = kernels.map(kernel => Fate {
+    id: kernel_id(burner, kernel),
+    kernel,
+    at: time_to_reach(history, kernel.pops_at),
+  })
+
+  Forecast { flame, standings, temperatures: history, fates }
+}
+
+fn kernels_in(pan: Pan) -> List<Kernel> {
+  claim result.size == pan.poured()
+
+  var kernels = List<Kernel>()
+  for batch in pan.batches { kernels.append(batch.kernels()) }
+  kernels
+}
+
+fn kernel_id(burner: Burner, kernel: Kernel) -> Int {
+  (Int(burner) * Corn.all.size + Int(kernel.corn)) * max_kernels + kernel.number
+}
+
+pub fn Fate.pops_between(self, from: Int, to: Int) -> Bool { @at is some(ms) and from <= ms < to }
+
+pub fn Forecast.pop_times(self) -> List<Int> { @fates.filter_map(fate => fate.at) }

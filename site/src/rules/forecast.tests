@@ -1,0 +1,39 @@
+import ./batch { Batch }
+import ./curve { Percent }
+
+test "kernels pop when the pan reaches them, and the rest stay unpopped" {
+  pan = Pan {
+    metal: :copper,
+    flame: Curve { heights: List.filled(7, Percent(100)) },
+    batches: [
+      Batch { corn: :gold, count: 2, coolest: 150, hottest: 150 },
+      Batch { corn: :ruby, count: 1, coolest: 160, hottest: 160 },
+    ],
+  }
+
+  // The pan goes from 142.0° at 1.5 s to 156.8° at 1.75 s, and then the flame goes out.
+  expect forecast(:a, pan, 40).fates.map(fate => fate.at) == [some(1634), some(1634), none]
+}
+
+test "a sketch takes the place of the drawn flame" {
+  pan = Pan {
+    flame: Curve { heights: List.filled(40, Percent(100)) },
+    sketch: Curve {},
+    batches: [Batch { corn: :gold }],
+  }
+
+  expect forecast(:a, pan, 40).pop_times().is_empty()
+  expect forecast(:a, Pan { ..pan, sketch: none }, 40).pop_times().size == 300
+}
+
+test "no two kernels on the stove share an id" {
+  var ids = Set<Int>()
+  for burner in Burner.all {
+    for corn in Corn.all {
+      pan = Pan { batches: [Batch { corn, count: 500 }] }
+      for fate in forecast(burner, pan, 1).fates { ids.add(fate.id) }
+    }
+  }
+
+  expect ids.size == 4 * 6 * 500
+}

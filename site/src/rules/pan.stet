@@ -1,0 +1,83 @@
+// One pan: what has been poured into it, and what has been drawn for it.
+import json { Json }
+import ./batch { Batch, Corn }
+import ./curve { Curve, Point }
+import ./heat { Metal }
+
+pub const max_batches = 4
+
+// The stove has four burners, and a pan is known by the one that it sits on.
+pub table Burner | title: Str {
+  a              | "Pan A"
+  b              | "Pan B"
+  c              | "Pan C"
+  d              | "Pan D"
+}
+
+pub Burner is Json
+
+// While a pan has a `sketch`, it's heated by the flame that's proposed for that. Its own `flame`
+// waits underneath, and comes back if the sketch is discarded.
+pub data Pan is Json {
+  metal: Metal = :steel,
+  batches: List<Batch> = [],
+  flame: Curve = Curve {},
+  sketch: Curve? = none,
+  is_muted: Bool = false,
+} where batches.size <= max_batches and are_all_different(batches)
+
+fn are_all_different(batches: [Batch]) -> Bool {
+  batches.all(batch => batches.count(other => other.corn == batch.corn) == 1)
+}
+
+// The two things that can be drawn for a pan.
+pub type Layer = flame | sketch
+
+pub type PanEdit =
+  | draw(Layer, Point, Point)
+  | use_flame(Curve)
+  | use_sketch(Curve)
+  | discard_sketch
+  | set_metal(Metal)
+  | toggle_mute
+  | pour(Batch)
+  | change_batch(Batch)
+  | tip_out(Corn)
+
+pub fn Pan.poured(self) -> Int { @batches.sum(batch => batch.count) }
+
+pub fn Pan.has_room(self) -> Bool { @batches.size < max_batches }
+
+pub fn Pan.apply(edit self, change: PanEdit) {
+  // allow(slow-guard): there are at most four batches to compare.
+  match change {
+    :draw(:flame, from, to) => @flame.draw(from, to)
+    :draw(:sketch, from, to) => {
+      var sketch = @sketch else Curve {}
+      sketch.draw(from, to)
+      @sketch = sketch
+    }
+    :use_flame(flame) => {
+      @flame = flame
+      @sketch = none
+    }
+    :use_sketch(sketch) => @sketch = sketch
+    :discard_sketch => @sketch = none
+    :set_metal(metal) => @metal = metal
+    :toggle_mute => @is_muted = not @is_muted
+    :pour(batch) => if @has_room() and not @holds(batch.corn) { @batches.push(batch) }
+    :change_batch(changed) =>
+      @batches = @batches.map(batch => if batch.corn == changed.corn { changed } else { batch })
+    :tip_out(corn) => @batches.retain(batch => batch.corn != corn)
+  }
+}
+
+fn Pan.holds(self, corn: Corn) -> Bool { @batches.any(batch => batch.corn == corn) }
+
+// The batch to pour next, in the key of the last one. Each burner starts at a different color.
+pub fn Pan.next_batch(self, burner: Burner) -> Batch {
+  unused = Corn.all.filter(corn => not @holds(corn))
+  corn = unused[Int(burner) % unused.size]
+  root = @batches.last()?.root else :c
+  Batch { corn, root, seed: u16(Int(burner) * Corn.all.size + Int(corn)) }
+}
