@@ -1,0 +1,43 @@
+// A whole composition, which is what gets saved and what Undo brings back.
+import json { Json }
+import ./forecast { Forecast, forecast }
+import ./pan { Burner, Pan, PanEdit }
+import ./timeline { StepCount, max_seconds, steps_per_second }
+
+pub type Seconds = Int where 10 <= it <= max_seconds
+
+pub data Piece is Json { seconds: Seconds, pans: Map<Burner, Pan> }
+
+// Everything that can be done at one burner.
+pub type BurnerEdit = add_pan | remove_pan | edit_pan(PanEdit)
+
+pub fn Piece.steps(self) -> StepCount { @seconds * steps_per_second }
+
+pub fn Piece.length_ms(self) -> Int { @seconds * 1000 }
+
+pub fn Piece.free_burner(self) -> Burner? {
+  Burner.all.first_where(burner => not @pans.has(burner))
+}
+
+pub fn Piece.forecast_on(self, burner: Burner) -> Forecast? {
+  forecast(burner, try @pans.get(burner), @steps())
+}
+
+pub fn Piece.apply(edit self, burner: Burner, change: BurnerEdit) {
+  // Editing, adding or removing one pan never changes another, or the timing in it.
+  claim every other: Burner {
+    other == burner or identical(@pans.get(other), (old self).pans.get(other))
+  }
+
+  claim every other: Burner {
+    other == burner or identical(@forecast_on(other), (old self).forecast_on(other))
+  }
+
+  match change {
+    :add_pan => if not @pans.has(burner) { @pans[burner] = fresh_pan(burner) }
+    :remove_pan => _ = @pans.swap_remove(burner)
+    :edit_pan(pan_edit) => if edit @pans.get(burner) is some(pan) { pan.apply(pan_edit) }
+  }
+}
+
+pub fn fresh_pan(burner: Burner) -> Pan { Pan { batches: [Pan {}.next_batch(burner)] } }
