@@ -1,0 +1,65 @@
+// One run through the piece. A flame can be redrawn while it plays, which may move a kernel that
+// has already popped to a later time. So a pass remembers what it has popped, and won't pop it
+// again.
+import ./forecast { Fate }
+
+// `popped` has the millisecond at which each kernel popped, by the kernel's id.
+pub type Pass { pub readonly now: Int, popped: Map<Int, Int> }
+
+// A pass that begins at `now`, where everything that's due earlier has already popped in silence.
+pub fn Pass.new(fates: [Fate], now: Int) -> Pass {
+  var pass = Pass { now: 0, popped: Map() }
+  _ = pass.advance(fates, now)
+  pass
+}
+
+// Moves on to `to`, and returns the kernels that pop on the way.
+pub fn Pass.advance(edit self, fates: [Fate], to: Int) -> List<Fate> {
+  // Each kernel pops at most once per pass, however the fates change from one call to the next.
+  claim every fate in result { not (old @popped).has(fate.id) and @popped.has(fate.id) }
+  claim every later in 0..result.size {
+    every earlier in 0..later { result[earlier].id != result[later].id }
+  }
+
+  claim every id, _ in old @popped { @popped.has(id) }
+
+  // A kernel pops only when it's due, and every unpopped kernel that's due does pop.
+  claim every fate in result { fate.pops_between(old @now, to) }
+  claim every fate in fates {
+    if fate.pops_between(old @now, to) and not (old @popped).has(fate.id) {
+      result.any(pop => pop.id == fate.id)
+    }
+  }
+
+  var pops = List<Fate>()
+  for fate in fates {
+    invariant every id, _ in @popped { (old @popped).has(id) or pops.any(pop => pop.id == id) }
+
+    ms = fate.at else continue
+    if @now <= ms < to and not @popped.has(fate.id) {
+      @popped[fate.id] = ms
+      pops.push(fate)
+    }
+  }
+
+  @now = max(@now, to)
+  pops
+}
+
+// How many milliseconds ago the kernel popped, or none if it hasn't in this pass.
+pub fn Pass.time_since_pop(self, fate: Fate) -> Int? { @popped.get(fate.id).map(ms => @now - ms) }
+
+pub data Tally { popped: Int, unpopped: Int }
+
+pub fn Pass.tally(self, fates: [Fate]) -> Tally {
+  // A forecast has one fate for each kernel, so this says that the two add up to the number poured.
+  claim result.popped + result.unpopped == fates.size
+  claim result.popped == fates.count(fate => @popped.has(fate.id))
+
+  var tally = Tally { popped: 0, unpopped: 0 }
+  for fate in fates {
+    if @popped.has(fate.id) { tally.popped += 1 } else { tally.unpopped += 1 }
+  }
+
+  tally
+}

@@ -1,0 +1,36 @@
+import ./batch { Batch }
+
+fn fates_at(times: [Int?]) -> List<Fate> {
+  kernel = Batch { corn: :gold, count: 1 }.kernels()[0]
+  List.filled_by(times.size, id => Fate { id, kernel, at: times[id] })
+}
+
+test "a pass pops each kernel as its time comes" {
+  fates = fates_at([some(100), some(200), none])
+  var pass = Pass(fates, 0)
+  expect pass.advance(fates, 200).map(pop => pop.id) == [0]
+  expect pass.tally(fates) == Tally { popped: 1, unpopped: 2 }
+  expect pass.advance(fates, 900).map(pop => pop.id) == [1]
+  expect fates.map(fate => pass.time_since_pop(fate)) == [some(800), some(700), none]
+}
+
+test "a kernel that an edit moves later doesn't pop again until the next pass" {
+  (before, after) = (fates_at([some(100), some(600)]), fates_at([some(700), some(800)]))
+  var pass = Pass(before, 0)
+  expect pass.advance(before, 500).size == 1
+  expect pass.advance(after, 1000).map(pop => pop.id) == [1]
+  pass = Pass(after, 0)
+  expect pass.advance(after, 1000).size == 2
+}
+
+test "a kernel that an edit moves behind the playhead stays unpopped" {
+  (before, after) = (fates_at([some(600)]), fates_at([some(100)]))
+  var pass = Pass(before, 500)
+  expect pass.advance(after, 1000).is_empty()
+  expect pass.tally(after) == Tally { popped: 0, unpopped: 1 }
+}
+
+test "a pass that begins in the middle counts what came before" {
+  fates = fates_at([some(100), some(600)])
+  expect Pass(fates, 500).tally(fates) == Tally { popped: 1, unpopped: 1 }
+}
