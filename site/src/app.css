@@ -1,0 +1,31 @@
+.kitchen {
+  --hob-width: 168px;
+  --lane-height: clamp(72px, 9.4vh, 120px);
+  display: grid;
+  grid-template-columns: minmax(0, 1fr) 300px;
+  align-items: start;
+  gap: 0 14px;
+  padding: 0 16px 24px;
+}
+
+.top {
+  grid-column: 1 / -1;
+  position: sticky;
+  top: 0;
+  z-index: 2;
+  display: flex;
+  flex-wrap: wrap;
+  align-items: center;
+  gap: 8px 24px;
+  padding: 10px 0;
+  background: var(--kitchen);
+}
+
+h1 { display: flex; align-items: center; gap: 8px; margin: 0; font-size: 22px; color: var(--cream) }
+h1 img { width: 30px }
+.stove { display: grid; grid-template-columns: minmax(0, 1fr); gap: 8px }
+
+@media (max-width: 1000px) {
+  .kitchen { grid-template-columns: minmax(0, 1fr); row-gap: 10px; padding-inline: 8px }
+  .top { position: static }
+}

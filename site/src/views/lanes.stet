@@ -1,0 +1,77 @@
+// A pan's two lanes: the cloud of pops, and below it the flame that causes them.
+import ../rules/heat { degree }
+import ../state/studio { Track }
+import ./paths
+
+pub view CloudLane(track: Track) {
+  live steps = studio.piece.steps()
+
+  <div class="lane cloud">
+    <svg
+      viewBox="0 0 {studio.piece.length_ms()} 100"
+      preserveAspectRatio="none"
+      role="img"
+      aria-label="{track.burner.title} cloud"
+    >
+      <path class="grid" d="M0 25H90000M0 50H90000M0 75H90000"/>
+      <path class="density" d={paths.density_area(track.forecast.pop_times(), @steps)}/>
+      for batch in track.pan.batches {
+        <path
+          class="pops"
+          stroke={batch.corn.color}
+          d={paths.pop_dots(track.forecast.fates, batch.corn)}
+        />
+      }
+    </svg>
+    <span class="lane-name">"Cloud"</span>
+    <Scale marks={["90/s", "40/s", "10/s"]}/>
+  </div>
+}
+
+pub view FlameLane(track: Track) {
+  live steps = studio.piece.steps()
+
+  <div class="lane flame">
+    <svg
+      viewBox="0 0 {studio.piece.length_ms()} 100"
+      preserveAspectRatio="none"
+      role="img"
+      aria-label="{track.burner.title} flame"
+    >
+      for batch in track.pan.batches {
+        top = paths.temperature_height(batch.hottest * degree)
+        bottom = paths.temperature_height(batch.coolest * degree)
+        <rect
+          class="band"
+          fill={batch.corn.color}
+          width="100%"
+          y={100.0 - top}
+          height={max(top - bottom, 1.0)}
+        />
+      }
+      <path class="fire" d={paths.curve_area(track.forecast.flame, @steps)}/>
+      <path class="fire-edge" d={paths.curve_line(track.forecast.flame, @steps)}/>
+      <path class="temperature" d={paths.temperature_line(track.forecast.temperatures)}/>
+    </svg>
+    <span class="lane-name">"Flame"</span>
+    <Scale marks={["245 °C", "170 °C", "95 °C"]}/>
+  </div>
+}
+
+// Labels for three quarters, a half and a quarter of a lane's height.
+view Scale(marks: [Str]) {
+  <div class="scale" aria-hidden="true">
+    for mark in marks { <span>{mark}</span> }
+  </div>
+}
+
+// The paint that every flame shares.
+pub view Gradients() {
+  <svg class="gradients" aria-hidden="true">
+    <linearGradient id="fire" gradientUnits="userSpaceOnUse" x1="0" y1="100" x2="0" y2="0">
+      <stop offset="0" stop-color="#b3200e" stop-opacity="0.25"/>
+      <stop offset="0.55" stop-color="#f4571c" stop-opacity="0.6"/>
+      <stop offset="1" stop-color="#ffc14d" stop-opacity="0.9"/>
+    </linearGradient>
+  </svg>
+}

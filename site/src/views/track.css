@@ -1,0 +1,17 @@
+.track {
+  display: grid;
+  grid-template-columns: var(--hob-width) minmax(0, 1fr);
+  gap: 12px;
+  padding: 8px 12px 12px;
+  background: var(--stove);
+  border: 1px solid var(--seam);
+  border-radius: 14px;
+}
+
+h2 { margin: 0; font-size: 18px; color: var(--cream) }
+.summary { margin: 2px 0 6px; font-size: 12.5px; color: var(--muted-foreground) }
+.lanes { position: relative }
+
+@media (max-width: 640px) {
+  .track { grid-template-columns: minmax(0, 1fr); gap: 4px }
+}

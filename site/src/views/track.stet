@@ -1,0 +1,19 @@
+// One pan's row on the stove.
+import ../state/studio { Track }
+import ./lanes { CloudLane, FlameLane }
+import ./words
+
+pub view TrackRow(track: Track) {
+  <section class="track" id="pan-{track.burner.name}" aria-label={track.burner.title}>
+    <div class="hob">
+      <h2>{track.burner.title}</h2>
+    </div>
+    <div class="score">
+      <p class="summary">{words.cloud_summary(track.forecast, studio.piece.steps())}</p>
+      <div class="lanes">
+        <CloudLane track={track}/>
+        <FlameLane track={track}/>
+      </div>
+    </div>
+  </section>
+}
