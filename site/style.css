@@ -16,4 +16,4 @@
   --late: #ff6b6b;
 }
 
-body { background: var(--kitchen) }
+html, body { background: var(--kitchen) }

@@ -1,6 +1,8 @@
 .kitchen {
   --hob-width: 168px;
-  --lane-height: clamp(72px, 9.4vh, 120px);
+  --lane-height: clamp(92px, 11vh, 130px);
+  --name-width: 12px;
+  --scale-width: 32px;
   display: grid;
   grid-template-columns: minmax(0, 1fr) 300px;
   align-items: start;
@@ -23,6 +25,7 @@
 
 h1 { display: flex; align-items: center; gap: 8px; margin: 0; font-size: 22px; color: var(--cream) }
 h1 img { width: 30px }
+.tools { display: flex; align-items: center; gap: 2px; margin-left: auto }
 .stove { display: grid; grid-template-columns: minmax(0, 1fr); gap: 8px }
 
 @media (max-width: 1000px) {

@@ -10,3 +10,15 @@ pub fn path_of(tab: BrowserTab, selector: Str) -> Text {
 pub fn count_dots(tab: BrowserTab, selector: Str) -> Int {
   path_of(tab, selector).bytes.count(byte => byte == 'M')
 }
+
+// Presses in a lane at one second and moves to another, without letting go.
+pub fn begin_line(tab: BrowserTab, lane: Str, from: F64, to: F64, height: F64) {
+  tab.point_at(lane, from * 1000.0, 100.0 - height)
+  tab.pointer_down()
+  tab.point_at(lane, to * 1000.0, 100.0 - height)
+}
+
+pub fn draw_line(tab: BrowserTab, lane: Str, from: F64, to: F64, height: F64) {
+  begin_line(tab, lane, from, to, height)
+  tab.pointer_up()
+}

@@ -1,13 +1,89 @@
-// The piece that's being composed.
+// The piece that's being composed, and its history.
+import extra/undo
+import ../rules/curve { Point }
 import ../rules/examples { Example }
 import ../rules/forecast { Forecast }
-import ../rules/pan { Burner, Pan }
+import ../rules/pan { Burner, Layer, Pan, PanEdit }
+import ../rules/piece { BurnerEdit, Piece }
 
 // A pan on the stove, with what will happen in it.
 pub data Track { key burner: Burner, pan: Pan, forecast: Forecast }
 
+// A line that one pointer is drawing, which has got as far as `tip`.
+pub data Stroke { pointer: Int, burner: Burner, layer: Layer, tip: Point }
+
 pub var piece = Example.matinee.piece()
+var history = undo.History<Piece>.new(max_steps: 200)
+var stroke: Stroke? = none
+
+// The piece as it was before the stroke or the slide that's under way, which is one step to undo.
+var before_gesture: Piece? = none
 
 pub live tracks = Burner.all.filter_map(burner => {
   some(Track { burner, pan: try @piece.pans.get(burner), forecast: try @piece.forecast_on(burner) })
 })
+
+pub live can_undo = @history.can_undo()
+pub live can_redo = @history.can_redo()
+
+fn apply(burner: Burner, change: BurnerEdit) {
+  if @before_gesture is none { @before_gesture = @piece }
+  @piece.apply(burner, change)
+}
+
+// Makes one part of a gesture, which `finish_gesture` or `cancel_gesture` has to end.
+pub fn adjust_pan(burner: Burner, change: PanEdit) { apply(burner, :edit_pan(change)) }
+
+pub fn finish_gesture() {
+  @stroke = none
+  before = @before_gesture.take() else return
+  if before == @piece { return }
+  @history.record(before)
+}
+
+pub fn cancel_gesture() {
+  @stroke = none
+  @piece = @before_gesture.take() else return
+}
+
+// Makes an edit that's a step to undo by itself.
+pub fn edit_pan(burner: Burner, change: PanEdit) {
+  finish_gesture()
+  adjust_pan(burner, change)
+  finish_gesture()
+}
+
+// Nothing is drawn until the pointer moves, so a stray click does no harm.
+pub fn begin_stroke(new_stroke: Stroke) {
+  if @stroke is some(stroke) and stroke.pointer != new_stroke.pointer { return }
+  finish_gesture()
+  @stroke = new_stroke
+}
+
+pub fn extend_stroke(pointer: Int, to: Point) {
+  current = copy @stroke else return
+  if current.pointer != pointer or current.tip == to { return }
+  if current.layer == :flame { adopt_proposal(current.burner) }
+  adjust_pan(current.burner, :draw(current.layer, current.tip, to))
+  @stroke = Stroke { ..current, tip: to }
+}
+
+pub fn end_stroke(pointer: Int) {
+  if @stroke?.pointer == pointer { finish_gesture() }
+}
+
+// Drawing on a proposed flame makes it the pan's own, so that what's changed is what was shown.
+fn adopt_proposal(burner: Burner) {
+  track = @tracks.first_where(it => it.burner == burner) else return
+  if track.pan.sketch is not none { adjust_pan(burner, :use_flame(track.forecast.flame)) }
+}
+
+pub fn undo_step() {
+  finish_gesture()
+  @history.undo(edit @piece)
+}
+
+pub fn redo_step() {
+  finish_gesture()
+  @history.redo(edit @piece)
+}

@@ -1,19 +1,16 @@
 // A pan's two lanes: the cloud of pops, and below it the flame that causes them.
 import ../rules/heat { degree }
 import ../state/studio { Track }
+import ./drawing_surface { DrawingSurface }
 import ./paths
 
 pub view CloudLane(track: Track) {
   live steps = studio.piece.steps()
+  live end = studio.piece.length_ms()
 
   <div class="lane cloud">
-    <svg
-      viewBox="0 0 {studio.piece.length_ms()} 100"
-      preserveAspectRatio="none"
-      role="img"
-      aria-label="{track.burner.title} cloud"
-    >
-      <path class="grid" d="M0 25H90000M0 50H90000M0 75H90000"/>
+    <DrawingSurface burner={track.burner} layer={:sketch} label="{track.burner.title} cloud">
+      <path class="grid" d="M0 25H{@end}M0 50H{@end}M0 75H{@end}"/>
       <path class="density" d={paths.density_area(track.forecast.pop_times(), @steps)}/>
       for batch in track.pan.batches {
         <path
@@ -22,7 +19,7 @@ pub view CloudLane(track: Track) {
           d={paths.pop_dots(track.forecast.fates, batch.corn)}
         />
       }
-    </svg>
+    </DrawingSurface>
     <span class="lane-name">"Cloud"</span>
     <Scale marks={["90/s", "40/s", "10/s"]}/>
   </div>
@@ -32,12 +29,7 @@ pub view FlameLane(track: Track) {
   live steps = studio.piece.steps()
 
   <div class="lane flame">
-    <svg
-      viewBox="0 0 {studio.piece.length_ms()} 100"
-      preserveAspectRatio="none"
-      role="img"
-      aria-label="{track.burner.title} flame"
-    >
+    <DrawingSurface burner={track.burner} layer={:flame} label="{track.burner.title} flame">
       for batch in track.pan.batches {
         top = paths.temperature_height(batch.hottest * degree)
         bottom = paths.temperature_height(batch.coolest * degree)
@@ -52,7 +44,7 @@ pub view FlameLane(track: Track) {
       <path class="fire" d={paths.curve_area(track.forecast.flame, @steps)}/>
       <path class="fire-edge" d={paths.curve_line(track.forecast.flame, @steps)}/>
       <path class="temperature" d={paths.temperature_line(track.forecast.temperatures)}/>
-    </svg>
+    </DrawingSurface>
     <span class="lane-name">"Flame"</span>
     <Scale marks={["245 °C", "170 °C", "95 °C"]}/>
   </div>

@@ -8,8 +8,9 @@
   border-radius: 14px;
 }
 
-h2 { margin: 0; font-size: 18px; color: var(--cream) }
+h2 { margin: 0; font-family: var(--font-heading); font-size: 18px; color: var(--cream) }
 .summary { margin: 2px 0 6px; font-size: 12.5px; color: var(--muted-foreground) }
+.score { padding: 0 var(--scale-width) 0 var(--name-width) }
 .lanes { position: relative }
 
 @media (max-width: 640px) {
