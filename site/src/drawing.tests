@@ -72,3 +72,22 @@ test "the keyboard's pen draws only while Shift is held" {
   tab.press("shift+right")
   expect flame(tab).starts_with("M125 45.0L375 45.0L625 45.0L875 45.0L1125 45.0L1375 37.0")
 }
+
+test "a stroke is kept after a reload, and so is undoing one" {
+  tab = open_tab("/")
+  draw_line(tab, "Pan A flame", 1.0, 9.0, 90.0)
+  drawn = flame(tab)
+  draw_line(tab, "Pan A flame", 1.0, 9.0, 20.0)
+  tab.click("Undo")
+  tab.reload()
+  expect flame(tab) == drawn
+}
+
+test "two tabs share the piece, and one can't undo over the other's work" {
+  (first, second) = (open_tab("/"), open_tab("/"))
+  first.press_in("Pan A flame", "shift+right")
+  second.press_in("Pan C flame", "shift+right")
+  expect flame(second).starts_with("M125 50.0")
+  expect path_of(first, "#pan-c .fire-edge").starts_with("M125 50.0")
+  expect first.is_disabled("Undo")
+}

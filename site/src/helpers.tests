@@ -1,5 +1,16 @@
 // What the page tests share.
-import test_tabs { BrowserTab, css }
+import json
+import test_tabs { BrowserTab, css, open_blank_tab }
+import ./rules/examples { stove }
+import ./rules/pan { Pan }
+
+// Opens the page on a saved piece of twenty seconds, which has these pans.
+pub fn open_with(pans: [Pan]) -> BrowserTab {
+  tab = open_blank_tab()
+  tab.store(:local, "piece", json.encode(stove(20, pans)))
+  tab.visit("/")
+  tab
+}
 
 pub fn text_of(tab: BrowserTab, selector: Str) -> Text { tab.texts(css(selector)).join(" | ") }
 

@@ -21,7 +21,8 @@ pub fn Example.piece(self) -> Piece {
   }
 }
 
-fn stove(seconds: Seconds, pans: [Pan]) -> Piece {
+// Sets the pans on the burners, in order.
+pub fn stove(seconds: Seconds, pans: [Pan]) -> Piece {
   var piece = Piece { seconds, pans: Map() }
   for place, pan in pans { piece.pans[Burner.all[place]] = pan }
   piece

@@ -6,7 +6,7 @@
 import ./curve { Curve, Percent }
 import ./heat { Metal, Temperature, full_flame, room_temperature, warm }
 import ./swell { parts_per_pop, running_demand }
-import ./timeline { StepCount }
+import ./timeline { StepCount, step_ms }
 
 // How the pan stands against the sketch at the end of a step.
 pub type Standing = on_time | too_slow | out_of_kernels
@@ -93,4 +93,21 @@ fn highest_flame_within(metal: Metal, now: Temperature, limit: Int) -> Percent {
   }
 
   0
+}
+
+pub data Stretch { key from_ms: Int, to_ms: Int }
+
+// The unbroken stretches of time that have this standing.
+pub fn stretches(standings: [Standing], wanted: Standing) -> List<Stretch> {
+  var found = List<Stretch>()
+  for step, current in standings {
+    if current != wanted { continue }
+    if step > 0 and standings[step - 1] == wanted {
+      found[found.size - 1].to_ms += step_ms
+    } else {
+      found.push(Stretch { from_ms: step * step_ms, to_ms: (step + 1) * step_ms })
+    }
+  }
+
+  found
 }

@@ -74,3 +74,8 @@ test "the pan is marked too slow exactly where fewer have popped than were due" 
     if step > 0 and popped[step - 1] >= due { expect popped[step] == popped[step - 1] }
   }
 }
+
+test "neighboring steps join into stretches" {
+  found = stretches([:too_slow, :too_slow, :out_of_kernels, :too_slow], :too_slow)
+  expect found.map(it => (it.from_ms, it.to_ms)) == [(0, 500), (750, 1000)]
+}

@@ -1,4 +1,5 @@
 // The piece that's being composed, and its history.
+import storage
 import extra/undo
 import ../rules/curve { Point }
 import ../rules/examples { Example }
@@ -12,7 +13,9 @@ pub data Track { key burner: Burner, pan: Pan, forecast: Forecast }
 // A line that one pointer is drawing, which has got as far as `tip`.
 pub data Stroke { pointer: Int, burner: Burner, layer: Layer, tip: Point }
 
-pub var piece = Example.matinee.piece()
+live saved = storage.slot("piece", Example.matinee.piece(), on.outside_change: take_saved())
+
+pub var piece = @saved.value
 var history = undo.History<Piece>.new(max_steps: 200)
 var stroke: Stroke? = none
 
@@ -39,6 +42,7 @@ pub fn finish_gesture() {
   before = @before_gesture.take() else return
   if before == @piece { return }
   @history.record(before)
+  @saved.set(@piece)
 }
 
 pub fn cancel_gesture() {
@@ -80,10 +84,17 @@ fn adopt_proposal(burner: Burner) {
 
 pub fn undo_step() {
   finish_gesture()
-  @history.undo(edit @piece)
+  if @history.undo(edit @piece) { @saved.set(@piece) }
 }
 
 pub fn redo_step() {
   finish_gesture()
-  @history.redo(edit @piece)
+  if @history.redo(edit @piece) { @saved.set(@piece) }
+}
+
+// Another tab has changed the piece. The history is dropped, or Undo would erase that tab's work.
+fn take_saved() {
+  cancel_gesture()
+  @history.clear()
+  @piece = @saved.value
 }

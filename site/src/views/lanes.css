@@ -10,6 +10,10 @@ path { fill: none; vector-effect: non-scaling-stroke; stroke-linejoin: round; st
 .band { opacity: 0.13 }
 .fire { fill: url(#fire) }
 .fire-edge { stroke: var(--ember); stroke-width: 1.5px }
+.sketch, .proposed { stroke: var(--gas); stroke-width: 2px }
+.sketch { stroke-dasharray: 5 5 }
+.too-slow { fill: #ff4d4d44; stroke: var(--late); vector-effect: non-scaling-stroke }
+.out-of-kernels { fill: #aab4c433 }
 .temperature { stroke: var(--cream); stroke-width: 2px }
 
 .lane-name, .scale { position: absolute; font-size: 10.5px; line-height: 1; color: var(--muted-foreground) }

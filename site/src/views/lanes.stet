@@ -1,5 +1,6 @@
 // A pan's two lanes: the cloud of pops, and below it the flame that causes them.
 import ../rules/heat { degree }
+import ../rules/proposal { Standing, stretches }
 import ../state/studio { Track }
 import ./drawing_surface { DrawingSurface }
 import ./paths
@@ -18,6 +19,11 @@ pub view CloudLane(track: Track) {
           stroke={batch.corn.color}
           d={paths.pop_dots(track.forecast.fates, batch.corn)}
         />
+      }
+      <Marks track={track} standing={:too_slow}/>
+      <Marks track={track} standing={:out_of_kernels}/>
+      if track.pan.sketch is some(sketch) {
+        <path class="sketch" d={paths.curve_line(sketch, @steps)}/>
       }
     </DrawingSurface>
     <span class="lane-name">"Cloud"</span>
@@ -42,12 +48,29 @@ pub view FlameLane(track: Track) {
         />
       }
       <path class="fire" d={paths.curve_area(track.forecast.flame, @steps)}/>
-      <path class="fire-edge" d={paths.curve_line(track.forecast.flame, @steps)}/>
+      <Marks track={track} standing={:too_slow}/>
+      <path
+        class="fire-edge"
+        class.proposed={track.pan.sketch is not none}
+        d={paths.curve_line(track.forecast.flame, @steps)}
+      />
       <path class="temperature" d={paths.temperature_line(track.forecast.temperatures)}/>
     </DrawingSurface>
     <span class="lane-name">"Flame"</span>
     <Scale marks={["245 °C", "170 °C", "95 °C"]}/>
   </div>
+}
+
+// Shades the stretches where the pan doesn't follow its sketch.
+view Marks(track: Track, standing: Standing) {
+  for stretch in stretches(track.forecast.standings, standing) {
+    <rect
+      class={if standing == :too_slow { "too-slow" } else { "out-of-kernels" }}
+      x={stretch.from_ms}
+      width={stretch.to_ms - stretch.from_ms}
+      height="100"
+    />
+  }
 }
 
 // Labels for three quarters, a half and a quarter of a lane's height.

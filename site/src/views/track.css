@@ -2,14 +2,14 @@
   display: grid;
   grid-template-columns: var(--hob-width) minmax(0, 1fr);
   gap: 12px;
-  padding: 8px 12px 12px;
+  padding: 12px 12px 8px;
   background: var(--stove);
   border: 1px solid var(--seam);
   border-radius: 14px;
 }
 
 h2 { margin: 0; font-family: var(--font-heading); font-size: 18px; color: var(--cream) }
-.summary { margin: 2px 0 6px; font-size: 12.5px; color: var(--muted-foreground) }
+.summary { margin: 6px 0 0; font-size: 12.5px; color: var(--muted-foreground) }
 .score { padding: 0 var(--scale-width) 0 var(--name-width) }
 .lanes { position: relative }
 

@@ -1,6 +1,7 @@
 // One pan's row on the stove.
 import ../state/studio { Track }
 import ./lanes { CloudLane, FlameLane }
+import ./proposal_bar { ProposalBar }
 import ./words
 
 pub view TrackRow(track: Track) {
@@ -9,11 +10,12 @@ pub view TrackRow(track: Track) {
       <h2>{track.burner.title}</h2>
     </div>
     <div class="score">
-      <p class="summary">{words.cloud_summary(track.forecast, studio.piece.steps())}</p>
       <div class="lanes">
         <CloudLane track={track}/>
         <FlameLane track={track}/>
       </div>
+      <p class="summary">{words.cloud_summary(track.forecast, studio.piece.steps())}</p>
+      if track.pan.sketch is some(sketch) { <ProposalBar track={track} sketch={sketch}/> }
     </div>
   </section>
 }

@@ -2,6 +2,7 @@
 import ../rules/density { landmarks }
 import ../rules/forecast { Forecast }
 import ../rules/heat { degree, room_temperature }
+import ../rules/proposal { Stretch }
 import ../rules/timeline { StepCount }
 
 pub fn seconds(ms: Int) -> Text { "{ms / 1000}.{ms % 1000 / 100} s" }
@@ -22,5 +23,20 @@ fn why_silent(forecast: Forecast) -> Text {
   peak = forecast.temperatures.max() else room_temperature
   "No pops yet. The pan reaches {celsius(peak)}, and its first kernel needs {celsius(coolest + degree - 1)}."
 }
+
+pub fn too_slow_notice(late: [Stretch]) -> Text {
+  shown = min(late.size, 2)
+  spans = late[..shown].map(it => "from {seconds(it.from_ms)} to {seconds(it.to_ms)}").join(" and ")
+  rest = if late.size > shown {
+    ", and in {(late.size - shown).with_noun("more place", "more places")}"
+  } else {
+    ""
+  }
+
+  "Even at full flame, the pan can't heat fast enough {spans}{rest}."
+}
+
+expect too_slow_notice(List.filled_by(3, i => Stretch { from_ms: i * 2000, to_ms: i * 2000 + 500 }))
+  .ends_with("from 0.0 s to 0.5 s and from 2.0 s to 2.5 s, and in 1 more place.")
 
 expect seconds(12_090) == "12.0 s" and seconds(900) == "0.9 s"

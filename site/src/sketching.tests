@@ -1,0 +1,68 @@
+import test_tabs { css }
+import ./helpers { count_dots, draw_line, open_with, path_of, text_of }
+import ./rules/batch { Batch }
+import ./rules/curve { Curve }
+import ./rules/pan { Pan }
+
+with test_tabs
+
+// At full flame, this pan passes 150° at 1.63 s, in its seventh step.
+const even_pan = Pan {
+  metal: :copper,
+  flame: Curve { heights: [10] },
+  batches: [Batch { corn: :gold, count: 100, coolest: 150, hottest: 150 }],
+}
+
+test "a gentle sketch gets a flame that performs it" {
+  tab = open_with([Pan { metal: :copper, batches: [Batch { corn: :gold, count: 100 }] }])
+
+  // That's ten pops a second, for five seconds.
+  draw_line(tab, "Pan A cloud", 10.1, 14.9, 25.0)
+  expect text_of(tab, ".verdict") == "This proposed flame follows the dashed sketch."
+  expect count_dots(tab, ".pops") == 50
+  expect path_of(tab, ".sketch").contains("L9875 100.0L10125 75.0")
+  expect path_of(tab, ".density").contains("L12000 75.0")
+  expect tab.count(css(".too-slow, .out-of-kernels")) == 0
+}
+
+test "a sketch that comes too soon shows where the pan can't heat fast enough" {
+  tab = open_with([even_pan])
+  draw_line(tab, "Pan A cloud", 0.6, 2.9, 25.0)
+  expect text_of(tab, ".verdict")
+    == "Even at full flame, the pan can't heat fast enough from 0.5 s to 1.5 s."
+  for mark in [css(".cloud .too-slow"), css(".flame .too-slow")] {
+    expect tab.attribute(mark, "x") == "500" and tab.attribute(mark, "width") == "1000"
+  }
+}
+
+test "a sketch that asks for too many kernels says so, and can be shrunk" {
+  tab = open_with([even_pan])
+  draw_line(tab, "Pan A cloud", 10.1, 14.9, 50.0)
+  expect text_of(tab, ".verdict") == "The sketch asks for 200 pops, but the pan holds 100."
+  expect tab.attribute(css(".out-of-kernels"), "x") == "12500"
+  tab.click("Shrink to fit")
+  expect path_of(tab, ".sketch").contains("L10125 65.0")
+  expect tab.count(css(".out-of-kernels")) == 0
+}
+
+test "keeping a proposal keeps its flame, and discarding it brings back the old one" {
+  tab = open_with([even_pan])
+  drawn = path_of(tab, ".fire-edge")
+  draw_line(tab, "Pan A cloud", 10.1, 14.9, 25.0)
+  proposed = path_of(tab, ".fire-edge")
+  expect proposed != drawn
+  tab.click("Keep flame")
+  expect path_of(tab, ".fire-edge") == proposed and tab.count(css(".sketch")) == 0
+  tab.click("Undo")
+  tab.click("Discard sketch")
+  expect path_of(tab, ".fire-edge") == drawn
+}
+
+test "drawing on a proposed flame changes just that part of it" {
+  tab = open_with([even_pan])
+  draw_line(tab, "Pan A cloud", 10.1, 14.9, 25.0)
+  draw_line(tab, "Pan A flame", 18.1, 19.1, 20.0)
+  expect count_dots(tab, ".pops") == 100 and tab.count(css(".sketch")) == 0
+  tab.click("Undo")
+  expect tab.count(css(".sketch")) == 1
+}

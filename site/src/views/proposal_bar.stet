@@ -1,0 +1,48 @@
+// Says how well a proposed flame follows its sketch, and offers to keep it.
+import ../rules/curve { Curve }
+import ../rules/pan { PanEdit }
+import ../rules/proposal { stretches }
+import ../rules/swell { pops_asked_for, shrunk_to_fit }
+import ../state/studio { Track }
+import ./words
+
+pub view ProposalBar(track: Track, sketch: Curve) {
+  live steps = studio.piece.steps()
+  live late = stretches(track.forecast.standings, :too_slow)
+  live asked = pops_asked_for(sketch, @steps)
+  live poured = track.pan.poured()
+
+  fn change(pan_edit: PanEdit) { studio.edit_pan(track.burner, pan_edit) }
+
+  <div class="proposal">
+    <div class="verdict">
+      if not @late.is_empty() { <p class="late">{words.too_slow_notice(@late)}</p> }
+      if @asked > @poured {
+        <p class="short">
+          "The sketch asks for {@asked.with_noun("pop", "pops")}, but the pan holds {@poured.with_commas()}."
+        </p>
+      } else if @late.is_empty() {
+        <p>"This proposed flame follows the dashed sketch."</p>
+      }
+    </div>
+    if @asked > @poured > 0 {
+      <button class="small" on.click={change(:use_sketch(shrunk_to_fit(sketch, @steps, @poured)))}>
+        "Shrink to fit"
+      </button>
+    }
+    <button
+      class="small"
+      data-tip="Make it the pan's own flame, and drop the sketch"
+      on.click={change(:use_flame(track.forecast.flame))}
+    >
+      "Keep flame"
+    </button>
+    <button
+      class="small ghost"
+      data-tip="Go back to the flame from before the sketch"
+      on.click={change(:discard_sketch)}
+    >
+      "Discard sketch"
+    </button>
+  </div>
+}
