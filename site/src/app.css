@@ -27,8 +27,20 @@ h1 { display: flex; align-items: center; gap: 8px; margin: 0; font-size: 22px; c
 h1 img { width: 30px }
 .tools { display: flex; align-items: center; gap: 2px; margin-left: auto }
 .stove { display: grid; grid-template-columns: minmax(0, 1fr); gap: 8px }
+.add-pan { border: 1px dashed var(--seam); border-radius: 14px; min-height: 44px }
+
+aside {
+  position: sticky;
+  top: 56px;
+  max-height: calc(100dvh - 64px);
+  overflow-y: auto;
+  padding: 12px 14px 14px;
+  background: var(--stove);
+  border: 1px solid #b9822f;
+  border-radius: 14px;
+}
 
 @media (max-width: 1000px) {
   .kitchen { grid-template-columns: minmax(0, 1fr); row-gap: 10px; padding-inline: 8px }
-  .top { position: static }
+  .top, aside { position: static; max-height: none }
 }

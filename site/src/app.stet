@@ -1,7 +1,9 @@
+import icons { Icon }
 import widgets/tooltips
 import ./state/keys
 import ./state/studio
 import ./views/toolbar { HistoryButtons }
+import ./views/inspector { Inspector }
 import ./views/lanes { Gradients }
 import ./views/track { TrackRow }
 
@@ -13,7 +15,20 @@ view Page() {
     </header>
     <main class="stove">
       for track in studio.tracks { <TrackRow track={track}/> }
+      if studio.tracks.is_empty() {
+        <p class="empty">"The stove is bare. Add a pan to begin."</p>
+      }
+      if studio.piece.free_burner() is not none {
+        <button class="ghost add-pan" on.click={studio.add_pan()}>
+          <Icon name={icons.plus}/>"Add a pan"
+        </button>
+      }
     </main>
+    if studio.selected is some(burner) and studio.piece.pans.get(burner) is some(pan) {
+      <aside id="inspector" tabindex="-1" aria-label="Selected pan">
+        <Inspector key={burner} burner={burner} pan={pan}/>
+      </aside>
+    }
     <Gradients/>
     <tooltips.Tooltips/>
   </div>

@@ -3,7 +3,11 @@ import json { Json }
 
 // A MIDI note number, where 60 is middle C.
 pub type Pitch = Int where 0 <= it <= 127
-pub type Octave = Int where 2 <= it <= 6
+
+pub const min_octave = 2
+pub const max_octave = 6
+
+pub type Octave = Int where min_octave <= it <= max_octave
 
 pub table Root | label: Str {
   c            | "C"

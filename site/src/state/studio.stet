@@ -18,6 +18,7 @@ live saved = storage.slot("piece", Example.matinee.piece(), on.outside_change: t
 pub var piece = @saved.value
 var history = undo.History<Piece>.new(max_steps: 200)
 var stroke: Stroke? = none
+var chosen = Burner.a
 
 // The piece as it was before the stroke or the slide that's under way, which is one step to undo.
 var before_gesture: Piece? = none
@@ -25,6 +26,13 @@ var before_gesture: Piece? = none
 pub live tracks = Burner.all.filter_map(burner => {
   some(Track { burner, pan: try @piece.pans.get(burner), forecast: try @piece.forecast_on(burner) })
 })
+
+// The pan that the inspector shows. If the chosen one has gone, it's the first that's left.
+pub live selected: Burner? = if @piece.pans.has(@chosen) {
+  @chosen
+} else {
+  @tracks.first()?.burner
+}
 
 pub live can_undo = @history.can_undo()
 pub live can_redo = @history.can_redo()
@@ -51,11 +59,23 @@ pub fn cancel_gesture() {
 }
 
 // Makes an edit that's a step to undo by itself.
-pub fn edit_pan(burner: Burner, change: PanEdit) {
+fn apply_as_step(burner: Burner, change: BurnerEdit) {
   finish_gesture()
-  adjust_pan(burner, change)
+  apply(burner, change)
   finish_gesture()
 }
+
+pub fn edit_pan(burner: Burner, change: PanEdit) { apply_as_step(burner, :edit_pan(change)) }
+
+pub fn remove_pan(burner: Burner) { apply_as_step(burner, :remove_pan) }
+
+pub fn add_pan() {
+  burner = @piece.free_burner() else return
+  apply_as_step(burner, :add_pan)
+  select(burner)
+}
+
+pub fn select(burner: Burner) { @chosen = burner }
 
 // Nothing is drawn until the pointer moves, so a stray click does no harm.
 pub fn begin_stroke(new_stroke: Stroke) {

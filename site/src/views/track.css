@@ -8,7 +8,11 @@
   border-radius: 14px;
 }
 
-h2 { margin: 0; font-family: var(--font-heading); font-size: 18px; color: var(--cream) }
+.selected { border-color: #b9822f }
+header { display: flex; align-items: center }
+.chords { display: flex; flex-wrap: wrap; gap: 0 10px; margin: 0; padding: 0; list-style: none; font-size: 12px }
+.chords li { margin: 0 }
+h2 { margin: 0 auto 0 0; font-family: var(--font-heading); font-size: 18px; color: var(--cream) }
 .summary { margin: 6px 0 0; font-size: 12.5px; color: var(--muted-foreground) }
 .score { padding: 0 var(--scale-width) 0 var(--name-width) }
 .lanes { position: relative }

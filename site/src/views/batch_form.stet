@@ -1,0 +1,104 @@
+// The recipe for one batch.
+import icons { Icon }
+import widgets/range_slider { Range }
+import ../rules/batch { Batch, Contour, max_degrees, max_kernels, min_degrees }
+import ../rules/harmony { Chord, Root, Voice, max_octave, min_octave }
+import ../rules/pan { Burner }
+import ../state/studio
+
+pub view BatchForm(burner: Burner, batch: Batch) {
+  fn choose(changed: Batch) { studio.edit_pan(burner, :change_batch(changed)) }
+
+  // The cloud follows a slider as it moves, and the whole slide is one step to undo.
+  fn slide(changed: Batch) { studio.adjust_pan(burner, :change_batch(changed)) }
+
+  <div class="recipe" style.accent-color={batch.corn.color}>
+    <div class="measure">
+      "Kernels"<b>"{batch.count}"</b>
+      <input
+        type="range"
+        aria-label="Kernels"
+        min="1"
+        max={max_kernels}
+        value={batch.count}
+        on.input={slide(Batch { ..batch, count: value })}
+        on.change={studio.finish_gesture()}
+      />
+    </div>
+    <div class="measure">
+      "Popping temperatures"<b>"{batch.coolest}–{batch.hottest} °C"</b>
+      <SpanSlider
+        range={Range { low: batch.coolest, high: batch.hottest }}
+        limits={Range { low: min_degrees, high: max_degrees }}
+        noun="popping temperature"
+        on.slide={slide(Batch { ..batch, coolest: value.low, hottest: value.high })}
+      />
+    </div>
+    <label>
+      "Root"
+      <select value={batch.root} on.change={choose(Batch { ..batch, root: value })}>
+        for root in Root.all { <option value={root.name}>{root.label}</option> }
+      </select>
+    </label>
+    <label>
+      "Chord"
+      <select value={batch.chord} on.change={choose(Batch { ..batch, chord: value })}>
+        for chord in Chord.all { <option value={chord.name}>{chord.label}</option> }
+      </select>
+    </label>
+    <div class="measure">
+      "Octaves"<b>"{batch.low_octave}–{batch.high_octave}"</b>
+      <SpanSlider
+        range={Range { low: batch.low_octave, high: batch.high_octave }}
+        limits={Range { low: min_octave, high: max_octave }}
+        noun="octave"
+        on.slide={slide(Batch { ..batch, low_octave: value.low, high_octave: value.high })}
+      />
+    </div>
+    <label>
+      "Voice"
+      <select value={batch.voice} on.change={choose(Batch { ..batch, voice: value })}>
+        for voice in Voice.all { <option value={voice.name}>{voice.label}</option> }
+      </select>
+    </label>
+    <label>
+      "Pitch as it heats"
+      <select value={batch.contour} on.change={choose(Batch { ..batch, contour: value })}>
+        for contour in Contour.all { <option value={contour.name}>{contour.label}</option> }
+      </select>
+    </label>
+    <button
+      class="small"
+      data-tip="Pour different kernels by the same recipe"
+      on.click={choose(Batch { ..batch, seed: batch.seed +% 101 })}
+    >
+      <Icon name={icons.shuffle}/>"Shake"
+    </button>
+    <button class="small ghost" on.click={studio.edit_pan(burner, :tip_out(batch.corn))}>
+      "Tip out batch"
+    </button>
+  </div>
+}
+
+view SpanSlider(range: Range, limits: Range, noun: Str, on.slide: Range) {
+  // The slider needs a var of its own, which has to follow the batch through an Undo.
+  var thumbs = range
+
+  task follow {
+    restart on range
+
+    @thumbs = range
+  }
+
+  <range_slider.Slider
+    class="span"
+    aria-label="Range of {noun}s"
+    min={limits.low}
+    max={limits.high}
+    low_label="Lowest {noun}"
+    high_label="Highest {noun}"
+    value={edit @thumbs}
+    on.input={on.slide(@thumbs)}
+    on.change={studio.finish_gesture()}
+  />
+}
