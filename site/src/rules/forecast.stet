@@ -7,7 +7,7 @@ import ./proposal { Proposal, Standing, propose }
 import ./timeline { StepCount }
 
 // A kernel, and the millisecond at which it pops, if it does. No two on the stove share an `id`.
-pub data Fate { id: Int, kernel: Kernel, at: Int? }
+pub data Fate { id: Int, burner: Burner, kernel: Kernel, at: Int? }
 
 // `flame` is the one that heats the pan. There are no `standings` unless it was proposed.
 pub data Forecast {
@@ -35,6 +35,7 @@ pub fn forecast(burner: Burner, pan: Pan, steps: StepCount) -> Forecast {
   history = temperatures(pan.metal, flame, steps)
   fates = kernels.map(kernel => Fate {
     id: kernel_id(burner, kernel),
+    burner,
     kernel,
     at: time_to_reach(history, kernel.pops_at),
   })

@@ -1,0 +1,82 @@
+// Turns a pass into samples. It uses nothing of the browser's, so it can be tested like any rule.
+import ../rules/forecast { Fate }
+import ../rules/pan { Burner }
+import ../rules/pass { Pass }
+import ./pop { Pop }
+import ./room { Room }
+
+const max_ringing = 160
+
+// The kernels that pop, in order. A muted pan's kernels still pop, though nobody hears them.
+pub type Score { pops: List<Fate>, muted: List<Burner> }
+
+pub fn Score.new(fates: [Fate], muted: [Burner] = []) -> Score {
+  Score { pops: fates.filter(fate => fate.at is not none).sorted_by(pop_time), muted }
+}
+
+fn pop_time(fate: Fate) -> Int { fate.at else panic("a score has only kernels that pop") }
+
+fn Score.count_before(self, ms: Int) -> Int { @pops.partition_point(fate => pop_time(fate) < ms) }
+
+// `rate` is the number of frames in a second, and `frame` is how far into the piece it has played.
+pub type Synth {
+  rate: Int,
+  room: Room,
+  score: Score,
+  pass: Pass? = none,
+  frame: Int = 0,
+  ringing: List<Pop> = [],
+}
+
+pub fn Synth.new(rate: Int) -> Synth { Synth { rate, room: Room(F64(rate)), score: Score([]) } }
+
+// Changes the score without beginning a new pass.
+pub fn Synth.load(edit self, take score: Score) { @score = score }
+
+// Carries on from this pass, or stops if there's none. What's ringing is left to die away.
+pub fn Synth.cue(edit self, take pass: Pass?) {
+  @frame = (pass?.now else 0) * @rate / 1000
+  @pass = pass
+}
+
+// Writes the next block of samples, which alternate left and right.
+pub fn Synth.fill(edit self, edit block: [F32]) {
+  block.fill(0.0)
+  for edit pop in @ringing { pop.ring(edit block) }
+
+  start = @frame
+  for fate in @advance(block.size / 2) {
+    delay = max(pop_time(fate) * @rate / 1000 - start, 0)
+    @strike(fate, edit block[(2 * delay)..])
+  }
+
+  @ringing.retain(pop => not pop.is_over())
+  @room.echo(edit block)
+  for edit sample in block { sample = soft_clip(sample) }
+}
+
+// Moves the pass on, and returns the pops that are to be heard in those frames.
+fn Synth.advance(edit self, frames: Int) -> List<Fate> {
+  @frame += frames
+  to = (@frame * 1000).ceil_div(@rate)
+  edit pass = @pass else return []
+  due = @score.pops[@score.count_before(pass.now)..@score.count_before(to)]
+  pass.advance(due, to).filter(fate => not @score.muted.has(fate.burner))
+}
+
+fn Synth.strike(edit self, fate: Fate, edit block: [F32]) {
+  if @ringing.size >= max_ringing { @drop_faintest() }
+
+  // Each pop is softer in a crowd, so that a lone one is clear and a roar isn't deafening.
+  var pop = Pop(fate, 0.5 / (1.0 + F64(@ringing.size) / 6.0).pow(0.3), F64(@rate))
+  pop.ring(edit block)
+  @ringing.push(pop)
+}
+
+fn Synth.drop_faintest(edit self) {
+  @ringing.sort_with((a, b) => a.energy() > b.energy())
+  @ringing.truncate(max_ringing * 7 / 8)
+}
+
+// Leaves quiet samples as they are, and bends loud ones so that they stay between -1 and 1.
+fn soft_clip(sample: F32) -> F32 { sample / (1.0 + sample * sample).sqrt() }

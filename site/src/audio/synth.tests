@@ -1,0 +1,70 @@
+import ../rules/batch { Kernel }
+import ../rules/harmony { Pitch, Voice }
+
+const rate = 22_050
+
+fn note(id: Int, ms: Int, pitch: Pitch = 69, voice: Voice = :wood) -> Fate {
+  kernel = Kernel { corn: :gold, number: id, pops_at: 150_000, pitch, voice, heft: 1.0 }
+  Fate { id, burner: :a, kernel, at: ms }
+}
+
+fn playing(score: Score) -> Synth {
+  var synth = Synth(rate)
+  synth.load(score)
+  synth.cue(Pass([], 0))
+  synth
+}
+
+// The left channel, for about this many milliseconds.
+fn listen(edit synth: Synth, ms: Int) -> List<F32> {
+  var heard = List<F32>(), block = List.filled(256, F32(0.0))
+  while heard.size < ms * rate / 1000 {
+    synth.fill(edit block)
+    for frame in 0..128 { heard.push(block[2 * frame]) }
+  }
+
+  heard
+}
+
+fn first_sound(samples: [F32]) -> Int? { samples.find_where(sample => sample.abs() > 0.001) }
+
+test "a pop sounds when it was predicted to" (ms: u8) {
+  var synth = playing(Score([note(1, 900), note(0, ms)]))
+  frame = first_sound(listen(edit synth, 300)) else panic("it was silent")
+  expect (frame - Int(ms) * rate / 1000) is 0..=1
+}
+
+test "each voice rings at its kernel's pitch" {
+  voice = each(Voice.crackle, Voice.wood, Voice.pluck, Voice.glass)
+  var synth = playing(Score([note(0, 0, pitch: 81, voice: voice)]))
+
+  // The note is 880 Hz, which is 22 cycles in the 25 ms between the snap and the first echo.
+  ring = listen(edit synth, 50)[397..948]
+  var cycles = 0
+  for i in 1..ring.size {
+    if ring[i - 1] < 0.0 <= ring[i] { cycles += 1 }
+  }
+
+  expect cycles == 22
+}
+
+test "a kernel that an edit moves later isn't heard again until the next pass" {
+  var synth = playing(Score([note(0, 0)]))
+  _ = listen(edit synth, 2500)
+  synth.load(Score([note(0, 2700)]))
+  expect first_sound(listen(edit synth, 500)) is none
+  synth.cue(Pass([], 2600))
+  expect first_sound(listen(edit synth, 500)) == 2205
+}
+
+test "a muted pan is silent, and so is a stopped synth" {
+  var muted = playing(Score([note(0, 50)], muted: [:a])), stopped = playing(Score([note(0, 50)]))
+  stopped.cue(none)
+  expect first_sound(listen(edit muted, 200)) is none
+  expect first_sound(listen(edit stopped, 200)) is none
+}
+
+test "two thousand pops at once don't clip" {
+  var synth = playing(Score(List.filled_by(2000, id => note(id, 10))))
+  expect listen(edit synth, 100).all(sample => sample.abs() <= 1.0)
+}
