@@ -25,6 +25,7 @@
 
 h1 { display: flex; align-items: center; gap: 8px; margin: 0; font-size: 22px; color: var(--cream) }
 h1 img { width: 30px }
+.transport { display: flex; align-items: center; gap: 6px }
 .tools { display: flex; align-items: center; gap: 2px; margin-left: auto }
 .stove { display: grid; grid-template-columns: minmax(0, 1fr); gap: 8px }
 .add-pan { border: 1px dashed var(--seam); border-radius: 14px; min-height: 44px }

@@ -1,8 +1,10 @@
 import icons { Icon }
+import widgets/toasts
 import widgets/tooltips
 import ./state/keys
 import ./state/studio
-import ./views/toolbar { HistoryButtons }
+import ./views/toolbar { HistoryButtons, TransportButtons }
+import ./views/ruler { Ruler }
 import ./views/inspector { Inspector }
 import ./views/lanes { Gradients }
 import ./views/track { TrackRow }
@@ -11,9 +13,11 @@ view Page() {
   <div class="kitchen" on.keydown={keys.press(event)}>
     <header class="top">
       <h1><img src="/icon.svg" alt=""/>"Popcorn Cloud Composer"</h1>
+      <div class="transport"><TransportButtons/></div>
       <div class="tools"><HistoryButtons/></div>
     </header>
     <main class="stove">
+      <Ruler/>
       for track in studio.tracks { <TrackRow track={track}/> }
       if studio.tracks.is_empty() {
         <p class="empty">"The stove is bare. Add a pan to begin."</p>
@@ -31,5 +35,6 @@ view Page() {
     }
     <Gradients/>
     <tooltips.Tooltips/>
+    <toasts.ToastList/>
   </div>
 }

@@ -23,21 +23,34 @@ pub type Synth {
   rate: Int,
   room: Room,
   score: Score,
-  pass: Pass? = none,
+  pass: Pass,
+  is_playing: Bool = false,
   frame: Int = 0,
   ringing: List<Pop> = [],
 }
 
-pub fn Synth.new(rate: Int) -> Synth { Synth { rate, room: Room(F64(rate)), score: Score([]) } }
+pub fn Synth.new(rate: Int) -> Synth {
+  Synth { rate, room: Room(F64(rate)), score: Score([]), pass: Pass([], 0) }
+}
 
 // Changes the score without beginning a new pass.
 pub fn Synth.load(edit self, take score: Score) { @score = score }
 
-// Carries on from this pass, or stops if there's none. What's ringing is left to die away.
-pub fn Synth.cue(edit self, take pass: Pass?) {
-  @frame = (pass?.now else 0) * @rate / 1000
+pub fn Synth.begin(edit self, take pass: Pass) {
+  @frame = pass.now * @rate / 1000
   @pass = pass
 }
+
+// The pass lasts through a pause, so nothing pops twice if the synth had run ahead of the page.
+// If it had fallen behind, it catches up in silence.
+pub fn Synth.play_from(edit self, ms: Int) {
+  _ = @pass.advance(@score.pops, ms)
+  @frame = ms * @rate / 1000
+  @is_playing = true
+}
+
+// What's ringing is left to die away.
+pub fn Synth.pause(edit self) { @is_playing = false }
 
 // Writes the next block of samples, which alternate left and right.
 pub fn Synth.fill(edit self, edit block: [F32]) {
@@ -57,11 +70,11 @@ pub fn Synth.fill(edit self, edit block: [F32]) {
 
 // Moves the pass on, and returns the pops that are to be heard in those frames.
 fn Synth.advance(edit self, frames: Int) -> List<Fate> {
+  if not @is_playing { return [] }
   @frame += frames
-  to = (@frame * 1000).ceil_div(@rate)
-  edit pass = @pass else return []
-  due = @score.pops[@score.count_before(pass.now)..@score.count_before(to)]
-  pass.advance(due, to).filter(fate => not @score.muted.has(fate.burner))
+  to = max((@frame * 1000).ceil_div(@rate), @pass.now)
+  due = @score.pops[@score.count_before(@pass.now)..@score.count_before(to)]
+  @pass.advance(due, to).filter(fate => not @score.muted.has(fate.burner))
 }
 
 fn Synth.strike(edit self, fate: Fate, edit block: [F32]) {

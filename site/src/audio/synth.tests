@@ -11,7 +11,7 @@ fn note(id: Int, ms: Int, pitch: Pitch = 69, voice: Voice = :wood) -> Fate {
 fn playing(score: Score) -> Synth {
   var synth = Synth(rate)
   synth.load(score)
-  synth.cue(Pass([], 0))
+  synth.play_from(0)
   synth
 }
 
@@ -53,13 +53,22 @@ test "a kernel that an edit moves later isn't heard again until the next pass" {
   _ = listen(edit synth, 2500)
   synth.load(Score([note(0, 2700)]))
   expect first_sound(listen(edit synth, 500)) is none
-  synth.cue(Pass([], 2600))
+  synth.begin(Pass([], 2600))
   expect first_sound(listen(edit synth, 500)) == 2205
+}
+
+test "resuming from a little before the pause repeats nothing" {
+  var synth = playing(Score([note(0, 90)]))
+  _ = listen(edit synth, 100)
+  synth.pause()
+  _ = listen(edit synth, 2500)
+  synth.play_from(80)
+  expect first_sound(listen(edit synth, 100)) is none
 }
 
 test "a muted pan is silent, and so is a stopped synth" {
   var muted = playing(Score([note(0, 50)], muted: [:a])), stopped = playing(Score([note(0, 50)]))
-  stopped.cue(none)
+  stopped.pause()
   expect first_sound(listen(edit muted, 200)) is none
   expect first_sound(listen(edit stopped, 200)) is none
 }

@@ -5,7 +5,7 @@ import ../rules/curve { Point }
 import ../rules/examples { Example }
 import ../rules/forecast { Forecast }
 import ../rules/pan { Burner, Layer, Pan, PanEdit }
-import ../rules/piece { BurnerEdit, Piece }
+import ../rules/piece { BurnerEdit, Piece, Seconds }
 
 // A pan on the stove, with what will happen in it.
 pub data Track { key burner: Burner, pan: Pan, forecast: Forecast }
@@ -26,6 +26,9 @@ var before_gesture: Piece? = none
 pub live tracks = Burner.all.filter_map(burner => {
   some(Track { burner, pan: try @piece.pans.get(burner), forecast: try @piece.forecast_on(burner) })
 })
+
+pub live fates = @tracks.flat_map(track => track.forecast.fates)
+pub live muted = @tracks.filter(track => track.pan.is_muted).map(track => track.burner)
 
 // The pan that the inspector shows. If the chosen one has gone, it's the first that's left.
 pub live selected: Burner? = if @piece.pans.has(@chosen) {
@@ -74,6 +77,15 @@ pub fn add_pan() {
   apply_as_step(burner, :add_pan)
   select(burner)
 }
+
+pub fn replace_piece(take replacement: Piece) {
+  finish_gesture()
+  @before_gesture = replace(edit @piece, replacement)
+  finish_gesture()
+}
+
+// Whatever is drawn past the new end is kept, and comes back if the piece is lengthened again.
+pub fn set_length(seconds: Seconds) { replace_piece(Piece { ..@piece, seconds }) }
 
 pub fn select(burner: Burner) { @chosen = burner }
 

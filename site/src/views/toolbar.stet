@@ -1,6 +1,44 @@
 // The controls along the top of the page.
 import icons { Icon }
+import ../state/speaker
 import ../state/studio
+import ../state/transport
+import ./words
+
+const lengths = [10, 20, 30, 40, 60, 90]
+
+pub view TransportButtons() {
+  <button class="primary" style.min-width="6.2rem" on.click={speaker.play_or_pause()}>
+    if transport.is_playing {
+      <Icon name={icons.pause}/>"Pause"
+    } else {
+      <Icon name={icons.play}/>"Play"
+    }
+  </button>
+  <button
+    class="ghost icon"
+    aria-label="Back to the start"
+    data-tip="Back to the start"
+    on.click={transport.seek(0)}
+  >
+    <Icon name={icons.skip_back}/>
+  </button>
+  <button
+    class="ghost icon"
+    aria-label="Loop"
+    data-tip="Loop"
+    aria-pressed={transport.is_looping}
+    on.click={transport.toggle_looping()}
+  >
+    <Icon name={icons.repeat}/>
+  </button>
+  <span class="number" role="timer" style.min-width="4.2em" style.text-align="right">
+    "{words.seconds(transport.pass.now)} of"
+  </span>
+  <select aria-label="Length" value={studio.piece.seconds} on.change={studio.set_length(value)}>
+    for seconds in lengths { <option value="{seconds}">"{seconds} s"</option> }
+  </select>
+}
 
 pub view HistoryButtons() {
   <button

@@ -15,6 +15,8 @@ header { display: flex; align-items: center }
 h2 { margin: 0 auto 0 0; font-family: var(--font-heading); font-size: 18px; color: var(--cream) }
 .summary { margin: 6px 0 0; font-size: 12.5px; color: var(--muted-foreground) }
 .score { padding: 0 var(--scale-width) 0 var(--name-width) }
+.hob { display: flex; flex-direction: column }
+.silent { filter: grayscale(0.9) brightness(0.7) }
 .lanes { position: relative }
 
 @media (max-width: 640px) {

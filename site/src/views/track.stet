@@ -4,6 +4,8 @@ import ../rules/pan { Burner }
 import ../state/studio { Track }
 import ./lanes { CloudLane, FlameLane }
 import ./proposal_bar { ProposalBar }
+import ./hob { Hob }
+import ./ruler { Playhead }
 import ./words
 
 pub view TrackRow(track: Track) {
@@ -19,6 +21,15 @@ pub view TrackRow(track: Track) {
         <h2>{track.burner.title}</h2>
         <button
           class="small ghost icon"
+          aria-label="Mute {track.burner.title}"
+          data-tip="Mute"
+          aria-pressed={track.pan.is_muted}
+          on.click={studio.edit_pan(track.burner, :toggle_mute)}
+        >
+          <Icon name={if track.pan.is_muted { icons.volume_x } else { icons.volume_2 }}/>
+        </button>
+        <button
+          class="small ghost icon"
           aria-label="Set up {track.burner.title}"
           data-tip="Kernels and metal"
           on.click={set_up(track.burner)}
@@ -31,11 +42,13 @@ pub view TrackRow(track: Track) {
           <li style.color={batch.corn.color}>{batch.chord_name()}</li>
         }
       </ul>
+      <Hob track={track}/>
     </div>
     <div class="score">
-      <div class="lanes">
+      <div class="lanes" class.silent={track.pan.is_muted}>
         <CloudLane track={track}/>
         <FlameLane track={track}/>
+        <Playhead/>
       </div>
       <p class="summary">{words.cloud_summary(track.forecast, studio.piece.steps())}</p>
       if track.pan.sketch is some(sketch) { <ProposalBar track={track} sketch={sketch}/> }

@@ -1,0 +1,103 @@
+import test_tabs { BrowserTab, css, wait }
+import ./helpers { open_with, text_of }
+import ./rules/batch { Batch }
+import ./rules/curve { Curve, Percent }
+import ./rules/pan { Pan }
+
+with test_tabs
+
+// Copper reaches 150° at 1.6 s and 250° at 4.2 s. Iron would take 5.6 s and 14.4 s.
+const two_bursts = Pan {
+  metal: :copper,
+  flame: Curve { heights: List.filled(80, Percent(100)) },
+  batches: [
+    Batch { corn: :gold, count: 30, coolest: 150, hottest: 150 },
+    Batch { corn: :ruby, count: 12, coolest: 250, hottest: 250 },
+  ],
+}
+
+fn open_bursts() -> BrowserTab {
+  tab = open_with([two_bursts])
+  tab.set_frame_rate(5)
+  tab
+}
+
+fn counts(tab: BrowserTab) -> Text { text_of(tab, ".tally b") }
+
+test "kernels are counted as they pop, and a pause holds everything still" {
+  tab = open_bursts()
+  expect text_of(tab, ".tally") == "0 popped + 42 unpopped = 42 poured"
+  tab.click("Play")
+  wait(3s)
+  tab.click("Pause")
+  wait(5s)
+  expect counts(tab) == "30 | 12 | 42" and text_of(tab, "[role=timer]") == "3.0 s of"
+  tab.click("Play")
+  wait(2s)
+  expect counts(tab) == "42 | 0 | 42"
+}
+
+test "each loop begins with fresh kernels, even in a hidden tab" {
+  tab = open_bursts()
+  tab.click("Play")
+  tab.hide()
+  wait(42s)
+  tab.show()
+  wait(500ms)
+  expect counts(tab) == "30 | 12 | 42"
+}
+
+test "without the loop it stops at the end, and Play starts over" {
+  tab = open_bursts()
+  tab.click("Loop")
+  tab.click("Play")
+  wait(25s)
+  expect counts(tab) == "42 | 0 | 42" and text_of(tab, "[role=timer]") == "20.0 s of"
+  tab.click("Play")
+  expect counts(tab) == "0 | 42 | 42"
+}
+
+test "an edit while it plays can't unpop a kernel, even across a pause" {
+  tab = open_bursts()
+  tab.click("Play")
+  wait(3s)
+  tab.type("Metal", "Cast iron, slow to heat and cool")
+  wait(1s)
+  tab.click("Pause")
+  expect counts(tab) == "30 | 12 | 42"
+}
+
+test "the playhead can be moved, and a paused pan follows an edit" {
+  tab = open_bursts()
+  tab.type("Playhead", "5000")
+  expect counts(tab) == "42 | 0 | 42"
+  expect (tab.attribute(css(".lanes .playhead"), "style") else "").contains("25")
+  tab.type("Metal", "Cast iron, slow to heat and cool")
+  expect counts(tab) == "0 | 42 | 42"
+}
+
+test "the counts still add up when a popped batch is tipped out in the middle of a pass" {
+  tab = open_bursts()
+  tab.click("Play")
+  wait(3s)
+  tab.click("Tip out batch")
+  expect counts(tab) == "0 | 12 | 12"
+}
+
+test "shortening the piece from under the playhead ends the pass" {
+  tab = open_bursts()
+  tab.click("Loop")
+  tab.click("Play")
+  wait(15s)
+  tab.type("Length", "10 s")
+  wait(1s)
+  expect tab.is_visible("Play") and text_of(tab, "[role=timer]") == "10.0 s of"
+}
+
+test "Space plays and pauses, but still presses a button that has the focus" {
+  tab = open_bursts()
+  tab.press("space")
+  expect tab.is_visible("Pause")
+  tab.press_in("Mute Pan A", "space")
+  expect tab.is_visible("Pause") and tab.attribute("Mute Pan A", "aria-pressed") == "true"
+}

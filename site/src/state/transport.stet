@@ -1,0 +1,69 @@
+// Playing, pausing and looping. The page's clock keeps time, so a piece still runs where there's no
+// sound.
+import ../rules/pass { Pass }
+import ./studio
+
+pub var pass = Pass([], 0)
+pub var pass_number = 0
+pub var is_looping = true
+
+// While it plays, this is what the clock would have read at the very start of the pass.
+pub var origin: MonotonicTime? = none
+
+pub live is_playing = @origin is not none
+
+pub fn toggle_playing() {
+  if @is_playing {
+    catch_up()
+    @origin = none
+  } else {
+    if @pass.now >= studio.piece.length_ms() { seek(0) }
+    start_clock()
+  }
+}
+
+pub fn toggle_looping() { @is_looping = not @is_looping }
+
+// Begins a new pass from this point.
+pub fn seek(ms: Int) {
+  @pass = Pass(studio.fates, ms.clamp(0, studio.piece.length_ms()))
+  @pass_number += 1
+  if @is_playing { start_clock() }
+}
+
+fn start_clock() { @origin = Clock.monotonic() - Duration.from_ms(@pass.now) }
+
+fn catch_up() {
+  began = @origin else return
+  _ = @pass.advance(studio.fates, min((Clock.monotonic() - began).ms(), studio.piece.length_ms()))
+}
+
+task follow_clock {
+  run while @is_playing
+
+  loop {
+    _ = await Window.next_frame()
+    catch_up()
+  }
+}
+
+// A hidden tab has no frames, so it's a timer that ends the pass.
+task end_pass {
+  restart on @origin, studio.piece.seconds
+
+  began = @origin else return
+  await sleep(max(began + Duration.from_ms(studio.piece.length_ms()) - Clock.monotonic(), 0s))
+  catch_up()
+  if @is_looping { return seek(0) }
+  @origin = none
+
+  // The piece may have been shortened from under the playhead.
+  if @pass.now > studio.piece.length_ms() { seek(@pass.now) }
+}
+
+// An edit while it's paused begins a new pass at the playhead, so that the pans show its effect.
+task follow_edits {
+  restart on studio.piece
+
+  if not @is_playing { seek(@pass.now) }
+}
