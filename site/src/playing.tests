@@ -1,5 +1,5 @@
 import test_tabs { BrowserTab, css, wait }
-import ./helpers { open_with, text_of }
+import ./helpers { count_dots, open_with, text_of }
 import ./rules/batch { Batch }
 import ./rules/curve { Curve, Percent }
 import ./rules/pan { Pan }
@@ -100,4 +100,16 @@ test "Space plays and pauses, but still presses a button that has the focus" {
   expect tab.is_visible("Pause")
   tab.press_in("Mute Pan A", "space")
   expect tab.is_visible("Pause") and tab.attribute("Mute Pan A", "aria-pressed") == "true"
+}
+
+test "the picture of the pan shows its heat, and which kernels have popped" {
+  tab = open_bursts()
+  expect text_of(tab, ".reading") == "20 °C · flame 100%"
+
+  // After eight steps the gap is 300 × (11/12)⁸, which is 149.6.
+  tab.type("Playhead", "2000")
+  expect text_of(tab, ".reading") == "170 °C · flame 100%"
+  (gold, ruby) = ("[stroke='#ffcf56']", "[stroke='#ff7d8a']")
+  expect count_dots(tab, ".hulls{gold}") == 30 and count_dots(tab, ".raw{gold}") == 0
+  expect count_dots(tab, ".hulls{ruby}") == 0 and count_dots(tab, ".raw{ruby}") == 12
 }

@@ -10,3 +10,20 @@
 }
 
 .tally b { display: block; font-size: 15px; font-variant-numeric: tabular-nums; color: var(--cream) }
+
+svg { width: 100%; margin: auto 0 4px; overflow: visible; fill: none; stroke-linecap: round; pointer-events: none }
+.burner { fill: #4a403b }
+.tongue { fill: var(--ember) }
+.core { fill: var(--gas) }
+.inside { fill: #0006 }
+.wall { stroke-width: 4 }
+.metal-copper .wall { stroke: #d9895b; stroke-width: 3 }
+.metal-steel .wall { stroke: #aeb6bf }
+.metal-iron .wall { stroke: #66626a; stroke-width: 6 }
+.handle { stroke: #7a5640; stroke-width: 6 }
+.glow { stroke: #ff5a26; stroke-width: 4; filter: drop-shadow(0 0 4px #ff5a26) }
+.raw { stroke-width: 2.4 }
+.puff-shadows { stroke: #b89868; stroke-width: 4.6 }
+.puffs { stroke: var(--cream); stroke-width: 3.4 }
+.hulls { stroke-width: 2.2 }
+.reading { fill: var(--muted-foreground); font-size: 11px; text-anchor: middle }

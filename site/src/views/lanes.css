@@ -7,6 +7,7 @@ path { fill: none; vector-effect: non-scaling-stroke; stroke-linejoin: round; st
 .grid { stroke: #ffffff0d }
 .density { fill: #fff3d61f; stroke: #fff3d655 }
 .pops { stroke-width: 3.4px; opacity: 0.92 }
+.flash { stroke: white; stroke-width: 8px; opacity: 0.85 }
 .band { opacity: 0.13 }
 .fire { fill: url(#fire) }
 .fire-edge { stroke: var(--ember); stroke-width: 1.5px }

@@ -2,8 +2,11 @@
 import ../rules/heat { degree }
 import ../rules/proposal { Standing, stretches }
 import ../state/studio { Track }
+import ../state/transport
 import ./drawing_surface { DrawingSurface }
 import ./paths
+
+const flash_ms = 160
 
 pub view CloudLane(track: Track) {
   live steps = studio.piece.steps()
@@ -17,8 +20,15 @@ pub view CloudLane(track: Track) {
         <path
           class="pops"
           stroke={batch.corn.color}
-          d={paths.pop_dots(track.forecast.fates, batch.corn)}
+          d={paths.pop_dots(track.forecast.fates, batch.corn, 0, @end)}
         />
+        if transport.is_playing {
+          now = transport.pass.now
+          <path
+            class="flash"
+            d={paths.pop_dots(track.forecast.fates, batch.corn, now - flash_ms, now)}
+          />
+        }
       }
       <Marks track={track} standing={:too_slow}/>
       <Marks track={track} standing={:out_of_kernels}/>
