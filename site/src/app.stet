@@ -6,6 +6,7 @@ import ./state/studio
 import ./views/toolbar { HistoryButtons, TransportButtons }
 import ./views/ruler { Ruler }
 import ./views/inspector { Inspector }
+import ./views/library_menus { LibraryMenus }
 import ./views/lanes { Gradients }
 import ./views/track { TrackRow }
 
@@ -14,7 +15,7 @@ view Page() {
     <header class="top">
       <h1><img src="/icon.svg" alt=""/>"Popcorn Cloud Composer"</h1>
       <div class="transport"><TransportButtons/></div>
-      <div class="tools"><HistoryButtons/></div>
+      <div class="tools"><HistoryButtons/><LibraryMenus/></div>
     </header>
     <main class="stove">
       <Ruler/>

@@ -4,7 +4,7 @@ import ./forecast { Forecast, forecast }
 import ./pan { Burner, Pan, PanEdit }
 import ./timeline { StepCount, max_seconds, steps_per_second }
 
-pub type Seconds = Int where 10 <= it <= max_seconds
+pub type Seconds = Int where 10 <= it <= max_seconds and it % 10 == 0
 
 pub data Piece is Json { seconds: Seconds, pans: Map<Burner, Pan> }
 

@@ -1,11 +1,10 @@
 // The controls along the top of the page.
 import icons { Icon }
+import ../rules/timeline { max_seconds }
 import ../state/speaker
 import ../state/studio
 import ../state/transport
 import ./words
-
-const lengths = [10, 20, 30, 40, 60, 90]
 
 pub view TransportButtons() {
   <button class="primary" style.min-width="6.2rem" on.click={speaker.play_or_pause()}>
@@ -36,7 +35,7 @@ pub view TransportButtons() {
     "{words.seconds(transport.pass.now)} of"
   </span>
   <select aria-label="Length" value={studio.piece.seconds} on.change={studio.set_length(value)}>
-    for seconds in lengths { <option value="{seconds}">"{seconds} s"</option> }
+    for seconds in 10..=max_seconds by 10 { <option value="{seconds}">"{seconds} s"</option> }
   </select>
 }
 
