@@ -30,11 +30,9 @@ h1 img { width: 30px }
 .stove { display: grid; grid-template-columns: minmax(0, 1fr); gap: 8px }
 .add-pan { border: 1px dashed var(--seam); border-radius: 14px; min-height: 44px }
 
-aside {
-  position: sticky;
-  top: 56px;
-  max-height: calc(100dvh - 64px);
-  overflow-y: auto;
+aside { position: sticky; top: 52px; max-height: calc(100dvh - 56px); overflow-y: auto }
+
+#inspector {
   padding: 12px 14px 14px;
   background: var(--stove);
   border: 1px solid #b9822f;

@@ -5,6 +5,7 @@ import ./state/keys
 import ./state/studio
 import ./views/toolbar { HistoryButtons, TransportButtons }
 import ./views/ruler { Ruler }
+import ./views/guide { Invitation, Legend }
 import ./views/inspector { Inspector }
 import ./views/library_menus { LibraryMenus }
 import ./views/lanes { Gradients }
@@ -17,6 +18,7 @@ view Page() {
       <div class="transport"><TransportButtons/></div>
       <div class="tools"><HistoryButtons/><LibraryMenus/></div>
     </header>
+    <Invitation/>
     <main class="stove">
       <Ruler/>
       for track in studio.tracks { <TrackRow track={track}/> }
@@ -29,11 +31,14 @@ view Page() {
         </button>
       }
     </main>
-    if studio.selected is some(burner) and studio.piece.pans.get(burner) is some(pan) {
-      <aside id="inspector" tabindex="-1" aria-label="Selected pan">
-        <Inspector key={burner} burner={burner} pan={pan}/>
-      </aside>
-    }
+    <aside>
+      if studio.selected is some(burner) and studio.piece.pans.get(burner) is some(pan) {
+        <section id="inspector" tabindex="-1" aria-label="Selected pan">
+          <Inspector key={burner} burner={burner} pan={pan}/>
+        </section>
+      }
+      <Legend/>
+    </aside>
     <Gradients/>
     <tooltips.Tooltips/>
     <toasts.ToastList/>

@@ -11,6 +11,8 @@ pub data Curve is Json { heights: List<Percent> = [] }
 // A curve lies at zero wherever nothing has been drawn.
 pub fn Curve.at(self, step: Int) -> Percent { @heights.get(step) else 0 }
 
+pub fn Curve.is_blank(self) -> Bool { @heights.all(height => height == 0) }
+
 // Draws a straight line, so that a fast stroke leaves no gaps between the pointer's reports.
 pub fn Curve.draw(edit self, from: Point, to: Point) {
   (first, last) = (min(from.step, to.step), max(from.step, to.step))

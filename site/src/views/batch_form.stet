@@ -12,7 +12,7 @@ pub view BatchForm(burner: Burner, batch: Batch) {
   // The cloud follows a slider as it moves, and the whole slide is one step to undo.
   fn slide(changed: Batch) { studio.adjust_pan(burner, :change_batch(changed)) }
 
-  <div class="recipe" style.accent-color={batch.corn.color}>
+  <div class="recipe">
     <div class="measure">
       "Kernels"<b>"{batch.count}"</b>
       <input

@@ -35,3 +35,5 @@ path { fill: none; vector-effect: non-scaling-stroke; stroke-linejoin: round; st
   align-items: center;
   white-space: nowrap;
 }
+
+.prompt { position: absolute; inset: auto 0 22%; text-align: center; color: #cdbfb2; pointer-events: none }

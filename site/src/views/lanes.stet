@@ -36,6 +36,9 @@ pub view CloudLane(track: Track) {
         <path class="sketch" d={paths.curve_line(sketch, @steps)}/>
       }
     </DrawingSurface>
+    if track.pan.sketch is none and track.forecast.pop_times().is_empty() {
+      <span class="prompt">"Sketch a swell here"</span>
+    }
     <span class="lane-name">"Cloud"</span>
     <Scale marks={["90/s", "40/s", "10/s"]}/>
   </div>
@@ -66,6 +69,7 @@ pub view FlameLane(track: Track) {
       />
       <path class="temperature" d={paths.temperature_line(track.forecast.temperatures)}/>
     </DrawingSurface>
+    if track.forecast.flame.is_blank() { <span class="prompt">"Draw a flame here"</span> }
     <span class="lane-name">"Flame"</span>
     <Scale marks={["245 °C", "170 °C", "95 °C"]}/>
   </div>

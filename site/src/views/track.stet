@@ -1,6 +1,7 @@
 // One pan's row on the stove.
 import icons { Icon }
-import ../rules/pan { Burner }
+import ../rules/curve { Curve }
+import ../rules/pan { Burner, Pan }
 import ../state/studio { Track }
 import ./lanes { CloudLane, FlameLane }
 import ./proposal_bar { ProposalBar }
@@ -17,31 +18,7 @@ pub view TrackRow(track: Track) {
     on.pointerdown={studio.select(track.burner)}
   >
     <div class="hob">
-      <header>
-        <h2>{track.burner.title}</h2>
-        <button
-          class="small ghost icon"
-          aria-label="Mute {track.burner.title}"
-          data-tip="Mute"
-          aria-pressed={track.pan.is_muted}
-          on.click={studio.edit_pan(track.burner, :toggle_mute)}
-        >
-          <Icon name={if track.pan.is_muted { icons.volume_x } else { icons.volume_2 }}/>
-        </button>
-        <button
-          class="small ghost icon"
-          aria-label="Set up {track.burner.title}"
-          data-tip="Kernels and metal"
-          on.click={set_up(track.burner)}
-        >
-          <Icon name={icons.sliders_horizontal}/>
-        </button>
-      </header>
-      <ul class="chords">
-        for batch in track.pan.batches {
-          <li style.color={batch.corn.color}>{batch.chord_name()}</li>
-        }
-      </ul>
+      <PanHeading burner={track.burner} pan={track.pan}/>
       <Hob track={track}/>
     </div>
     <div class="score">
@@ -54,6 +31,42 @@ pub view TrackRow(track: Track) {
       if track.pan.sketch is some(sketch) { <ProposalBar track={track} sketch={sketch}/> }
     </div>
   </section>
+}
+
+view PanHeading(burner: Burner, pan: Pan) {
+  <header>
+    <h2>{burner.title}</h2>
+    <button
+      class="small ghost icon"
+      aria-label="Put out {burner.title}"
+      data-tip="Put out the flame, and start afresh"
+      on.click={studio.edit_pan(burner, :use_flame(Curve {}))}
+    >
+      <Icon name={icons.eraser}/>
+    </button>
+    <button
+      class="small ghost icon"
+      aria-label="Mute {burner.title}"
+      data-tip="Mute"
+      aria-pressed={pan.is_muted}
+      on.click={studio.edit_pan(burner, :toggle_mute)}
+    >
+      <Icon name={if pan.is_muted { icons.volume_x } else { icons.volume_2 }}/>
+    </button>
+    <button
+      class="small ghost icon"
+      aria-label="Set up {burner.title}"
+      data-tip="Kernels and metal"
+      on.click={set_up(burner)}
+    >
+      <Icon name={icons.sliders_horizontal}/>
+    </button>
+  </header>
+  <ul class="chords">
+    for batch in pan.batches {
+      <li style.color={batch.corn.color}>{batch.chord_name()}</li>
+    }
+  </ul>
 }
 
 fn set_up(burner: Burner) {
