@@ -30,6 +30,7 @@ test "a sketch that comes too soon shows where the pan can't heat fast enough" {
   draw_line(tab, "Pan A cloud", 0.6, 2.9, 25.0)
   expect text_of(tab, ".verdict")
     == "Even at full flame, the pan can't heat fast enough from 0.5 s to 1.5 s."
+      + " The kernels pop in bunches, ahead of the sketch. Widen their popping temperatures."
   for mark in [css(".cloud .too-slow"), css(".flame .too-slow")] {
     expect tab.attribute(mark, "x") == "500" and tab.attribute(mark, "width") == "1000"
   }
@@ -65,4 +66,12 @@ test "drawing on a proposed flame changes just that part of it" {
   expect count_dots(tab, ".pops") == 100 and tab.count(css(".sketch")) == 0
   tab.click("Undo")
   expect tab.count(css(".sketch")) == 1
+}
+
+test "kernels that all pop at once aren't said to follow a long sketch" {
+  tab = open_with([even_pan])
+  draw_line(tab, "Pan A cloud", 10.1, 14.9, 25.0)
+  expect text_of(tab, ".verdict").starts_with("The kernels pop in bunches")
+  tab.type("Highest popping temperature", "200")
+  expect text_of(tab, ".verdict") == "This proposed flame follows the dashed sketch."
 }

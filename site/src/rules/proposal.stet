@@ -8,8 +8,9 @@ import ./heat { Metal, Temperature, full_flame, room_temperature, warm }
 import ./swell { parts_per_pop, running_demand }
 import ./timeline { StepCount, step_ms }
 
-// How the pan stands against the sketch at the end of a step.
-pub type Standing = on_time | too_slow | out_of_kernels
+// How the pan stands against the sketch at the end of a step. It's `bunched` if so many kernels
+// share a temperature that even the least flame that would do has popped far more than were due.
+pub type Standing = on_time | too_slow | out_of_kernels | bunched
 
 pub data Proposal { flame: Curve, standings: List<Standing> }
 
@@ -36,7 +37,7 @@ pub fn propose(
 
   var levels = List<Percent>(), standings = List<Standing>()
   var now: Temperature = room_temperature, peak: Temperature = room_temperature
-  for parts in demand {
+  for step, parts in demand {
     due = parts / parts_per_pop
     goal = heat_to_pop(points, due)
     needed = if peak >= goal { 0 } else { lowest_flame_to_reach(metal, now, goal) }
@@ -46,16 +47,23 @@ pub fn propose(
     now = warm(metal, now, level)
     peak = max(peak, now)
     levels.push(level)
-    standings.push(standing(peak < goal, due > points.size and swell.at(levels.size - 1) > 0))
+    wants_more = due > points.size and swell.at(step) > 0
+    standings.push(standing(peak < goal, wants_more, is_far_ahead(points, peak, due)))
   }
 
   Proposal { flame: Curve { heights: levels }, standings }
 }
 
-table standing(is_behind: Bool, wants_more: Bool) -> Standing {
-  true  | _     => :too_slow
-  false | true  => :out_of_kernels
-  false | false => :on_time
+table standing(is_behind: Bool, wants_more: Bool, is_ahead: Bool) -> Standing {
+  true  | _     | _     => :too_slow
+  false | true  | _     => :out_of_kernels
+  false | false | true  => :bunched
+  false | false | false => :on_time
+}
+
+// A flame moves by whole percents, so a few early kernels are to be expected.
+fn is_far_ahead(points: [Temperature], peak: Temperature, due: Size) -> Bool {
+  points.partition_point(point => point <= peak) - due > max(5, points.size / 20)
 }
 
 // How hot the pan has to get to pop this many of the sorted kernels, or else all that there are.

@@ -21,6 +21,10 @@ pub view ProposalBar(track: Track, sketch: Curve) {
         <p class="short">
           "The sketch asks for {@asked.with_noun("pop", "pops")}, but the pan holds {@poured.with_commas()}."
         </p>
+      } else if track.forecast.standings.has(:bunched) {
+        <p class="short">
+          "The kernels pop in bunches, ahead of the sketch. Widen their popping temperatures."
+        </p>
       } else if @late.is_empty() {
         <p>"This proposed flame follows the dashed sketch."</p>
       }
