@@ -10,6 +10,9 @@
   padding: 0 16px 24px;
 }
 
+/* A stroke can shorten the words under a lane. With no slack, that would scroll the page. */
+.drawing { padding-bottom: 200px }
+
 .top {
   grid-column: 1 / -1;
   position: sticky;

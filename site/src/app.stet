@@ -12,7 +12,7 @@ import ./views/lanes { Gradients }
 import ./views/track { TrackRow }
 
 view Page() {
-  <div class="kitchen" on.keydown={keys.press(event)}>
+  <div class="kitchen" class.drawing={studio.is_drawing} on.keydown={keys.press(event)}>
     <header class="top">
       <h1><img src="/icon.svg" alt=""/>"Popcorn Cloud Composer"</h1>
       <div class="transport"><TransportButtons/></div>

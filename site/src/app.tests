@@ -1,4 +1,4 @@
-import test_tabs { css, open_tab }
+import test_tabs { css, open_tab, wait }
 import ./helpers { count_dots, text_of }
 
 with test_tabs
@@ -28,10 +28,13 @@ test "the keys are listed, and do what the list says" {
   expect tab.value("Playhead") == "0" and tab.attribute("Loop", "aria-pressed") == "false"
 }
 
-test "the page fits a phone" {
+test "the page fits a phone, where a pan's button scrolls to its kernels" {
   tab = open_tab("/")
   tab.resize(360, 740)
   expect not tab.overflows_horizontally(css("html"))
+  tab.click("Set up Pan A")
+  wait(1s)
+  expect tab.bounding_box("Kernels").y < 740.0
 }
 
 test "random use doesn't break it" {

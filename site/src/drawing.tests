@@ -1,4 +1,4 @@
-import test_tabs { BrowserTab, open_tab }
+import test_tabs { BrowserTab, css, open_tab, wait }
 import ./helpers { begin_line, draw_line, path_of }
 
 with test_tabs
@@ -90,4 +90,14 @@ test "two tabs share the piece, and one can't undo over the other's work" {
   expect flame(second).starts_with("M125 50.0")
   expect path_of(first, "#pan-c .fire-edge").starts_with("M125 50.0")
   expect first.is_disabled("Undo")
+}
+
+test "a lane stays under the pointer when a stroke removes the words below it" {
+  tab = open_tab("/")
+  tab.scroll_by(css("#pan-a"), 0.0, 2000.0)
+  wait(500ms)
+  before = tab.bounding_box("Pan B flame")
+  begin_line(tab, "Pan B flame", 1.0, 9.0, 50.0)
+  wait(100ms)
+  expect tab.bounding_box("Pan B flame") == before
 }

@@ -37,6 +37,7 @@ pub live selected: Burner? = if @piece.pans.has(@chosen) {
   @tracks.first()?.burner
 }
 
+pub live is_drawing = @stroke is not none
 pub live can_undo = @history.can_undo()
 pub live can_redo = @history.can_redo()
 
@@ -106,6 +107,10 @@ pub fn extend_stroke(pointer: Int, to: Point) {
 
 pub fn end_stroke(pointer: Int) {
   if @stroke?.pointer == pointer { finish_gesture() }
+}
+
+pub fn cancel_stroke(pointer: Int) {
+  if @stroke?.pointer == pointer { cancel_gesture() }
 }
 
 // Drawing on a proposed flame makes it the pan's own, so that what's changed is what was shown.

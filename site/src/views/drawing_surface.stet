@@ -39,7 +39,7 @@ pub view DrawingSurface(burner: Burner, layer: Layer, label: Str, children: view
     on.pointerdown={press(event)}
     on.pointermove={studio.extend_stroke(event.id, point_under(event))}
     on.pointerup={studio.end_stroke(event.id)}
-    on.pointercancel={studio.cancel_gesture()}
+    on.pointercancel={studio.cancel_stroke(event.id)}
     on.keydown={move_pen(event)}
     on.blur={@pen = none}
   >

@@ -27,3 +27,8 @@ svg { width: 100%; margin: auto 0 4px; overflow: visible; fill: none; stroke-lin
 .puffs { stroke: var(--cream); stroke-width: 3.4 }
 .hulls { stroke-width: 2.2 }
 .reading { fill: var(--muted-foreground); font-size: 11px; text-anchor: middle }
+
+@media (max-width: 640px) {
+  svg { grid-area: 1 / 2 / 4; margin: -10px 0 0 }
+  .reading { font-size: 13px }
+}

@@ -20,5 +20,6 @@ h2 { margin: 0 auto 0 0; font-family: var(--font-heading); font-size: 18px; colo
 .lanes { position: relative }
 
 @media (max-width: 640px) {
-  .track { grid-template-columns: minmax(0, 1fr); gap: 4px }
+  .track { grid-template-columns: minmax(0, 1fr); gap: 8px }
+  .hob { display: grid; grid-template: auto 1fr auto / minmax(0, 1fr) 140px; column-gap: 12px }
 }
