@@ -81,7 +81,7 @@ fn Synth.strike(edit self, fate: Fate, edit block: [F32]) {
   if @ringing.size >= max_ringing { @drop_faintest() }
 
   // Each pop is softer in a crowd, so that a lone one is clear and a roar isn't deafening.
-  var pop = Pop(fate, 0.5 / (1.0 + F64(@ringing.size) / 6.0).pow(0.3), F64(@rate))
+  var pop = Pop(fate, 0.34 / (1.0 + F64(@ringing.size) / 60.0).sqrt(), F64(@rate))
   pop.ring(edit block)
   @ringing.push(pop)
 }
