@@ -1,5 +1,8 @@
 import test_tabs { css, open_tab, wait }
-import ./helpers { count_dots, text_of }
+import ./helpers { count_dots, open_with, path_of, text_of }
+import ./rules/batch { Batch }
+import ./rules/curve { Curve, Percent }
+import ./rules/pan { Pan }
 
 with test_tabs
 
@@ -8,6 +11,24 @@ test "the page opens on a piece with three pans, and a dot for each pop" {
   expect text_of(tab, ".track h2") == "Pan A | Pan B | Pan C"
   expect text_of(tab, "#pan-c .summary").ends_with("all pop")
   expect count_dots(tab, "#pan-c .pops") == 110
+}
+
+fn dot_depth(path: Str) -> F64 {
+  path.cut(' ').1?.strip_suffix("h1")?.to_float() else panic("{path} isn't one dot")
+}
+
+test "the lanes show the pan's heat, and each pop at its time and its pitch" {
+  low = Batch { corn: :gold, count: 1, coolest: 150, hottest: 150, low_octave: 2, high_octave: 2 }
+  high = Batch { ..low, corn: :ruby, low_octave: 6, high_octave: 6 }
+  flame = Curve { heights: List.filled(7, Percent(100)) }
+  tab = open_with([Pan { metal: :copper, flame, batches: [low, high] }])
+
+  // The pan closes a twelfth of its gap in each step, and passes 150° at 1,634 ms.
+  expect path_of(tab, ".temperature").starts_with("M0 100.0L250 91.7L500 84.0")
+  low_dot = path_of(tab, ".pops[stroke='{low.corn.color}']")
+  high_dot = path_of(tab, ".pops[stroke='{high.corn.color}']")
+  expect low_dot.starts_with("M1634 ") and high_dot.starts_with("M1634 ")
+  expect dot_depth(low_dot) > 80.0 and dot_depth(high_dot) < 20.0
 }
 
 test "putting out a flame clears its sketch too, and the lanes say what to do" {

@@ -101,3 +101,15 @@ test "a lane stays under the pointer when a stroke removes the words below it" {
   wait(100ms)
   expect tab.bounding_box("Pan B flame") == before
 }
+
+test "a second finger doesn't pull the first one's stroke about" {
+  tab = open_tab("/")
+  tab.finger_down("Pan A flame", 2000.0, 10.0)
+  tab.finger_move("Pan A flame", 9000.0, 10.0)
+  drawn = flame(tab)
+  tab.finger_down("Pan A flame", 20_000.0, 80.0, finger: 2)
+  tab.finger_move("Pan A flame", 25_000.0, 80.0, finger: 2)
+  tab.finger_up(finger: 2)
+  tab.finger_up()
+  expect flame(tab) == drawn
+}

@@ -1,5 +1,7 @@
 import test_tabs { becomes_true, css, open_tab, wait }
 import ./helpers { open_with, text_of }
+import ./rules/batch { Batch }
+import ./rules/curve { Curve, Percent }
 import ./rules/pan { Pan }
 
 with test_tabs
@@ -39,11 +41,16 @@ test "a file that isn't a piece, or whose flame is out of range, changes nothing
   expect tab.count(css(".track")) == 3 and tab.is_disabled("Undo")
 }
 
-test "the sound can be saved" {
-  tab = open_with([Pan {}])
+test "the sound can be saved, without the pans that are muted" {
+  is_muted = each(false, true)
+  flame = Curve { heights: List.filled(40, Percent(100)) }
+  tab = open_with([Pan { flame, batches: [Batch { corn: :gold, count: 3 }] }])
+  if is_muted { tab.click("Mute Pan A") }
   tab.type("Length", "10 s")
   tab.click("Save")
   tab.click("The sound, as a WAV file")
   expect becomes_true(10s, () => tab.downloads().size == 1)
-  expect tab.downloads()[0].body.size == 44 + 12 * 44_100 * 4
+  wav = tab.downloads()[0].body
+  expect wav.size == 44 + 12 * 44_100 * 4
+  expect wav[44..].all(byte => byte == 0) == is_muted
 }

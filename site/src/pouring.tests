@@ -90,3 +90,15 @@ test "pans can be added until the stove is full, and removed until it's bare" {
   tab.click("Undo")
   expect text_of(tab, ".track h2") == "Pan D"
 }
+
+test "the cloud follows a slider as it's dragged, and the whole drag is one step to undo" {
+  tab = open_with([hot_pan])
+  tab.point_at("Kernels", 100.0, 10.0)
+  tab.pointer_down()
+  tab.point_at("Kernels", 150.0, 10.0)
+  tab.point_at("Kernels", 280.0, 10.0)
+  expect count_dots(tab, ".pops") == 500
+  tab.pointer_up()
+  tab.click("Undo")
+  expect count_dots(tab, ".pops") == 100
+}
