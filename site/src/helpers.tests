@@ -14,6 +14,9 @@ pub fn open_with(pans: [Pan]) -> BrowserTab {
 
 pub fn text_of(tab: BrowserTab, selector: Str) -> Text { tab.texts(css(selector)).join(" | ") }
 
+// The numbers popped, unpopped and poured, for each pan in turn.
+pub fn counts(tab: BrowserTab) -> Text { text_of(tab, ".tally b") }
+
 pub fn path_of(tab: BrowserTab, selector: Str) -> Text {
   tab.attribute(css(selector), "d") else panic("{selector} isn't a path")
 }

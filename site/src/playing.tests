@@ -1,5 +1,5 @@
 import test_tabs { BrowserTab, css, wait }
-import ./helpers { count_dots, open_with, text_of }
+import ./helpers { count_dots, counts, open_with, text_of }
 import ./rules/batch { Batch }
 import ./rules/curve { Curve, Percent }
 import ./rules/pan { Pan }
@@ -21,8 +21,6 @@ fn open_bursts() -> BrowserTab {
   tab.set_frame_rate(5)
   tab
 }
-
-fn counts(tab: BrowserTab) -> Text { text_of(tab, ".tally b") }
 
 test "kernels are counted as they pop, and a pause holds everything still" {
   tab = open_bursts()

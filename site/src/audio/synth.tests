@@ -1,5 +1,9 @@
-import ../rules/batch { Kernel }
+import ../rules/batch { Batch, Kernel }
+import ../rules/curve { Curve, Point }
+import ../rules/examples { stove }
 import ../rules/harmony { Pitch, Voice }
+import ../rules/pan { Pan }
+import ../rules/piece { BurnerEdit, Piece }
 
 const rate = 22_050
 
@@ -76,4 +80,41 @@ test "a muted pan is silent, and so is a stopped synth" {
 test "two thousand pops at once don't clip" {
   var synth = playing(Score(List.filled_by(2000, id => note(id, 10))))
   expect listen(edit synth, 100).all(sample => sample.abs() <= 1.0)
+}
+
+fn full_flame(from_second: Int, to_second: Int) -> Curve {
+  Curve.through([4 * from_second, 4 * to_second - 1].map(step => Point { step, height: 100 }))
+}
+
+// All 300 kernels pop between 1.6 s and 3.2 s.
+const short_piece =
+  stove(20, [Pan { metal: :copper, flame: full_flame(0, 4), batches: [Batch { corn: :gold }] }])
+
+fn score_after(take piece: Piece, changes: [BurnerEdit]) -> Score {
+  for change in changes { piece.apply(:a, change) }
+  Score(piece.forecast_on(:a)?.fates else [])
+}
+
+test "a pan that's added in place of a popped one is heard in the same pass" {
+  var synth = playing(score_after(short_piece, []))
+  _ = listen(edit synth, 6000)
+  synth.load(score_after(short_piece, [
+    :remove_pan,
+    :add_pan,
+    :edit_pan(:use_flame(full_flame(10, 20))),
+  ]))
+  expect first_sound(listen(edit synth, 7300)) is none
+  expect first_sound(listen(edit synth, 100)) is not none
+}
+
+test "popped kernels that come back after another batch aren't heard again" {
+  var synth = playing(score_after(short_piece, []))
+  expect first_sound(listen(edit synth, 6000)) is not none
+  synth.load(score_after(short_piece, [
+    :edit_pan(:tip_out(:gold)),
+    :edit_pan(:pour(Pan {}.next_batch(:a))),
+  ]))
+  _ = listen(edit synth, 1000)
+  synth.load(score_after(short_piece, [:edit_pan(:use_flame(full_flame(10, 20)))]))
+  expect first_sound(listen(edit synth, 13_000)) is none
 }
