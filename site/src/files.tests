@@ -1,8 +1,10 @@
+import json
 import test_tabs { becomes_true, css, open_tab, wait }
-import ./helpers { open_with, text_of }
+import ./helpers { open_with, path_of, text_of }
 import ./rules/batch { Batch }
 import ./rules/curve { Curve, Percent }
 import ./rules/pan { Pan }
+import ./rules/piece { Piece }
 
 with test_tabs
 
@@ -53,4 +55,38 @@ test "the sound can be saved, without the pans that are muted" {
   wav = tab.downloads()[0].body
   expect wav.size == 44 + 12 * 44_100 * 4
   expect wav[44..].all(byte => byte == 0) == is_muted
+}
+
+const piece_without_scoops = `{"seconds":10,"pans":[["b",{"metal":"copper","batches":[`
+  + `{"corn":"ruby","count":4,"root":"c","chord":"pentatonic","low_octave":4,"high_octave":5,`
+  + `"coolest":150,"hottest":220,"voice":"wood","contour":"scattered","seed":7}],`
+  + `"flame":{"heights":[100,100,100,100,100,100,100,100,100,100,100,100]},"is_muted":false}]]}`
+
+test "a piece that was saved without scoops opens with the same notes at the same times" {
+  fates = json.decode<Piece>(piece_without_scoops).forecast_on(:b)?.fates else []
+  expect fates.filter_map(fate => fate.at) == [1955, 2175, 2324, 2674]
+  expect fates.map(fate => fate.kernel.pitch) == [62, 64, 74, 74]
+
+  kept = open_tab("/")
+  kept.store(:local, "piece", piece_without_scoops)
+  kept.reload()
+  expect text_of(kept, ".summary").starts_with("First pop 1.9 s")
+
+  opened = open_tab("/", browser: "friend")
+  opened.add_file("old.json", "application/json", piece_without_scoops.bytes)
+  opened.type("Open", "old.json")
+  wait(100ms)
+  expect path_of(opened, ".pops") == path_of(kept, ".pops")
+}
+
+test "opening the piece that's already open leaves nothing more to undo" {
+  tab = open_tab("/")
+  for _ in 0..2 {
+    tab.click("Examples")
+    tab.click("One cold pan")
+  }
+
+  expect tab.is_visible("“One cold pan” is already open.")
+  tab.click("Undo")
+  expect tab.count(css(".track")) == 3
 }

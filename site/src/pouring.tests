@@ -33,6 +33,7 @@ test "the prediction follows the number of kernels and the metal" {
 test "each control sets its own part of the batch that's showing" {
   tab = open_with([hot_pan])
   tab.click("Pour a batch")
+  poured = saved_batches(tab)?.last() else panic("the batch wasn't saved")
   tab.type("Kernels", "77")
   tab.type("Lowest popping temperature", "130")
   tab.type("Highest popping temperature", "240")
@@ -55,6 +56,7 @@ test "each control sets its own part of the batch that's showing" {
     voice: :glass,
     contour: :rising,
     seed: 102,
+    scoop: poured.scoop,
   }
 
   expect saved_batches(tab) == hot_pan.batches + [expected]

@@ -1,4 +1,4 @@
-import ../rules/batch { Batch, Kernel }
+import ../rules/batch { Batch, Kernel, Scoop }
 import ../rules/curve { Curve, Point }
 import ../rules/examples { stove }
 import ../rules/harmony { Pitch, Voice }
@@ -8,7 +8,7 @@ import ../rules/piece { BurnerEdit, Piece }
 const rate = 22_050
 
 fn note(id: Int, ms: Int, pitch: Pitch = 69, voice: Voice = :wood) -> Fate {
-  kernel = Kernel { corn: :gold, number: id, pops_at: 150_000, pitch, voice, heft: 1.0 }
+  kernel = Kernel { corn: :gold, scoop: 0, number: id, pops_at: 150_000, pitch, voice, heft: 1.0 }
   Fate { id, burner: :a, kernel, at: ms }
 }
 
@@ -100,7 +100,7 @@ test "a pan that's added in place of a popped one is heard in the same pass" {
   _ = listen(edit synth, 6000)
   synth.load(score_after(short_piece, [
     :remove_pan,
-    :add_pan,
+    :add_pan(1),
     :edit_pan(:use_flame(full_flame(10, 20))),
   ]))
   expect first_sound(listen(edit synth, 7300)) is none
@@ -112,9 +112,15 @@ test "popped kernels that come back after another batch aren't heard again" {
   expect first_sound(listen(edit synth, 6000)) is not none
   synth.load(score_after(short_piece, [
     :edit_pan(:tip_out(:gold)),
-    :edit_pan(:pour(Pan {}.next_batch(:a))),
+    :edit_pan(:pour(Pan {}.next_batch(:a, 1))),
   ]))
   _ = listen(edit synth, 1000)
   synth.load(score_after(short_piece, [:edit_pan(:use_flame(full_flame(10, 20)))]))
   expect first_sound(listen(edit synth, 13_000)) is none
+}
+
+test "a piece sounds the same whichever scoop it's poured from" {
+  var first = playing(score_after(short_piece, []))
+  var second = playing(score_after(short_piece.poured_from(each(1, Scoop.max_value())), []))
+  expect listen(edit first, 2200) == listen(edit second, 2200)
 }

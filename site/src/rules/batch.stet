@@ -1,4 +1,4 @@
-// A batch is a recipe for a scoop of kernels. The same recipe always pours the same kernels.
+// A batch is a recipe for a scoop of kernels. The same recipe always gives the same notes.
 import json { Json }
 import ./chance { chance }
 import ./harmony { Chord, Octave, Pitch, Root, Voice, chord_tones }
@@ -11,6 +11,10 @@ pub const max_degrees = 260
 pub type KernelCount = Int where 1 <= it <= max_kernels
 pub type Degrees = Int where min_degrees <= it <= max_degrees
 pub type PoppingPoint = Int where min_degrees * degree <= it <= max_degrees * degree
+
+// Tells one pouring from another, even of the same recipe into the same place. A batch has scoop 0
+// if it's in the opening piece, or was saved without one.
+pub type Scoop = u32
 
 // A variety of corn names a batch within its pan, and gives it a color.
 pub table Corn | label: Str | color: Literal {
@@ -44,11 +48,13 @@ pub data Batch is Json {
   voice: Voice = :wood,
   contour: Contour = :scattered,
   seed: u16 = 0,
+  scoop: Scoop = 0,
 } where low_octave <= high_octave and coolest <= hottest
 
 // `number` counts from 0 within the batch. `heft`, from 0 to 1, is how loudly the kernel pops.
 pub data Kernel {
   corn: Corn,
+  scoop: Scoop,
   number: Int,
   pops_at: PoppingPoint,
   pitch: Pitch,
@@ -58,8 +64,13 @@ pub data Kernel {
 
 pub fn Batch.chord_name(self) -> Text { "{@root.label} {@chord.label}" }
 
+pub spec fn Batch.includes(self, kernel: Kernel) -> Bool {
+  kernel.corn == @corn and kernel.scoop == @scoop and 0 <= kernel.number < @count
+}
+
 pub fn Batch.kernels(self) -> List<Kernel> {
   claim result.size == @count
+  claim every i in 0..result.size { @includes(result[i]) and result[i].number == i }
   claim every kernel in result { @coolest * degree <= kernel.pops_at <= @hottest * degree }
 
   tones = chord_tones(@root, @chord, @low_octave, @high_octave)
@@ -69,6 +80,7 @@ pub fn Batch.kernels(self) -> List<Kernel> {
     rank = (F64(number) + chance(@seed, 3 * number)) / F64(@count)
     kernels.push(Kernel {
       corn: @corn,
+      scoop: @scoop,
       number,
       pops_at: @popping_point(rank),
       pitch: pick_tone(tones, @contour, rank, chance(@seed, 3 * number + 1)),

@@ -17,7 +17,7 @@ pub fn Example.piece(self) -> Piece {
     :matinee => matinee()
     :tin_roof => tin_roof()
     :cadence => cadence()
-    :blank => stove(30, [fresh_pan(:a)])
+    :blank => stove(30, [fresh_pan(:a, 0)])
   }
 }
 

@@ -6,7 +6,10 @@ import ./pan { Burner, Pan }
 import ./proposal { Proposal, Standing, propose }
 import ./timeline { StepCount }
 
-// A kernel, and the millisecond at which it pops, if it does. No two on the stove share an `id`.
+const places_on_stove = Burner.all.size * Corn.all.size * max_kernels
+
+// A kernel, and the millisecond at which it pops, if it does. It shares its `id` with no other on
+// the stove, nor with any that had its place before.
 pub data Fate { id: Int, burner: Burner, kernel: Kernel, at: Int? }
 
 // `flame` is the one that heats the pan. There are no `standings` unless it was proposed.
@@ -20,6 +23,11 @@ pub data Forecast {
 pub fn forecast(burner: Burner, pan: Pan, steps: StepCount) -> Forecast {
   // There's one fate for each kernel that was poured, and a fate has room for only one pop.
   claim result.fates.size == pan.poured()
+
+  // Each id is that of a kernel in one of the pan's batches.
+  claim every fate in result.fates {
+    fate.id == kernel_id(burner, fate.kernel) and pan.batches.any(it => it.includes(fate.kernel))
+  }
 
   // A kernel stays unpopped only if the pan never gets hot enough for it.
   claim every fate in result.fates {
@@ -45,6 +53,7 @@ pub fn forecast(burner: Burner, pan: Pan, steps: StepCount) -> Forecast {
 
 fn kernels_in(pan: Pan) -> List<Kernel> {
   claim result.size == pan.poured()
+  claim every kernel in result { pan.batches.any(it => it.includes(kernel)) }
 
   var kernels = List<Kernel>()
   for batch in pan.batches { kernels.append(batch.kernels()) }
@@ -52,8 +61,27 @@ fn kernels_in(pan: Pan) -> List<Kernel> {
 }
 
 fn kernel_id(burner: Burner, kernel: Kernel) -> Int {
+  Int(kernel.scoop) * places_on_stove + place_on_stove(burner, kernel)
+}
+
+pub proof fn only_the_same_kernel_has_the_same_id(
+  here: Burner,
+  a: Kernel,
+  there: Burner,
+  b: Kernel,
+) {
+  require 0 <= a.number < max_kernels and 0 <= b.number < max_kernels
+  claim (kernel_id(here, a) == kernel_id(there, b))
+    == (here == there and a.corn == b.corn and a.scoop == b.scoop and a.number == b.number)
+}
+
+fn place_on_stove(burner: Burner, kernel: Kernel) -> Int {
   (Int(burner) * Corn.all.size + Int(kernel.corn)) * max_kernels + kernel.number
 }
+
+// Whatever varies a kernel's look or its sound goes by this and not by its id, so that a piece is
+// the same each time that it's opened.
+pub fn Fate.place(self) -> Int { place_on_stove(@burner, @kernel) }
 
 pub fn Fate.pops_between(self, from: Int, to: Int) -> Bool { @at is some(ms) and from <= ms < to }
 

@@ -1,6 +1,6 @@
 // One pan: what has been poured into it, and what has been drawn for it.
 import json { Json }
-import ./batch { Batch, Corn }
+import ./batch { Batch, Corn, Scoop }
 import ./curve { Curve, Point }
 import ./heat { Metal }
 
@@ -49,6 +49,11 @@ pub fn Pan.poured(self) -> Int { @batches.sum(batch => batch.count) }
 pub fn Pan.has_room(self) -> Bool { @batches.size < max_batches }
 
 pub fn Pan.apply(edit self, change: PanEdit) {
+  // Only pouring and tipping out change which batches are in the pan.
+  claim if change is not (:pour(_) | :tip_out(_)) {
+    @batches.map(it => (it.corn, it.scoop)) == (old @batches).map(it => (it.corn, it.scoop))
+  }
+
   // allow(slow-guard): there are at most four batches to compare.
   match change {
     :draw(:flame, from, to) => @flame.draw(from, to)
@@ -66,8 +71,11 @@ pub fn Pan.apply(edit self, change: PanEdit) {
     :set_metal(metal) => @metal = metal
     :toggle_mute => @is_muted = not @is_muted
     :pour(batch) => if @has_room() and not @holds(batch.corn) { @batches.push(batch) }
-    :change_batch(changed) =>
-      @batches = @batches.map(batch => if batch.corn == changed.corn { changed } else { batch })
+    :change_batch(changed) => @batches = @batches.map(batch => if batch.corn == changed.corn {
+      Batch { ..changed, scoop: batch.scoop }
+    } else {
+      batch
+    })
     :tip_out(corn) => @batches.retain(batch => batch.corn != corn)
   }
 }
@@ -75,9 +83,9 @@ pub fn Pan.apply(edit self, change: PanEdit) {
 fn Pan.holds(self, corn: Corn) -> Bool { @batches.any(batch => batch.corn == corn) }
 
 // The batch to pour next, in the key of the last one. Each burner starts at a different color.
-pub fn Pan.next_batch(self, burner: Burner) -> Batch {
+pub fn Pan.next_batch(self, burner: Burner, scoop: Scoop) -> Batch {
   unused = Corn.all.filter(corn => not @holds(corn))
   corn = unused[Int(burner) % unused.size]
   root = @batches.last()?.root else :c
-  Batch { corn, root, seed: u16(Int(burner) * Corn.all.size + Int(corn)) }
+  Batch { corn, root, seed: u16(Int(burner) * Corn.all.size + Int(corn)), scoop }
 }

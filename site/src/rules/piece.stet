@@ -1,5 +1,6 @@
 // A whole composition, which is what gets saved and what Undo brings back.
 import json { Json }
+import ./batch { Batch, Scoop }
 import ./forecast { Forecast, forecast }
 import ./pan { Burner, Pan, PanEdit }
 import ./timeline { StepCount, max_seconds, steps_per_second }
@@ -9,7 +10,7 @@ pub type Seconds = Int where 10 <= it <= max_seconds and it % 10 == 0
 pub data Piece is Json { seconds: Seconds, pans: Map<Burner, Pan> }
 
 // Everything that can be done at one burner.
-pub type BurnerEdit = add_pan | remove_pan | edit_pan(PanEdit)
+pub type BurnerEdit = add_pan(Scoop) | remove_pan | edit_pan(PanEdit)
 
 pub fn Piece.steps(self) -> StepCount { @seconds * steps_per_second }
 
@@ -34,10 +35,26 @@ pub fn Piece.apply(edit self, burner: Burner, change: BurnerEdit) {
   }
 
   match change {
-    :add_pan => if not @pans.has(burner) { @pans[burner] = fresh_pan(burner) }
+    :add_pan(scoop) => if not @pans.has(burner) { @pans[burner] = fresh_pan(burner, scoop) }
     :remove_pan => _ = @pans.swap_remove(burner)
     :edit_pan(pan_edit) => if edit @pans.get(burner) is some(pan) { pan.apply(pan_edit) }
   }
 }
 
-pub fn fresh_pan(burner: Burner) -> Pan { Pan { batches: [Pan {}.next_batch(burner)] } }
+// The same composition, with all of its kernels poured anew.
+pub fn Piece.poured_from(self, scoop: Scoop) -> Piece {
+  var piece = self
+  for _, edit pan in piece.pans {
+    pan.batches = pan.batches.map(batch => Batch { ..batch, scoop })
+  }
+
+  piece
+}
+
+pub fn Piece.is_same_composition(self, other: Piece) -> Bool {
+  @poured_from(0) == other.poured_from(0)
+}
+
+pub fn fresh_pan(burner: Burner, scoop: Scoop) -> Pan {
+  Pan { batches: [Pan {}.next_batch(burner, scoop)] }
+}

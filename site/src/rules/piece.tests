@@ -4,7 +4,7 @@ test "pans go on the first free burner, until the stove is full" {
   var piece = Piece { seconds: 30, pans: Map() }
   for burner in Burner.all {
     expect piece.free_burner() == burner
-    piece.apply(burner, :add_pan)
+    piece.apply(burner, :add_pan(1))
   }
 
   expect piece.free_burner() is none
@@ -14,9 +14,9 @@ test "pans go on the first free burner, until the stove is full" {
 
 test "an edit reaches its own pan, and adding that pan again doesn't empty it" {
   var piece = Piece { seconds: 30, pans: Map() }
-  piece.apply(:c, :add_pan)
+  piece.apply(:c, :add_pan(1))
   expect piece.forecast_on(:c)?.pop_times().size == 0
   piece.apply(:c, :edit_pan(:use_flame(Curve { heights: List.filled(60, Percent(100)) })))
-  piece.apply(:c, :add_pan)
+  piece.apply(:c, :add_pan(2))
   expect piece.forecast_on(:c)?.pop_times().size == 300
 }

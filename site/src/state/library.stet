@@ -12,9 +12,11 @@ import ./transport
 // The fullest piece is under 20 KB, so there's no need to read a video that was chosen by mistake.
 const max_file_size = 100_000
 
-fn open(take piece: Piece, name: Str) {
-  is_change = piece != studio.piece
-  studio.replace_piece(piece)
+fn open(piece: Piece, name: Str) {
+  is_change = not piece.is_same_composition(studio.piece)
+
+  // Undo can bring the old piece into this one's pass, so the two mustn't share any kernels.
+  if is_change { studio.replace_piece(piece.poured_from(studio.new_scoop())) }
   transport.seek(0)
   toasts.show(
     if is_change {

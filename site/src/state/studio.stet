@@ -1,6 +1,7 @@
 // The piece that's being composed, and its history.
 import storage
 import extra/undo
+import ../rules/batch { Scoop }
 import ../rules/curve { Point }
 import ../rules/examples { Example }
 import ../rules/forecast { Forecast }
@@ -41,6 +42,10 @@ pub live is_drawing = @stroke is not none
 pub live can_undo = @history.can_undo()
 pub live can_redo = @history.can_redo()
 
+// A scoop is drawn and not counted, since the piece doesn't show which ones have been used. A pass
+// may still remember a batch that was undone, or that another tab poured and tipped out.
+pub fn new_scoop() -> Scoop { u32(1 + Random.below(u32.max_value())) }
+
 fn apply(burner: Burner, change: BurnerEdit) {
   if @before_gesture is none { @before_gesture = @piece }
   @piece.apply(burner, change)
@@ -75,7 +80,7 @@ pub fn remove_pan(burner: Burner) { apply_as_step(burner, :remove_pan) }
 
 pub fn add_pan() {
   burner = @piece.free_burner() else return
-  apply_as_step(burner, :add_pan)
+  apply_as_step(burner, :add_pan(new_scoop()))
   select(burner)
 }
 

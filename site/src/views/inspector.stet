@@ -12,7 +12,7 @@ pub view Inspector(burner: Burner, pan: Pan) {
   live shown = pan.batches.first_where(batch => batch.corn == @chosen) else pan.batches.first()
 
   fn pour() {
-    batch = pan.next_batch(burner)
+    batch = pan.next_batch(burner, studio.new_scoop())
     @chosen = batch.corn
     studio.edit_pan(burner, :pour(batch))
   }
