@@ -125,3 +125,16 @@ test "a batch that another tab pours is new, and one that it brings back is the 
   other.click("Pour a batch")
   expect counts(tab) == all_raw
 }
+
+test "a batch that's poured after its time waits, even while the playing tab is hidden" {
+  tab = play(open_with([short_pan]), 1s)
+  tab.hide()
+  wait(14s)
+  other = open_tab("/")
+  replace_batch(other)
+  tab.show()
+  wait(1s)
+  expect counts(tab) == all_raw
+  for _ in 0..2 { other.click("Undo") }
+  expect counts(tab) == all_popped
+}
