@@ -7,6 +7,8 @@ import ./rules/batch { Batch }
 import ./rules/examples { stove }
 import ./rules/pan { Pan }
 
+with test_tabs
+
 type Step = heat | pour | tip_out | swap_batch | remove_pan | swap_pan | shake | undo | redo | open
 
 // The longest piece has time for ten heats, and the test begins with one.
@@ -19,6 +21,7 @@ const first_pan = Pan { batches: [Batch { corn: :gold }] }
 data ModelPan { batches: List<Int>, lit_at: Int? = none }
 
 data Model {
+  is_edited_elsewhere: Bool,
   pan: ModelPan? = ModelPan { batches: [0] },
   past: List<ModelPan?> = [],
   future: List<ModelPan?> = [],
@@ -94,6 +97,9 @@ fn Model.take_step(edit self, tab: BrowserTab, step: Step) {
       tab.type("Open", "{batch}.json")
       wait(100ms)
       @change_to(ModelPan { batches: [batch] })
+
+      // Only the tab that opens a piece begins a new pass.
+      if @is_edited_elsewhere { return }
       @popped.clear()
       @second = 0
     }
@@ -112,17 +118,28 @@ fn light(tab: BrowserTab, second: Int) {
   tab.pointer_up()
 }
 
-test "a kernel counts as popped exactly when it has popped in this pass" (steps: Steps)
-    with test_tabs {
+test "a kernel counts as popped exactly when it has popped in this pass" (
+  steps: Steps,
+  is_edited_elsewhere: Bool,
+) {
   set_time_limit(120s)
-  tab = open_with([first_pan])
-  tab.type("Length", "90 s")
-  tab.set_frame_rate(2)
-  tab.click("Play")
+  player = open_with([first_pan])
+  player.type("Length", "90 s")
+  player.set_frame_rate(2)
+  player.click("Play")
 
-  var model = Model {}
-  for step in [Step.heat] + steps {
-    model.take_step(tab, step)
-    expect counts(tab) == model.counts()
+  var model = Model { is_edited_elsewhere }
+  if is_edited_elsewhere {
+    player.hide()
+    editor = open_tab("/")
+    for step in [Step.heat] + steps { model.take_step(editor, step) }
+    player.show()
+    wait(1s)
+    expect counts(player) == model.counts()
+  } else {
+    for step in [Step.heat] + steps {
+      model.take_step(player, step)
+      expect counts(player) == model.counts()
+    }
   }
 }
