@@ -7,6 +7,7 @@ import ../rules/examples { Example }
 import ../rules/forecast { Forecast }
 import ../rules/pan { Burner, Layer, Pan, PanEdit }
 import ../rules/piece { BurnerEdit, Piece, Seconds }
+import ./transport
 
 // A pan on the stove, with what will happen in it.
 pub data Track { key burner: Burner, pan: Pan, forecast: Forecast }
@@ -136,6 +137,8 @@ pub fn redo_step() {
 
 // Another tab has changed the piece. The history is dropped, or Undo would erase that tab's work.
 fn take_saved() {
+  // A hidden tab has no frames to move its pass on, and what popped meanwhile was in the old piece.
+  transport.catch_up()
   cancel_gesture()
   @history.clear()
   @piece = @saved.value

@@ -33,7 +33,8 @@ pub fn seek(ms: Int) {
 
 fn start_clock() { @origin = Clock.monotonic() - Duration.from_ms(@pass.now) }
 
-fn catch_up() {
+// Brings the pass up to the clock.
+pub fn catch_up() {
   began = @origin else return
   _ = @pass.advance(studio.fates, min((Clock.monotonic() - began).ms(), studio.piece.length_ms()))
 }
