@@ -40,9 +40,9 @@ pub fn Pop.new(fate: Fate, gain: F64, rate: F64) -> Pop {
   loudness = gain * (0.4 + 0.6 * fate.kernel.heft)
 
   // A few cents of mistuning make a cloud shimmer, and low notes ring for longer.
-  hertz = frequency(fate.kernel.pitch) * (0.998 + 0.004 * chance(fate.place(), 0))
+  hertz = frequency(fate.kernel.pitch) * (0.998 + 0.004 * chance(fate.place, 0))
   fade = sound.fade * (frequency(60) / hertz).pow(0.35)
-  angle = tau / 4.0 * (0.1 + 0.8 * chance(fate.place(), 1))
+  angle = tau / 4.0 * (0.1 + 0.8 * chance(fate.place, 1))
 
   var partials = List<Partial>()
   for (multiple, share) in sound.partials {
@@ -60,7 +60,7 @@ pub fn Pop.new(fate: Fate, gain: F64, rate: F64) -> Pop {
     partials,
     snap: loudness * sound.snap,
     snap_shrink: (-1.0 / (snap_fade * rate)).exp(),
-    hiss_at: fate.place() * 613,
+    hiss_at: fate.place * 613,
     left: angle.cos(),
     right: angle.sin(),
     frames_left: (6.0 * fade * rate).to_int_clamped(),

@@ -9,7 +9,7 @@ const rate = 22_050
 
 fn note(id: Int, ms: Int, pitch: Pitch = 69, voice: Voice = :wood) -> Fate {
   kernel = Kernel { corn: :gold, scoop: 0, number: id, pops_at: 150_000, pitch, voice, heft: 1.0 }
-  Fate { id, burner: :a, kernel, at: ms }
+  Fate { id, place: id, burner: :a, kernel, at: ms }
 }
 
 fn playing(score: Score) -> Synth {

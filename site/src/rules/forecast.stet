@@ -9,8 +9,9 @@ import ./timeline { StepCount }
 const places_on_stove = Burner.all.size * Corn.all.size * max_kernels
 
 // A kernel, and the millisecond at which it pops, if it does. It shares its `id` with no other on
-// the stove, nor with any that had its place before.
-pub data Fate { id: Int, burner: Burner, kernel: Kernel, at: Int? }
+// the stove, nor with any that had its place before. Its look and its sound vary by `place`, so
+// that a piece is the same each time that it's opened.
+pub data Fate { id: Int, place: Int, burner: Burner, kernel: Kernel, at: Int? }
 
 // `flame` is the one that heats the pan. There are no `standings` unless it was proposed.
 pub data Forecast {
@@ -43,6 +44,7 @@ pub fn forecast(burner: Burner, pan: Pan, steps: StepCount) -> Forecast {
   history = temperatures(pan.metal, flame, steps)
   fates = kernels.map(kernel => Fate {
     id: kernel_id(burner, kernel),
+    place: place_on_stove(burner, kernel),
     burner,
     kernel,
     at: time_to_reach(history, kernel.pops_at),
@@ -78,10 +80,6 @@ pub proof fn only_the_same_kernel_has_the_same_id(
 fn place_on_stove(burner: Burner, kernel: Kernel) -> Int {
   (Int(burner) * Corn.all.size + Int(kernel.corn)) * max_kernels + kernel.number
 }
-
-// Whatever varies a kernel's look or its sound goes by this and not by its id, so that a piece is
-// the same each time that it's opened.
-pub fn Fate.place(self) -> Int { place_on_stove(@burner, @kernel) }
 
 pub fn Fate.pops_between(self, from: Int, to: Int) -> Bool { @at is some(ms) and from <= ms < to }
 

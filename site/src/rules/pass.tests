@@ -2,7 +2,7 @@ import ./batch { Batch }
 
 fn fates_at(times: [Int?]) -> List<Fate> {
   kernel = Batch { corn: :gold, count: 1 }.kernels()[0]
-  List.filled_by(times.size, id => Fate { id, burner: :a, kernel, at: times[id] })
+  List.filled_by(times.size, id => Fate { id, place: id, burner: :a, kernel, at: times[id] })
 }
 
 test "a pass pops each kernel as its time comes" {

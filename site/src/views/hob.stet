@@ -22,7 +22,7 @@ pub view Hob(track: Track) {
     <rect class="burner" x="36" y="121" width="84" height="4" rx="2"/>
     <path class="inside" d="M18 62L27 89Q29 96 37 96H119Q127 96 129 89L138 62Z"/>
     for batch in track.pan.batches {
-      dots = kernel_dots(track.forecast.fates, batch.corn, transport.pass)
+      dots = kernel_dots(track.forecast.fates, batch.corn, transport.pass, @tally.popped)
       <path class="raw" stroke={batch.corn.color} d={dots.raw}/>
       <path class="puff-shadows" d={dots.puffs}/>
       <path class="puffs" d={dots.puffs}/>

@@ -15,9 +15,10 @@ const max_resting = 260
 // Paths of dots. A popped kernel is a white puff with a speck of its hull on top.
 pub data KernelDots { raw: Text = "", puffs: Text = "", hulls: Text = "" }
 
-pub fn kernel_dots(fates: [Fate], corn: Corn, pass: Pass) -> KernelDots {
+// `popped` is the count for the whole pan, whose batches share one heap.
+pub fn kernel_dots(fates: [Fate], corn: Corn, pass: Pass, popped: Int) -> KernelDots {
   stride = fates.size.ceil_div(max_resting)
-  heap = 2.2 * F64(min(pass.tally(fates).popped, 500)).sqrt()
+  heap = 2.2 * F64(min(popped, 500)).sqrt()
 
   var dots = KernelDots {}
   for fate in fates {
@@ -46,18 +47,15 @@ pub fn kernel_dots(fates: [Fate], corn: Corn, pass: Pass) -> KernelDots {
 fn move_to(place: (F64, F64)) -> Text { "M{place.0.to_fixed(1)} {place.1.to_fixed(1)}" }
 
 fn raw_place(fate: Fate) -> (F64, F64) {
-  (
-    middle_x + 88.0 * (chance(fate.place(), 1) - 0.5),
-    floor_y - 9.0 * chance(fate.place(), 2).powi(2),
-  )
+  (middle_x + 88.0 * (chance(fate.place, 1) - 0.5), floor_y - 9.0 * chance(fate.place, 2).powi(2))
 }
 
 // A kernel jumps in an arc from where it lay, and lands in a dome that's `heap` high.
 fn popped_place(fate: Fate, age: Int, heap: F64) -> (F64, F64) {
   (from_x, from_y) = raw_place(fate)
-  across = 2.0 * chance(fate.place(), 3) - 1.0
+  across = 2.0 * chance(fate.place, 3) - 1.0
   to_x = middle_x + 45.0 * across
-  to_y = floor_y - 2.0 - heap * chance(fate.place(), 4) * (1.0 - 0.55 * across * across)
+  to_y = floor_y - 2.0 - heap * chance(fate.place, 4) * (1.0 - 0.55 * across * across)
 
   part = min(F64(age) / F64(flight_ms), 1.0)
   lift = 4.0 * part * (1.0 - part) * (30.0 + 42.0 * fate.kernel.heft)
