@@ -43,17 +43,18 @@ pass.
 - "Pour a batch" and "Add a pan" make new kernels, whatever was in that place before, and so does
   opening a different piece. New kernels begin unpopped. Those that come due ahead of the playhead
   pop in this pass, and are heard.
-- Changing a batch's settings, or shaking it, leaves its kernels the same kernels. Lowering its number
-  and raising it again brings the same ones back.
+- Changing a batch's settings, or shaking it, leaves its kernels the same kernels. Lowering its
+  number and raising it again brings the same ones back.
 - Undo and Redo bring back the very kernels that were taken away. Any that had popped in this pass
   stay popped, and aren't heard again.
 - All of that holds for an edit in another tab too.
 
-Each pouring gets a random number, its scoop, which is saved with the batch. Two pourings get the same
-one about once in four billion times. It's proved that a pass takes two kernels for the same one
-exactly when their burner, color, scoop and number all match, and that only pouring and tipping out
-change a pan's scoops. It's only tested that the page draws a scoop for each pouring, and that Undo,
-Redo and other tabs keep it.
+Each pouring gets a random number, its scoop, which is saved with the batch. Two pourings get the
+same one about once in four billion times. It's proved that a pass takes two kernels for the same
+one exactly when their burner, color, scoop and number all match, and that no edit within a pan
+changes its scoops, except to pour or tip out. The rest is only tested, against a plain model: that
+the page draws a scoop for each pouring and each opened piece, and that Undo, Redo and other tabs
+keep it.
 
 **Popped plus unpopped equals the number poured.** It's proved that a pan's forecast has as many
 kernels as were poured, and that the popped and unpopped counts add up to that many.
