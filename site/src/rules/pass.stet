@@ -5,9 +5,16 @@ import ./forecast { Fate }
 
 // `popped` has the millisecond at which each kernel popped, by the kernel's id.
 pub type Pass { pub readonly now: Int, popped: Map<Int, Int> }
+  // Nothing counts as popped before its time has come.
+  claim @now >= 0 and every _, ms in @popped { 0 <= ms < @now }
 
 // A pass that begins at `now`, where everything that's due earlier has already popped in silence.
 pub fn Pass.new(fates: [Fate], now: Int) -> Pass {
+  claim result.now == max(now, 0)
+  claim every id: Int {
+    result.popped.has(id) == fates.any(fate => fate.id == id and fate.pops_between(0, now))
+  }
+
   var pass = Pass { now: 0, popped: Map() }
   _ = pass.advance(fates, now)
   pass
@@ -15,16 +22,23 @@ pub fn Pass.new(fates: [Fate], now: Int) -> Pass {
 
 // Moves on to `to`, and returns the kernels that pop on the way.
 pub fn Pass.advance(edit self, fates: [Fate], to: Int) -> List<Fate> {
+  // It stands at `to` afterward, unless that would be to go back.
+  claim @now == max(old @now, to)
+
   // Each kernel pops at most once per pass, however the fates change from one call to the next.
   claim every fate in result { not (old @popped).has(fate.id) and @popped.has(fate.id) }
   claim every later in 0..result.size {
     every earlier in 0..later { result[earlier].id != result[later].id }
   }
 
-  claim every id, _ in old @popped { @popped.has(id) }
+  // It forgets no pop and no pop's time, and remembers none that it didn't return.
+  claim every id, ms in old @popped { @popped.get(id) == ms }
+  claim every fate in result { @popped.get(fate.id) == fate.at }
+  claim every id, _ in @popped { (old @popped).has(id) or result.any(pop => pop.id == id) }
 
   // A kernel pops only when it's due, and every unpopped kernel that's due does pop.
   claim every fate in result { fate.pops_between(old @now, to) }
+  claim every fate in result { fates.any(given => identical(given, fate)) }
   claim every fate in fates {
     if fate.pops_between(old @now, to) and not (old @popped).has(fate.id) {
       result.any(pop => pop.id == fate.id)

@@ -34,3 +34,10 @@ test "a pass that begins in the middle counts what came before" {
   fates = fates_at([some(100), some(600)])
   expect Pass(fates, 500).tally(fates) == Tally { popped: 1, unpopped: 1 }
 }
+
+test "a pass stands where it was told to go, and never goes back" {
+  fates = fates_at([some(100), some(600)])
+  var pass = Pass([], 500)
+  expect pass.advance(fates, 50).is_empty() and pass.now == 500
+  expect pass.advance(fates, 700).map(pop => pop.id) == [1] and pass.now == 700
+}
