@@ -1,10 +1,10 @@
 // What will happen in one pan during a pass. The pictures and the sound both come from this.
 import ./batch { Corn, Kernel, max_kernels }
 import ./curve { Curve }
-import ./heat { Temperature, temperatures, time_to_reach }
+import ./heat { Temperature, first_reaches, room_temperature, temperatures, time_to_reach, warm }
 import ./pan { Burner, Pan }
 import ./proposal { Proposal, Standing, propose }
-import ./timeline { StepCount }
+import ./timeline { StepCount, step_ms }
 
 const places_on_stove = Burner.all.size * Corn.all.size * max_kernels
 
@@ -28,6 +28,27 @@ pub fn forecast(burner: Burner, pan: Pan, steps: StepCount) -> Forecast {
   // Each id is that of a kernel in one of the pan's batches.
   claim every fate in result.fates {
     fate.id == kernel_id(burner, fate.kernel) and pan.batches.any(it => it.includes(fate.kernel))
+  }
+
+  // The flame that's shown is the pan's own, or else the one that's proposed for its sketch.
+  claim match pan.sketch {
+    none => result.flame == pan.flame and result.standings.is_empty()
+    some(sketch) => Proposal { flame: result.flame, standings: result.standings }
+      == propose(pan.metal, result.fates.map(it => Temperature(it.kernel.pops_at)), sketch, steps)
+  }
+
+  // The pan starts cold, and is warmed through its own metal by that flame.
+  claim result.temperatures.size == steps + 1 and result.temperatures[0] == room_temperature
+  claim every step in 0..steps {
+    result.temperatures[step + 1]
+      == warm(pan.metal, result.temperatures[step], result.flame.at(step))
+  }
+
+  // A kernel pops within the piece, at the moment when the pan first gets hot enough for it.
+  claim every fate in result.fates {
+    if fate.at is some(ms) {
+      0 <= ms < steps * step_ms and first_reaches(result.temperatures, fate.kernel.pops_at, ms)
+    }
   }
 
   // A kernel stays unpopped only if the pan never gets hot enough for it.

@@ -1,5 +1,6 @@
 import ./batch { Batch }
 import ./curve { Percent }
+import ./heat { Metal }
 
 test "kernels pop when the pan reaches them, and the rest stay unpopped" {
   pan = Pan {
@@ -36,4 +37,16 @@ test "no two kernels on the stove share an id" {
   }
 
   expect ids.size == 4 * 6 * 500
+}
+
+test "a sketched pan is heated through its own metal by the flame that's shown" {
+  metal = each(Metal.copper, Metal.steel, Metal.iron)
+  sketch = Curve { heights: List.filled(40, Percent(25)) }
+  sketched = Pan { metal, sketch, batches: [Batch { corn: :gold }] }
+  proposed = forecast(:a, sketched, 60)
+  kept = forecast(:a, Pan { ..sketched, flame: proposed.flame, sketch: none }, 60)
+
+  // That's ten pops a second, for ten seconds.
+  expect proposed.pop_times().size is 100..=103
+  expect proposed.temperatures == kept.temperatures and proposed.fates == kept.fates
 }

@@ -45,6 +45,20 @@ pub fn temperatures(metal: Metal, flame: Curve, steps: StepCount) -> List<Temper
   history
 }
 
+// The pan's temperature at any millisecond, on the straight line from one step to the next, and
+// rounded up to a thousandth of a degree.
+spec fn temperature_at(history: [Temperature], ms: Int) -> Int {
+  (step, part) = (ms / step_ms, ms % step_ms)
+  if part == 0 { return history[step] }
+  (history[step] * (step_ms - part) + history[step + 1] * part).ceil_div(step_ms)
+}
+
+// Whether `ms` is the millisecond in which the pan first gets as hot as `target`.
+pub spec fn first_reaches(history: [Temperature], target: Temperature, ms: Int) -> Bool {
+  temperature_at(history, ms + 1) >= target
+    and every earlier in 0..=ms { temperature_at(history, earlier) < target }
+}
+
 // The millisecond at which the pan first gets as hot as `target`, if it ever does.
 pub fn time_to_reach(history: [Temperature], target: Temperature) -> Int? {
   require history.size > 0 and history[0] < target
@@ -54,6 +68,8 @@ pub fn time_to_reach(history: [Temperature], target: Temperature) -> Int? {
       and history[ms / step_ms + 1] >= target
       and every step in 0..=(ms / step_ms) { history[step] < target }
   }
+
+  claim if result is some(ms) { first_reaches(history, target, ms) }
 
   end = try history.find_where(reached => reached >= target)
   (before, after) = (history[end - 1], history[end])
