@@ -21,9 +21,20 @@ pub data Forecast {
   fates: List<Fate>,
 }
 
+pub spec fn have_different_ids(fates: [Fate]) -> Bool {
+  every later in 0..fates.size {
+    every earlier in 0..later { fates[earlier].id != fates[later].id }
+  }
+}
+
 pub fn forecast(burner: Burner, pan: Pan, steps: StepCount) -> Forecast {
   // There's one fate for each kernel that was poured, and a fate has room for only one pop.
   claim result.fates.size == pan.poured()
+
+  // No kernel is there twice, and each is as its batch made it.
+  claim have_different_ids(result.fates)
+  claim identical(result.fates.map(fate => fate.kernel), pan.batches.flat_map(it => it.kernels()))
+  claim every fate in result.fates { fate.burner == burner }
 
   // Each id is that of a kernel in one of the pan's batches.
   claim every fate in result.fates {
@@ -77,6 +88,11 @@ pub fn forecast(burner: Burner, pan: Pan, steps: StepCount) -> Forecast {
 fn kernels_in(pan: Pan) -> List<Kernel> {
   claim result.size == pan.poured()
   claim every kernel in result { pan.batches.any(it => it.includes(kernel)) }
+  claim every later in 0..result.size {
+    every earlier in 0..later {
+      result[earlier].corn != result[later].corn or result[earlier].number != result[later].number
+    }
+  }
 
   var kernels = List<Kernel>()
   for batch in pan.batches { kernels.append(batch.kernels()) }
@@ -96,6 +112,14 @@ pub proof fn only_the_same_kernel_has_the_same_id(
   require 0 <= a.number < max_kernels and 0 <= b.number < max_kernels
   claim (kernel_id(here, a) == kernel_id(there, b))
     == (here == there and a.corn == b.corn and a.scoop == b.scoop and a.number == b.number)
+}
+
+// All the pans share one pass, so a pop in one mustn't count for a kernel in another.
+pub proof fn pans_share_no_ids(here: Burner, a: Pan, there: Burner, b: Pan, steps: StepCount) {
+  require here != there
+  claim every mine in forecast(here, a, steps).fates {
+    every theirs in forecast(there, b, steps).fates { mine.id != theirs.id }
+  }
 }
 
 fn place_on_stove(burner: Burner, kernel: Kernel) -> Int {

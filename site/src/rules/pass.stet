@@ -1,7 +1,7 @@
 // One run through the piece. A flame can be redrawn while it plays, which may move a kernel that
 // has already popped to a later time. So a pass remembers what it has popped, and won't pop it
 // again.
-import ./forecast { Fate }
+import ./forecast { Fate, have_different_ids }
 
 // `popped` has the millisecond at which each kernel popped, by the kernel's id.
 pub type Pass { pub readonly now: Int, popped: Map<Int, Int> }
@@ -43,6 +43,11 @@ pub fn Pass.advance(edit self, fates: [Fate], to: Int) -> List<Fate> {
     if fate.pops_between(old @now, to) and not (old @popped).has(fate.id) {
       result.any(pop => pop.id == fate.id)
     }
+  }
+
+  // So the count of popped kernels goes up by just the number that are heard.
+  claim if have_different_ids(fates) {
+    @tally(fates).popped == (old self).tally(fates).popped + result.size
   }
 
   var pops = List<Fate>()
