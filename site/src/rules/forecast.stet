@@ -28,6 +28,10 @@ pub spec fn have_different_ids(fates: [Fate]) -> Bool {
 }
 
 pub fn forecast(burner: Burner, pan: Pan, steps: StepCount) -> Forecast {
+  // Every pan has a forecast, so the claims that compare two of them leave no pan out.
+  claim never panics
+  claim terminates
+
   // There's one fate for each kernel that was poured, and a fate has room for only one pop.
   claim result.fates.size == pan.poured()
 

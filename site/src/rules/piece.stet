@@ -21,6 +21,10 @@ pub fn Piece.free_burner(self) -> Burner? {
 }
 
 pub fn Piece.forecast_on(self, burner: Burner) -> Forecast? {
+  claim never panics
+  claim terminates
+  claim (result is none) == not @pans.has(burner)
+
   forecast(burner, try @pans.get(burner), @steps())
 }
 
@@ -32,6 +36,14 @@ pub fn Piece.apply(edit self, burner: Burner, change: BurnerEdit) {
 
   claim every other: Burner {
     other == burner or identical(@forecast_on(other), (old self).forecast_on(other))
+  }
+
+  // A pan comes or goes only when it's added or removed, and the piece keeps its length.
+  claim @seconds == old @seconds
+  claim match change {
+    :add_pan(scoop) => @pans.get(burner) == ((old @pans).get(burner) else fresh_pan(burner, scoop))
+    :remove_pan => not @pans.has(burner)
+    :edit_pan(_) => @pans.has(burner) == (old @pans).has(burner)
   }
 
   match change {
