@@ -30,7 +30,26 @@ pub fn warm(metal: Metal, now: Temperature, level: Percent) -> Temperature {
   claim min(now, settling_point(level)) <= result <= max(now, settling_point(level))
   claim (result - now).abs() <= 25 * degree
 
+  // It never stalls short of its flame, by as much as a twentieth of a degree.
+  claim if result == now { (settling_point(level) - now).abs() < degree / 20 }
+
   now + (settling_point(level) - now) / metal.inertia
+}
+
+pub proof fn more_flame_never_leaves_it_cooler(
+  metal: Metal,
+  now: Temperature,
+  low: Percent,
+  high: Percent,
+) {
+  require low <= high
+  claim warm(metal, now, low) <= warm(metal, now, high)
+}
+
+pub proof fn copper_is_quickest_and_iron_slowest(now: Temperature, level: Percent) {
+  claim (warm(:iron, now, level) - now).abs()
+    <= (warm(:steel, now, level) - now).abs()
+    <= (warm(:copper, now, level) - now).abs()
 }
 
 // The pan's temperature at the start of each step, and then at the end of the last.
@@ -74,4 +93,15 @@ pub fn time_to_reach(history: [Temperature], target: Temperature) -> Int? {
   end = try history.find_where(reached => reached >= target)
   (before, after) = (history[end - 1], history[end])
   (end - 1) * step_ms + (target - before - 1) * step_ms / (after - before)
+}
+
+pub proof fn a_cooler_kernel_pops_no_later(
+  history: [Temperature],
+  cooler: Temperature,
+  hotter: Temperature,
+) {
+  require history.size > 0 and history[0] < cooler <= hotter
+  claim if time_to_reach(history, hotter) is some(late) {
+    time_to_reach(history, cooler) is some(early) and early <= late
+  }
 }
