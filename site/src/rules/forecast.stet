@@ -1,9 +1,13 @@
 // What will happen in one pan during a pass. The pictures and the sound both come from this.
 import ./batch { Corn, Kernel, max_kernels }
 import ./curve { Curve }
-import ./heat { Temperature, first_reaches, room_temperature, temperatures, time_to_reach, warm }
+import ./heat {
+  Temperature, first_reaches, peak_after, pops_by_its_peak, room_temperature, temperatures,
+  time_to_reach, warm,
+}
 import ./pan { Burner, Pan }
-import ./proposal { Proposal, Standing, propose }
+import ./proposal { Proposal, Standing, count_popped, propose, true_standing }
+import ./swell { parts_per_pop, running_demand }
 import ./timeline { StepCount, step_ms }
 
 const places_on_stove = Burner.all.size * Corn.all.size * max_kernels
@@ -123,6 +127,47 @@ pub proof fn pans_share_no_ids(here: Burner, a: Pan, there: Burner, b: Pan, step
   require here != there
   claim every mine in forecast(here, a, steps).fates {
     every theirs in forecast(there, b, steps).fates { mine.id != theirs.id }
+  }
+}
+
+spec fn Forecast.popped_in(self, steps: Int) -> Int {
+  @fates.count(fate => fate.pops_between(0, steps * step_ms))
+}
+
+// The marks in the lanes are true of the pops that are heard.
+pub proof fn marks_match_the_pops(
+  burner: Burner,
+  pan: Pan,
+  sketch: Curve,
+  steps: StepCount,
+  step: Int,
+) {
+  require pan.sketch == sketch and 0 <= step < steps
+
+  spec told = forecast(burner, pan, steps)
+  spec due = running_demand(sketch, steps)[step] / parts_per_pop
+  claim told.standings[step]
+    == true_standing(pan.poured(), told.popped_in(step + 1), due, sketch.at(step) > 0)
+
+  // Nothing pops in a step that began with no pops owed.
+  claim if told.popped_in(step) >= due { told.popped_in(step + 1) == told.popped_in(step) }
+
+  counts_by_its_peak(burner, pan, steps, step)
+  counts_by_its_peak(burner, pan, steps, step + 1)
+}
+
+proof fn counts_by_its_peak(burner: Burner, pan: Pan, steps: StepCount, done: Int) {
+  require pan.sketch is not none and 0 <= done <= steps
+
+  spec told = forecast(burner, pan, steps)
+  spec peak = peak_after(pan.metal, told.flame.heights[..done])
+  claim told.popped_in(done)
+    == count_popped(told.fates.map(it => Temperature(it.kernel.pops_at)), peak)
+
+  prove every fate in told.fates {
+    fate.pops_between(0, done * step_ms) == (fate.kernel.pops_at <= peak)
+  } by {
+    pops_by_its_peak(pan.metal, told.flame, steps, fate.kernel.pops_at, done)
   }
 }
 

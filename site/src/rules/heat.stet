@@ -64,6 +64,18 @@ pub fn temperatures(metal: Metal, flame: Curve, steps: StepCount) -> List<Temper
   history
 }
 
+// The temperature of a pan that began cold, after a step over each of these flames.
+pub spec fn heat_after(metal: Metal, levels: [Percent]) -> Temperature {
+  last = levels.last() else return room_temperature
+  warm(metal, heat_after(metal, levels[..(levels.size - 1)]), last)
+}
+
+// The hottest that it has been by then.
+pub spec fn peak_after(metal: Metal, levels: [Percent]) -> Temperature {
+  if levels.is_empty() { return room_temperature }
+  max(peak_after(metal, levels[..(levels.size - 1)]), heat_after(metal, levels))
+}
+
 // The pan's temperature at any millisecond, on the straight line from one step to the next, and
 // rounded up to a thousandth of a degree.
 spec fn temperature_at(history: [Temperature], ms: Int) -> Int {
@@ -104,4 +116,22 @@ pub proof fn a_cooler_kernel_pops_no_later(
   claim if time_to_reach(history, hotter) is some(late) {
     time_to_reach(history, cooler) is some(early) and early <= late
   }
+}
+
+// A kernel has popped by the end of a step exactly if the pan's peak by then is hot enough for it.
+pub proof fn pops_by_its_peak(
+  metal: Metal,
+  flame: Curve,
+  steps: StepCount,
+  target: Temperature,
+  done: Int,
+) {
+  require flame.heights.size == steps and 0 <= done <= steps and target > room_temperature
+
+  spec history = temperatures(metal, flame, steps)
+  claim history[done] == heat_after(metal, flame.heights[..done])
+  claim (time_to_reach(history, target) is some(ms) and ms < done * step_ms)
+    == (target <= peak_after(metal, flame.heights[..done]))
+
+  if done > 0 { pops_by_its_peak(metal, flame, steps, target, done - 1) }
 }

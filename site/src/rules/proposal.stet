@@ -4,7 +4,7 @@
 // flame steers the pan along those temperatures. In a rest it holds the pan just short of the next
 // kernel, which is the best start that the next swell could have.
 import ./curve { Curve, Percent }
-import ./heat { Metal, Temperature, full_flame, room_temperature, warm }
+import ./heat { Metal, Temperature, full_flame, heat_after, peak_after, room_temperature, warm }
 import ./swell { parts_per_pop, running_demand }
 import ./timeline { StepCount, step_ms }
 
@@ -13,6 +13,23 @@ import ./timeline { StepCount, step_ms }
 pub type Standing = on_time | too_slow | out_of_kernels | bunched
 
 pub data Proposal { flame: Curve, standings: List<Standing> }
+
+// How a pan stands if it holds `poured` kernels, and `popped` of them have popped when `due` were.
+pub spec fn true_standing(poured: Int, popped: Int, due: Int, is_sketched: Bool) -> Standing {
+  if popped < due and popped < poured { return :too_slow }
+  if due > poured and is_sketched { return :out_of_kernels }
+  if popped - due > 5 and 20 * (popped - due) > poured { :bunched } else { :on_time }
+}
+
+pub spec fn count_popped(points: [Temperature], peak: Temperature) -> Int {
+  points.count(point => point <= peak)
+}
+
+// Whether the last of these levels pops nothing, unless fewer than `due` had popped before it.
+pub spec fn keeps_rest(metal: Metal, points: [Temperature], levels: [Percent], due: Int) -> Bool {
+  before = count_popped(points, peak_after(metal, levels[..(levels.size - 1)]))
+  before < due or count_popped(points, peak_after(metal, levels)) == before
+}
 
 pub fn propose(
   metal: Metal,
@@ -31,6 +48,26 @@ pub fn propose(
     if result.standings[step] == :too_slow { result.flame.heights[step] == 100 }
   }
 
+  // Each standing is true of a pan that's heated by this flame.
+  claim every step in 0..steps {
+    result.standings[step] == true_standing(
+      popping_points.size,
+      count_popped(popping_points, peak_after(metal, result.flame.heights[..(step + 1)])),
+      running_demand(swell, steps)[step] / parts_per_pop,
+      swell.at(step) > 0,
+    )
+  }
+
+  // Nothing pops in a step that began with no pops owed, so rests are silent.
+  claim every step in 0..steps {
+    keeps_rest(
+      metal,
+      popping_points,
+      result.flame.heights[..(step + 1)],
+      running_demand(swell, steps)[step] / parts_per_pop,
+    )
+  }
+
   points = popping_points.sorted()
   demand = running_demand(swell, steps)
   last_goal = heat_to_pop(points, demand[steps - 1] / parts_per_pop)
@@ -38,6 +75,25 @@ pub fn propose(
   var levels = List<Percent>(), standings = List<Standing>()
   var now: Temperature = room_temperature, peak: Temperature = room_temperature
   for step, parts in demand {
+    invariant levels.size == step and standings.size == step
+    invariant now == heat_after(metal, levels) and peak == peak_after(metal, levels)
+    invariant every done in 0..step {
+      standings[done] == true_standing(
+        popping_points.size,
+        count_popped(popping_points, peak_after(metal, levels[..(done + 1)])),
+        demand[done] / parts_per_pop,
+        swell.at(done) > 0,
+      )
+    }
+
+    invariant every done in 0..step {
+      keeps_rest(metal, popping_points, levels[..(done + 1)], demand[done] / parts_per_pop)
+    }
+
+    spec earlier_peak = peak
+    proof popped_are_the_coolest(points, peak)
+    prove count_popped(popping_points, peak) == count_popped(points, peak)
+
     due = parts / parts_per_pop
     goal = heat_to_pop(points, due)
     needed = if peak >= goal { 0 } else { lowest_flame_to_reach(metal, now, goal) }
@@ -47,11 +103,26 @@ pub fn propose(
     now = warm(metal, now, level)
     peak = max(peak, now)
     levels.push(level)
+    proof popped_are_the_coolest(points, peak)
+    prove count_popped(popping_points, peak) == count_popped(points, peak)
+    prove count_popped(points, earlier_peak) < due
+      or count_popped(points, peak) == count_popped(points, earlier_peak)
     wants_more = due > points.size and swell.at(step) > 0
     standings.push(standing(peak < goal, wants_more, is_far_ahead(points, peak, due)))
+    prove standings[step]
+      == true_standing(points.size, count_popped(points, peak), due, swell.at(step) > 0)
   }
 
   Proposal { flame: Curve { heights: levels }, standings }
+}
+
+proof fn popped_are_the_coolest(points: [Temperature], peak: Temperature) {
+  require every j in 0..points.size {
+    every i in 0..j { points[i] <= points[j] }
+  }
+
+  claim 0 <= count_popped(points, peak) <= points.size
+  claim every i in 0..points.size { (points[i] <= peak) == (i < count_popped(points, peak)) }
 }
 
 table standing(is_behind: Bool, wants_more: Bool, is_ahead: Bool) -> Standing {

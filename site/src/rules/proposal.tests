@@ -79,3 +79,19 @@ test "neighboring steps join into stretches" {
   found = stretches([:too_slow, :too_slow, :out_of_kernels, :too_slow], :too_slow)
   expect found.map(it => (it.from_ms, it.to_ms)) == [(0, 500), (750, 1000)]
 }
+
+// One pop is due in the last step, and brings along `early` others that share its temperature.
+fn standing_with_early_pops(poured: Int, early: Int) -> Standing {
+  points = List.filled_by(poured, i => Temperature(if i <= early { 150_000 } else { 250_000 }))
+  propose(:copper, points, plateau(39, 39, 16), 40).standings[39]
+}
+
+// Kernels pop in bunches if more than five are early, and more than a twentieth of the pan.
+test standing_with_early_pops {
+  20, 5     => :on_time
+  20, 6     => :bunched
+  400, 20   => :on_time
+  400, 21   => :bunched
+  2000, 100 => :on_time
+  2000, 101 => :bunched
+}

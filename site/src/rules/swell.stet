@@ -17,6 +17,12 @@ pub fn height_of_rate(rate: Int) -> F64 { 100.0 * (F64(rate) / F64(top_rate)).sq
 pub fn running_demand(swell: Curve, steps: StepCount) -> List<Size> {
   claim result.size == steps
 
+  // A step at full height asks for 40 pops, which is 40,000 parts.
+  claim every step in 0..steps {
+    before = if step == 0 { 0 } else { result[step - 1] }
+    result[step] - before == 4 * swell.at(step) * swell.at(step)
+  }
+
   var demand = List<Size>(), total = 0
   for step in 0..steps {
     height = swell.at(step)
