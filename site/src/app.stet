@@ -2,6 +2,7 @@ import icons { Icon }
 import widgets/toasts
 import widgets/tooltips
 import ./state/keys
+import ./state/output { Output, WebAudio }
 import ./state/studio
 import ./views/toolbar { HistoryButtons, TransportButtons }
 import ./views/ruler { Ruler }
@@ -10,6 +11,8 @@ import ./views/inspector { Inspector }
 import ./views/library_menus { LibraryMenus }
 import ./views/lanes { Gradients }
 import ./views/track { TrackRow }
+
+with Output = WebAudio {}
 
 view Page() {
   <div class="kitchen" class.drawing={studio.is_drawing} on.keydown={keys.press(event)}>

@@ -1,16 +1,17 @@
 // Turns a pass into samples. It uses nothing of the browser's, so it can be tested like any rule.
 import ../rules/forecast { Fate }
 import ../rules/pan { Burner }
-import ../rules/pass { Pass }
+import ../rules/pass { Pass, Progress }
 import ./pop { Pop }
 import ./room { Room }
 
 const max_ringing = 160
 
 // The kernels that pop, in order. A muted pan's kernels still pop, though nobody hears them.
-pub type Score { pops: List<Fate>, muted: List<Burner> }
+pub data Score { pops: List<Fate>, muted: List<Burner> } where pops.is_sorted_by(pop_time)
 
 pub fn Score.new(fates: [Fate], muted: [Burner] = []) -> Score {
+  // allow(slow-guard): checking the order takes far less than sorting does.
   Score { pops: fates.filter(fate => fate.at is not none).sorted_by(pop_time), muted }
 }
 
@@ -31,6 +32,22 @@ pub type Synth {
 
 pub fn Synth.new(rate: Int) -> Synth {
   Synth { rate, room: Room(F64(rate)), score: Score([]), pass: Pass([], 0) }
+}
+
+pub type Motion = pause | play_from(Int) | carry_on
+
+// What has changed on the page. A `score` or a `pass` that's none is as it was.
+pub data Update { score: Score?, pass: Progress?, motion: Motion }
+
+// Takes a whole update at once, so that it never plays half of a change.
+pub fn Synth.follow(edit self, update: Update) {
+  if update.score is some(score) { @load(score) }
+  if update.pass is some(progress) { @begin(Pass.resume(progress)) }
+  match update.motion {
+    :pause => @pause()
+    :play_from(ms) => @play_from(ms)
+    :carry_on => {}
+  }
 }
 
 // Changes the score without beginning a new pass.

@@ -124,3 +124,6 @@ test "a piece sounds the same whichever scoop it's poured from" {
   var second = playing(score_after(short_piece.poured_from(each(1, Scoop.max_value())), []))
   expect listen(edit first, 2200) == listen(edit second, 2200)
 }
+
+// Plays on without making samples, and returns the pops that would have been struck.
+pub fn skim(edit synth: Synth, frames: Int) -> List<Fate> { synth.advance(frames) }

@@ -20,6 +20,21 @@ pub fn Pass.new(fates: [Fate], now: Int) -> Pass {
   pass
 }
 
+// A pass as plain data, for the synthesizer. A port can't carry private fields to a test.
+pub data Progress { now: Int, popped: Map<Int, Int> }
+  where now >= 0 and popped.all((_, ms) => 0 <= ms < now)
+
+pub fn Pass.progress(self) -> Progress {
+  claim identical(Pass.resume(result), self)
+
+  // allow(slow-guard): it runs once for each pass, beside a copy of the same map.
+  Progress { now: @now, popped: @popped }
+}
+
+pub fn Pass.resume(progress: Progress) -> Pass {
+  Pass { now: progress.now, popped: progress.popped }
+}
+
 // Moves on to `to`, and returns the kernels that pop on the way.
 pub fn Pass.advance(edit self, fates: [Fate], to: Int) -> List<Fate> {
   // It stands at `to` afterward, unless that would be to go back.

@@ -1,17 +1,15 @@
-// Runs the synthesizer off the page's thread, and keeps it in step with the transport and the
-// piece.
-import browser
-import sound
+// Keeps the synthesizer in step with the transport and the piece.
 import widgets/toasts
-import ../audio/synth { Score, Synth }
+import ../audio/synth { Motion, Score, Update }
 import ../rules/piece { Piece }
+import ./output { Output }
 import ./studio
 import ./transport
 
 // Everything that the synthesizer has to follow.
 data Cue { piece: Piece, pass_number: Int, origin: MonotonicTime? }
 
-var audio: AudioContext? = none
+var has_played = false
 
 live cue = Cue { piece: studio.piece, pass_number: transport.pass_number, origin: transport.origin }
 
@@ -19,8 +17,7 @@ live cue = Cue { piece: studio.piece, pass_number: transport.pass_number, origin
 pub fn play_or_pause() {
   transport.toggle_playing()
   if not transport.is_playing { return }
-  if not window.supports("AudioContext") { return report_silence() }
-  if @audio is none { @audio = AudioContext() }
+  @has_played = true
   wake()
 }
 
@@ -28,8 +25,7 @@ pub fn play_or_pause() {
 action wake() {
   restart if running
 
-  context = @audio else return
-  await context.resume() catch _ { report_silence() }
+  if await Output.wake() is :silent { report_silence() }
 }
 
 fn report_silence() {
@@ -37,13 +33,9 @@ fn report_silence() {
 }
 
 task perform {
-  run while @audio is not none
+  run while @has_played
 
-  context = @audio else return
-  rate = context.sample_rate.to_int_clamped()
-  var (node, synth, _) = await sound.keep_ahead(context, () => Synth(rate), Synth.fill, channels: 2)
-    else return report_silence()
-  node.connect(context.destination)
+  if await Output.wait_for_synth() is not :running { return report_silence() }
 
   var told: Cue? = none
   loop {
@@ -55,16 +47,21 @@ task perform {
       some(Score(studio.fates, muted: studio.muted))
     }
 
-    pass = if told?.pass_number == next.pass_number { none } else { some(transport.pass) }
-    from = if told?.origin == next.origin { none } else { some(transport.pass.now) }
-    is_playing = transport.is_playing
-    told = next
+    pass = if told?.pass_number == next.pass_number {
+      none
+    } else {
+      some(transport.pass.progress())
+    }
 
-    // It's told only what has changed, and all at once, so that it never plays half of a change.
-    await synth.run((edit it) => {
-      if score is some(changed) { it.load(changed) }
-      if pass is some(fresh) { it.begin(fresh) }
-      if not is_playing { it.pause() } else if from is some(ms) { it.play_from(ms) }
-    })
+    motion: Motion = if not transport.is_playing {
+      :pause
+    } else if told?.origin == next.origin {
+      :carry_on
+    } else {
+      :play_from(transport.pass.now)
+    }
+
+    told = next
+    _ = await Output.tell(Update { score, pass, motion })
   }
 }

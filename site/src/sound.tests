@@ -1,0 +1,130 @@
+// What's heard while the page plays.
+import sim
+import test_tabs { BrowserTab, open_tab, wait }
+import ./ear { Ear, bursts }
+import ./helpers { counts, open_with }
+import ./rules/batch { Batch }
+import ./rules/curve { Curve, Percent }
+import ./rules/pan { Pan }
+import ./state/output { Output }
+
+with test_tabs, Output = Ear {}
+
+// Copper reaches 150° at 1,634 ms and 250° at 4,183. Iron would take 5,609 and 14,372.
+const two_bursts = Pan {
+  metal: :copper,
+  flame: Curve { heights: List.filled(80, Percent(100)) },
+  batches: [
+    Batch { corn: :gold, count: 30, coolest: 150, hottest: 150 },
+    Batch { corn: :ruby, count: 12, coolest: 250, hottest: 250 },
+  ],
+}
+
+const iron = "Cast iron, slow to heat and cool"
+
+fn heard() -> Text {
+  bursts(Output.first_play, Output.updates).map(((ms, pops)) => "{pops} at {ms}").join(", ")
+}
+
+fn play(pans: [Pan] = [two_bursts]) -> BrowserTab {
+  // Otherwise the test's clock gains on the page's at each call of the port.
+  sim.set_max_delay(0s)
+  tab = open_with(pans)
+  tab.set_frame_rate(2)
+  tab.click("Play")
+  tab
+}
+
+test "every loop is heard, even in a hidden tab" {
+  tab = play()
+  if each(false, true) { tab.hide() }
+  wait(42s)
+  expect heard() == "30 at 1634, 12 at 4183, 30 at 21634, 12 at 24183, 30 at 41634"
+}
+
+test "without the loop it's heard once, and again at the next Play" {
+  tab = play()
+  tab.click("Loop")
+  wait(25s)
+  tab.click("Play")
+  wait(2s)
+  expect heard() == "30 at 1634, 12 at 4183, 30 at 26634"
+}
+
+test "a pause is silent, and the sound goes on from where it stopped" {
+  tab = play()
+  wait(3s)
+  tab.click("Pause")
+  wait(5s)
+  tab.click("Play")
+  wait(2s)
+  expect heard() == "30 at 1634, 12 at 9183"
+}
+
+test "the sound follows the playhead forward and back" {
+  tab = play()
+  wait(1s)
+  tab.type("Playhead", "3000")
+  wait(2s)
+  tab.type("Playhead", "1000")
+  wait(1s)
+  tab.click("Back to the start")
+  wait(2s)
+  expect heard() == "12 at 2183, 30 at 3634, 30 at 5634"
+}
+
+test "a mute silences its own pan, for as long as it's on" {
+  other = Pan { ..two_bursts, metal: :steel, batches: two_bursts.batches[..1] }
+  tab = play([Pan { ..two_bursts, is_muted: true }, other])
+  wait(4s)
+  tab.click("Mute Pan A")
+  wait(2s)
+  tab.click("Mute Pan B")
+  wait(19s)
+  expect heard() == "30 at 3337, 12 at 4183, 30 at 21634, 12 at 24183"
+}
+
+test "an edit moves the pops that are to come, and repeats none until the next loop" {
+  tab = play()
+  wait(3s)
+  tab.type("Metal", iron)
+  wait(23s)
+  expect heard() == "30 at 1634, 12 at 14372, 30 at 25609"
+}
+
+test "kernels that are poured while it plays are heard, and those that Undo brings back aren't" {
+  tab = play([Pan { ..two_bursts, batches: two_bursts.batches[..1] }])
+  wait(2s)
+  tab.type("Metal", iron)
+  tab.click("Tip out batch")
+  tab.click("Pour a batch")
+  tab.type("Highest popping temperature", "150")
+  wait(4s)
+  for _ in 0..3 { tab.click("Undo") }
+  tab.type("Highest popping temperature", "250")
+  wait(13s)
+  expect heard() == "30 at 1634, 300 at 5609" and counts(tab) == "30 | 0 | 30"
+}
+
+test "an edit in another tab is heard, while the playing one is hidden" {
+  tab = play()
+  tab.hide()
+  wait(3s)
+  open_tab("/").type("Metal", iron)
+  wait(12s)
+  expect heard() == "30 at 1634, 12 at 14372"
+}
+
+test "if the browser won't make sound, the page says so and plays on" {
+  if each(false, true) {
+    Output.wake.answer_next(:silent)
+  } else {
+    Output.wait_for_synth.answer_next(:silent)
+  }
+
+  tab = open_with([two_bursts])
+  tab.click("Play")
+  wait(2s)
+  expect tab.is_visible("This browser wouldn't start the sound, so the piece plays silently.")
+  expect counts(tab) == "30 | 12 | 42"
+}
