@@ -1,0 +1,136 @@
+// Compares what's heard, and what's counted, with a plain model of a pan that has two batches.
+import sim
+import test_tabs { BrowserTab, wait }
+import ./ear { Ear, bursts }
+import ./helpers { counts, open_with }
+import ./rules/batch { Batch }
+import ./rules/curve { Curve, Percent }
+import ./rules/pan { Pan }
+import ./state/output { Output }
+
+with test_tabs, Output = Ear {}
+
+type Step = listen | play_or_pause | rewind | skip_ahead | mute | swap_metal | undo
+
+type Steps = List<Step> where it.size == 10
+
+const length_ms = 10_000
+
+// Each step is followed by this much time, so it comes right on a frame, and never just as a loop
+// ends.
+const beat_ms = 1500
+
+// When each batch pops over a full flame.
+table Lot | count: Int | in_copper: Int | in_steel: Int {
+  gold    | 30         | 1634           | 3337
+  ruby    | 12         | 4183           | 8549
+}
+
+const hot_pan = Pan {
+  metal: :copper,
+  flame: Curve { heights: List.filled(40, Percent(100)) },
+  batches: [
+    Batch { corn: :gold, count: 30, coolest: 150, hottest: 150 },
+    Batch { corn: :ruby, count: 12, coolest: 250, hottest: 250 },
+  ],
+}
+
+data Setup { is_steel: Bool = false, is_muted: Bool = false }
+
+data Model {
+  setup: Setup = Setup {},
+  past: List<Setup> = [],
+  is_playing: Bool = true,
+  clock: Int = 0,
+  playhead: Int = 0,
+  popped: List<Lot> = [],
+  heard: List<(Int, Int)> = [],
+}
+
+fn Model.pop_time(self, lot: Lot) -> Int {
+  if @setup.is_steel { lot.in_steel } else { lot.in_copper }
+}
+
+fn Model.begin_pass(edit self, ms: Int) {
+  @playhead = ms
+  @popped = Lot.all.filter(lot => @pop_time(lot) < ms)
+}
+
+fn Model.set_up(edit self, setup: Setup) {
+  @setup = setup
+  if not @is_playing { @begin_pass(@playhead) }
+}
+
+fn Model.pass_a_millisecond(edit self) {
+  if @is_playing {
+    for lot in Lot.all {
+      if @pop_time(lot) != @playhead or @popped.has(lot) { continue }
+      @popped.push(lot)
+      if not @setup.is_muted { @heard.push((@clock, lot.count)) }
+    }
+
+    @playhead += 1
+    if @playhead == length_ms { @begin_pass(0) }
+  }
+
+  @clock += 1
+}
+
+fn Model.take_step(edit self, tab: BrowserTab, step: Step) {
+  match step {
+    :listen => {}
+    :play_or_pause => {
+      tab.click(if @is_playing { "Pause" } else { "Play" })
+      @is_playing = not @is_playing
+    }
+    :rewind => {
+      tab.click("Back to the start")
+      @begin_pass(0)
+    }
+    :skip_ahead => {
+      tab.type("Playhead", "7700")
+      @begin_pass(7700)
+    }
+    :mute => {
+      tab.click("Mute Pan A")
+      @past.push(@setup)
+      @set_up(Setup { ..@setup, is_muted: not @setup.is_muted })
+    }
+    :swap_metal => {
+      tab.type(
+        "Metal",
+        if @setup.is_steel {
+          "Copper, quick to heat and cool"
+        } else {
+          "Steel, steady to heat and cool"
+        },
+      )
+      @past.push(@setup)
+      @set_up(Setup { ..@setup, is_steel: not @setup.is_steel })
+    }
+    :undo => if @past.pop() is some(setup) {
+      tab.click("Undo")
+      @set_up(setup)
+    }
+  }
+}
+
+test "each kernel that's counted as popped is heard once, unless it's muted" (steps: Steps) {
+  set_time_limit(120s)
+  sim.set_max_delay(0s)
+  tab = open_with([hot_pan])
+  tab.type("Length", "10 s")
+  tab.set_frame_rate(10)
+  tab.click("Play")
+
+  var model = Model {}
+  for step in steps {
+    model.take_step(tab, step)
+    wait(Duration.from_ms(beat_ms))
+    for _ in 0..beat_ms { model.pass_a_millisecond() }
+    popped = model.popped.sum(lot => lot.count)
+    expect counts(tab) == "{popped} | {42 - popped} | 42"
+  }
+
+  expect bursts(Output.first_play, Output.updates) == model.heard
+}
