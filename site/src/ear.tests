@@ -5,14 +5,17 @@ import ./state/output { Output }
 // `ms` counts from the first Play.
 pub data Told { ms: Int, update: Update }
 
-pub shared type Ear { pub first_play: MonotonicTime? = none, pub updates: List<Told> = [] }
+// The synthesizer takes `start_ms` to start.
+pub shared type Ear { pub start_ms: Int = 0, pub first_play: MonotonicTime? = none, pub updates: List<Told> = [] }
 
 pub Ear is Output {
   fn wake(self) -> Output.wake { :awake }
 
   fn wait_for_synth(edit self) -> Output.wait_for_synth {
-    @first_play = Clock.monotonic()
-    :running
+    if @first_play is none { @first_play = Clock.monotonic() }
+
+    // To a fake's caller, :timed_out means "not yet", and the page goes on meanwhile.
+    if ms_since(@first_play) < @start_ms { :timed_out } else { :running }
   }
 
   fn tell(edit self, update: Update) -> Output.tell {

@@ -128,3 +128,22 @@ test "if the browser won't make sound, the page says so and plays on" {
   expect tab.is_visible("This browser wouldn't start the sound, so the piece plays silently.")
   expect counts(tab) == "30 | 12 | 42"
 }
+
+test "a synthesizer that's slow to start joins in at the right time, even in a hidden tab"
+    with Output = Ear { start_ms: 3000 } {
+  tab = play()
+  if each(false, true) { tab.hide() }
+
+  // With no frames, the port is only asked again when a wait ends.
+  for _ in 0..10 { wait(1s) }
+  expect heard() == "12 at 4183"
+}
+
+test "a kernel that popped before the synthesizer started isn't heard later in that pass"
+    with Output = Ear { start_ms: 3000 } {
+  tab = play()
+  wait(2s)
+  tab.type("Metal", iron)
+  wait(13s)
+  expect heard() == "12 at 14372"
+}

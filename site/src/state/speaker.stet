@@ -37,6 +37,9 @@ task perform {
 
   if await Output.wait_for_synth() is not :running { return report_silence() }
 
+  // The tab may have been hidden meanwhile, and then no frame has moved the pass on.
+  transport.catch_up()
+
   var told: Cue? = none
   loop {
     await until told != @cue
