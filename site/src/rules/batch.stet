@@ -73,6 +73,12 @@ pub fn Batch.kernels(self) -> List<Kernel> {
   claim every i in 0..result.size { @includes(result[i]) and result[i].number == i }
   claim every kernel in result { @coolest * degree <= kernel.pops_at <= @hottest * degree }
 
+  // Each rings in the batch's voice, at a note of its chord.
+  claim every kernel in result {
+    kernel.voice == @voice
+      and chord_tones(@root, @chord, @low_octave, @high_octave).has(kernel.pitch)
+  }
+
   tones = chord_tones(@root, @chord, @low_octave, @high_octave)
   var kernels = List<Kernel>()
   for number in 0..@count {

@@ -13,8 +13,17 @@ pub fn Curve.at(self, step: Int) -> Percent { @heights.get(step) else 0 }
 
 pub fn Curve.is_blank(self) -> Bool { @heights.all(height => height == 0) }
 
+// Whether `after` ends at the pointer, and is as `before` was on both sides of the line.
+pub spec fn is_redrawn(before: Curve, after: Curve, from: Point, to: Point) -> Bool {
+  after.at(to.step) == to.height and every step: Int {
+    min(from.step, to.step) <= step <= max(from.step, to.step) or after.at(step) == before.at(step)
+  }
+}
+
 // Draws a straight line, so that a fast stroke leaves no gaps between the pointer's reports.
 pub fn Curve.draw(edit self, from: Point, to: Point) {
+  claim is_redrawn(old self, self, from, to)
+
   (first, last) = (min(from.step, to.step), max(from.step, to.step))
   while @heights.size <= last { @heights.push(0) }
   for step in first..=last { @heights[step] = height_between(from, to, step) }

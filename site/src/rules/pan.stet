@@ -1,7 +1,7 @@
 // One pan: what has been poured into it, and what has been drawn for it.
 import json { Json }
 import ./batch { Batch, Corn, Scoop }
-import ./curve { Curve, Point }
+import ./curve { Curve, Point, is_redrawn }
 import ./heat { Metal }
 
 pub const max_batches = 4
@@ -53,6 +53,36 @@ pub fn Pan.apply(edit self, change: PanEdit) {
   claim if change is not (:pour(_) | :tip_out(_)) {
     @batches.map(it => (it.corn, it.scoop)) == (old @batches).map(it => (it.corn, it.scoop))
   }
+
+  // Each edit changes its own part of the pan, and loses nothing else that was drawn or poured.
+  spec was = old self
+  claim match change {
+    :draw(:flame, from, to) => is_redrawn(was.flame, @flame, from, to)
+      and self == Pan { ..was, flame: @flame }
+    :draw(:sketch, from, to) => @sketch is some(sketch)
+      and is_redrawn(was.sketch else Curve {}, sketch, from, to)
+      and self == Pan { ..was, sketch }
+    :use_flame(flame) => self == Pan { ..was, flame, sketch: none }
+    :use_sketch(sketch) => self == Pan { ..was, sketch }
+    :discard_sketch => self == Pan { ..was, sketch: none }
+    :set_metal(metal) => self == Pan { ..was, metal }
+    :toggle_mute => self == Pan { ..was, is_muted: not was.is_muted }
+    :pour(_) | :change_batch(_) | :tip_out(_) => self == Pan { ..was, batches: @batches }
+  }
+
+  claim if change is :pour(batch) {
+    fits = was.batches.size < 4 and was.batches.all(it => it.corn != batch.corn)
+    @batches == if fits { was.batches + [batch] } else { was.batches }
+  }
+
+  claim if change is :change_batch(changed) {
+    every i, batch in was.batches {
+      @batches[i]
+        == if batch.corn == changed.corn { Batch { ..changed, scoop: batch.scoop } } else { batch }
+    }
+  }
+
+  claim if change is :tip_out(corn) { @batches == was.batches.filter(it => it.corn != corn) }
 
   // allow(slow-guard): there are at most four batches to compare.
   match change {

@@ -17,3 +17,8 @@ test "a pan can be saved and read back after any edits" (changes: List<PanEdit>)
   for change in changes { pan.apply(change) }
   expect json.try_decode<Pan>(json.encode(pan)) == pan
 }
+
+test "the next batch is in the key of the last one" {
+  pan = Pan { batches: [Batch { corn: :gold, root: :d }, Batch { corn: :ruby, root: :a }] }
+  expect pan.next_batch(:a, 1).root == :a
+}

@@ -55,6 +55,8 @@ pub fn Piece.apply(edit self, burner: Burner, change: BurnerEdit) {
 
 // The same composition, with all of its kernels poured anew.
 pub fn Piece.poured_from(self, scoop: Scoop) -> Piece {
+  claim every _, pan in result.pans { pan.batches.all(batch => batch.scoop == scoop) }
+
   var piece = self
   for _, edit pan in piece.pans {
     pan.batches = pan.batches.map(batch => Batch { ..batch, scoop })

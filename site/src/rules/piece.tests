@@ -20,3 +20,12 @@ test "an edit reaches its own pan, and adding that pan again doesn't empty it" {
   piece.apply(:c, :add_pan(2))
   expect piece.forecast_on(:c)?.pop_times().size == 300
 }
+
+test "a piece is the same composition when it's poured anew, but not at another length" (
+  piece: Piece,
+  scoop: Scoop,
+  seconds: Seconds,
+) {
+  poured = Piece { ..piece.poured_from(scoop), seconds }
+  expect piece.is_same_composition(poured) == (seconds == piece.seconds)
+}
