@@ -4,6 +4,7 @@ import ../rules/examples { stove }
 import ../rules/harmony { Pitch, Voice }
 import ../rules/pan { Pan }
 import ../rules/piece { BurnerEdit, Piece }
+import ./pop { frequency }
 
 const rate = 22_050
 
@@ -52,6 +53,30 @@ test "each voice rings at its kernel's pitch" {
   expect cycles == 22
 }
 
+test "notes are tuned in equal temperament" {
+  expect [45, 60, 69, 81].map(pitch => frequency(pitch).to_fixed(2))
+    == ["110.00", "261.63", "440.00", "880.00"]
+}
+
+fn loudness(samples: [F32]) -> F64 { samples.sum(sample => F64(sample * sample)) }
+
+test "a crackle dies away soonest, then wood, a pluck and glass" {
+  tails = Voice.all.map(voice => {
+    var synth = playing(Score([note(0, 0, voice: voice)]))
+    loudness(listen(edit synth, 600)[(rate / 2)..])
+  })
+
+  expect tails[0] < tails[1] < tails[2] < tails[3]
+}
+
+test "a cloud is about as loud on the right as on the left" {
+  var synth = playing(Score(List.filled_by(100, id => note(id, 10 * id, pitch: 60 + id % 12))))
+  var block = List.filled(2 * rate, F32(0.0))
+  synth.fill(edit block)
+  sides = [0, 1].map(side => loudness(List.filled_by(rate, i => block[2 * i + side])))
+  expect 0.67 < sides[0] / sides[1] < 1.5
+}
+
 test "a kernel that an edit moves later isn't heard again until the next pass" {
   var synth = playing(Score([note(0, 0)]))
   _ = listen(edit synth, 2500)
@@ -70,6 +95,14 @@ test "resuming from a little before the pause repeats nothing" {
   expect first_sound(listen(edit synth, 100)) is none
 }
 
+test "a synth that had fallen behind skips to where it's told, in silence" {
+  var synth = playing(Score([note(0, 500), note(1, 1200)]))
+  _ = listen(edit synth, 100)
+  synth.pause()
+  synth.play_from(1000)
+  expect first_sound(listen(edit synth, 300)) == 4410
+}
+
 test "a muted pan is silent, and so is a stopped synth" {
   var muted = playing(Score([note(0, 50)], muted: [:a])), stopped = playing(Score([note(0, 50)]))
   stopped.pause()
@@ -80,6 +113,23 @@ test "a muted pan is silent, and so is a stopped synth" {
 test "two thousand pops at once don't clip" {
   var synth = playing(Score(List.filled_by(2000, id => note(id, 10))))
   expect listen(edit synth, 100).all(sample => sample.abs() <= 1.0)
+}
+
+test "in a roar, the faintest pops make room for a new one, which is softer than it is alone" {
+  faded = List.filled_by(max_ringing - 1, id => note(id, 0))
+  fresh = [note(500, 290), note(501, 290)]
+  var crowded = playing(Score(faded + fresh)), alone = playing(Score(fresh[..1]))
+  _ = listen(edit crowded, 300)
+  _ = listen(edit alone, 300)
+  lone = alone.ringing[0].energy()
+  expect crowded.ringing.size <= max_ringing
+  expect crowded.ringing.count(pop => lone / 5.0 < pop.energy() < lone / 2.0) == 2
+}
+
+test "pops that have died away are let go" {
+  var synth = playing(Score([note(0, 0), note(1, 990)]))
+  _ = listen(edit synth, 1000)
+  expect synth.ringing.size == 1
 }
 
 fn full_flame(from_second: Int, to_second: Int) -> Curve {
