@@ -83,6 +83,25 @@ test "a stroke is kept after a reload, and so is undoing one" {
   expect flame(tab) == drawn
 }
 
+test "redoing a stroke is kept after a reload" {
+  tab = open_tab("/")
+  tab.press_in("Pan A flame", "shift+right")
+  tab.click("Undo")
+  tab.click("Redo")
+  tab.reload()
+  expect flame(tab).starts_with("M125 50.0")
+}
+
+test "another tab's edit ends a stroke, and Escape doesn't take that edit back" {
+  (first, second) = (open_tab("/"), open_tab("/"))
+  before = flame(first)
+  begin_line(first, "Pan A flame", 1.0, 9.0, 90.0)
+  second.press_in("Pan C flame", "shift+right")
+  first.press("escape")
+  first.pointer_up()
+  expect flame(first) == before and path_of(first, "#pan-c .fire-edge").starts_with("M125 50.0")
+}
+
 test "two tabs share the piece, and one can't undo over the other's work" {
   (first, second) = (open_tab("/"), open_tab("/"))
   first.press_in("Pan A flame", "shift+right")

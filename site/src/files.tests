@@ -1,8 +1,9 @@
 import json
 import test_tabs { becomes_true, css, open_tab, wait }
-import ./helpers { open_with, path_of, text_of }
-import ./rules/batch { Batch }
+import ./helpers { counts, open_with, path_of, text_of }
+import ./rules/batch { Batch, Corn, Scoop }
 import ./rules/curve { Curve, Percent }
+import ./rules/examples { stove }
 import ./rules/pan { Pan }
 import ./rules/piece { Piece }
 
@@ -43,6 +44,13 @@ test "a file that isn't a piece, or whose flame is out of range, changes nothing
   expect tab.count(css(".track")) == 3 and tab.is_disabled("Undo")
 }
 
+// Two batches of one color would share their kernels' ids, and so be counted twice.
+test "a file whose pan has two batches of one color is refused" {
+  second = each("gold", "ruby")
+  contents = `{"seconds":30,"pans":[["a",{"batches":[{"corn":"gold"},{"corn":"` + second + `"}]}]]}`
+  expect (json.try_decode<Piece>(contents) is none) == (second == "gold")
+}
+
 test "the sound can be saved, without the pans that are muted" {
   is_muted = each(false, true)
   flame = Curve { heights: List.filled(40, Percent(100)) }
@@ -55,6 +63,25 @@ test "the sound can be saved, without the pans that are muted" {
   wav = tab.downloads()[0].body
   expect wav.size == 44 + 12 * 44_100 * 4
   expect wav[44..].all(byte => byte == 0) == is_muted
+}
+
+test "a recording is as long as its piece, with two seconds to ring out" {
+  tab = open_with([])
+  tab.click("Save")
+  tab.click("The sound, as a WAV file")
+  expect becomes_true(10s, () => tab.downloads().size == 1)
+  expect tab.downloads()[0].body.size == 44 + 22 * 44_100 * 4
+}
+
+test "the fullest piece can be opened from a file" {
+  full = Curve { heights: List.filled(360, Percent(100)) }
+  batches = Corn.all[..4].map(corn => Batch { corn, count: 500, scoop: Scoop.max_value() })
+  piece = stove(90, List.filled(4, Pan { batches, flame: full, sketch: full }))
+  tab = open_tab("/")
+  tab.add_file("full.json", "application/json", json.encode(piece).bytes)
+  tab.type("Open", "full.json")
+  wait(100ms)
+  expect counts(tab) == List.filled(4, "0 | 2000 | 2000").join(" | ")
 }
 
 const piece_without_scoops = `{"seconds":10,"pans":[["b",{"metal":"copper","batches":[`

@@ -111,3 +111,23 @@ test "the picture of the pan shows its heat, and which kernels have popped" {
   expect count_dots(tab, ".hulls{gold}") == 30 and count_dots(tab, ".raw{gold}") == 0
   expect count_dots(tab, ".hulls{ruby}") == 0 and count_dots(tab, ".raw{ruby}") == 12
 }
+
+test "a pause between two frames stops at the very moment" {
+  tab = open_bursts()
+  tab.set_frame_rate(1)
+  tab.click("Play")
+  wait(1700ms)
+  tab.click("Pause")
+  expect counts(tab) == "30 | 12 | 42" and text_of(tab, "[role=timer]") == "1.7 s of"
+}
+
+test "a piece that ends while its tab is hidden has all of its pops counted" {
+  tab = open_bursts()
+  tab.click("Loop")
+  tab.click("Play")
+  tab.hide()
+  wait(25s)
+  tab.show()
+  wait(1s)
+  expect counts(tab) == "42 | 0 | 42" and text_of(tab, "[role=timer]") == "20.0 s of"
+}

@@ -1,7 +1,7 @@
 import test_tabs { css }
 import ./helpers { count_dots, draw_line, open_with, path_of, text_of }
 import ./rules/batch { Batch }
-import ./rules/curve { Curve }
+import ./rules/curve { Curve, Percent }
 import ./rules/pan { Pan }
 
 with test_tabs
@@ -74,4 +74,24 @@ test "kernels that all pop at once aren't said to follow a long sketch" {
   expect text_of(tab, ".verdict").starts_with("The kernels pop in bunches")
   tab.type("Highest popping temperature", "200")
   expect text_of(tab, ".verdict") == "This proposed flame follows the dashed sketch."
+}
+
+test "the proposed flame is the one that's shown, in its lane and under the pan" {
+  tab = open_with([Pan { ..even_pan, sketch: Curve { heights: [0, 0, 100] } }])
+
+  // The pan's own flame is at 10% for one step, and the proposal's is at full for six.
+  expect text_of(tab, ".reading") == "20 °C · flame 100%"
+  expect path_of(tab, ".fire").starts_with("M125 0.0L375 0.0L625 0.0")
+}
+
+test "a sketch that asks for just as many kernels as there are isn't short of them" {
+  // That's ten pops a second for ten seconds, once the pan has had five to warm up.
+  sketch = Curve { heights: List.filled(20, Percent(0)) + List.filled(40, Percent(25)) }
+  tab = open_with([Pan { metal: :copper, sketch, batches: [Batch { corn: :gold, count: 100 }] }])
+  expect text_of(tab, ".verdict") == "This proposed flame follows the dashed sketch."
+  expect text_of(tab, ".summary").ends_with("all pop")
+  tab.type("Kernels", "99")
+  expect text_of(tab, ".verdict") == "The sketch asks for 100 pops, but the pan holds 99."
+  tab.type("Kernels", "140")
+  expect text_of(tab, ".summary").ends_with("40 left unpopped")
 }
