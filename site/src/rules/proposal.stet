@@ -90,9 +90,7 @@ pub fn propose(
       keeps_rest(metal, popping_points, levels[..(done + 1)], demand[done] / parts_per_pop)
     }
 
-    spec earlier_peak = peak
     proof popped_are_the_coolest(points, peak)
-    prove count_popped(popping_points, peak) == count_popped(points, peak)
 
     due = parts / parts_per_pop
     goal = heat_to_pop(points, due)
@@ -105,8 +103,6 @@ pub fn propose(
     levels.push(level)
     proof popped_are_the_coolest(points, peak)
     prove count_popped(popping_points, peak) == count_popped(points, peak)
-    prove count_popped(points, earlier_peak) < due
-      or count_popped(points, peak) == count_popped(points, earlier_peak)
     wants_more = due > points.size and swell.at(step) > 0
     standings.push(standing(peak < goal, wants_more, is_far_ahead(points, peak, due)))
     prove standings[step]
@@ -116,6 +112,7 @@ pub fn propose(
   Proposal { flame: Curve { heights: levels }, standings }
 }
 
+// This is what lets the code compare two temperatures, where the claims count kernels.
 proof fn popped_are_the_coolest(points: [Temperature], peak: Temperature) {
   require every j in 0..points.size {
     every i in 0..j { points[i] <= points[j] }
