@@ -30,6 +30,16 @@ function tap(saved) {
   window.loudest = { decibels: -Infinity }
   window.soundings = 0
 
+  // While `heldFrames` is a list, the page gets no frames, as if the next one were slow to come.
+  const requestFrame = window.requestAnimationFrame
+  window.heldFrames = null
+  window.requestAnimationFrame = draw =>
+    requestFrame(time => (window.heldFrames ? window.heldFrames.push(draw) : draw(time)))
+  window.releaseFrames = () => {
+    for (const draw of window.heldFrames) requestFrame(draw)
+    window.heldFrames = null
+  }
+
   const connect = AudioNode.prototype.connect
   AudioNode.prototype.connect = function (target) {
     if (target instanceof AudioDestinationNode) {
@@ -138,8 +148,25 @@ async function playAndListen(send, url) {
   assert.equal(await run("soundings"), soundings, "A muted pan was heard.")
 
   await click('[aria-label="Mute Pan A"]')
-  await click('[aria-label="Back to the start"]')
-  await until("the pops to be heard again", "isSounding")
+
+  // What has been heard counts as popped, even if a pause or an edit comes before the next frame.
+  // A page test can't try this, since it draws a frame before each step.
+  const chooseIron = `
+    var metal = document.querySelector('[aria-label="Metal"]')
+    metal.value = "iron"
+    for (const type of ["input", "change"]) metal.dispatchEvent(new Event(type, { bubbles: true }))`
+  for (const edit of ["", chooseIron]) {
+    await click('[aria-label="Back to the start"]')
+    await until("a new pass", `${popped} == "0"`)
+    await run("heldFrames = []")
+    await until("the pops to be heard again", "isSounding")
+    await run(edit)
+    await click(".transport .primary")
+    await run("releaseFrames()")
+    await until("the pops to die away", "!isSounding")
+    assert.equal(await run(popped), "30", "Kernels that were heard don't count as popped.")
+    await click(".transport .primary")
+  }
 }
 
 const server = await serve(process.env.SITE)
@@ -158,7 +185,7 @@ try {
     playAndListen(connectTo(chromium), `http://127.0.0.1:${server.address().port}/`),
     closed.then(() => assert.fail("Chromium stopped.")),
   ])
-  console.log("The page was heard in two loops, at its pitch, and not while it was muted.")
+  console.log("The page was heard at its pitch, in each loop, as it counted, and not while muted.")
 } finally {
   chromium.kill()
   await closed

@@ -6,7 +6,11 @@ import ./state/output { Output }
 pub data Told { ms: Int, update: Update }
 
 // The synthesizer takes `start_ms` to start.
-pub shared type Ear { pub start_ms: Int = 0, pub first_play: MonotonicTime? = none, pub updates: List<Told> = [] }
+pub shared type Ear {
+  pub start_ms: Int = 0,
+  pub first_play: MonotonicTime? = none,
+  pub updates: List<Told> = [],
+}
 
 pub Ear is Output {
   fn wake(self) -> Output.wake { :awake }

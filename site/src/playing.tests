@@ -112,15 +112,6 @@ test "the picture of the pan shows its heat, and which kernels have popped" {
   expect count_dots(tab, ".hulls{ruby}") == 0 and count_dots(tab, ".raw{ruby}") == 12
 }
 
-test "a pause between two frames stops at the very moment" {
-  tab = open_bursts()
-  tab.set_frame_rate(1)
-  tab.click("Play")
-  wait(1700ms)
-  tab.click("Pause")
-  expect counts(tab) == "30 | 12 | 42" and text_of(tab, "[role=timer]") == "1.7 s of"
-}
-
 test "a piece that ends while its tab is hidden has all of its pops counted" {
   tab = open_bursts()
   tab.click("Loop")

@@ -47,7 +47,12 @@ pub live can_redo = @history.can_redo()
 // may still remember a batch that was undone, or that another tab poured and tipped out.
 pub fn new_scoop() -> Scoop { u32(1 + Random.below(u32.max_value())) }
 
+// This comes before each change of the piece. The pass stands at the last frame, which may be long
+// ago in a hidden tab, and what has popped since then was in the piece as it is now.
+fn count_pops_so_far() { transport.catch_up() }
+
 fn apply(burner: Burner, change: BurnerEdit) {
+  count_pops_so_far()
   if @before_gesture is none { @before_gesture = @piece }
   @piece.apply(burner, change)
 }
@@ -65,6 +70,7 @@ pub fn finish_gesture() {
 
 pub fn cancel_gesture() {
   @stroke = none
+  count_pops_so_far()
   @piece = @before_gesture.take() else return
 }
 
@@ -87,6 +93,7 @@ pub fn add_pan() {
 
 pub fn replace_piece(take replacement: Piece) {
   finish_gesture()
+  count_pops_so_far()
   @before_gesture = replace(edit @piece, replacement)
   finish_gesture()
 }
@@ -127,18 +134,19 @@ fn adopt_proposal(burner: Burner) {
 
 pub fn undo_step() {
   finish_gesture()
+  count_pops_so_far()
   if @history.undo(edit @piece) { @saved.set(@piece) }
 }
 
 pub fn redo_step() {
   finish_gesture()
+  count_pops_so_far()
   if @history.redo(edit @piece) { @saved.set(@piece) }
 }
 
 // Another tab has changed the piece. The history is dropped, or Undo would erase that tab's work.
 fn take_saved() {
-  // A hidden tab has no frames to move its pass on, and what popped meanwhile was in the old piece.
-  transport.catch_up()
+  count_pops_so_far()
   cancel_gesture()
   @history.clear()
   @piece = @saved.value
