@@ -47,12 +47,12 @@ pub live can_redo = @history.can_redo()
 // may still remember a batch that was undone, or that another tab poured and tipped out.
 pub fn new_scoop() -> Scoop { u32(1 + Random.below(u32.max_value())) }
 
-// This comes before each change of the piece. The pass stands at the last frame, which may be long
-// ago in a hidden tab, and what has popped since then was in the piece as it is now.
+// This comes before a change of the piece. The pass stands at the last frame, which may be long ago
+// in a hidden tab, and what has popped since then was in the piece as it is now. The moves of a
+// gesture go without it, since each would then draw every pan twice.
 fn count_pops_so_far() { transport.catch_up() }
 
 fn apply(burner: Burner, change: BurnerEdit) {
-  count_pops_so_far()
   if @before_gesture is none { @before_gesture = @piece }
   @piece.apply(burner, change)
 }
@@ -77,6 +77,7 @@ pub fn cancel_gesture() {
 // Makes an edit that's a step to undo by itself.
 fn apply_as_step(burner: Burner, change: BurnerEdit) {
   finish_gesture()
+  count_pops_so_far()
   apply(burner, change)
   finish_gesture()
 }
