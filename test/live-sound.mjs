@@ -7,7 +7,8 @@
 import assert from "node:assert/strict"
 import { spawn } from "node:child_process"
 import { once } from "node:events"
-import { mkdtempSync, readFileSync, rmSync } from "node:fs"
+import { mkdtempSync, readFileSync } from "node:fs"
+import { rm } from "node:fs/promises"
 import { createServer } from "node:http"
 import { tmpdir } from "node:os"
 import { extname, join } from "node:path"
@@ -190,5 +191,8 @@ try {
   chromium.kill()
   await closed
   server.close()
-  rmSync(profile, { recursive: true, force: true, maxRetries: 5 })
+
+  // Chromium's helpers may still be writing there for a moment, which is no fault of the page's.
+  await sleep(500)
+  await rm(profile, { recursive: true, maxRetries: 10 }).catch(error => console.warn(`${error}`))
 }
