@@ -6,9 +6,11 @@ synthesizer.
 
 It's written in Stet, whose pages are experimental, and has been tried only in Chromium.
 
-    stet run --watch    # serves it at http://127.0.0.1:8080, with Node 22.15 or later
-    stet test           # runs the tests, some of them in Chromium
-    stet release        # writes the site to site/dist
+    stet run --watch      # serves it at http://127.0.0.1:8080, with Node 22.15 or later
+    stet test             # runs the tests, some of them in Chromium
+    stet test --scripts   # also plays the built page in Chromium, and listens to it
+    stet prove            # proves the rules below
+    stet release          # writes the site to site/dist
 
 The sound needs https or localhost.
 
@@ -30,13 +32,17 @@ arrows move a pen in a lane, and it draws while Shift is held.
 ## The rules that it keeps
 
 The rules are in site/src/rules. No proof covers site/src/state, site/src/views or site/src/audio,
-so it's only tested that the page feeds these rules the right things and shows their answers.
+so it's only tested that the page feeds these rules the right things, and shows and plays their
+answers. The proofs assume that memory doesn't run out.
 
 **Each kernel pops at most once per pass.** It's proved that a pass never pops the same kernel twice,
-however the piece is edited meanwhile, and that it pops every unpopped kernel that comes due. A new
-pass begins at each loop, when you move the playhead or open a piece, and when you edit while it's
-paused. If an edit puts an unpopped kernel behind a running playhead, that kernel waits for the next
-pass.
+however the piece is edited meanwhile, and that it pops every unpopped kernel that comes due. It's
+also proved that a pass gets to the time that it's sent to and never goes back, that it remembers
+just the kernels that it has popped, and that a new one counts just those that were due before it.
+
+A new pass begins at each loop, when you move the playhead or open a piece, and when you edit while
+it's paused. That's only tested. If an edit puts an unpopped kernel behind a running playhead, that
+kernel waits for the next pass.
 
 **A kernel counts as popped only if that very kernel has popped.**
 
@@ -56,29 +62,58 @@ changes its scoops, except to pour or tip out. The rest is only tested, against 
 the page draws a scoop for each pouring and each opened piece, and that Undo, Redo and other tabs
 keep it.
 
-**Popped plus unpopped equals the number poured.** It's proved that a pan's forecast has as many
-kernels as were poured, and that the popped and unpopped counts add up to that many.
+**Popped plus unpopped equals the number poured.** It's proved that a pan's forecast has each poured
+kernel exactly once, that no two kernels in it or in two pans' forecasts have the same id, and that
+the popped and unpopped counts add up to the number poured. As a pass moves on, the popped count is
+proved to rise by just the number of kernels that pop.
 
 **A proposed flame stays within the burner's range.** This is proved for every sketch and every pan.
-So is this: wherever the pan is marked as too slow, its flame is at 100%. It's only tested that the
-marks fall exactly where the pops are late, that a gentle sketch is followed closely, and that
-nothing pops while no pops are owed.
+So are these, of the pops that the forecast really has, at the end of each quarter of a second:
+
+- The pan is marked as too slow exactly where fewer have popped than the sketch has asked for and
+  the pan holds, and there its flame is at 100%.
+- Elsewhere, it's marked as out of kernels exactly where the sketch is still asking for pops, and
+  has asked for more than the pan holds.
+- Failing those, the kernels count as popping in bunches exactly where more than five are early, and
+  more than a twentieth of the pan.
+- Nothing pops in a quarter of a second whose pops had all come before it began.
+
+It's only tested that the pan is warmed ahead of a swell, that a gentle sketch is followed closely,
+and that the lanes and the words below them show those marks.
 
 **Editing one pan never changes the timing in another.** It's proved that editing, adding or removing
-a pan leaves every other pan and its whole forecast identical, assuming that working out a forecast
-returns. Loudness is shared, though: pops are softer in a crowd.
+a pan leaves every other pan and its whole forecast identical, and that working out a forecast always
+ends and never panics. Loudness is shared, though: pops are softer in a crowd.
 
-**Pans warm and cool gradually.** It's proved that a pan never moves away from its flame or past it,
-nor by more than 25 °C in a quarter of a second, and that the forecast leaves a kernel unpopped
-exactly when the pan never gets hot enough for it. How fast each metal warms is only tested.
+Within a pan, it's proved that each edit changes just its own part, and that a stroke ends at the
+pointer and leaves the curve on both sides alone. That it's straight is only tested.
 
-The density curve, the synthesizer's timing and pitch, saving and Undo are only tested. No test hears
-the live sound. That was checked by hand, by measuring the output's level in Chromium.
+**Pans warm and cool gradually.** It's proved that a pan starts cold, and is heated through its own
+metal by the forecast's flame, which is the proposed one while there's a sketch. It never moves away
+from that flame or past it, nor by more than 25 °C in a quarter of a second, and it only stands still
+within a twentieth of a degree of it. Copper is never slower than steel, nor steel than cast iron.
+Each metal's exact rate, and the temperature that each level of flame leads to, are only tested.
+
+**A kernel pops when the pan first reaches its temperature.** That's proved to the millisecond, with
+the heat taken along a straight line through each quarter of a second. So is that a kernel stays
+unpopped exactly when the pan never gets hot enough for it, and that each has a temperature in its
+batch's spread, its batch's voice, and a note of its chord. Which notes a chord has, and the bell
+shape of the spread, are only tested.
+
+**What's heard is what's counted, less the muted pans.** This is only tested. The page tests play
+what the page tells the synthesizer, and compare the pops to the millisecond, through loops, pauses,
+moves of the playhead, mutes and edits, both by hand and against a plain model. test/live-sound.mjs
+listens to the built page in Chromium, for loops, a mute and the pitch, but doesn't time the pops.
+That the synthesizer's score is in order is checked at run time.
+
+The density curve, the synthesizer's tuning and voices, recordings, saving and Undo are only tested.
 
 ## Limits
 
 - The cloud lane's scale ends at 160 pops a second. The line below it gives the true peak.
 - With all 8,000 kernels on the stove, drawing slows to about 15 frames a second.
+- The sound is made on another thread, so it may disagree with the counts about a kernel that's due
+  at the very moment of an edit. During a stroke or a slide, that moment is a frame long.
 - Tabs share one piece, and a change in one clears the Undo history of the others.
 
 ## Stet's parts
