@@ -4,7 +4,9 @@
 // flame steers the pan along those temperatures. In a rest it holds the pan just short of the next
 // kernel, which is the best start that the next swell could have.
 import ./curve { Curve, Percent }
-import ./heat { Metal, Temperature, full_flame, heat_after, peak_after, room_temperature, warm }
+import ./heat {
+  Metal, Temperature, degree, full_flame, heat_after, peak_after, room_temperature, warm,
+}
 import ./swell { parts_per_pop, running_demand }
 import ./timeline { StepCount, step_ms }
 
@@ -31,6 +33,36 @@ pub spec fn keeps_rest(metal: Metal, points: [Temperature], levels: [Percent], d
   before < due or count_popped(points, peak_after(metal, levels)) == before
 }
 
+// Whether these levels pop no kernel ahead of its turn. Kernels that tie take their turn together.
+pub spec fn is_never_early(
+  metal: Metal,
+  points: [Temperature],
+  demand: [Size],
+  levels: [Percent],
+) -> Bool {
+  if levels.is_empty() { return true }
+  due = demand[levels.size - 1] / parts_per_pop
+  is_never_early(metal, points, demand, levels[..(levels.size - 1)]) and every point in points {
+    if point <= heat_after(metal, levels) { points.count(other => other < point) < due }
+  }
+}
+
+// Whether no flame that's never early could have the pan hotter than `heat` after `done` steps, by
+// more than a quarter of a degree. That's what one percent of flame does to copper in a step.
+pub spec fn is_unbeaten(
+  metal: Metal,
+  points: [Temperature],
+  demand: [Size],
+  done: Int,
+  heat: Temperature,
+) -> Bool {
+  every rival: List<Percent> {
+    if rival.size == done and is_never_early(metal, points, demand, rival) {
+      heat_after(metal, rival) <= heat + degree / 4
+    }
+  }
+}
+
 pub fn propose(
   metal: Metal,
   popping_points: [Temperature],
@@ -46,6 +78,14 @@ pub fn propose(
   // The pan is only blamed for being slow where the burner had nothing more to give.
   claim every step in 0..steps {
     if result.standings[step] == :too_slow { result.flame.heights[step] == 100 }
+  }
+
+  // Nor is it blamed where more flame at some earlier time would have helped.
+  claim every step in 0..steps {
+    if result.standings[step] == :too_slow {
+      heat = heat_after(metal, result.flame.heights[..(step + 1)])
+      is_unbeaten(metal, popping_points, running_demand(swell, steps), step + 1, heat)
+    }
   }
 
   // Each standing is true of a pan that's heated by this flame.
