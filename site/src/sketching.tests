@@ -98,7 +98,7 @@ test "a sketch that asks for just as many kernels as there are isn't short of th
 
 test "a pan that has a rest to warm up in isn't said to be too slow for the next swell" {
   cool = Batch { corn: :gold, count: 20, coolest: 130, hottest: 150 }
-  hot = Batch { corn: :ruby, count: 20, coolest: 220, hottest: 240 }
+  hot = Batch { corn: :ruby, count: 20, coolest: 220, hottest: 230 }
 
   // Each swell takes one batch, at ten pops a second. Steel needs 4 s to get from one to the other.
   (rest, swell) = (List.filled(28, Percent(0)), List.filled(8, Percent(25)))

@@ -36,6 +36,13 @@ pub fn warm(metal: Metal, now: Temperature, level: Percent) -> Temperature {
   now + (settling_point(level) - now) / metal.inertia
 }
 
+// The coolest that a pan can be, and still get to `goal` in one step at full flame.
+pub fn coolest_to_reach(metal: Metal, goal: Temperature) -> Temperature {
+  claim every now: Temperature { (warm(metal, now, 100) >= goal) == (now >= result) }
+
+  max(hottest - (hottest - goal) * metal.inertia / (metal.inertia - 1), room_temperature)
+}
+
 pub proof fn more_flame_never_leaves_it_cooler(
   metal: Metal,
   now: Temperature,

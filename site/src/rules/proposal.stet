@@ -1,14 +1,18 @@
 // Works backward from a sketched swell to the flame that would perform it.
 //
 // Kernels pop from the coolest up, so "n pops by now" means "as hot as the nth kernel by now". The
-// flame steers the pan along those temperatures. In a rest it holds the pan just short of the next
-// kernel, which is the best start that the next swell could have.
+// flame steers the pan along those temperatures. Where a later pop would then be out of reach, it
+// takes a head start, up to just short of the next kernel.
 import ./curve { Curve, Percent }
 import ./heat {
-  Metal, Temperature, degree, full_flame, heat_after, peak_after, room_temperature, warm,
+  Metal, Temperature, coolest_to_reach, degree, full_flame, hottest, heat_after, peak_after,
+  room_temperature, warm,
 }
 import ./swell { parts_per_pop, running_demand }
 import ./timeline { StepCount, step_ms }
+
+// A flame moves by whole percents, so it can fall this far short of a temperature that it aims at.
+const slack = degree / 4
 
 // How the pan stands against the sketch at the end of a step. It's `bunched` if so many kernels
 // share a temperature that even the least flame that would do has popped far more than were due.
@@ -40,6 +44,8 @@ pub spec fn is_never_early(
   demand: [Size],
   levels: [Percent],
 ) -> Bool {
+  require levels.size <= demand.size
+
   if levels.is_empty() { return true }
   due = demand[levels.size - 1] / parts_per_pop
   is_never_early(metal, points, demand, levels[..(levels.size - 1)]) and every point in points {
@@ -56,6 +62,8 @@ pub spec fn is_unbeaten(
   done: Int,
   heat: Temperature,
 ) -> Bool {
+  require done <= demand.size
+
   every rival: List<Percent> {
     if rival.size == done and is_never_early(metal, points, demand, rival) {
       heat_after(metal, rival) <= heat + degree / 4
@@ -111,6 +119,7 @@ pub fn propose(
   points = popping_points.sorted()
   demand = running_demand(swell, steps)
   last_goal = heat_to_pop(points, demand[steps - 1] / parts_per_pop)
+  starts = head_starts(metal, points, demand)
 
   var levels = List<Percent>(), standings = List<Standing>()
   var now: Temperature = room_temperature, peak: Temperature = room_temperature
@@ -130,13 +139,45 @@ pub fn propose(
       keeps_rest(metal, popping_points, levels[..(done + 1)], demand[done] / parts_per_pop)
     }
 
+    invariant peak >= last_goal
+      or now >= starts[step]
+      or is_unbeaten(metal, popping_points, demand, step, now)
+    invariant every done in 0..step {
+      if standings[done] == :too_slow {
+        heat = heat_after(metal, levels[..(done + 1)])
+        is_unbeaten(metal, popping_points, demand, done + 1, heat)
+      }
+    }
+
     proof popped_are_the_coolest(points, peak)
 
     due = parts / parts_per_pop
     goal = heat_to_pop(points, due)
     needed = if peak >= goal { 0 } else { lowest_flame_to_reach(metal, now, goal) }
-    glide = if peak >= last_goal { 0 } else { highest_flame_within(metal, now, aim(points, parts)) }
+    ceiling = just_short_of_next(points, max(peak, goal))
+    target = max(aim(points, parts), min(starts[step + 1] + slack, ceiling))
+    glide = if peak >= last_goal { 0 } else { highest_flame_within(metal, now, target) }
     level = max(needed, glide)
+    proof full_flame_stays_unbeaten(metal, popping_points, demand, step, now)
+    proof the_ceiling_is_unbeaten(
+      metal,
+      popping_points,
+      demand,
+      step,
+      peak,
+      warm(metal, now, level),
+    )
+
+    prove peak >= last_goal
+      or level == 100
+      or warm(metal, now, level) >= starts[step + 1]
+      or warm(metal, now, level) + slack >= ceiling
+    prove goal <= last_goal
+    prove if max(peak, warm(metal, now, level)) < goal {
+      level == 100
+        and now < starts[step]
+        and is_unbeaten(metal, popping_points, demand, step + 1, warm(metal, now, level))
+    }
 
     now = warm(metal, now, level)
     peak = max(peak, now)
@@ -162,6 +203,53 @@ proof fn popped_are_the_coolest(points: [Temperature], peak: Temperature) {
   claim every i in 0..points.size { (points[i] <= peak) == (i < count_popped(points, peak)) }
 }
 
+proof fn full_flame_stays_unbeaten(
+  metal: Metal,
+  points: [Temperature],
+  demand: [Size],
+  step: Int,
+  now: Temperature,
+) {
+  require 0 <= step < demand.size
+  claim if is_unbeaten(metal, points, demand, step, now) {
+    is_unbeaten(metal, points, demand, step + 1, warm(metal, now, 100))
+  }
+}
+
+proof fn the_ceiling_is_unbeaten(
+  metal: Metal,
+  points: [Temperature],
+  demand: [Size],
+  step: Int,
+  peak: Temperature,
+  heat: Temperature,
+) {
+  require 0 <= step < demand.size
+
+  spec sorted = points.sorted()
+  spec reached = max(peak, heat_to_pop(sorted, demand[step] / parts_per_pop))
+  claim if heat + slack >= just_short_of_next(sorted, reached) {
+    is_unbeaten(metal, points, demand, step + 1, heat)
+  }
+
+  // The next kernel has at least as many cooler ones as are due, so a rival can't have popped it.
+  spec place = sorted.partition_point(point => point <= reached)
+  if place < sorted.size {
+    spec next = sorted[place]
+    proof popped_are_the_coolest(sorted, next - 1)
+    prove place >= demand[step] / parts_per_pop
+    prove count_popped(sorted, next - 1) >= place
+    prove points.count(other => other < next) == count_popped(points, next - 1)
+    prove count_popped(points, next - 1) == count_popped(sorted, next - 1)
+    prove points.has(next)
+    prove every rival: List<Percent> {
+      if rival.size == step + 1 and is_never_early(metal, points, demand, rival) {
+        heat_after(metal, rival) < next
+      }
+    }
+  }
+}
+
 table standing(is_behind: Bool, wants_more: Bool, is_ahead: Bool) -> Standing {
   true  | _     | _     => :too_slow
   false | true  | _     => :out_of_kernels
@@ -177,6 +265,29 @@ fn is_far_ahead(points: [Temperature], peak: Temperature, due: Size) -> Bool {
 // How hot the pan has to get to pop this many of the sorted kernels, or else all that there are.
 fn heat_to_pop(points: [Temperature], count: Size) -> Temperature {
   points[..min(count, points.size)].last() else room_temperature
+}
+
+// The hottest that a pan can get without popping any kernel that needs more than `reached`.
+fn just_short_of_next(points: [Temperature], reached: Temperature) -> Int {
+  next = points.get(points.partition_point(point => point <= reached)) else return hottest
+  next - 1
+}
+
+// How hot the pan has to be as each step begins, for full flame to make all that's left on time.
+fn head_starts(metal: Metal, points: [Temperature], demand: [Size]) -> List<Temperature> {
+  claim result.size == demand.size + 1
+  claim every step, parts in demand {
+    warm(metal, result[step], 100)
+      >= max(heat_to_pop(points, parts / parts_per_pop), result[step + 1])
+  }
+
+  var starts = List.filled(demand.size + 1, Temperature(room_temperature))
+  for step, parts in reverse demand {
+    goal = max(heat_to_pop(points, parts / parts_per_pop), starts[step + 1])
+    starts[step] = coolest_to_reach(metal, goal)
+  }
+
+  starts
 }
 
 // A temperature between the last kernel that's due and the next, by how nearly due the next is.
@@ -203,6 +314,7 @@ fn lowest_flame_to_reach(metal: Metal, now: Temperature, goal: Int) -> Percent {
 // The highest flame that leaves the pan no hotter than `limit`, or no flame if all are too hot.
 fn highest_flame_within(metal: Metal, now: Temperature, limit: Int) -> Percent {
   claim result == 0 or warm(metal, now, result) <= limit
+  claim result == 100 or warm(metal, now, result) + slack > limit
 
   for level in reverse 1..=full_flame {
     if warm(metal, now, level) <= limit { return level }
