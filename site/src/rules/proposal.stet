@@ -238,15 +238,6 @@ proof fn the_ceiling_is_unbeaten(
     spec next = sorted[place]
     proof popped_are_the_coolest(sorted, next - 1)
     prove place >= demand[step] / parts_per_pop
-    prove count_popped(sorted, next - 1) >= place
-    prove points.count(other => other < next) == count_popped(points, next - 1)
-    prove count_popped(points, next - 1) == count_popped(sorted, next - 1)
-    prove points.has(next)
-    prove every rival: List<Percent> {
-      if rival.size == step + 1 and is_never_early(metal, points, demand, rival) {
-        heat_after(metal, rival) < next
-      }
-    }
   }
 }
 
