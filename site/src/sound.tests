@@ -92,6 +92,17 @@ test "an edit moves the pops that are to come, and repeats none until the next l
   expect heard() == "30 at 1634, 12 at 14372, 30 at 25609"
 }
 
+test "editing one pan during a pause doesn't make another pop again" {
+  tab = play([two_bursts, Pan {}])
+  wait(3s)
+  tab.type("Metal", iron)
+  tab.click("Pause")
+  tab.click("Mute Pan B")
+  tab.click("Play")
+  wait(12s)
+  expect heard() == "30 at 1634, 12 at 14372"
+}
+
 test "kernels that are poured while it plays are heard, and those that Undo brings back aren't" {
   tab = play([Pan { ..two_bursts, batches: two_bursts.batches[..1] }])
   wait(2s)
