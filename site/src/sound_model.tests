@@ -1,8 +1,9 @@
-// Compares what's heard, and what's counted, with a plain model of a pan that has two batches.
+// Compares what's heard, and what's counted, with a plain model of a pan that has two batches. The
+// model knows nothing of a second pan, so nothing that's done to that one may make a difference.
 import sim
 import test_tabs { BrowserTab, wait }
 import ./ear { Ear, bursts }
-import ./helpers { counts, open_with }
+import ./helpers { open_with, text_of }
 import ./rules/batch { Batch }
 import ./rules/curve { Curve, Percent }
 import ./rules/pan { Pan }
@@ -12,7 +13,9 @@ with test_tabs, Output = Ear {}
 
 type Step = listen | play_or_pause | rewind | skip_ahead | mute | swap_metal | undo
 
-type Steps = List<Step> where it.size == 10
+data Turn { step: Step, also_edits_other_pan: Bool }
+
+type Turns = List<Turn> where it.size == 10
 
 const length_ms = 10_000
 
@@ -57,6 +60,7 @@ fn Model.begin_pass(edit self, ms: Int) {
 }
 
 fn Model.set_up(edit self, setup: Setup) {
+  if setup == @setup { return }
   @setup = setup
   if not @is_playing { @begin_pass(@playhead) }
 }
@@ -115,21 +119,29 @@ fn Model.take_step(edit self, tab: BrowserTab, step: Step) {
   }
 }
 
-test "each kernel that's counted as popped is heard once, unless it's muted" (steps: Steps) {
+// This leaves a step to undo, which makes no difference either.
+fn Model.edit_other_pan(edit self, tab: BrowserTab) {
+  tab.click("Mute Pan B")
+  tab.click("Set up Pan A")
+  @past.push(@setup)
+}
+
+test "each kernel that's counted as popped is heard once, unless it's muted" (turns: Turns) {
   set_time_limit(120s)
   sim.set_max_delay(0s)
-  tab = open_with([hot_pan])
+  tab = open_with([hot_pan, Pan {}])
   tab.type("Length", "10 s")
   tab.set_frame_rate(10)
   tab.click("Play")
 
   var model = Model {}
-  for step in steps {
-    model.take_step(tab, step)
+  for turn in turns {
+    model.take_step(tab, turn.step)
+    if turn.also_edits_other_pan { model.edit_other_pan(tab) }
     wait(Duration.from_ms(beat_ms))
     for _ in 0..beat_ms { model.pass_a_millisecond() }
     popped = model.popped.sum(lot => lot.count)
-    expect counts(tab) == "{popped} | {42 - popped} | 42"
+    expect text_of(tab, "#pan-a .tally b") == "{popped} | {42 - popped} | 42"
   }
 
   expect bursts(Output.first_play, Output.updates) == model.heard
