@@ -10,7 +10,8 @@ import ./proposal { Proposal, Standing, count_popped, propose, true_standing }
 import ./swell { parts_per_pop, running_demand }
 import ./timeline { StepCount, step_ms }
 
-const places_on_stove = Burner.all.size * Corn.all.size * max_kernels
+const places_in_pan = Corn.all.size * max_kernels
+const places_on_stove = Burner.all.size * places_in_pan
 
 // A kernel, and the millisecond at which it pops, if it does. It shares its `id` with no other on
 // the stove, nor with any that had its place before. Its look and its sound vary by `place`, so
@@ -111,6 +112,17 @@ fn kernel_id(burner: Burner, kernel: Kernel) -> Int {
   Int(kernel.scoop) * places_on_stove + place_on_stove(burner, kernel)
 }
 
+// Whether the kernel with this id was poured at this burner, even if it has since been tipped out.
+pub fn is_from(id: Int, burner: Burner) -> Bool {
+  id % places_on_stove / places_in_pan == Int(burner)
+}
+
+pub proof fn an_id_is_from_its_own_burner(here: Burner, pan: Pan, steps: StepCount, asked: Burner) {
+  claim every fate in forecast(here, pan, steps).fates {
+    is_from(fate.id, asked) == (asked == here)
+  }
+}
+
 pub proof fn only_the_same_kernel_has_the_same_id(
   here: Burner,
   a: Kernel,
@@ -172,7 +184,7 @@ proof fn counts_by_its_peak(burner: Burner, pan: Pan, steps: StepCount, done: In
 }
 
 fn place_on_stove(burner: Burner, kernel: Kernel) -> Int {
-  (Int(burner) * Corn.all.size + Int(kernel.corn)) * max_kernels + kernel.number
+  Int(burner) * places_in_pan + Int(kernel.corn) * max_kernels + kernel.number
 }
 
 pub fn Fate.pops_between(self, from: Int, to: Int) -> Bool { @at is some(ms) and from <= ms < to }

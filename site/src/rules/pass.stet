@@ -1,7 +1,8 @@
 // One run through the piece. A flame can be redrawn while it plays, which may move a kernel that
 // has already popped to a later time. So a pass remembers what it has popped, and won't pop it
 // again.
-import ./forecast { Fate, have_different_ids }
+import ./forecast { Fate, have_different_ids, is_from }
+import ./pan { Burner }
 
 // `popped` has the millisecond at which each kernel popped, by the kernel's id.
 pub type Pass { pub readonly now: Int, popped: Map<Int, Int> }
@@ -18,6 +19,24 @@ pub fn Pass.new(fates: [Fate], now: Int) -> Pass {
   var pass = Pass { now: 0, popped: Map() }
   _ = pass.advance(fates, now)
   pass
+}
+
+// Begins a new pass from here for one pan, and goes on with the old one for the others.
+pub fn Pass.restart_pan(edit self, burner: Burner, fates: [Fate]) {
+  claim @now == old @now
+  claim every id: Int {
+    if is_from(id, burner) {
+      @popped.has(id) == fates.any(fate => fate.id == id and fate.pops_between(0, @now))
+    } else {
+      @popped.get(id) == (old @popped).get(id)
+    }
+  }
+
+  @popped.retain((id, _) => not is_from(id, burner))
+  for fate in fates {
+    ms = fate.at else continue
+    if is_from(fate.id, burner) and 0 <= ms < @now { @popped[fate.id] = ms }
+  }
 }
 
 // A pass as plain data, for the synthesizer. A port can't carry private fields to a test.

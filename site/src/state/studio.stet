@@ -52,9 +52,14 @@ pub fn new_scoop() -> Scoop { u32(1 + Random.below(u32.max_value())) }
 // gesture go without it, since each would then draw every pan twice.
 fn count_pops_so_far() { transport.catch_up() }
 
+// Every change of the piece comes through here, so that the pass keeps in step with it.
+fn set_piece(take changed: Piece) { transport.follow_edit(replace(edit @piece, changed)) }
+
 fn apply(burner: Burner, change: BurnerEdit) {
   if @before_gesture is none { @before_gesture = @piece }
-  @piece.apply(burner, change)
+  var changed = @piece
+  changed.apply(burner, change)
+  set_piece(changed)
 }
 
 // Makes one part of a gesture, which `finish_gesture` or `cancel_gesture` has to end.
@@ -71,7 +76,7 @@ pub fn finish_gesture() {
 pub fn cancel_gesture() {
   @stroke = none
   count_pops_so_far()
-  @piece = @before_gesture.take() else return
+  if @before_gesture.take() is some(before) { set_piece(before) }
 }
 
 // Makes an edit that's a step to undo by itself.
@@ -95,7 +100,8 @@ pub fn add_pan() {
 pub fn replace_piece(take replacement: Piece) {
   finish_gesture()
   count_pops_so_far()
-  @before_gesture = replace(edit @piece, replacement)
+  @before_gesture = @piece
+  set_piece(replacement)
   finish_gesture()
 }
 
@@ -136,13 +142,19 @@ fn adopt_proposal(burner: Burner) {
 pub fn undo_step() {
   finish_gesture()
   count_pops_so_far()
-  if @history.undo(edit @piece) { @saved.set(@piece) }
+  var earlier = @piece
+  if not @history.undo(edit earlier) { return }
+  set_piece(earlier)
+  @saved.set(@piece)
 }
 
 pub fn redo_step() {
   finish_gesture()
   count_pops_so_far()
-  if @history.redo(edit @piece) { @saved.set(@piece) }
+  var later = @piece
+  if not @history.redo(edit later) { return }
+  set_piece(later)
+  @saved.set(@piece)
 }
 
 // Another tab has changed the piece. The history is dropped, or Undo would erase that tab's work.
@@ -150,5 +162,5 @@ fn take_saved() {
   count_pops_so_far()
   cancel_gesture()
   @history.clear()
-  @piece = @saved.value
+  set_piece(@saved.value)
 }

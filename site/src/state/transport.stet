@@ -1,6 +1,8 @@
 // Playing, pausing and looping. The page's clock keeps time, so a piece still runs where there's no
 // sound.
+import ../rules/pan { Burner }
 import ../rules/pass { Pass }
+import ../rules/piece { Piece }
 import ./studio
 
 pub var pass = Pass([], 0)
@@ -29,6 +31,18 @@ pub fn seek(ms: Int) {
   @pass = Pass(studio.fates, ms.clamp(0, studio.piece.length_ms()))
   @pass_number += 1
   if @is_playing { start_clock() }
+}
+
+// An edit while it's paused begins a new pass for the pans that it changed, so that they show its
+// effect.
+pub fn follow_edit(before: Piece) {
+  if @is_playing { return }
+  if before.seconds != studio.piece.seconds { return seek(@pass.now) }
+  for burner in Burner.all {
+    if before.pans.get(burner) == studio.piece.pans.get(burner) { continue }
+    @pass.restart_pan(burner, studio.fates)
+    @pass_number += 1
+  }
 }
 
 fn start_clock() { @origin = Clock.monotonic() - Duration.from_ms(@pass.now) }
@@ -60,11 +74,4 @@ task end_pass {
 
   // The piece may have been shortened from under the playhead.
   if @pass.now > studio.piece.length_ms() { seek(@pass.now) }
-}
-
-// An edit while it's paused begins a new pass at the playhead, so that the pans show its effect.
-task follow_edits {
-  restart on studio.piece
-
-  if not @is_playing { seek(@pass.now) }
 }
