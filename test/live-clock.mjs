@@ -1,0 +1,37 @@
+#!/usr/bin/env node
+// Tries the built page against a real browser's clock. In a page test, no timer is ever early.
+import assert from "node:assert/strict"
+import { inChromium } from "./support/chromium.mjs"
+
+// All thirty kernels pop at 1,634 ms.
+const batch = { corn: "gold", count: 30, coolest: 150, hottest: 150 }
+const pan = { metal: "copper", batches: [batch], flame: { heights: Array(8).fill(100) } }
+const piece = { seconds: 90, pans: [["a", pan]] }
+
+const playButton = ".transport .primary"
+const isPaused = `document.querySelector("${playButton}").textContent == "Play"`
+const timer = `document.querySelector("[role=timer]").textContent`
+
+// An expression that changes a control. With only "input", it's a slide that's still under way.
+const set = (label, value, events = ["input", "change"]) => `{
+  const control = document.querySelector('[aria-label="${label}"]')
+  control.value = "${value}"
+  for (const type of ${JSON.stringify(events)}) control.dispatchEvent(new Event(type, { bubbles: true }))
+}`
+
+// Play only starts over from the very end, so that's where a piece has to stop.
+async function stopsAtItsEnd({ run, until, click, load }) {
+  await load(piece)
+  await click('[aria-label="Loop"]')
+
+  // A timer is a little early about half of the time.
+  for (let tries = 0; tries < 10; tries++) {
+    await run(set("Playhead", 89_700))
+    await click(playButton)
+    await until("the end", isPaused)
+    assert.equal(await run(timer), "90.0 s of")
+  }
+}
+
+await inChromium(stopsAtItsEnd)
+console.log("The piece stopped at its end.")
