@@ -19,19 +19,32 @@ const set = (label, value, events = ["input", "change"]) => `{
   for (const type of ${JSON.stringify(events)}) control.dispatchEvent(new Event(type, { bubbles: true }))
 }`
 
+// This runs in the page, and makes each of its longer timers early or late by `timerError`.
+function skewTimers() {
+  const setTimer = window.setTimeout
+  window.timerError = 0
+  window.setTimeout = (ring, ms, ...rest) =>
+    setTimer(ring, ms >= 200 ? ms + window.timerError : ms, ...rest)
+}
+
 // Play only starts over from the very end, so that's where a piece has to stop.
 async function stopsAtItsEnd({ run, until, click, load }) {
-  await load(piece)
+  await load(piece, `(${skewTimers})()`)
   await click('[aria-label="Loop"]')
 
-  // A timer is a little early about half of the time.
-  for (let tries = 0; tries < 10; tries++) {
+  // Left to itself, a timer is a little early about half of the time.
+  for (const error of [-150, -20, 300, ...Array(10).fill(0)]) {
+    await run(`timerError = ${error}`)
     await run(set("Playhead", 89_700))
     await click(playButton)
     await until("the end", isPaused)
-    assert.equal(await run(timer), "90.0 s of")
+    assert.equal(await run(timer), "90.0 s of", `It stopped short, with a timer ${error} ms off.`)
+
+    await click(playButton)
+    await until("it to start over", `parseFloat(${timer}) < 89`)
+    await click(playButton)
   }
 }
 
 await inChromium(stopsAtItsEnd)
-console.log("The piece stopped at its end.")
+console.log("The piece stopped at its end, and started over.")
