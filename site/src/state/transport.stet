@@ -68,8 +68,10 @@ task end_pass {
 
   began = @origin else return
   await sleep(max(began + Duration.from_ms(studio.piece.length_ms()) - Clock.monotonic(), 0s))
-  catch_up()
   if @is_looping { return seek(0) }
+
+  // A timer may come a little early, so the clock can't be trusted to have reached the end.
+  _ = @pass.advance(studio.fates, studio.piece.length_ms())
   @origin = none
 
   // The piece may have been shortened from under the playhead.
