@@ -1,7 +1,9 @@
 #!/usr/bin/env node
-// Tries the built page against a real browser's clock. In a page test, no timer is ever early.
+// Tries the built page against a real browser's clock. In a page test, no timer is ever early, and
+// there's a frame before each step.
 import assert from "node:assert/strict"
-import { inChromium } from "./support/chromium.mjs"
+import { setTimeout as sleep } from "node:timers/promises"
+import { inChromium, popped } from "./support/chromium.mjs"
 
 // All thirty kernels pop at 1,634 ms.
 const batch = { corn: "gold", count: 30, coolest: 150, hottest: 150 }
@@ -46,5 +48,20 @@ async function stopsAtItsEnd({ run, until, click, load }) {
   }
 }
 
-await inChromium(stopsAtItsEnd)
-console.log("The piece stopped at its end, and started over.")
+async function countsPopsBeforeASlide({ run, click, load }) {
+  await load(piece)
+  await run(set("Playhead", 1500))
+  await run("heldFrames = []")
+  await click(playButton)
+  await sleep(300)
+  await run(set("Highest popping temperature", 260, ["input"]))
+  await click(playButton)
+  await run("releaseFrames()")
+  assert.equal(await run(popped), "30", "Kernels that had popped don't count after a slide.")
+}
+
+await inChromium(async page => {
+  await stopsAtItsEnd(page)
+  await countsPopsBeforeASlide(page)
+})
+console.log("The piece stopped at its end, and no edit lost a pop between two frames.")
