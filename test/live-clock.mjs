@@ -48,20 +48,54 @@ async function stopsAtItsEnd({ run, until, click, load }) {
   }
 }
 
-async function countsPopsBeforeASlide({ run, click, load }) {
-  await load(piece)
-  await run(set("Playhead", 1500))
-  await run("heldFrames = []")
-  await click(playButton)
-  await sleep(300)
-  await run(set("Highest popping temperature", 260, ["input"]))
-  await click(playButton)
-  await run("releaseFrames()")
-  assert.equal(await run(popped), "30", "Kernels that had popped don't count after a slide.")
+const steel = set("Metal", "steel")
+const copper = set("Metal", "copper")
+const press = (key, modifiers = {}) => `document.querySelector(".flame svg").dispatchEvent(
+  new KeyboardEvent("keydown", ${JSON.stringify({ key, ...modifiers, bubbles: true })}))`
+const undo = press("z", { ctrlKey: true })
+
+// Presses at the foot of a lane, and moves back to its start without letting go.
+async function strokeIn(lane, { run, command }) {
+  const surface = `document.querySelector("${lane} svg")`
+  await run(`${surface}.scrollIntoView({ block: "center", behavior: "instant" })`)
+  const box = await run(`${surface}.getBoundingClientRect().toJSON()`)
+  const mouse = { button: "left", buttons: 1, y: box.bottom - 2 }
+  await command("Input.dispatchMouseEvent", { ...mouse, type: "mousePressed", x: box.x + 60 })
+  await command("Input.dispatchMouseEvent", { ...mouse, type: "mouseMoved", x: box.x })
+}
+
+// Ways to change the piece, with what has to be done first. They all keep kernels from popping.
+const edits = {
+  "a choice": { edit: steel },
+  "a slide": { edit: set("Highest popping temperature", 260, ["input"]) },
+  "a stroke of flame": { lane: ".flame" },
+  "a stroke of a sketch": { lane: ".cloud" },
+  "the keyboard's pen": { edit: press("ArrowRight", { shiftKey: true }) },
+  "Undo": { first: [steel, copper], edit: undo },
+  "Redo": { first: [steel, undo], edit: press("z", { ctrlKey: true, shiftKey: true }) },
+}
+
+// What has popped stays popped, even if the piece changes before a frame has shown it.
+async function countsPopsBeforeEachEdit(page) {
+  const { run, click, load } = page
+  const summary = `document.querySelector(".summary").textContent`
+  const untouched = "First pop 1.6 s · peak 30/s · last 1.6 s · all pop"
+  for (const [name, { first = [], edit, lane }] of Object.entries(edits)) {
+    await load(piece)
+    for (const step of [...first, set("Playhead", 1500), "heldFrames = []"]) await run(step)
+    assert.equal(await run(summary), untouched)
+    await click(playButton)
+    await sleep(300)
+    await (lane ? strokeIn(lane, page) : run(edit))
+    await click(playButton)
+    await run("releaseFrames()")
+    assert.notEqual(await run(summary), untouched, `Nothing was changed by ${name}.`)
+    assert.equal(await run(popped), "30", `Kernels that had popped don't count after ${name}.`)
+  }
 }
 
 await inChromium(async page => {
   await stopsAtItsEnd(page)
-  await countsPopsBeforeASlide(page)
+  await countsPopsBeforeEachEdit(page)
 })
 console.log("The piece stopped at its end, and no edit lost a pop between two frames.")
