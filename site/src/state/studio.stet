@@ -47,13 +47,13 @@ pub live can_redo = @history.can_redo()
 // may still remember a batch that was undone, or that another tab poured and tipped out.
 pub fn new_scoop() -> Scoop { u32(1 + Random.below(u32.max_value())) }
 
-// This comes before a change of the piece. The pass stands at the last frame, which may be long ago
-// in a hidden tab, and what has popped since then was in the piece as it is now. The moves of a
-// gesture go without it, since each would then draw every pan twice.
-fn count_pops_so_far() { transport.catch_up() }
-
 // Every change of the piece comes through here, so that the pass keeps in step with it.
-fn set_piece(take changed: Piece) { transport.follow_edit(replace(edit @piece, changed)) }
+fn set_piece(take changed: Piece) {
+  // The pass stands at the last frame, which may be long ago in a hidden tab, and what has popped
+  // since then was in the piece as it is now.
+  transport.catch_up()
+  transport.follow_edit(replace(edit @piece, changed))
+}
 
 fn apply(burner: Burner, change: BurnerEdit) {
   if @before_gesture is none { @before_gesture = @piece }
@@ -75,14 +75,12 @@ pub fn finish_gesture() {
 
 pub fn cancel_gesture() {
   @stroke = none
-  count_pops_so_far()
   if @before_gesture.take() is some(before) { set_piece(before) }
 }
 
 // Makes an edit that's a step to undo by itself.
 fn apply_as_step(burner: Burner, change: BurnerEdit) {
   finish_gesture()
-  count_pops_so_far()
   apply(burner, change)
   finish_gesture()
 }
@@ -99,7 +97,6 @@ pub fn add_pan() {
 
 pub fn replace_piece(take replacement: Piece) {
   finish_gesture()
-  count_pops_so_far()
   @before_gesture = @piece
   set_piece(replacement)
   finish_gesture()
@@ -141,7 +138,6 @@ fn adopt_proposal(burner: Burner) {
 
 pub fn undo_step() {
   finish_gesture()
-  count_pops_so_far()
   var earlier = @piece
   if not @history.undo(edit earlier) { return }
   set_piece(earlier)
@@ -150,7 +146,6 @@ pub fn undo_step() {
 
 pub fn redo_step() {
   finish_gesture()
-  count_pops_so_far()
   var later = @piece
   if not @history.redo(edit later) { return }
   set_piece(later)
@@ -159,7 +154,6 @@ pub fn redo_step() {
 
 // Another tab has changed the piece. The history is dropped, or Undo would erase that tab's work.
 fn take_saved() {
-  count_pops_so_far()
   cancel_gesture()
   @history.clear()
   set_piece(@saved.value)
