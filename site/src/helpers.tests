@@ -1,6 +1,7 @@
 // What the page tests share.
 import json
 import test_tabs { BrowserTab, css, open_blank_tab }
+import ./rules/batch { Corn }
 import ./rules/examples { stove }
 import ./rules/pan { Pan }
 
@@ -23,6 +24,11 @@ pub fn path_of(tab: BrowserTab, selector: Str) -> Text {
 
 pub fn count_dots(tab: BrowserTab, selector: Str) -> Int {
   path_of(tab, selector).bytes.count(byte => byte == 'M')
+}
+
+// How many of a batch's dots are flashing, while the piece plays.
+pub fn count_flashes(tab: BrowserTab, corn: Corn) -> Int {
+  count_dots(tab, ".pops[stroke='{corn.color}'] + .flash")
 }
 
 // Presses in a lane at one second and moves to another, without letting go.

@@ -1,5 +1,5 @@
 import test_tabs { BrowserTab, css, wait }
-import ./helpers { count_dots, counts, open_with, text_of }
+import ./helpers { count_dots, count_flashes, counts, open_with, text_of }
 import ./rules/batch { Batch }
 import ./rules/curve { Curve, Percent }
 import ./rules/pan { Pan }
@@ -121,4 +121,17 @@ test "a piece that ends while its tab is hidden has all of its pops counted" {
   tab.show()
   wait(1s)
   expect counts(tab) == "42 | 0 | 42" and text_of(tab, "[role=timer]") == "20.0 s of"
+}
+
+test "a kernel's dot flashes when it pops, and not again if an edit moves it later" {
+  tab = open_bursts()
+  tab.set_frame_rate(10)
+  tab.click("Play")
+  wait(1700ms)
+  expect count_flashes(tab, :gold) == 30
+
+  // In steel, those kernels would pop at 3,337 ms.
+  tab.type("Metal", "Steel, steady to heat and cool")
+  wait(1700ms)
+  expect count_flashes(tab, :gold) == 0
 }
