@@ -1,10 +1,10 @@
-// Compares what's heard, and what's counted, with a plain model of a pan that has two batches. The
+// Compares what's heard, counted and flashed with a plain model of a pan that has two batches. The
 // model knows nothing of a second pan, so nothing that's done to that one may make a difference.
 import sim
 import test_tabs { BrowserTab, wait }
 import ./ear { Ear, bursts }
-import ./helpers { open_with, text_of }
-import ./rules/batch { Batch }
+import ./helpers { count_flashes, open_with, text_of }
+import ./rules/batch { Batch, Corn }
 import ./rules/curve { Curve, Percent }
 import ./rules/pan { Pan }
 import ./state/output { Output }
@@ -22,11 +22,13 @@ const length_ms = 10_000
 // Each step is followed by this much time, so it comes right on a frame, and never just as a loop
 // ends.
 const beat_ms = 1500
+const frame_ms = 100
+const flash_ms = 160
 
 // When each batch pops over a full flame.
-table Lot | count: Int | in_copper: Int | in_steel: Int {
-  gold    | 30         | 1634           | 3337
-  ruby    | 12         | 4183           | 8549
+table Lot | corn: Corn | count: Int | in_copper: Int | in_steel: Int {
+  gold    | :gold      | 30         | 1634           | 3337
+  ruby    | :ruby      | 12         | 4183           | 8549
 }
 
 const hot_pan = Pan {
@@ -40,13 +42,14 @@ const hot_pan = Pan {
 
 data Setup { is_steel: Bool = false, is_muted: Bool = false }
 
+// `popped` has the time at which each lot popped in this pass.
 data Model {
   setup: Setup = Setup {},
   past: List<Setup> = [],
   is_playing: Bool = true,
   clock: Int = 0,
   playhead: Int = 0,
-  popped: List<Lot> = [],
+  popped: Map<Lot, Int> = Map(),
   heard: List<(Int, Int)> = [],
 }
 
@@ -56,7 +59,7 @@ fn Model.pop_time(self, lot: Lot) -> Int {
 
 fn Model.begin_pass(edit self, ms: Int) {
   @playhead = ms
-  @popped = Lot.all.filter(lot => @pop_time(lot) < ms)
+  @popped = Map.of(Lot.all.filter(lot => @pop_time(lot) < ms), lot => (lot, @pop_time(lot)))
 }
 
 fn Model.set_up(edit self, setup: Setup) {
@@ -69,7 +72,7 @@ fn Model.pass_a_millisecond(edit self) {
   if @is_playing {
     for lot in Lot.all {
       if @pop_time(lot) != @playhead or @popped.has(lot) { continue }
-      @popped.push(lot)
+      @popped[lot] = @playhead
       if not @setup.is_muted { @heard.push((@clock, lot.count)) }
     }
 
@@ -78,6 +81,10 @@ fn Model.pass_a_millisecond(edit self) {
   }
 
   @clock += 1
+}
+
+fn Model.flashes(self, lot: Lot) -> Int {
+  if @popped.get(lot) is some(ms) and @playhead - ms <= flash_ms { lot.count } else { 0 }
 }
 
 fn Model.take_step(edit self, tab: BrowserTab, step: Step) {
@@ -131,16 +138,21 @@ test "each kernel that's counted as popped is heard once, unless it's muted" (tu
   sim.set_max_delay(0s)
   tab = open_with([hot_pan, Pan {}])
   tab.type("Length", "10 s")
-  tab.set_frame_rate(10)
+  tab.set_frame_rate(1000 / frame_ms)
   tab.click("Play")
 
   var model = Model {}
   for turn in turns {
     model.take_step(tab, turn.step)
     if turn.also_edits_other_pan { model.edit_other_pan(tab) }
-    wait(Duration.from_ms(beat_ms))
-    for _ in 0..beat_ms { model.pass_a_millisecond() }
-    popped = model.popped.sum(lot => lot.count)
+    for _ in 0..(beat_ms / frame_ms) {
+      wait(Duration.from_ms(frame_ms))
+      for _ in 0..frame_ms { model.pass_a_millisecond() }
+      if not model.is_playing { continue }
+      for lot in Lot.all { expect count_flashes(tab, lot.corn) == model.flashes(lot) }
+    }
+
+    popped = model.popped.keys().sum(lot => lot.count)
     expect text_of(tab, "#pan-a .tally b") == "{popped} | {42 - popped} | 42"
   }
 
