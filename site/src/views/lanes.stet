@@ -1,4 +1,5 @@
 // A pan's two lanes: the cloud of pops, and below it the flame that causes them.
+import ../rules/forecast { Fate }
 import ../rules/heat { degree }
 import ../rules/proposal { Standing, stretches }
 import ../state/studio { Track }
@@ -7,6 +8,12 @@ import ./drawing_surface { DrawingSurface }
 import ./paths
 
 const flash_ms = 160
+
+// A flash follows the pass and not the forecast, since an edit while it plays can make them differ.
+fn flash_time(fate: Fate) -> Int? {
+  age = try transport.pass.time_since_pop(fate)
+  if age <= flash_ms { transport.pass.now - age } else { none }
+}
 
 pub view CloudLane(track: Track) {
   live steps = studio.piece.steps()
@@ -20,14 +27,10 @@ pub view CloudLane(track: Track) {
         <path
           class="pops"
           stroke={batch.corn.color}
-          d={paths.pop_dots(track.forecast.fates, batch.corn, 0, @end)}
+          d={paths.pop_dots(track.forecast.fates, batch.corn, fate => fate.at)}
         />
         if transport.is_playing {
-          now = transport.pass.now
-          <path
-            class="flash"
-            d={paths.pop_dots(track.forecast.fates, batch.corn, now - flash_ms, now)}
-          />
+          <path class="flash" d={paths.pop_dots(track.forecast.fates, batch.corn, flash_time)}/>
         }
       }
       <Marks track={track} standing={:too_slow}/>

@@ -42,16 +42,16 @@ pub fn temperature_line(history: [Temperature]) -> Text {
   line(history.map(temperature => temperature_height(temperature)))
 }
 
-// A dot for each pop of one batch in a span of time, with the pan's highest note at the top and its
-// lowest at the bottom.
-pub fn pop_dots(fates: [Fate], corn: Corn, from_ms: Int, to_ms: Int) -> Text {
+// A dot for each kernel of one batch that has a time, with the pan's highest note at the top and
+// its lowest at the bottom.
+pub fn pop_dots(fates: [Fate], corn: Corn, time_of: fn(Fate) -> Int?) -> Text {
   pitches = fates.map(fate => fate.kernel.pitch)
   (lowest, highest) = (pitches.min() else return "", pitches.max() else return "")
 
   var path = ""
   for fate in fates {
-    ms = fate.at else continue
-    if fate.kernel.corn != corn or not fate.pops_between(from_ms, to_ms) { continue }
+    if fate.kernel.corn != corn { continue }
+    ms = time_of(fate) else continue
     place = (F64(fate.kernel.pitch - lowest) + 0.5) / F64(highest - lowest + 1)
 
     // A little scatter stops a run of one note from merging into a bar.
