@@ -135,3 +135,14 @@ test "a kernel's dot flashes when it pops, and not again if an edit moves it lat
   wait(1700ms)
   expect count_flashes(tab, :gold) == 0
 }
+
+test "a key that switches something does so once, however long it's held" {
+  key = each("space", "l")
+  tab = open_bursts()
+  tab.key_down(key)
+  for _ in 0..3 {
+    tab.key_repeat(key)
+    expect tab.is_visible("Pause") == (key == "space")
+    expect (tab.attribute("Loop", "aria-pressed") == "false") == (key == "l")
+  }
+}
