@@ -22,6 +22,9 @@ pub fn press(event: KeyEvent) {
   if event.key == " " and not Window.find("button:focus", "id").is_empty() { return }
 
   chosen = @listener.press(event, commands) else return
+
+  // A key that's held may go on undoing, but mustn't switch something on and off.
+  if event.repeat and chosen is (:play | :repeat) { return }
   match chosen {
     :play => speaker.play_or_pause()
     :rewind => transport.seek(0)
