@@ -69,7 +69,7 @@ pub view BatchForm(burner: Burner, batch: Batch) {
     </label>
     <button
       class="small"
-      data-tip="Pour different kernels by the same recipe"
+      data-tip="Deal out the notes and temperatures afresh"
       on.click={choose(Batch { ..batch, seed: batch.seed +% 101 })}
     >
       <Icon name={icons.shuffle}/>"Shake"
