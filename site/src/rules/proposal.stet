@@ -5,7 +5,7 @@
 // takes a head start, up to just short of the next kernel.
 import ./curve { Curve, Percent }
 import ./heat {
-  Metal, Temperature, coolest_to_reach, degree, full_flame, hottest, heat_after, peak_after,
+  Metal, Temperature, coolest_to_reach, degree, full_flame, heat_after, hottest, peak_after,
   room_temperature, warm,
 }
 import ./swell { parts_per_pop, running_demand }
@@ -158,28 +158,24 @@ pub fn propose(
     target = max(aim(points, parts), min(starts[step + 1] + slack, ceiling))
     glide = if peak >= last_goal { 0 } else { highest_flame_within(metal, now, target) }
     level = max(needed, glide)
-    proof full_flame_stays_unbeaten(metal, popping_points, demand, step, now)
-    proof the_ceiling_is_unbeaten(
-      metal,
-      popping_points,
-      demand,
-      step,
-      peak,
-      warm(metal, now, level),
-    )
+    warmed = warm(metal, now, level)
 
+    // The pan gets its head start, unless the burner or the next kernel holds it back. Either of
+    // those would hold back any other flame too.
     prove peak >= last_goal
+      or warmed >= starts[step + 1]
       or level == 100
-      or warm(metal, now, level) >= starts[step + 1]
-      or warm(metal, now, level) + slack >= ceiling
+      or warmed + slack >= ceiling
+    proof full_flame_stays_unbeaten(metal, popping_points, demand, step, now)
+    proof the_ceiling_is_unbeaten(metal, popping_points, demand, step, peak, warmed)
     prove goal <= last_goal
-    prove if max(peak, warm(metal, now, level)) < goal {
+    prove if max(peak, warmed) < goal {
       level == 100
         and now < starts[step]
-        and is_unbeaten(metal, popping_points, demand, step + 1, warm(metal, now, level))
+        and is_unbeaten(metal, popping_points, demand, step + 1, warmed)
     }
 
-    now = warm(metal, now, level)
+    now = warmed
     peak = max(peak, now)
     levels.push(level)
     proof popped_are_the_coolest(points, peak)
