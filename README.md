@@ -8,11 +8,29 @@ It's written in Stet, whose pages are experimental, and has been tried only in C
 
     stet run --watch      # serves it at http://127.0.0.1:8080, with Node 22.15 or later
     stet test             # runs the tests, some of them in Chromium
-    stet test --scripts   # also plays the built page in Chromium, and listens to it
+    stet test --scripts   # also plays the built page in Chromium, in real time
     stet prove            # proves the rules below
     stet release          # writes the site to site/dist
 
 The sound needs https or localhost.
+
+## Open questions for the owner
+
+1. **Should the page say that a flame "follows the sketch" when a small clump pops far too early?**
+   It only warns of bunches once more than five kernels, and a twentieth of the pan, are early. So in
+   a pan of 1,580, eighty kernels that were sketched over 19 seconds can pop at once with no warning.
+   A limit on how early a pop may be would catch that, and would warn more often.
+2. **Should kernels pop at once if an edit puts them behind a running playhead?** They wait for the
+   next pass, so a pan can show 288 °C with its 150 °C kernels still raw. Popping them would make a
+   burst whenever a flame is raised.
+3. **Should the page keep more than the one piece?** Opening an example or a file replaces it, and
+   only Undo brings it back, which a reload or an edit in another tab clears. The page could ask
+   first, or keep the piece that was replaced.
+4. **Should the kept piece be guarded more closely?** A browser that's killed can lose the last minute
+   of edits. If what's kept can't be read, as after an edit by hand, the page opens Matinee and
+   doesn't say why. It could use sturdier storage, and offer the unread text as a file.
+5. **Does the keyboard's pen need a fine step?** It moves by a second and 5%, where a pointer draws by
+   a quarter of a second and 1%. So it can't draw a flame or a swell as finely.
 
 ## Using it
 
@@ -40,8 +58,9 @@ however the piece is edited meanwhile, and that it pops every unpopped kernel th
 also proved that a pass gets to the time that it's sent to and never goes back, that it remembers
 just the kernels that it has popped, and that a new one counts just those that were due before it.
 
-A new pass begins at each loop, when you move the playhead or open a piece, and when you edit while
-it's paused. That's only tested. If an edit puts an unpopped kernel behind a running playhead, that
+A new pass begins at each loop, when you move the playhead or open a piece, and when you change the
+length while it's paused. Editing a pan while it's paused begins a new pass for that pan alone. When
+passes begin is only tested. If an edit puts an unpopped kernel behind a running playhead, that
 kernel waits for the next pass.
 
 **A kernel counts as popped only if that very kernel has popped.**
@@ -71,19 +90,21 @@ proved to rise by just the number of kernels that pop.
 So are these, of the pops that the forecast really has, at the end of each quarter of a second:
 
 - The pan is marked as too slow exactly where fewer have popped than the sketch has asked for and
-  the pan holds, and there its flame is at 100%.
+  the pan holds, and there its flame is at 100%. No other flame could have had the pan more than a
+  quarter of a degree hotter by then, without popping a kernel early.
 - Elsewhere, it's marked as out of kernels exactly where the sketch is still asking for pops, and
   has asked for more than the pan holds.
 - Failing those, the kernels count as popping in bunches exactly where more than five are early, and
   more than a twentieth of the pan.
 - Nothing pops in a quarter of a second whose pops had all come before it began.
 
-It's only tested that the pan is warmed ahead of a swell, that a gentle sketch is followed closely,
-and that the lanes and the words below them show those marks.
+It's only tested that a gentle sketch is followed closely, and that the lanes and the words below
+them show those marks.
 
 **Editing one pan never changes the timing in another.** It's proved that editing, adding or removing
 a pan leaves every other pan and its whole forecast identical, and that working out a forecast always
-ends and never panics. Loudness is shared, though: pops are softer in a crowd.
+ends and never panics. It's also proved that a new pass for one pan leaves the others' popped kernels
+as they were. Loudness is shared, though: pops are softer in a crowd.
 
 Within a pan, it's proved that each edit changes just its own part, and that a stroke ends at the
 pointer and leaves the curve on both sides alone. That it's straight is only tested.
@@ -102,9 +123,10 @@ shape of the spread, are only tested.
 
 **What's heard is what's counted, less the muted pans.** This is only tested. The page tests play
 what the page tells the synthesizer, and compare the pops to the millisecond, through loops, pauses,
-moves of the playhead, mutes and edits, both by hand and against a plain model. test/live-sound.mjs
-listens to the built page in Chromium, for loops, a mute and the pitch, but doesn't time the pops.
-That the synthesizer's score is in order is checked at run time.
+moves of the playhead, mutes and edits, both by hand and against a plain model. The model also says
+which dots flash. test/live-sound.mjs listens to the built page in Chromium, for loops, a mute and the
+pitch, but doesn't time the pops. test/live-clock.mjs tries early timers, and edits between two
+frames. That the synthesizer's score is in order is checked at run time.
 
 The density curve, the synthesizer's tuning and voices, recordings, saving and Undo are only tested.
 
@@ -113,7 +135,7 @@ The density curve, the synthesizer's tuning and voices, recordings, saving and U
 - The cloud lane's scale ends at 160 pops a second. The line below it gives the true peak.
 - With all 8,000 kernels on the stove, drawing slows to about 15 frames a second.
 - The sound is made on another thread, so it may disagree with the counts about a kernel that's due
-  at the very moment of an edit. During a stroke or a slide, that moment is a frame long.
+  between an edit and that thread's hearing of it.
 - Tabs share one piece, and a change in one clears the Undo history of the others.
 
 ## Stet's parts
