@@ -1,4 +1,4 @@
-import test_tabs { BrowserTab, css, wait }
+import test_tabs { BrowserTab, css, open_tab, wait }
 import ./helpers { count_dots, count_flashes, counts, open_with, text_of }
 import ./rules/batch { Batch }
 import ./rules/curve { Curve, Percent }
@@ -72,6 +72,26 @@ test "the playhead can be moved, and a paused pan follows an edit" {
   expect (tab.attribute(css(".lanes .playhead"), "style") else "").contains("25")
   tab.type("Metal", "Cast iron, slow to heat and cool")
   expect counts(tab) == "0 | 42 | 42"
+}
+
+test "a paused edit begins a new pass for every pan that it changes" {
+  tab = open_tab("/")
+  tab.click("Examples")
+  tab.click("One cold pan")
+  tab.type("Playhead", "20000")
+  tab.click("Undo")
+  expect counts(tab) == "500 | 0 | 500 | 97 | 223 | 320 | 94 | 16 | 110"
+}
+
+test "changing the length while it's paused begins a new pass, from the same place" {
+  tab = open_bursts()
+  tab.click("Play")
+  wait(3s)
+  tab.type("Metal", "Cast iron, slow to heat and cool")
+  tab.click("Pause")
+  expect counts(tab) == "30 | 12 | 42"
+  tab.type("Length", "30 s")
+  expect counts(tab) == "0 | 42 | 42" and text_of(tab, "[role=timer]") == "3.0 s of"
 }
 
 test "the counts still add up when a popped batch is tipped out in the middle of a pass" {

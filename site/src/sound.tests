@@ -92,6 +92,17 @@ test "an edit moves the pops that are to come, and repeats none until the next l
   expect heard() == "30 at 1634, 12 at 14372, 30 at 25609"
 }
 
+test "kernels that an edit during a pause has unpopped are heard when they pop again" {
+  tab = play()
+  wait(3s)
+  tab.click("Pause")
+  tab.type("Metal", iron)
+  expect counts(tab) == "0 | 42 | 42"
+  tab.click("Play")
+  wait(3s)
+  expect counts(tab) == "30 | 12 | 42" and heard() == "30 at 1634, 30 at 5609"
+}
+
 test "editing one pan during a pause doesn't make another pop again" {
   tab = play([two_bursts, Pan {}])
   wait(3s)
