@@ -1,10 +1,13 @@
-import test_tabs { css }
+import test_tabs { BrowserTab, css, open_tab }
 import ./helpers { count_dots, draw_line, open_with, path_of, text_of }
-import ./rules/batch { Batch }
+import ./rules/batch { Batch, Corn, KernelCount }
 import ./rules/curve { Curve, Percent }
 import ./rules/pan { Pan }
 
 with test_tabs
+
+const follows = "This proposed flame follows the dashed sketch."
+const bunches = "The kernels pop in bunches, ahead of the sketch. Widen their popping temperatures."
 
 // At full flame, this pan passes 150° at 1.63 s, in its seventh step.
 const even_pan = Pan {
@@ -18,7 +21,7 @@ test "a gentle sketch gets a flame that performs it" {
 
   // That's ten pops a second, for five seconds.
   draw_line(tab, "Pan A cloud", 10.1, 14.9, 25.0)
-  expect text_of(tab, ".verdict") == "This proposed flame follows the dashed sketch."
+  expect text_of(tab, ".verdict") == follows
   expect count_dots(tab, ".pops") == 50
   expect path_of(tab, ".sketch").contains("L9875 100.0L10125 75.0")
   expect path_of(tab, ".density").contains("L12000 75.0")
@@ -73,7 +76,7 @@ test "kernels that all pop at once aren't said to follow a long sketch" {
   draw_line(tab, "Pan A cloud", 10.1, 14.9, 25.0)
   expect text_of(tab, ".verdict").starts_with("The kernels pop in bunches")
   tab.type("Highest popping temperature", "200")
-  expect text_of(tab, ".verdict") == "This proposed flame follows the dashed sketch."
+  expect text_of(tab, ".verdict") == follows
 }
 
 test "the proposed flame is the one that's shown, in its lane and under the pan" {
@@ -88,7 +91,7 @@ test "a sketch that asks for just as many kernels as there are isn't short of th
   // That's ten pops a second for ten seconds, once the pan has had five to warm up.
   sketch = Curve { heights: List.filled(20, Percent(0)) + List.filled(40, Percent(25)) }
   tab = open_with([Pan { metal: :copper, sketch, batches: [Batch { corn: :gold, count: 100 }] }])
-  expect text_of(tab, ".verdict") == "This proposed flame follows the dashed sketch."
+  expect text_of(tab, ".verdict") == follows
   expect text_of(tab, ".summary").ends_with("all pop")
   tab.type("Kernels", "99")
   expect text_of(tab, ".verdict") == "The sketch asks for 100 pops, but the pan holds 99."
@@ -105,6 +108,49 @@ test "a pan that has a rest to warm up in isn't said to be too slow for the next
   tab = open_with([
     Pan { batches: [cool, hot], sketch: Curve { heights: (rest + swell).repeat(2) } },
   ])
-  expect text_of(tab, ".verdict") == "This proposed flame follows the dashed sketch."
+  expect text_of(tab, ".verdict") == follows
   expect text_of(tab, ".summary").ends_with("all pop")
+}
+
+// A clump of kernels that share a temperature, with some batches of hotter ones.
+// The sketch is level from 10 s to 28 s.
+fn clumped_pan(clump: KernelCount, other_batches: Int, height: Percent) -> Pan {
+  others = Corn.all[1..(1 + other_batches)].map(corn => Batch {
+    corn,
+    count: 500,
+    coolest: 180,
+    hottest: 220,
+  })
+
+  Pan {
+    batches: [Batch { corn: :gold, count: clump, coolest: 150, hottest: 150 }] + others,
+    sketch: Curve { heights: List.filled(40, Percent(0)) + List.filled(72, height) },
+  }
+}
+
+fn open_for_thirty_seconds(pan: Pan) -> BrowserTab {
+  tab = open_with([pan])
+  tab.type("Length", "30 s")
+  tab
+}
+
+test "a clump that pops far too early isn't said to follow, however full the pan is" {
+  tab = open_for_thirty_seconds(clumped_pan(80, 3, 16))
+  expect text_of(tab, ".summary").starts_with("First pop 10.1 s · peak 80/s · last 10.1 s")
+  expect count_dots(tab, ".pops[stroke='{Corn.gold.color}']") == 80
+  expect text_of(tab, ".verdict") == bunches
+}
+
+test "a pan may be ahead by five pops and a second's worth, and no more" {
+  // At 10.25 s, two pops are due, at ten a second.
+  (clump, verdict) = each((17, follows), (18, bunches))
+  expect text_of(open_for_thirty_seconds(clumped_pan(clump, 1, 25)), ".verdict") == verdict
+}
+
+test "the three sketches in the examples are followed" {
+  tab = open_tab("/")
+  expect text_of(tab, ".verdict") == follows
+  tab.click("Examples")
+  tab.click("Rain on a tin roof")
+  expect text_of(tab, ".verdict") == "{follows} | {follows}"
 }
