@@ -2,6 +2,7 @@ import test_tabs { BrowserTab, css, open_tab }
 import ./helpers { count_dots, draw_line, open_with, path_of, text_of }
 import ./rules/batch { Batch, Corn, KernelCount }
 import ./rules/curve { Curve, Percent }
+import ./rules/forecast { forecast }
 import ./rules/pan { Pan }
 
 with test_tabs
@@ -153,4 +154,40 @@ test "the three sketches in the examples are followed" {
   tab.click("Examples")
   tab.click("Rain on a tin roof")
   expect text_of(tab, ".verdict") == "{follows} | {follows}"
+}
+
+// Small enough that a clump is often near what's allowed.
+type Clump = Int where 1 <= it <= 40
+type Height = Int where 5 <= it <= 45
+
+// Whether the pops keep to the sketch, going by their times alone.
+fn keeps_to(sketch: Curve, pop_times: [Int], poured: Int) -> Bool {
+  // These count in ten-thousandths of a pop.
+  var asked = 0
+  for quarter in 0..80 {
+    a_second = 160 * sketch.at(quarter) * sketch.at(quarter)
+    asked += a_second / 4
+    ahead = pop_times.count(ms => ms / 250 <= quarter) - asked / 10_000
+    if ahead < 0 or (ahead > 5 and 20 * ahead > poured) { return false }
+    if pop_times.any(ms => ms / 250 == quarter) and 10_000 * (ahead - 5) > a_second { return false }
+  }
+
+  true
+}
+
+test "the page says that a flame follows exactly when its pops keep to the sketch" (
+  clump: Clump,
+  first_height: Height,
+  later_height: Height,
+  is_full: Bool,
+) {
+  set_time_limit(120s)
+  var pan = clumped_pan(clump, if is_full { 2 } else { 1 }, later_height)
+  sketch = Curve {
+    heights: List.filled(40, Percent(0)) + [first_height] + List.filled(39, Percent(later_height)),
+  }
+
+  pan.sketch = sketch
+  is_kept_to = keeps_to(sketch, forecast(:a, pan, 80).pop_times(), pan.poured())
+  expect (text_of(open_with([pan]), ".verdict") == follows) == is_kept_to
 }

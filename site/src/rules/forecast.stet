@@ -6,8 +6,8 @@ import ./heat {
   time_to_reach, warm,
 }
 import ./pan { Burner, Pan }
-import ./proposal { Proposal, Standing, count_popped, propose, true_standing }
-import ./swell { parts_per_pop, running_demand }
+import ./proposal { Proposal, Standing, count_popped, is_within_allowance, propose, true_standing }
+import ./swell { parts_per_pop, pops_asked_for, running_demand }
 import ./timeline { StepCount, step_ms }
 
 const places_in_pan = Corn.all.size * max_kernels
@@ -158,14 +158,43 @@ pub proof fn marks_match_the_pops(
 
   spec told = forecast(burner, pan, steps)
   spec due = running_demand(sketch, steps)[step] / parts_per_pop
-  claim told.standings[step]
-    == true_standing(pan.poured(), told.popped_in(step + 1), due, sketch.at(step) > 0)
+  claim told.standings[step] == true_standing(
+    pan.poured(),
+    told.popped_in(step),
+    told.popped_in(step + 1),
+    due,
+    sketch.at(step),
+  )
 
   // Nothing pops in a step that began with no pops owed.
   claim if told.popped_in(step) >= due { told.popped_in(step + 1) == told.popped_in(step) }
 
   counts_by_its_peak(burner, pan, steps, step)
   counts_by_its_peak(burner, pan, steps, step + 1)
+}
+
+// The page says that a flame follows its sketch if it has nothing to warn of. Then no pop is late,
+// and none puts the pan far ahead.
+pub proof fn no_warning_means_it_follows(
+  burner: Burner,
+  pan: Pan,
+  sketch: Curve,
+  steps: StepCount,
+  step: Int,
+) {
+  require pan.sketch == sketch and 0 <= step < steps
+
+  spec told = forecast(burner, pan, steps)
+  spec ahead = told.popped_in(step + 1) - running_demand(sketch, steps)[step] / parts_per_pop
+  spec warns = told.standings.has(:too_slow)
+    or told.standings.has(:bunched)
+    or pops_asked_for(sketch, steps) > pan.poured()
+  claim warns or ahead >= 0
+  claim warns
+    or told.popped_in(step + 1) <= told.popped_in(step)
+    or is_within_allowance(ahead, sketch.at(step))
+
+  marks_match_the_pops(burner, pan, sketch, steps, step)
 }
 
 proof fn counts_by_its_peak(burner: Burner, pan: Pan, steps: StepCount, done: Int) {

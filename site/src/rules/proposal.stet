@@ -20,11 +20,28 @@ pub type Standing = on_time | too_slow | out_of_kernels | bunched
 
 pub data Proposal { flame: Curve, standings: List<Standing> }
 
-// How a pan stands if it holds `poured` kernels, and `popped` of them have popped when `due` were.
-pub spec fn true_standing(poured: Int, popped: Int, due: Int, is_sketched: Bool) -> Standing {
+// How a pan of `poured` kernels stands after a step in which the sketch has this height, the count
+// of popped kernels goes from `before` to `popped`, and that of due ones gets to `due`.
+pub spec fn true_standing(
+  poured: Int,
+  before: Int,
+  popped: Int,
+  due: Int,
+  height: Percent,
+) -> Standing {
   if popped < due and popped < poured { return :too_slow }
-  if due > poured and is_sketched { return :out_of_kernels }
-  if popped - due > 5 and 20 * (popped - due) > poured { :bunched } else { :on_time }
+  if due > poured and height > 0 { return :out_of_kernels }
+  if popped - due > 5 and 20 * (popped - due) > poured { return :bunched }
+  if popped > before and not is_within_allowance(popped - due, height) {
+    :bunched
+  } else {
+    :on_time
+  }
+}
+
+// Whether that's at most five pops plus a second's worth, which is 160 × (height / 100)².
+pub spec fn is_within_allowance(ahead: Int, height: Percent) -> Bool {
+  10_000 * ahead <= 10_000 * 5 + 160 * height * height
 }
 
 pub spec fn count_popped(points: [Temperature], peak: Temperature) -> Int {
@@ -100,9 +117,10 @@ pub fn propose(
   claim every step in 0..steps {
     result.standings[step] == true_standing(
       popping_points.size,
+      count_popped(popping_points, peak_after(metal, result.flame.heights[..step])),
       count_popped(popping_points, peak_after(metal, result.flame.heights[..(step + 1)])),
       running_demand(swell, steps)[step] / parts_per_pop,
-      swell.at(step) > 0,
+      swell.at(step),
     )
   }
 
@@ -129,9 +147,10 @@ pub fn propose(
     invariant every done in 0..step {
       standings[done] == true_standing(
         popping_points.size,
+        count_popped(popping_points, peak_after(metal, levels[..done])),
         count_popped(popping_points, peak_after(metal, levels[..(done + 1)])),
         demand[done] / parts_per_pop,
-        swell.at(done) > 0,
+        swell.at(done),
       )
     }
 
@@ -175,6 +194,7 @@ pub fn propose(
         and is_unbeaten(metal, popping_points, demand, step + 1, warmed)
     }
 
+    spec before = count_popped(popping_points, peak)
     now = warmed
     peak = max(peak, now)
     levels.push(level)
@@ -183,7 +203,7 @@ pub fn propose(
     wants_more = due > points.size and swell.at(step) > 0
     standings.push(standing(peak < goal, wants_more, is_far_ahead(points, peak, due)))
     prove standings[step]
-      == true_standing(points.size, count_popped(points, peak), due, swell.at(step) > 0)
+      == true_standing(points.size, before, count_popped(points, peak), due, swell.at(step))
   }
 
   Proposal { flame: Curve { heights: levels }, standings }
