@@ -16,20 +16,16 @@ The sound needs https or localhost.
 
 ## Open questions for the owner
 
-1. **Should the page say that a flame "follows the sketch" when a small clump pops far too early?**
-   It only warns of bunches once more than five kernels, and a twentieth of the pan, are early. So in
-   a pan of 1,580, eighty kernels that were sketched over 19 seconds can pop at once with no warning.
-   A limit on how early a pop may be would catch that, and would warn more often.
-2. **Should kernels pop at once if an edit puts them behind a running playhead?** They wait for the
+1. **Should kernels pop at once if an edit puts them behind a running playhead?** They wait for the
    next pass, so a pan can show 288 °C with its 150 °C kernels still raw. Popping them would make a
    burst whenever a flame is raised.
-3. **Should the page keep more than the one piece?** Opening an example or a file replaces it, and
+2. **Should the page keep more than the one piece?** Opening an example or a file replaces it, and
    only Undo brings it back, which a reload or an edit in another tab clears. The page could ask
    first, or keep the piece that was replaced.
-4. **Should the kept piece be guarded more closely?** A browser that's killed can lose the last minute
+3. **Should the kept piece be guarded more closely?** A browser that's killed can lose the last minute
    of edits. If what's kept can't be read, as after an edit by hand, the page opens Matinee and
    doesn't say why. It could use sturdier storage, and offer the unread text as a file.
-5. **Does the keyboard's pen need a fine step?** It moves by a second and 5%, where a pointer draws by
+4. **Does the keyboard's pen need a fine step?** It moves by a second and 5%, where a pointer draws by
    a quarter of a second and 1%. So it can't draw a flame or a swell as finely.
 
 ## Using it
@@ -95,11 +91,14 @@ So are these, of the pops that the forecast really has, at the end of each quart
 - Elsewhere, it's marked as out of kernels exactly where the sketch is still asking for pops, and
   has asked for more than the pan holds.
 - Failing those, the kernels count as popping in bunches exactly where more than five are early, and
-  more than a twentieth of the pan.
+  more than a twentieth of the pan, or where something has just popped and more are early than five
+  plus a second's worth, at the sketch's rate in that quarter.
 - Nothing pops in a quarter of a second whose pops had all come before it began.
+- If the pan is never too slow, never pops in bunches and holds all that the sketch asks for, then no
+  pop is late, and none leaves the pan further ahead than five plus a second's worth.
 
-It's only tested that a gentle sketch is followed closely, and that the lanes and the words below
-them show those marks.
+It's only tested that the page says "follows" in just that case, that a gentle sketch is followed
+closely, and that the lanes and the words below them show those marks.
 
 **Editing one pan never changes the timing in another.** It's proved that editing, adding or removing
 a pan leaves every other pan and its whole forecast identical, and that working out a forecast always

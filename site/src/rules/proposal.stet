@@ -8,7 +8,7 @@ import ./heat {
   Metal, Temperature, coolest_to_reach, degree, full_flame, heat_after, hottest, peak_after,
   room_temperature, warm,
 }
-import ./swell { parts_per_pop, running_demand }
+import ./swell { parts_per_pop, pops_in_a_second, running_demand }
 import ./timeline { StepCount, step_ms }
 
 // A flame moves by whole percents, so it can fall this far short of a temperature that it aims at.
@@ -194,14 +194,19 @@ pub fn propose(
         and is_unbeaten(metal, popping_points, demand, step + 1, warmed)
     }
 
-    spec before = count_popped(popping_points, peak)
+    before = popped_at(points, peak)
+    prove before == count_popped(popping_points, peak)
     now = warmed
     peak = max(peak, now)
     levels.push(level)
     proof popped_are_the_coolest(points, peak)
     prove count_popped(popping_points, peak) == count_popped(points, peak)
     wants_more = due > points.size and swell.at(step) > 0
-    standings.push(standing(peak < goal, wants_more, is_far_ahead(points, peak, due)))
+    popped = popped_at(points, peak)
+    prove popped == count_popped(points, peak)
+    prove before < due or popped == before
+    is_ahead = is_far_ahead(points.size, before, popped, due, swell.at(step))
+    standings.push(standing(peak < goal, wants_more, is_ahead))
     prove standings[step]
       == true_standing(points.size, before, count_popped(points, peak), due, swell.at(step))
   }
@@ -264,9 +269,16 @@ table standing(is_behind: Bool, wants_more: Bool, is_ahead: Bool) -> Standing {
   false | false | false => :on_time
 }
 
-// A flame moves by whole percents, so a few early kernels are to be expected.
-fn is_far_ahead(points: [Temperature], peak: Temperature, due: Size) -> Bool {
-  points.partition_point(point => point <= peak) - due > max(5, points.size / 20)
+// How many of the sorted kernels have popped in a pan that has been this hot.
+fn popped_at(points: [Temperature], peak: Temperature) -> Size {
+  points.partition_point(point => point <= peak)
+}
+
+// A flame moves by whole percents, so a few early kernels are to be expected. A step with no pops
+// isn't held to the sketch's rate, which may have fallen since the pan got ahead.
+fn is_far_ahead(poured: Size, before: Size, popped: Size, due: Size, height: Percent) -> Bool {
+  ahead = popped - due
+  ahead > max(5, poured / 20) or (popped > before and ahead > 5 + pops_in_a_second(height))
 }
 
 // How hot the pan has to get to pop this many of the sorted kernels, or else all that there are.

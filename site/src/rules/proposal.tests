@@ -80,18 +80,30 @@ test "neighboring steps join into stretches" {
   expect found.map(it => (it.from_ms, it.to_ms)) == [(0, 500), (750, 1000)]
 }
 
-// One pop is due in the last step, and brings along `early` others that share its temperature.
-fn standing_with_early_pops(poured: Int, early: Int) -> Standing {
-  points = List.filled_by(poured, i => Temperature(if i <= early { 150_000 } else { 250_000 }))
-  propose(:copper, points, plateau(39, 39, 16), 40).standings[39]
+// The pops that are due in the last step bring along `early` others that share their temperature.
+fn standing_with_early_pops(poured: Int, height: Percent, early: Int) -> Standing {
+  clump = 4 * height * height / 1000 + early
+  points = List.filled_by(poured, i => Temperature(if i < clump { 150_000 } else { 250_000 }))
+  propose(:copper, points, plateau(39, 39, height), 40).standings[39]
 }
 
-// Kernels pop in bunches if more than five are early, and more than a twentieth of the pan.
 test standing_with_early_pops {
-  20, 5     => :on_time
-  20, 6     => :bunched
-  400, 20   => :on_time
-  400, 21   => :bunched
-  2000, 100 => :on_time
-  2000, 101 => :bunched
+  // Kernels pop in bunches if more than five are early, and more than a twentieth of the pan.
+  20, 16, 5      => :on_time
+  20, 16, 6      => :bunched
+  400, 50, 20    => :on_time
+  400, 50, 21    => :bunched
+  2000, 100, 100 => :on_time
+  2000, 100, 101 => :bunched
+
+  // Or if more are early than five and a second's worth, which is 4.1 at 16% and 40 at 50%.
+  2000, 16, 9    => :on_time
+  2000, 16, 10   => :bunched
+  2000, 50, 45   => :on_time
+  2000, 50, 46   => :bunched
+}
+
+test "a pan that got ahead in a roar isn't blamed for that in the rest that follows" {
+  points = List.filled_by(2000, i => Temperature(if i < 50 { 150_000 } else { 250_000 }))
+  expect propose(:copper, points, plateau(39, 39, 50), steps).standings.all(it => it == :on_time)
 }

@@ -11,6 +11,9 @@ pub const parts_per_pop = 1000
 
 pub fn rate_at_height(height: Percent) -> F64 { F64(top_rate * height * height) / 10_000.0 }
 
+// The same rate, in whole pops.
+pub fn pops_in_a_second(height: Percent) -> Int { top_rate * height * height / 10_000 }
+
 pub fn height_of_rate(rate: Int) -> F64 { 100.0 * (F64(rate) / F64(top_rate)).sqrt() }
 
 // How many parts of a pop the swell has asked for by the end of each step.
@@ -22,6 +25,9 @@ pub fn running_demand(swell: Curve, steps: StepCount) -> List<Size> {
     before = if step == 0 { 0 } else { result[step - 1] }
     result[step] - before == 4 * swell.at(step) * swell.at(step)
   }
+
+  // No step has asked for more than the whole swell does.
+  claim every step in 0..steps { result[step] <= result[steps - 1] }
 
   var demand = List<Size>(), total = 0
   for step in 0..steps {
