@@ -42,3 +42,22 @@ pub fn draw_line(tab: BrowserTab, lane: Str, from: F64, to: F64, height: F64) {
   begin_line(tab, lane, from, to, height)
   tab.pointer_up()
 }
+
+pub fn open_example(tab: BrowserTab, title: Str) {
+  tab.click("Examples")
+  tab.click(title)
+}
+
+// What each entry under "Earlier pieces" says, from the top.
+pub fn earlier_pieces(tab: BrowserTab) -> List<Text> {
+  tab.click("Earlier pieces")
+  entries = tab.texts(css(".earlier-piece"))
+  tab.press("escape")
+  entries
+}
+
+// `place` counts from 0 at the top.
+pub fn choose_earlier(tab: BrowserTab, place: Int) {
+  tab.click("Earlier pieces")
+  tab.click(css(".earlier-piece:nth-of-type({place + 1})"))
+}
