@@ -19,13 +19,10 @@ The sound needs https or localhost.
 1. **Should kernels pop at once if an edit puts them behind a running playhead?** They wait for the
    next pass, so a pan can show 288 °C with its 150 °C kernels still raw. Popping them would make a
    burst whenever a flame is raised.
-2. **Should the page keep more than the one piece?** Opening an example or a file replaces it, and
-   only Undo brings it back, which a reload or an edit in another tab clears. The page could ask
-   first, or keep the piece that was replaced.
-3. **Should the kept piece be guarded more closely?** A browser that's killed can lose the last minute
+2. **Should the kept piece be guarded more closely?** A browser that's killed can lose the last minute
    of edits. If what's kept can't be read, as after an edit by hand, the page opens Matinee and
    doesn't say why. It could use sturdier storage, and offer the unread text as a file.
-4. **Does the keyboard's pen need a fine step?** It moves by a second and 5%, where a pointer draws by
+3. **Does the keyboard's pen need a fine step?** It moves by a second and 5%, where a pointer draws by
    a quarter of a second and 1%. So it can't draw a flame or a swell as finely.
 
 ## Using it
@@ -39,6 +36,7 @@ The sound needs https or localhost.
 - **Pour batches** in the side panel. Each has up to 500 kernels, a chord, a voice and a spread of
   popping temperatures. A pan holds four batches, and the stove holds four pans.
 - **The piece is kept in the browser.** Save writes it to a file, or records it as a WAV.
+- **Earlier pieces** has the last ten that you replaced by opening another. Choose one to open it.
 
 With a finger, begin a stroke sideways, since up and down scrolls the page. With the keyboard, the
 arrows move a pen in a lane, and it draws while Shift is held.
@@ -126,6 +124,21 @@ moves of the playhead, mutes and edits, both by hand and against a plain model. 
 which dots flash. test/live-sound.mjs listens to the built page in Chromium, for loops, a mute and the
 pitch, but doesn't time the pops. test/live-clock.mjs tries early timers, and edits between two
 frames. That the synthesizer's score is in order is checked at run time.
+
+**Opening something never silently loses your piece, until ten newer ones have been set aside.** The
+piece that's replaced goes to the top of Earlier pieces, unless it's the same composition as an
+example. If it's listed already, that entry moves to the top and takes the new time. Undo and Redo
+leave the list alone. If the browser can't store the piece, the other still opens, and the page says
+so until you dismiss that.
+
+An entry stays listed when it's chosen, with one exception. If it's the oldest of ten, and the piece
+that it replaces is an eleventh, then it drops off as it opens, since dropping any other would lose
+that one too soon. It's listed again when it's next replaced.
+
+It's proved that setting a piece aside puts it on top of the nine newest that are other compositions,
+in their order. So the only one that's ever lost is the last of ten, to a piece that wasn't listed.
+The rest is only tested, mostly against a plain model: what counts as an example or as the same
+composition, that each way of opening sets the piece aside, and that reloads and tabs keep the list.
 
 The density curve, the synthesizer's tuning and voices, recordings, saving and Undo are only tested.
 

@@ -29,7 +29,7 @@
 h1 { display: flex; align-items: center; gap: 8px; margin: 0; font-size: 22px; color: var(--cream) }
 h1 img { width: 30px }
 .transport { display: flex; align-items: center; gap: 6px }
-.tools { display: flex; align-items: center; gap: 2px; margin-left: auto }
+.tools { display: flex; flex-wrap: wrap; justify-content: end; align-items: center; gap: 2px; margin-left: auto }
 .stove { display: grid; grid-template-columns: minmax(0, 1fr); gap: 8px }
 .add-pan { border: 1px dashed var(--seam); border-radius: 14px; min-height: 44px }
 
@@ -40,6 +40,12 @@ aside { position: sticky; top: 52px; max-height: calc(100dvh - 56px); overflow-y
   background: var(--stove);
   border: 1px solid #b9822f;
   border-radius: 14px;
+}
+
+/* The side panel sticks just below the toolbar, which so has to stay on one row. */
+@media (max-width: 1120px) {
+  .top { column-gap: 10px }
+  h1 { font-size: 18px }
 }
 
 @media (max-width: 1000px) {

@@ -58,6 +58,12 @@ test "the page fits a phone, where a pan's button scrolls to its kernels" {
   expect tab.bounding_box("Kernels").y < 740.0
 }
 
+test "the toolbar stays on one row while the side panel is beside the stove" {
+  tab = open_tab("/")
+  tab.resize(each(1001, 1121), 740)
+  expect tab.bounding_box(css(".top")).height <= 52.0
+}
+
 test "random use doesn't break it" {
   set_time_limit(120s)
   tab = open_tab("/")

@@ -1,11 +1,13 @@
 // Compares "Earlier pieces" in two tabs with a plain model, which forgets nothing and shows the
 // newest ten. Each piece is the cold pan with some number of kernels, and is known by that number.
 import json
-import test_tabs { BrowserTab, open_tab, wait }
+import test_tabs { BrowserTab, open_blank_tab, open_tab, wait }
 import ./helpers { choose_earlier, earlier_pieces, open_example }
 import ./rules/batch { Batch }
+import ./rules/earlier { EarlierPieces, Entry }
 import ./rules/examples { stove }
 import ./rules/pan { Pan }
+import ./rules/piece { Piece }
 
 with test_tabs
 
@@ -59,6 +61,8 @@ fn Replaced.words(self) -> Text {
   "Mar 1, 2027, 9:{@minute.zero_pad(2)} AM · 30 s · {@kernels.with_noun("kernel", "kernels")}"
 }
 
+fn cold_pan(count: Int) -> Piece { stove(30, [Pan { batches: [Batch { corn: :gold, count }] }]) }
+
 fn kernels_in(tab: BrowserTab) -> Int { tab.value("Kernels").to_int() else panic("not a number") }
 
 fn Model.take_step(edit self, tab: BrowserTab, step: Step) {
@@ -68,8 +72,7 @@ fn Model.take_step(edit self, tab: BrowserTab, step: Step) {
       @current = kernels
     }
     :open_file(count) => {
-      piece = stove(30, [Pan { batches: [Batch { corn: :gold, count }] }])
-      tab.add_file("{@minute}.json", "application/json", json.encode(piece).bytes)
+      tab.add_file("{@minute}.json", "application/json", json.encode(cold_pan(count)).bytes)
       tab.type("Open", "{@minute}.json")
       @open(count)
     }
@@ -94,22 +97,31 @@ fn Model.take_step(edit self, tab: BrowserTab, step: Step) {
   @minute += 1
 }
 
+fn Model.expect_in(self, tab: BrowserTab) {
+  expect kernels_in(tab) == @current
+  expect earlier_pieces(tab) == @listed().map(it => it.words())
+}
+
 test "the list has the last ten pieces that opening another replaced" (
   room_left: Place,
   turns: Turns,
 ) {
   set_time_limit(120s)
-  first = open_tab("/")
-  open_example(first, "One cold pan")
+  var model = Model {}
+  for kernels in 1..=(11 - room_left) { model.open(kernels) }
+  entries =
+    model.listed().map(it => Entry { piece: cold_pan(it.kernels), replaced_at: Clock.now() })
+  first = open_blank_tab()
+  first.store(:local, "earlier", json.encode(EarlierPieces { entries }))
+  first.store(:local, "piece", json.encode(cold_pan(model.current)))
+  first.visit("/")
   second = open_tab("/")
 
-  var model = Model {}
-  for kernels in 1..=(11 - room_left) { model.take_step(first, :open_file(kernels)) }
   for turn in turns {
-    model.take_step(if turn.is_in_second_tab { second } else { first }, turn.step)
-    for tab in [first, second] {
-      expect kernels_in(tab) == model.current
-      expect earlier_pieces(tab) == model.listed().map(it => it.words())
-    }
+    (acting, watching) = if turn.is_in_second_tab { (second, first) } else { (first, second) }
+    model.take_step(acting, turn.step)
+    model.expect_in(watching)
   }
+
+  for tab in [first, second] { model.expect_in(tab) }
 }

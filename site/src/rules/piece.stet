@@ -16,6 +16,8 @@ pub fn Piece.steps(self) -> StepCount { @seconds * steps_per_second }
 
 pub fn Piece.length_ms(self) -> Int { @seconds * 1000 }
 
+pub fn Piece.poured(self) -> Int { @pans.values().sum(pan => pan.poured()) }
+
 pub fn Piece.free_burner(self) -> Burner? {
   Burner.all.first_where(burner => not @pans.has(burner))
 }

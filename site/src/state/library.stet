@@ -1,9 +1,12 @@
-// Pieces that come from elsewhere or go elsewhere: examples, files and recordings.
+// Pieces that come from elsewhere or go elsewhere: examples, earlier pieces, files and recordings.
 import json
+import locale
+import storage
 import worker
 import widgets/toasts
 import ../audio/recording { record }
 import ../audio/synth { Score }
+import ../rules/earlier { EarlierPieces, Entry, is_example }
 import ../rules/examples { Example }
 import ../rules/piece { Piece }
 import ./studio
@@ -12,11 +15,33 @@ import ./transport
 // The fullest piece is under 20 KB, so there's no need to read a video that was chosen by mistake.
 const max_file_size = 100_000
 
-fn open(piece: Piece, name: Str) {
-  is_change = not piece.is_same_composition(studio.piece)
+live earlier = storage.slot("earlier", EarlierPieces {}, shows_notice: false)
 
-  // Undo can bring the old piece into this one's pass, so the two mustn't share any kernels.
-  if is_change { studio.replace_piece(piece.poured_from(studio.new_scoop())) }
+pub live earlier_pieces = @earlier.value.entries
+
+fn set_aside(piece: Piece) {
+  if is_example(piece) { return }
+  entry = Entry { piece, replaced_at: Clock.now() }
+  @earlier.change(it => it.set_aside(entry))
+  if @earlier.has_failed {
+    toasts.show(
+      "This browser couldn't store the piece that you had. To keep it, press Undo and save it as a file.",
+      kind: :error,
+      duration: 0s,
+    )
+  }
+}
+
+fn open(piece: Piece, name: Str) {
+  studio.read_kept_piece()
+  is_change = not piece.is_same_composition(studio.piece)
+  if is_change {
+    set_aside(studio.piece)
+
+    // Undo can bring the old piece into this one's pass, so the two mustn't share any kernels.
+    studio.replace_piece(piece.poured_from(studio.new_scoop()))
+  }
+
   transport.seek(0)
   toasts.show(
     if is_change {
@@ -28,6 +53,10 @@ fn open(piece: Piece, name: Str) {
 }
 
 pub fn open_example(example: Example) { open(example.piece(), example.title) }
+
+pub fn open_earlier(entry: Entry) {
+  open(entry.piece, "The piece from {locale.date_time(entry.replaced_at)}")
+}
 
 pub action open_file(file: File) {
   restart if running

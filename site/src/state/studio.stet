@@ -152,6 +152,9 @@ pub fn redo_step() {
   @saved.set(@piece)
 }
 
+// A tab that was frozen may not have heard of another's edits.
+pub fn read_kept_piece() { @saved.read_again() }
+
 // Another tab has changed the piece. The history is dropped, or Undo would erase that tab's work.
 fn take_saved() {
   cancel_gesture()

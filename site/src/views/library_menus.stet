@@ -1,5 +1,6 @@
-// The menu of examples, and the buttons for files.
+// The menus of examples and earlier pieces, and the buttons for files.
 import icons { Icon }
+import locale
 import uploads
 import widgets/menus
 import ../rules/examples { Example }
@@ -12,6 +13,7 @@ pub view LibraryMenus() {
       <menus.MenuItem on.click={library.open_example(example)}>{example.title}</menus.MenuItem>
     }
   </menus.Menu>
+  <EarlierMenu/>
   <uploads.FileButton
     class="ghost"
     accept=".json"
@@ -28,5 +30,20 @@ pub view LibraryMenus() {
       "The sound, as a WAV file"
     </menus.MenuItem>
     <menus.MenuItem on.click={library.save_file()}>"The piece, to open again"</menus.MenuItem>
+  </menus.Menu>
+}
+
+view EarlierMenu() {
+  <menus.Menu class="ghost">
+    view label() { <Icon name={icons.history}/>"Earlier pieces" }
+    for place, entry in library.earlier_pieces key place {
+      kernels = entry.piece.poured().with_noun("kernel", "kernels")
+      <menus.MenuItem class="earlier-piece" on.click={library.open_earlier(entry)}>
+        "{locale.date_time(entry.replaced_at)} · {entry.piece.seconds} s · {kernels}"
+      </menus.MenuItem>
+    }
+    if library.earlier_pieces.is_empty() {
+      <menus.MenuItem disabled={true}>"None yet. Opening a piece keeps yours here."</menus.MenuItem>
+    }
   </menus.Menu>
 }
