@@ -140,6 +140,11 @@ in their order. So the only one that's ever lost is the last of ten, to a piece 
 The rest is only tested, mostly against a plain model: what counts as an example or as the same
 composition, that each way of opening sets the piece aside, and that reloads and tabs keep the list.
 
+**What's kept but can't be read is offered as a file.** If it's the piece, Matinee opens in its place,
+and if it's the list of earlier pieces, that starts empty. Either way the page says so, and offers
+the text, unchanged, in every tab and through edits and reloads. Dismissing the offer erases the
+text. This is only tested, against a plain model.
+
 The density curve, the synthesizer's tuning and voices, recordings, saving and Undo are only tested.
 
 ## Limits

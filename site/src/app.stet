@@ -4,6 +4,7 @@ import widgets/tooltips
 import ./state/keys
 import ./state/output { Output, WebAudio }
 import ./state/studio
+import ./state/unread { Kept }
 import ./views/toolbar { HistoryButtons, TransportButtons }
 import ./views/ruler { Ruler }
 import ./views/guide { Invitation, Legend }
@@ -11,6 +12,7 @@ import ./views/inspector { Inspector }
 import ./views/library_menus { LibraryMenus }
 import ./views/lanes { Gradients }
 import ./views/track { TrackRow }
+import ./views/unread_offers { UnreadOffers }
 
 with Output = WebAudio {}
 
@@ -21,6 +23,7 @@ view Page() {
       <div class="transport"><TransportButtons/></div>
       <div class="tools"><HistoryButtons/><LibraryMenus/></div>
     </header>
+    for kept in Kept.all { <UnreadOffers kept={kept}/> }
     <Invitation/>
     <main class="stove">
       <Ruler/>

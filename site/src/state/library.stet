@@ -15,9 +15,13 @@ import ./transport
 // The fullest piece is under 20 KB, so there's no need to read a video that was chosen by mistake.
 const max_file_size = 100_000
 
-live earlier = storage.slot("earlier", EarlierPieces {}, shows_notice: false)
+pub const earlier_key = "earlier"
+
+live earlier = storage.slot(earlier_key, EarlierPieces {}, shows_notice: false)
 
 pub live earlier_pieces = @earlier.value.entries
+
+pub fn keep_earlier_pieces() { @earlier.set(@earlier.value) }
 
 fn set_aside(piece: Piece) {
   if is_example(piece) { return }

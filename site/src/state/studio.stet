@@ -15,7 +15,9 @@ pub data Track { key burner: Burner, pan: Pan, forecast: Forecast }
 // A line that one pointer is drawing, which has got as far as `tip`.
 pub data Stroke { pointer: Int, burner: Burner, layer: Layer, tip: Point }
 
-live saved = storage.slot("piece", Example.matinee.piece(), on.outside_change: take_saved())
+pub const piece_key = "piece"
+
+live saved = storage.slot(piece_key, Example.matinee.piece(), on.outside_change: take_saved())
 
 pub var piece = @saved.value
 var history = undo.History<Piece>.new(max_steps: 200)
@@ -70,7 +72,7 @@ pub fn finish_gesture() {
   before = @before_gesture.take() else return
   if before == @piece { return }
   @history.record(before)
-  @saved.set(@piece)
+  keep_piece()
 }
 
 pub fn cancel_gesture() {
@@ -141,7 +143,7 @@ pub fn undo_step() {
   var earlier = @piece
   if not @history.undo(edit earlier) { return }
   set_piece(earlier)
-  @saved.set(@piece)
+  keep_piece()
 }
 
 pub fn redo_step() {
@@ -149,8 +151,10 @@ pub fn redo_step() {
   var later = @piece
   if not @history.redo(edit later) { return }
   set_piece(later)
-  @saved.set(@piece)
+  keep_piece()
 }
+
+pub fn keep_piece() { @saved.set(@piece) }
 
 // A tab that was frozen may not have heard of another's edits.
 pub fn read_kept_piece() { @saved.read_again() }
