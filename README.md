@@ -14,17 +14,6 @@ It's written in Stet, whose pages are experimental, and has been tried only in C
 
 The sound needs https or localhost.
 
-## Open questions for the owner
-
-1. **Should kernels pop at once if an edit puts them behind a running playhead?** They wait for the
-   next pass, so a pan can show 288 °C with its 150 °C kernels still raw. Popping them would make a
-   burst whenever a flame is raised.
-2. **Should the kept piece be guarded more closely?** A browser that's killed can lose the last minute
-   of edits. If what's kept can't be read, as after an edit by hand, the page opens Matinee and
-   doesn't say why. It could use sturdier storage, and offer the unread text as a file.
-3. **Does the keyboard's pen need a fine step?** It moves by a second and 5%, where a pointer draws by
-   a quarter of a second and 1%. So it can't draw a flame or a swell as finely.
-
 ## Using it
 
 - **Press Play,** or Space. Drag along the ruler to move the playhead. You can edit while it plays.
@@ -121,9 +110,10 @@ shape of the spread, are only tested.
 **What's heard is what's counted, less the muted pans.** This is only tested. The page tests play
 what the page tells the synthesizer, and compare the pops to the millisecond, through loops, pauses,
 moves of the playhead, mutes and edits, both by hand and against a plain model. The model also says
-which dots flash. test/live-sound.mjs listens to the built page in Chromium, for loops, a mute and the
-pitch, but doesn't time the pops. test/live-clock.mjs tries early timers, and edits between two
-frames. That the synthesizer's score is in order is checked at run time.
+which dots flash. A second model tries edits during a pause that change any of the pans, and the
+length, all at once. test/live-sound.mjs listens to the built page in Chromium, for loops, a mute
+and the pitch, but doesn't time the pops. test/live-clock.mjs tries early timers, and edits between
+two frames. That the synthesizer's score is in order is checked at run time.
 
 **Opening something never silently loses your piece, until ten newer ones have been set aside.** The
 piece that's replaced goes to the top of Earlier pieces, unless it's the same composition as an
@@ -154,10 +144,16 @@ The density curve, the synthesizer's tuning and voices, recordings, saving and U
 - The sound is made on another thread, so it may disagree with the counts about a kernel that's due
   between an edit and that thread's hearing of it.
 - Tabs share one piece, and a change in one clears the Undo history of the others.
+- The keyboard's pen moves by a second and 5%, where a pointer draws by a quarter of a second and 1%.
+- A browser that's killed can lose the last minute of edits, and of changes to Earlier pieces.
+- The browser has no lock on its storage, so if two tabs open pieces within a few milliseconds of each
+  other, one of their entries in Earlier pieces may be lost.
 
 ## Stet's parts
 
 It uses the look, icons, tabs, menus, dialog, toasts, tooltips, shortcuts, the range slider, the file
 button from uploads, and extra/undo. It leaves extra/sortable, since the order of pans and batches
 means nothing; extra/panes, since the side panel has one useful width and moves below the stove on a
-phone; and extra/zoomable, since a drag in a lane has to draw.
+phone; and extra/zoomable, since a drag in a lane has to draw. Earlier pieces is a menu and not an
+extra/data_table, since its ten entries have one order and are only there to be chosen. It leaves
+widgets/relative_time too, since "2 days ago" wouldn't tell one evening's pieces apart.
