@@ -18,17 +18,38 @@ The sound needs https or localhost.
 
 - **Press Play,** or Space. Drag along the ruler to move the playhead. You can edit while it plays.
 - **Draw a flame** in a pan's lower lane. The white line is the pan's heat, which lags behind the
-  flame. A kernel pops the first time that the pan reaches its temperature.
+  flame. A kernel pops the first time that it's in the pan, and the pan is hot enough for it.
 - **Or sketch a swell** in the upper lane, and the page proposes a flame for it. Red marks where the
   pan can't heat fast enough, and gray where it has run out of kernels. You can keep the flame, draw
   over it, or discard the sketch to get the old flame back.
 - **Pour batches** in the side panel. Each has up to 500 kernels, a chord, a voice and a spread of
   popping temperatures. A pan holds four batches, and the stove holds four pans.
+- **Choose when a batch goes in** with "Goes in at", by half seconds. See the next section.
 - **The piece is kept in the browser.** Save writes it to a file, or records it as a WAV.
 - **Earlier pieces** has the last ten that you replaced by opening another. Choose one to open it.
 
 With a finger, begin a stroke sideways, since up and down scrolls the page. With the keyboard, the
 arrows move a pen in a lane, and it draws while Shift is held.
+
+## Batches that go in later
+
+- **Pops.** Heat from before a batch's time doesn't count, and a batch doesn't cool the pan. Kernels
+  that the pan is already hot enough for pop as they go in. That's a burst, and the page reports it.
+- **Counts.** A kernel counts as poured once the playhead is at or past its batch's time, or it has
+  popped in this pass. The others are "to come", and aren't drawn in the pan.
+- **Lanes.** A marker in the batch's color shows its time, and its band of heat begins there.
+- **The end.** A batch whose time isn't before the end keeps that time, but never goes in, and the
+  page says so. Its kernels stay "to come", and aren't "left unpopped".
+- **A pan with no pops** says how hot it gets once the batch that comes nearest to popping is in.
+- **Sketches** go by what the pan holds at each moment. When a batch goes in, the total that the
+  sketch has asked for is cut back to what the pan held until then. If that loses a whole pop, the
+  first such shortage is reported. "Shrink to fit" removes every shortage, and isn't offered if the
+  pan was empty at the first.
+- **The proposed flame** lets the pan cool in time for a batch, and otherwise keeps it ready for the
+  next pop. Pops that are due come first. It allows a burst only if it has been off ever since the
+  last quarter of a second, before the batch's time, in which a pop was owed that the pan had a kernel
+  for. A burst counts as early, and its report takes the place of "follows" and of the warning of
+  bunches.
 
 ## The rules that it keeps
 
