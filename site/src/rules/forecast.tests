@@ -1,3 +1,4 @@
+import random
 import ./batch { Batch }
 import ./curve { Percent }
 import ./heat { Metal }
@@ -49,4 +50,38 @@ test "a sketched pan is heated through its own metal by the flame that's shown" 
   // That's ten pops a second, for ten seconds.
   expect proposed.pop_times().size is 100..=103
   expect proposed.temperatures == kept.temperatures and proposed.fates == kept.fates
+}
+
+// A sketched pan of up to four batches, some of them clumps, with swells and rests.
+fn scattered_pan(seed: Int) -> Pan {
+  var rng = random.new(seed), batches = List<Batch>(), heights = List<Percent>()
+  for corn in Corn.all[..rng.below(5)] {
+    coolest = 120 + rng.below(141)
+    hottest = if rng.below(3) == 0 { coolest } else { coolest + rng.below(261 - coolest) }
+    batches.push(Batch { corn, count: 1 + rng.below(150), coolest, hottest })
+  }
+
+  while heights.size < 80 {
+    height = if rng.below(3) == 0 { 0 } else { rng.below(10 + rng.below(70)) }
+    heights.grow_by(1 + rng.below(16), height)
+  }
+
+  Pan { metal: Metal.all[rng.below(3)], batches, sketch: Curve { heights } }
+}
+
+// The number was taken from the page as it was before a batch could go in later.
+test "pans whose batches all go in at the start keep their flames, marks and pops" {
+  var fingerprint = 0
+  for seed in 0..300 {
+    told = forecast(:a, scattered_pan(seed), 80)
+    for number in told.flame.heights.map(it => Int(it)) + told.standings.map(it => Int(it)) {
+      fingerprint = (fingerprint * 31 + number) % 1_000_000_007
+    }
+
+    for fate in told.fates {
+      fingerprint = (fingerprint * 31 + (fate.at else 1)) % 1_000_000_007
+    }
+  }
+
+  expect fingerprint == 394_678_127
 }
