@@ -37,6 +37,7 @@ test "each control sets its own part of the batch that's showing" {
   tab.type("Kernels", "77")
   tab.type("Lowest popping temperature", "130")
   tab.type("Highest popping temperature", "240")
+  tab.type("Goes in at", "7.5")
   tab.type("Lowest octave", "2")
   tab.type("Highest octave", "6")
   tab.type("Root", "E♭")
@@ -57,11 +58,12 @@ test "each control sets its own part of the batch that's showing" {
     contour: :rising,
     seed: 102,
     scoop: poured.scoop,
+    goes_in: 30,
   }
 
   expect saved_batches(tab) == hot_pan.batches + [expected]
   expect text_of(tab, ".chords li") == "C pentatonic | E♭ minor 7"
-  expect text_of(tab, ".measure b") == "77 | 130–240 °C | 2–6"
+  expect text_of(tab, ".measure b") == "77 | 130–240 °C | 7.5 s | 2–6"
 }
 
 test "Undo puts a slider's thumb back" {

@@ -3,6 +3,7 @@ import json { Json }
 import ./chance { chance }
 import ./harmony { Chord, Octave, Pitch, Root, Voice, chord_tones }
 import ./heat { degree }
+import ./timeline { Step }
 
 pub const max_kernels = 500
 pub const min_degrees = 120
@@ -11,6 +12,10 @@ pub const max_degrees = 260
 pub type KernelCount = Int where 1 <= it <= max_kernels
 pub type Degrees = Int where min_degrees <= it <= max_degrees
 pub type PoppingPoint = Int where min_degrees * degree <= it <= max_degrees * degree
+
+// The step at whose start a batch goes into its pan, which is on a half second.
+pub const entry_spacing = 2
+pub type EntryStep = Step where it % entry_spacing == 0
 
 // Tells one pouring from another, even of the same recipe into the same place. A batch has scoop 0
 // if it's in the opening piece, or was saved without one.
@@ -49,6 +54,7 @@ pub data Batch is Json {
   contour: Contour = :scattered,
   seed: u16 = 0,
   scoop: Scoop = 0,
+  goes_in: EntryStep = 0,
 } where low_octave <= high_octave and coolest <= hottest
 
 // `number` counts from 0 within the batch. `heft`, from 0 to 1, is how loudly the kernel pops.
@@ -56,6 +62,7 @@ pub data Kernel {
   corn: Corn,
   scoop: Scoop,
   number: Int,
+  goes_in: Step = 0,
   pops_at: PoppingPoint,
   pitch: Pitch,
   voice: Voice,
@@ -65,7 +72,10 @@ pub data Kernel {
 pub fn Batch.chord_name(self) -> Text { "{@root.label} {@chord.label}" }
 
 pub spec fn Batch.includes(self, kernel: Kernel) -> Bool {
-  kernel.corn == @corn and kernel.scoop == @scoop and 0 <= kernel.number < @count
+  kernel.corn == @corn
+    and kernel.scoop == @scoop
+    and 0 <= kernel.number < @count
+    and kernel.goes_in == @goes_in
 }
 
 pub fn Batch.kernels(self) -> List<Kernel> {
@@ -88,6 +98,7 @@ pub fn Batch.kernels(self) -> List<Kernel> {
       corn: @corn,
       scoop: @scoop,
       number,
+      goes_in: @goes_in,
       pops_at: @popping_point(rank),
       pitch: pick_tone(tones, @contour, rank, chance(@seed, 3 * number + 1)),
       voice: @voice,

@@ -2,8 +2,8 @@
 import ./batch { Corn, Kernel, max_kernels }
 import ./curve { Curve }
 import ./heat {
-  Temperature, first_reaches, peak_after, pops_by_its_peak, room_temperature, temperatures,
-  time_to_reach, warm,
+  Temperature, is_first_hot_enough, peak_after, pops_by_its_peak, room_temperature, temperatures,
+  time_to_pop, warm,
 }
 import ./pan { Burner, Pan }
 import ./proposal { Proposal, Standing, count_popped, is_within_allowance, propose, true_standing }
@@ -64,16 +64,24 @@ pub fn forecast(burner: Burner, pan: Pan, steps: StepCount) -> Forecast {
       == warm(pan.metal, result.temperatures[step], result.flame.at(step))
   }
 
-  // A kernel pops within the piece, at the moment when the pan first gets hot enough for it.
+  // No kernel pops before its batch goes in, or after the end.
+  claim every fate in result.fates {
+    if fate.at is some(ms) { fate.kernel.goes_in * step_ms <= ms < steps * step_ms }
+  }
+
+  // A kernel pops at the first moment when it's in the pan, and the pan is hot enough for it.
   claim every fate in result.fates {
     if fate.at is some(ms) {
-      0 <= ms < steps * step_ms and first_reaches(result.temperatures, fate.kernel.pops_at, ms)
+      is_first_hot_enough(result.temperatures, fate.kernel.pops_at, fate.kernel.goes_in, ms)
     }
   }
 
-  // A kernel stays unpopped only if the pan never gets hot enough for it.
+  // A kernel has no pop only if it never goes in, or the pan is never hot enough once it has.
   claim every fate in result.fates {
-    (fate.at is none) == result.temperatures.all(reached => reached < fate.kernel.pops_at)
+    (fate.at is none)
+      == (fate.kernel.goes_in >= steps or every step in fate.kernel.goes_in..=steps {
+        result.temperatures[step] < fate.kernel.pops_at
+      })
   }
 
   kernels = kernels_in(pan)
@@ -88,7 +96,7 @@ pub fn forecast(burner: Burner, pan: Pan, steps: StepCount) -> Forecast {
     place: place_on_stove(burner, kernel),
     burner,
     kernel,
-    at: time_to_reach(history, kernel.pops_at),
+    at: time_to_pop(history, kernel.pops_at, kernel.goes_in),
   })
 
   Forecast { flame, standings, temperatures: history, fates }

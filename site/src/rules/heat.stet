@@ -2,7 +2,7 @@
 // rules about them can be proved exactly.
 import json { Json }
 import ./curve { Curve, Percent }
-import ./timeline { StepCount, step_ms }
+import ./timeline { Step, StepCount, step_ms }
 
 pub const degree = 1000
 pub const room_temperature = 20 * degree
@@ -112,6 +112,31 @@ pub fn time_to_reach(history: [Temperature], target: Temperature) -> Int? {
   end = try history.find_where(reached => reached >= target)
   (before, after) = (history[end - 1], history[end])
   (end - 1) * step_ms + (target - before - 1) * step_ms / (after - before)
+}
+
+// Whether `ms` is the first millisecond, from the start of step `from` on, in which the pan is as
+// hot as `target`.
+pub spec fn is_first_hot_enough(
+  history: [Temperature],
+  target: Temperature,
+  from: Step,
+  ms: Int,
+) -> Bool {
+  if history[from] >= target { return ms == from * step_ms }
+  ms >= from * step_ms and first_reaches(history[from..], target, ms - from * step_ms)
+}
+
+// When a kernel pops, if it goes in at the start of step `from`. The end of the piece is too late.
+pub fn time_to_pop(history: [Temperature], target: Temperature, from: Step) -> Int? {
+  spec steps = history.size - 1
+  claim (result is none) == (from >= steps or every step in from..=steps { history[step] < target })
+  claim if result is some(ms) {
+    from * step_ms <= ms < steps * step_ms and is_first_hot_enough(history, target, from, ms)
+  }
+
+  if from >= history.size - 1 { return none }
+  if history[from] >= target { return from * step_ms }
+  from * step_ms + (try time_to_reach(history[from..], target))
 }
 
 pub proof fn a_cooler_kernel_pops_no_later(

@@ -15,3 +15,14 @@ test "a temperature is reached partway through a step, and only the first time c
   expect time_to_reach(history, 130_001) == 700
   expect time_to_reach(history, 150_001) is none
 }
+
+test "heat from before a kernel goes in doesn't count, and a hot pan pops it at once" {
+  history: List<Temperature> = [20_000, 120_000, 50_000, 150_000]
+  expect time_to_pop(history, 70_001, 0) == 125
+  expect time_to_pop(history, 120_000, 1) == 250
+  expect time_to_pop(history, 70_001, 2) == 550
+  expect time_to_pop(history, 150_001, 2) is none
+
+  // The pan is hot enough at the very end, but nothing goes in then.
+  expect time_to_pop(history, 70_001, 3) is none and time_to_pop(history, 70_001, 9) is none
+}

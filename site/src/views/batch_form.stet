@@ -1,10 +1,14 @@
 // The recipe for one batch.
 import icons { Icon }
 import widgets/range_slider { Range }
-import ../rules/batch { Batch, Contour, max_degrees, max_kernels, min_degrees }
+import ../rules/batch {
+  Batch, Contour, EntryStep, entry_spacing, max_degrees, max_kernels, min_degrees,
+}
 import ../rules/harmony { Chord, Root, Voice, max_octave, min_octave }
 import ../rules/pan { Burner }
+import ../rules/timeline { step_ms, steps_per_second }
 import ../state/studio
+import ./words
 
 pub view BatchForm(burner: Burner, batch: Batch) {
   fn choose(changed: Batch) { studio.edit_pan(burner, :change_batch(changed)) }
@@ -34,6 +38,7 @@ pub view BatchForm(burner: Burner, batch: Batch) {
         on.slide={slide(Batch { ..batch, coolest: value.low, hottest: value.high })}
       />
     </div>
+    <EntrySlider step={batch.goes_in} on.slide={slide(Batch { ..batch, goes_in: value })}/>
     <label>
       "Root"
       <select value={batch.root} on.change={choose(Batch { ..batch, root: value })}>
@@ -79,6 +84,31 @@ pub view BatchForm(burner: Burner, batch: Batch) {
     </button>
   </div>
 }
+
+view EntrySlider(step: EntryStep, on.slide: EntryStep) {
+  live latest = studio.piece.steps() - entry_spacing
+  live time = words.seconds(step * step_ms)
+
+  <div class="measure">
+    "Goes in at"<b>{@time}</b>
+    // A batch keeps a time that's past the end, and only the thumb stops short.
+    <input
+      type="range"
+      aria-label="Goes in at"
+      aria-valuetext={@time}
+      min="0"
+      max={in_seconds(@latest)}
+      step={in_seconds(entry_spacing)}
+      value={in_seconds(min(step, @latest))}
+      on.input={on.slide(
+        (value * F64(steps_per_second)).to_int() else panic("a slider has a number")
+      )}
+      on.change={studio.finish_gesture()}
+    />
+  </div>
+}
+
+fn in_seconds(steps: Int) -> F64 { F64(steps) / F64(steps_per_second) }
 
 view SpanSlider(range: Range, limits: Range, noun: Str, on.slide: Range) {
   // The slider needs a var of its own, which has to follow the batch through an Undo.

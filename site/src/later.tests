@@ -1,0 +1,133 @@
+// Batches that go in later, over a drawn flame.
+import json
+import sim
+import test_tabs { BrowserTab, becomes_true, css, open_tab, wait }
+import ./ear { Ear, bursts }
+import ./helpers { choose_earlier, earlier_pieces, open_example, open_with, path_of, text_of }
+import ./rules/batch { Batch, Corn }
+import ./rules/curve { Curve, Percent }
+import ./rules/pan { Pan }
+import ./rules/piece { Piece }
+import ./state/output { Output }
+
+with test_tabs, Output = Ear {}
+
+const gold = Batch { corn: :gold, count: 30, coolest: 150, hottest: 150 }
+const ruby = Batch { ..gold, corn: :ruby, count: 12, goes_in: 40 }
+
+// The flame is full until 5 s, out until 10 s, and then full to the end.
+const twice_lit = Pan {
+  metal: :copper,
+  flame: Curve {
+    heights: List.filled_by(80, step => Percent(if 20 <= step < 40 { 0 } else { 100 })),
+  },
+  batches: [gold, ruby],
+}
+
+// Opens the piece with Ruby's recipe showing.
+fn open_piece() -> BrowserTab {
+  // Otherwise the test's clock gains on the page's at each call of the port.
+  sim.set_max_delay(0s)
+  tab = open_with([twice_lit])
+  tab.set_frame_rate(2)
+  tab.click("Ruby")
+  tab
+}
+
+fn move_to(tab: BrowserTab, seconds: Str) { tab.type("Goes in at", seconds) }
+
+fn ruby_dots(tab: BrowserTab) -> Text { path_of(tab, ".pops[stroke='{Corn.ruby.color}']") }
+
+fn heard() -> Text {
+  bursts(Output.first_play, Output.updates).map(((ms, pops)) => "{pops} at {ms}").join(", ")
+}
+
+test "a batch is heard when the pan is first hot enough, from its time on" {
+  (time, ms) = each(("10", 11_184), ("15", 15_000), ("7", 11_184), ("0.5", 1634))
+  tab = open_piece()
+  move_to(tab, time)
+  tab.click("Play")
+  wait(19s)
+  expect heard() == if ms == 1634 { "42 at 1634" } else { "30 at 1634, 12 at {ms}" }
+}
+
+// The millisecond in which a recording of this pan first makes a sound.
+fn first_sound(pan: Pan) -> Int? {
+  tab = open_with([pan])
+  tab.click("Save")
+  tab.click("The sound, as a WAV file")
+  expect becomes_true(10s, () => tab.downloads().size == 1)
+  byte = try tab.downloads()[0].body[44..].find_where(it => it != 0)
+  (byte / 4 * 1000 + 22_050) / 44_100
+}
+
+test "a recording has each batch at its own time" {
+  (batches, ms) = each((twice_lit.batches, 1634), (twice_lit.batches[1..].list(), 11_184))
+  expect first_sound(Pan { ..twice_lit, batches }) == ms
+}
+
+test "a batch's time lasts through a reload, and through a file" {
+  tab = open_piece()
+  move_to(tab, "7.5")
+  dots = ruby_dots(tab)
+  tab.reload()
+  tab.click("Save")
+  tab.click("The piece, to open again")
+
+  friend = open_tab("/", browser: "friend")
+  friend.add_file("gift.json", "application/json", tab.downloads()[0].body)
+  friend.type("Open", "gift.json")
+  wait(100ms)
+  for opened in [tab, friend] {
+    opened.click("Ruby")
+    expect opened.value("Goes in at") == "7.5" and ruby_dots(opened) == dots
+  }
+}
+
+test "a file is refused if a batch's time isn't one that the slider could give" {
+  (step, is_read) = each((0, true), (358, true), (-2, false), (3, false), (360, false))
+  text = `{"seconds":10,"pans":[["a",{"batches":[{"corn":"gold","goes_in":` + "{step}" + `}]}]]}`
+  expect (json.try_decode<Piece>(text) is not none) == is_read
+}
+
+test "two pieces that differ only in a batch's time are both listed as earlier pieces" {
+  tab = open_piece()
+  move_to(tab, "7")
+  open_example(tab, "Matinee")
+  choose_earlier(tab, 0)
+  tab.click("Ruby")
+  expect tab.value("Goes in at") == "7"
+  move_to(tab, "7.5")
+  open_example(tab, "Matinee")
+  expect earlier_pieces(tab).size == 2
+}
+
+test "a slide goes as far as half a second before the end, and is one step to undo" {
+  tab = open_piece()
+  tab.point_at("Goes in at", 20.0, 10.0)
+  tab.pointer_down()
+  tab.point_at("Goes in at", 60.0, 10.0)
+  tab.point_at("Goes in at", 280.0, 10.0)
+  expect ruby_dots(tab).starts_with("M19500 ")
+  tab.pointer_up()
+  tab.click("Undo")
+  expect tab.value("Goes in at") == "10" and tab.is_disabled("Undo")
+}
+
+test "a new batch goes in at the start, whatever the last one does" {
+  tab = open_piece()
+  tab.click("Pour a batch")
+  expect tab.value("Goes in at") == "0"
+}
+
+test "a batch keeps its time while the piece is too short for it" {
+  tab = open_piece()
+
+  // Asking for layout moves the test to Chromium, whose slider can't hold a value past its end.
+  expect tab.bounding_box("Goes in at").width > 0.0
+  tab.type("Length", "10 s")
+  expect ruby_dots(tab) == "" and tab.value("Goes in at") == "9.5"
+  expect text_of(tab, ".measure b") == "12 | 150–150 °C | 10.0 s | 4–5"
+  tab.type("Length", "20 s")
+  expect ruby_dots(tab).starts_with("M11184 ") and tab.value("Goes in at") == "10"
+}
