@@ -14,7 +14,15 @@ pub view UnreadOffers(kept: Kept) {
     <section class="unread alert warning" role="alert">
       <p>"{kept.title} couldn't be read."</p>
       <button class="small" on.click={kept.download(text)}>"Download its text"</button>
-      <button class="small ghost" on.click={kept.dismiss(text); refresh()}>"Dismiss for good"</button>
+      <button
+        class="small ghost"
+        on.click={
+          kept.dismiss(text)
+          refresh()
+        }
+      >
+        "Dismiss for good"
+      </button>
     </section>
   }
 }
