@@ -3,7 +3,9 @@ import json
 import sim
 import test_tabs { BrowserTab, becomes_true, css, open_tab, wait }
 import ./ear { Ear, bursts }
-import ./helpers { choose_earlier, earlier_pieces, open_example, open_with, path_of, text_of }
+import ./helpers {
+  choose_earlier, count_dots, counts, earlier_pieces, open_example, open_with, path_of, text_of,
+}
 import ./rules/batch { Batch, Corn }
 import ./rules/curve { Curve, Percent }
 import ./rules/pan { Pan }
@@ -130,4 +132,88 @@ test "a batch keeps its time while the piece is too short for it" {
   expect text_of(tab, ".measure b") == "12 | 150–150 °C | 10.0 s | 4–5"
   tab.type("Length", "20 s")
   expect ruby_dots(tab).starts_with("M11184 ") and tab.value("Goes in at") == "10"
+}
+
+fn tally(tab: BrowserTab) -> Text { "{counts(tab)} | {text_of(tab, ".to-come")}" }
+
+test "a batch is to come, and isn't drawn in the pan, until the playhead gets to its time" {
+  (ms, expected, raw) = each(
+    (9900, "30 | 0 | 30 | 12 to come", 0),
+    (10_000, "30 | 12 | 42 | ", 12),
+    (12_000, "42 | 0 | 42 | ", 0),
+  )
+
+  tab = open_piece()
+  tab.type("Playhead", "{ms}")
+  expect tally(tab) == expected
+  expect count_dots(tab, ".raw[stroke='{Corn.ruby.color}']") == raw
+}
+
+test "a batch that's moved during play pops at most once in a pass" {
+  tab = open_piece()
+  tab.click("Play")
+  wait(13s)
+  move_to(tab, "15")
+  expect tally(tab) == "42 | 0 | 42 | "
+  expect count_dots(tab, ".hulls[stroke='{Corn.ruby.color}']") == 12
+
+  // That's 9 s into the third pass.
+  wait(36s)
+  expect tally(tab) == "30 | 0 | 30 | 12 to come"
+  move_to(tab, "0")
+  expect counts(tab) == "30 | 12 | 42" and text_of(tab, ".to-come") == ""
+  wait(13s)
+  expect heard() == "30 at 1634, 12 at 11184, 30 at 21634, 12 at 35000, 30 at 41634, 42 at 61634"
+}
+
+test "a batch whose time is the very end is still to come there" {
+  tab = open_piece()
+  tab.type("Length", "10 s")
+  tab.type("Playhead", "10000")
+  expect tally(tab) == "30 | 0 | 30 | 12 to come"
+}
+
+type HalfSeconds = Int where 0 <= it < 40
+type Moves = List<HalfSeconds> where it.size == 8
+
+// Going by the flame, the pan is hot enough from 1,634 ms until after 6.5 s, and from 11,184 ms on.
+fn pop_time(goes_in_ms: Int) -> Int {
+  if goes_in_ms <= 6500 { max(goes_in_ms, 1634) } else { max(goes_in_ms, 11_184) }
+}
+
+test "wherever a batch is moved during play, it's counted and heard as a plain model says" (
+  moves: Moves,
+) {
+  set_time_limit(120s)
+  tab = open_piece()
+  tab.set_frame_rate(5)
+  tab.click("Play")
+
+  var clock = 0, has_popped = false, expected = Map<Int, Int>()
+  for half_seconds in moves {
+    move_to(tab, "{half_seconds / 2}.{half_seconds % 2 * 5}")
+    wait(3200ms)
+    for _ in 0..3200 {
+      playhead = clock % 20_000
+      if playhead == 0 { has_popped = false }
+      if playhead == 1634 { expected[clock] = 30 }
+      if playhead == pop_time(half_seconds * 500) and not has_popped {
+        has_popped = true
+        expected.get_or_insert(clock, 0) += 12
+      }
+
+      clock += 1
+    }
+
+    expect tally(tab)
+      == if has_popped {
+        "42 | 0 | 42 | "
+      } else if clock % 20_000 >= half_seconds * 500 {
+        "30 | 12 | 42 | "
+      } else {
+        "30 | 0 | 30 | 12 to come"
+      }
+  }
+
+  expect bursts(Output.first_play, Output.updates) == expected.map((ms, pops) => (ms, pops))
 }

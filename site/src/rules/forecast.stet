@@ -15,8 +15,9 @@ const places_on_stove = Burner.all.size * places_in_pan
 
 // A kernel, and the millisecond at which it pops, if it does. It shares its `id` with no other on
 // the stove, nor with any that had its place before. Its look and its sound vary by `place`, so
-// that a piece is the same each time that it's opened.
-pub data Fate { id: Int, place: Int, burner: Burner, kernel: Kernel, at: Int? }
+// that a piece is the same each time that it's opened. It has no `poured_at` if the piece ends
+// before it can go in.
+pub data Fate { id: Int, place: Int, burner: Burner, kernel: Kernel, poured_at: Int? = 0, at: Int? }
 
 // `flame` is the one that heats the pan. There are no `standings` unless it was proposed.
 pub data Forecast {
@@ -37,7 +38,7 @@ pub fn forecast(burner: Burner, pan: Pan, steps: StepCount) -> Forecast {
   claim never panics
   claim terminates
 
-  // There's one fate for each kernel that was poured, and a fate has room for only one pop.
+  // There's one fate for each kernel in the pan's batches, and a fate has room for only one pop.
   claim result.fates.size == pan.poured()
 
   // No kernel is there twice, and each is as its batch made it.
@@ -62,6 +63,11 @@ pub fn forecast(burner: Burner, pan: Pan, steps: StepCount) -> Forecast {
   claim every step in 0..steps {
     result.temperatures[step + 1]
       == warm(pan.metal, result.temperatures[step], result.flame.at(step))
+  }
+
+  // A kernel goes in at its batch's time, if that's before the end.
+  claim every fate in result.fates {
+    if fate.kernel.goes_in < steps { fate.poured_at == fate.kernel.goes_in * step_ms } else { fate.poured_at is none }
   }
 
   // No kernel pops before its batch goes in, or after the end.
@@ -96,6 +102,7 @@ pub fn forecast(burner: Burner, pan: Pan, steps: StepCount) -> Forecast {
     place: place_on_stove(burner, kernel),
     burner,
     kernel,
+    poured_at: if kernel.goes_in < steps { kernel.goes_in * step_ms } else { none },
     at: time_to_pop(history, kernel.pops_at, kernel.goes_in),
   })
 

@@ -44,6 +44,7 @@ pub type PanEdit =
   | change_batch(Batch)
   | tip_out(Corn)
 
+// This counts the kernels of every batch, whenever it goes in.
 pub fn Pan.poured(self) -> Int { @batches.sum(batch => batch.count) }
 
 pub fn Pan.has_room(self) -> Bool { @batches.size < max_batches }

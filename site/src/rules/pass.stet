@@ -102,17 +102,37 @@ pub fn Pass.advance(edit self, fates: [Fate], to: Int) -> List<Fate> {
 // How many milliseconds ago the kernel popped, or none if it hasn't in this pass.
 pub fn Pass.time_since_pop(self, fate: Fate) -> Int? { @popped.get(fate.id).map(ms => @now - ms) }
 
-pub data Tally { popped: Int, unpopped: Int }
+// A kernel that has popped stays in the pan, even if its batch is then moved ahead of the playhead.
+pub fn Pass.has_poured(self, fate: Fate) -> Bool {
+  (fate.poured_at is some(ms) and ms <= @now) or @popped.has(fate.id)
+}
+
+pub data Tally { popped: Int, unpopped: Int, poured: Int, to_come: Int }
 
 pub fn Pass.tally(self, fates: [Fate]) -> Tally {
-  // A forecast has one fate for each kernel, so this says that the two add up to the number poured.
-  claim result.popped + result.unpopped == fates.size
+  claim result.popped + result.unpopped == result.poured
   claim result.popped == fates.count(fate => @popped.has(fate.id))
 
-  var tally = Tally { popped: 0, unpopped: 0 }
+  // A forecast has one fate for each kernel, so these two add up to all that the pan's batches
+  // have.
+  claim result.poured + result.to_come == fates.size
+
+  // The kernels to come are those that haven't popped, and whose time is still ahead or never
+  // comes.
+  claim result.to_come == fates.count(fate => {
+    not @popped.has(fate.id) and (fate.poured_at is not some(ms) or ms > @now)
+  })
+
+  var popped = 0, unpopped = 0, to_come = 0
   for fate in fates {
-    if @popped.has(fate.id) { tally.popped += 1 } else { tally.unpopped += 1 }
+    if @popped.has(fate.id) {
+      popped += 1
+    } else if @has_poured(fate) {
+      unpopped += 1
+    } else {
+      to_come += 1
+    }
   }
 
-  tally
+  Tally { popped, unpopped, poured: fates.size - to_come, to_come }
 }

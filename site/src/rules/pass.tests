@@ -9,7 +9,7 @@ test "a pass pops each kernel as its time comes" {
   fates = fates_at([some(100), some(200), none])
   var pass = Pass(fates, 0)
   expect pass.advance(fates, 200).map(pop => pop.id) == [0]
-  expect pass.tally(fates) == Tally { popped: 1, unpopped: 2 }
+  expect pass.tally(fates) == Tally { popped: 1, unpopped: 2, poured: 3, to_come: 0 }
   expect pass.advance(fates, 900).map(pop => pop.id) == [1]
   expect fates.map(fate => pass.time_since_pop(fate)) == [some(800), some(700), none]
 }
@@ -27,12 +27,12 @@ test "a kernel that an edit moves behind the playhead stays unpopped" {
   (before, after) = (fates_at([some(600)]), fates_at([some(100)]))
   var pass = Pass(before, 500)
   expect pass.advance(after, 1000).is_empty()
-  expect pass.tally(after) == Tally { popped: 0, unpopped: 1 }
+  expect pass.tally(after) == Tally { popped: 0, unpopped: 1, poured: 1, to_come: 0 }
 }
 
 test "a pass that begins in the middle counts what came before" {
   fates = fates_at([some(100), some(600)])
-  expect Pass(fates, 500).tally(fates) == Tally { popped: 1, unpopped: 1 }
+  expect Pass(fates, 500).tally(fates) == Tally { popped: 1, unpopped: 1, poured: 2, to_come: 0 }
 }
 
 test "a pass stands where it was told to go, and never goes back" {

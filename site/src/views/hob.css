@@ -10,6 +10,7 @@
 }
 
 .tally b { display: block; font-size: 15px; font-variant-numeric: tabular-nums; color: var(--cream) }
+.to-come { height: 14px; margin: 2px 0 0; font-size: 11px; line-height: 14px; text-align: right; color: var(--muted-foreground) }
 
 svg { width: 100%; margin: auto 0 4px; overflow: visible; fill: none; stroke-linecap: round; pointer-events: none }
 .burner { fill: #4a403b }

@@ -22,7 +22,7 @@ pub fn kernel_dots(fates: [Fate], corn: Corn, pass: Pass, popped: Int) -> Kernel
 
   var dots = KernelDots {}
   for fate in fates {
-    if fate.kernel.corn != corn { continue }
+    if fate.kernel.corn != corn or not pass.has_poured(fate) { continue }
     is_shown_at_rest = fate.kernel.number % stride == 0
     match pass.time_since_pop(fate) {
       none => if is_shown_at_rest { dots.raw.add("{move_to(raw_place(fate))}h.1") }
