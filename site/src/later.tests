@@ -4,7 +4,8 @@ import sim
 import test_tabs { BrowserTab, becomes_true, css, open_tab, wait }
 import ./ear { Ear, bursts }
 import ./helpers {
-  choose_earlier, count_dots, counts, earlier_pieces, open_example, open_with, path_of, text_of,
+  choose_earlier, count_dots, counts, draw_line, earlier_pieces, open_example, open_with, path_of,
+  text_of,
 }
 import ./rules/batch { Batch, Corn }
 import ./rules/curve { Curve, Percent }
@@ -216,4 +217,74 @@ test "wherever a batch is moved during play, it's counted and heard as a plain m
   }
 
   expect bursts(Output.first_play, Output.updates) == expected.map((ms, pops) => (ms, pops))
+}
+
+test "a burst is reported, and a batch that goes into a cool enough pan isn't" {
+  tab = open_piece()
+  expect text_of(tab, ".entry-notice") == ""
+  move_to(tab, "15")
+  expect text_of(tab, ".entry-notice") == "Ruby goes into a hot pan at 15.0 s, and 12 pop at once."
+  move_to(tab, "7")
+  expect text_of(tab, ".entry-notice") == ""
+}
+
+test "each burst is reported in its turn, with just the kernels that the pan is hot enough for" {
+  // The pan is at 166° at 6.5 s, which is too cool for all but one of these ten.
+  spread = Batch { ..ruby, count: 10, coolest: 135, hottest: 260, goes_in: 26 }
+  expect spread.kernels().count(kernel => kernel.pops_at <= 166_000) == 1
+  tab = open_with([Pan { ..twice_lit, batches: [Batch { ..gold, goes_in: 60 }, spread] }])
+  expect tab.texts(css(".entry-notice")) == [
+    "Ruby goes into a hot pan at 6.5 s, and 1 pops at once.",
+    "Gold goes into a hot pan at 15.0 s, and 30 pop at once.",
+  ]
+}
+
+test "a pan with no pops says how hot it gets once its kernels are in" {
+  tab = open_piece()
+  tab.click("Gold")
+  tab.click("Tip out batch")
+  draw_line(tab, "Pan A flame", 10.1, 19.9, 0.4)
+  move_to(tab, "6.5")
+  expect text_of(tab, ".summary") == "First pop 6.5 s · peak 12/s · last 6.5 s · all pop"
+  expect ruby_dots(tab).starts_with("M6500 ")
+  expect text_of(tab, ".entry-notice") == "Ruby goes into a hot pan at 6.5 s, and 12 pop at once."
+  move_to(tab, "7")
+  expect text_of(tab, ".summary")
+    == "No pops yet. The pan reaches 143 °C once Ruby is in, and its first kernel needs 150 °C."
+}
+
+test "a pan with no pops speaks of the batch that comes nearest, which may not be the coolest" {
+  flame = Curve { heights: List.filled(7, Percent(100)) }
+  tab = open_with([
+    Pan { metal: :copper, flame, batches: [Batch { ..gold, coolest: 160, hottest: 160 }, ruby] },
+  ])
+  expect text_of(tab, ".summary")
+    == "No pops yet. The pan reaches 156 °C, and its first kernel needs 160 °C."
+}
+
+test "a batch that never goes in is said not to, and isn't left unpopped" {
+  tab = open_piece()
+  tab.type("Length", "10 s")
+  never_in = "Ruby never goes in, since the piece is over by 10.0 s."
+  expect text_of(tab, ".entry-notice") == never_in
+  expect text_of(tab, ".summary") == "First pop 1.6 s · peak 30/s · last 1.6 s · all pop"
+  expect tab.count(css(".entry-marker")) == 0 and tab.count(css(".band")) == 1
+
+  tab.click("Gold")
+  tab.click("Tip out batch")
+  expect text_of(tab, ".summary") == "No pops, since no batch goes in before the end."
+  draw_line(tab, "Pan A cloud", 1.1, 2.9, 25.0)
+  expect text_of(tab, ".entry-notice") == never_in
+}
+
+test "a later batch has a marker in its color, where its band begins" {
+  tab = open_piece()
+  move_to(tab, "15")
+  band = css(".band[fill='{Corn.ruby.color}']")
+  expect tab.attribute(band, "x") == "15000" and tab.attribute(band, "width") == "5000"
+  expect text_of(tab, ".entry-marker") == "Ruby 15.0 s"
+  expect (tab.bounding_box(css(".entry-marker")).x - tab.bounding_box(band).x).abs() < 1.0
+  expect tab.attribute(css(".entry-marker"), "style")?.contains("rgb(255, 125, 138)") == true
+  move_to(tab, "0")
+  expect tab.count(css(".entry-marker")) == 0 and tab.attribute(band, "width") == "20000"
 }

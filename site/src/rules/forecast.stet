@@ -67,7 +67,11 @@ pub fn forecast(burner: Burner, pan: Pan, steps: StepCount) -> Forecast {
 
   // A kernel goes in at its batch's time, if that's before the end.
   claim every fate in result.fates {
-    if fate.kernel.goes_in < steps { fate.poured_at == fate.kernel.goes_in * step_ms } else { fate.poured_at is none }
+    if fate.kernel.goes_in < steps {
+      fate.poured_at == fate.kernel.goes_in * step_ms
+    } else {
+      fate.poured_at is none
+    }
   }
 
   // No kernel pops before its batch goes in, or after the end.
@@ -234,3 +238,20 @@ fn place_on_stove(burner: Burner, kernel: Kernel) -> Int {
 pub fn Fate.pops_between(self, from: Int, to: Int) -> Bool { @at is some(ms) and from <= ms < to }
 
 pub fn Forecast.pop_times(self) -> List<Int> { @fates.filter_map(fate => fate.at) }
+
+// The kernels that go in before the end.
+pub fn Forecast.going_in(self) -> List<Kernel> {
+  @fates.filter(fate => fate.poured_at is not none).map(fate => fate.kernel)
+}
+
+// Whether the pan is already hot enough for the kernel as it goes in. One that the pan only reaches
+// within that millisecond pops at the same time, but isn't in a burst.
+fn Forecast.is_in_burst(self, fate: Fate) -> Bool {
+  fate.poured_at is not none and @temperatures[fate.kernel.goes_in] >= fate.kernel.pops_at
+}
+
+pub fn Forecast.burst_size(self, corn: Corn) -> Int {
+  @fates.count(fate => fate.kernel.corn == corn and @is_in_burst(fate))
+}
+
+pub fn Forecast.has_burst(self) -> Bool { @fates.any(fate => @is_in_burst(fate)) }

@@ -10,6 +10,7 @@
 .key-hill { height: 11px; border-radius: 11px 11px 0 0; background: #fff3d633 }
 .key-heat { border-top: 2px solid var(--cream) }
 .key-band { height: 8px; background: #ffcf5640 }
+.key-entry { height: 12px; margin: auto; border-left: 1px dashed #ff7d8a }
 .key-sketch { border-top: 2px dashed var(--gas) }
 .key-slow { height: 12px; background: #ff4d4d44; border: 1px solid var(--late) }
 .key-spent { height: 12px; background: #aab4c444 }

@@ -20,6 +20,7 @@ pub view Legend() {
     <li><i class="key-hill"></i>"The predicted pops per second"</li>
     <li><i class="key-heat"></i>"The pan's heat, which chases its flame"</li>
     <li><i class="key-band"></i>"The heat at which a batch pops"</li>
+    <li><i class="key-entry"></i>"When a later batch goes in"</li>
     <li><i class="key-sketch"></i>"Your sketched swell"</li>
     <li><i class="key-slow"></i>"The pan can't heat fast enough"</li>
     <li><i class="key-spent"></i>"The kernels have run out"</li>

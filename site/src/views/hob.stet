@@ -42,9 +42,12 @@ pub view Hob(track: Track) {
     <span><b>"{@tally.unpopped}"</b>" unpopped"</span>" = "
     <span><b>"{@tally.poured}"</b>" poured"</span>
   </p>
+
   // The line stays when it's empty, so that nothing jumps as the last batch goes in.
   if track.pan.batches.any(batch => batch.goes_in > 0) {
-    <p class="to-come">if @tally.to_come > 0 { "{@tally.to_come} to come" }</p>
+    <p class="to-come">
+      if @tally.to_come > 0 { "{@tally.to_come} to come" }
+    </p>
   }
 }
 

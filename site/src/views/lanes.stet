@@ -2,6 +2,7 @@
 import ../rules/forecast { Fate }
 import ../rules/heat { degree }
 import ../rules/proposal { Standing, stretches }
+import ../rules/timeline { step_ms }
 import ../state/studio { Track }
 import ../state/transport
 import ./drawing_surface { DrawingSurface }
@@ -53,12 +54,14 @@ pub view FlameLane(track: Track) {
   <div class="lane flame">
     <DrawingSurface burner={track.burner} layer={:flame} label="{track.burner.title} flame">
       for batch in track.pan.batches {
+        if batch.goes_in >= @steps { continue }
         top = paths.temperature_height(batch.hottest * degree)
         bottom = paths.temperature_height(batch.coolest * degree)
         <rect
           class="band"
           fill={batch.corn.color}
-          width="100%"
+          x={batch.goes_in * step_ms}
+          width={(@steps - batch.goes_in) * step_ms}
           y={100.0 - top}
           height={max(top - bottom, 1.0)}
         />

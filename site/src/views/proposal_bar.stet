@@ -4,6 +4,7 @@ import ../rules/pan { PanEdit }
 import ../rules/proposal { stretches }
 import ../rules/swell { pops_asked_for, shrunk_to_fit }
 import ../state/studio { Track }
+import ./entries { EntryNotices }
 import ./words
 
 pub view ProposalBar(track: Track, sketch: Curve) {
@@ -11,6 +12,7 @@ pub view ProposalBar(track: Track, sketch: Curve) {
   live late = stretches(track.forecast.standings, :too_slow)
   live asked = pops_asked_for(sketch, @steps)
   live poured = track.pan.poured()
+  live has_burst = track.forecast.has_burst()
 
   fn change(pan_edit: PanEdit) { studio.edit_pan(track.burner, pan_edit) }
 
@@ -21,13 +23,14 @@ pub view ProposalBar(track: Track, sketch: Curve) {
         <p class="short">
           "The sketch asks for {@asked.with_noun("pop", "pops")}, but the pan holds {@poured.with_commas()}."
         </p>
-      } else if track.forecast.standings.has(:bunched) {
+      } else if track.forecast.standings.has(:bunched) and not @has_burst {
         <p class="short">
           "The kernels pop in bunches, ahead of the sketch. Widen their popping temperatures."
         </p>
-      } else if @late.is_empty() {
+      } else if @late.is_empty() and not @has_burst {
         <p>"This proposed flame follows the dashed sketch."</p>
       }
+      <EntryNotices track={track}/>
     </div>
     if @asked > @poured > 0 {
       <button class="small" on.click={change(:use_sketch(shrunk_to_fit(sketch, @steps, @poured)))}>

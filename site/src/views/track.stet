@@ -3,6 +3,7 @@ import icons { Icon }
 import ../rules/curve { Curve }
 import ../rules/pan { Burner, Pan }
 import ../state/studio { Track }
+import ./entries { EntryMarkers, EntryNotices }
 import ./lanes { CloudLane, FlameLane }
 import ./proposal_bar { ProposalBar }
 import ./hob { Hob }
@@ -25,10 +26,15 @@ pub view TrackRow(track: Track) {
       <div class="lanes" class.silent={track.pan.is_muted}>
         <CloudLane track={track}/>
         <FlameLane track={track}/>
+        <EntryMarkers pan={track.pan}/>
         <Playhead/>
       </div>
       <p class="summary">{words.cloud_summary(track.forecast, studio.piece.steps())}</p>
-      if track.pan.sketch is some(sketch) { <ProposalBar track={track} sketch={sketch}/> }
+      if track.pan.sketch is some(sketch) {
+        <ProposalBar track={track} sketch={sketch}/>
+      } else {
+        <EntryNotices track={track}/>
+      }
     </div>
   </section>
 }
