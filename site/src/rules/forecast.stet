@@ -1,4 +1,5 @@
 // What will happen in one pan during a pass. The pictures and the sound both come from this.
+import ./arrivals { held_by_step }
 import ./batch { Corn, Kernel, max_kernels }
 import ./curve { Curve }
 import ./heat {
@@ -7,7 +8,7 @@ import ./heat {
 }
 import ./pan { Burner, Pan }
 import ./proposal { Proposal, Standing, count_popped, is_within_allowance, propose, true_standing }
-import ./swell { parts_per_pop, pops_asked_for, running_demand }
+import ./swell { first_shortage, parts_per_pop, running_demand }
 import ./timeline { StepCount, step_ms }
 
 const places_in_pan = Corn.all.size * max_kernels
@@ -176,7 +177,7 @@ pub proof fn marks_match_the_pops(
   require pan.sketch == sketch and 0 <= step < steps
 
   spec told = forecast(burner, pan, steps)
-  spec due = running_demand(sketch, steps)[step] / parts_per_pop
+  spec due = running_demand(sketch, told.held())[step] / parts_per_pop
   claim told.standings[step] == true_standing(
     pan.poured(),
     told.popped_in(step),
@@ -204,10 +205,10 @@ pub proof fn no_warning_means_it_follows(
   require pan.sketch == sketch and 0 <= step < steps
 
   spec told = forecast(burner, pan, steps)
-  spec ahead = told.popped_in(step + 1) - running_demand(sketch, steps)[step] / parts_per_pop
+  spec ahead = told.popped_in(step + 1) - running_demand(sketch, told.held())[step] / parts_per_pop
   spec warns = told.standings.has(:too_slow)
     or told.standings.has(:bunched)
-    or pops_asked_for(sketch, steps) > pan.poured()
+    or first_shortage(sketch, told.held()) is not none
   claim warns or ahead >= 0
   claim warns
     or told.popped_in(step + 1) <= told.popped_in(step)
@@ -238,6 +239,11 @@ fn place_on_stove(burner: Burner, kernel: Kernel) -> Int {
 pub fn Fate.pops_between(self, from: Int, to: Int) -> Bool { @at is some(ms) and from <= ms < to }
 
 pub fn Forecast.pop_times(self) -> List<Int> { @fates.filter_map(fate => fate.at) }
+
+// How many kernels are in the pan during each step.
+pub fn Forecast.held(self) -> List<Size> {
+  held_by_step(@fates.map(fate => fate.kernel), @temperatures.size - 1)
+}
 
 // The kernels that go in before the end.
 pub fn Forecast.going_in(self) -> List<Kernel> {

@@ -109,7 +109,13 @@ pub fn propose(
   claim every step in 0..steps {
     if result.standings[step] == :too_slow {
       heat = heat_after(metal, result.flame.heights[..(step + 1)])
-      is_unbeaten(metal, popping_points, running_demand(swell, steps), step + 1, heat)
+      is_unbeaten(
+        metal,
+        popping_points,
+        running_demand(swell, List.filled(steps, popping_points.size)),
+        step + 1,
+        heat,
+      )
     }
   }
 
@@ -119,7 +125,7 @@ pub fn propose(
       popping_points.size,
       count_popped(popping_points, peak_after(metal, result.flame.heights[..step])),
       count_popped(popping_points, peak_after(metal, result.flame.heights[..(step + 1)])),
-      running_demand(swell, steps)[step] / parts_per_pop,
+      running_demand(swell, List.filled(steps, popping_points.size))[step] / parts_per_pop,
       swell.at(step),
     )
   }
@@ -130,12 +136,12 @@ pub fn propose(
       metal,
       popping_points,
       result.flame.heights[..(step + 1)],
-      running_demand(swell, steps)[step] / parts_per_pop,
+      running_demand(swell, List.filled(steps, popping_points.size))[step] / parts_per_pop,
     )
   }
 
   points = popping_points.sorted()
-  demand = running_demand(swell, steps)
+  demand = running_demand(swell, List.filled(steps, popping_points.size))
   last_goal = heat_to_pop(points, demand[steps - 1] / parts_per_pop)
   starts = head_starts(metal, points, demand)
 

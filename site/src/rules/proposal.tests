@@ -66,7 +66,7 @@ test "the pan is marked too slow exactly where fewer have popped than were due" 
   points = points_of(batch)
   proposal = propose(metal, points.reversed(), swell, steps)
   popped = popped_by_step(metal, points, proposal.flame)
-  for step, parts in running_demand(swell, steps) {
+  for step, parts in running_demand(swell, List.filled(steps, points.size)) {
     due = min(parts / 1000, batch.count)
     expect (proposal.standings[step] == :too_slow) == (popped[step] < due)
 

@@ -2,16 +2,15 @@
 import ../rules/curve { Curve }
 import ../rules/pan { PanEdit }
 import ../rules/proposal { stretches }
-import ../rules/swell { pops_asked_for, shrunk_to_fit }
+import ../rules/swell { first_shortage, shrunk_to_fit }
 import ../state/studio { Track }
 import ./entries { EntryNotices }
 import ./words
 
 pub view ProposalBar(track: Track, sketch: Curve) {
-  live steps = studio.piece.steps()
   live late = stretches(track.forecast.standings, :too_slow)
-  live asked = pops_asked_for(sketch, @steps)
-  live poured = track.pan.poured()
+  live held = track.forecast.held()
+  live shortage = first_shortage(sketch, @held)
   live has_burst = track.forecast.has_burst()
 
   fn change(pan_edit: PanEdit) { studio.edit_pan(track.burner, pan_edit) }
@@ -19,10 +18,8 @@ pub view ProposalBar(track: Track, sketch: Curve) {
   <div class="proposal">
     <div class="verdict">
       if not @late.is_empty() { <p class="late">{words.too_slow_notice(@late)}</p> }
-      if @asked > @poured {
-        <p class="short">
-          "The sketch asks for {@asked.with_noun("pop", "pops")}, but the pan holds {@poured.with_commas()}."
-        </p>
+      if @shortage is some(shortage) {
+        <p class="short">{words.shortage_notice(shortage)}</p>
       } else if track.forecast.standings.has(:bunched) and not @has_burst {
         <p class="short">
           "The kernels pop in bunches, ahead of the sketch. Widen their popping temperatures."
@@ -32,8 +29,8 @@ pub view ProposalBar(track: Track, sketch: Curve) {
       }
       <EntryNotices track={track}/>
     </div>
-    if @asked > @poured > 0 {
-      <button class="small" on.click={change(:use_sketch(shrunk_to_fit(sketch, @steps, @poured)))}>
+    if @shortage is some(shortage) and shortage.held > 0 {
+      <button class="small" on.click={change(:use_sketch(shrunk_to_fit(sketch, @held)))}>
         "Shrink to fit"
       </button>
     }

@@ -4,6 +4,7 @@ import ../rules/density { landmarks }
 import ../rules/forecast { Forecast }
 import ../rules/heat { degree }
 import ../rules/proposal { Stretch }
+import ../rules/swell { Shortage }
 import ../rules/timeline { StepCount, step_ms }
 
 pub fn seconds(ms: Int) -> Text { "{ms / 1000}.{ms % 1000 / 100} s" }
@@ -42,6 +43,14 @@ pub fn entry_notice(batch: Batch, forecast: Forecast, steps: StepCount) -> Text?
   burst = forecast.burst_size(batch.corn)
   if burst == 0 { return none }
   "{name} goes into a hot pan at {time}, and {burst.with_noun("pops", "pop")} at once."
+}
+
+pub fn shortage_notice(shortage: Shortage) -> Text {
+  (asked, held) = (shortage.asked.with_noun("pop", "pops"), shortage.held.with_commas())
+  match shortage.until_ms {
+    some(ms) => "The sketch asks for {asked} by {seconds(ms)}, but the pan holds {held} until then."
+    none => "The sketch asks for {asked}, but the pan holds {held}."
+  }
 }
 
 pub fn too_slow_notice(late: [Stretch]) -> Text {

@@ -1,0 +1,26 @@
+// What a pan holds as its batches go in.
+import ./batch { Kernel }
+import ./timeline { StepCount }
+
+pub spec fn count_held(kernels: [Kernel], step: Int) -> Int {
+  kernels.count(kernel => kernel.goes_in <= step)
+}
+
+// How many kernels are in the pan during each step, whether or not they have popped.
+pub fn held_by_step(kernels: [Kernel], steps: StepCount) -> List<Size> {
+  claim result.size == steps
+    and every step in 0..steps { result[step] == count_held(kernels, step) }
+
+  var arriving = List.filled(steps, 0)
+  for kernel in kernels {
+    if kernel.goes_in < steps { arriving[kernel.goes_in] += 1 }
+  }
+
+  var held = List<Size>(), total = 0
+  for count in arriving {
+    total += count
+    held.push(total)
+  }
+
+  held
+}
