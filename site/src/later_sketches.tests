@@ -1,14 +1,15 @@
 // Sketches for pans whose batches go in later.
 import json
 import test_tabs { BrowserTab, css, open_blank_tab }
-import ./helpers { path_of, text_of }
-import ./rules/batch { Batch }
+import ./helpers { counts, path_of, text_of }
+import ./rules/batch { Batch, Corn }
 import ./rules/curve { Curve, Percent }
 import ./rules/examples { stove }
 import ./rules/pan { Pan }
 
 with test_tabs
 
+const follows = "This proposed flame follows the dashed sketch."
 const gold = Batch { corn: :gold, count: 100, coolest: 150, hottest: 200 }
 const ruby = Batch { ..gold, corn: :ruby, seed: 1, goes_in: 80 }
 
@@ -72,4 +73,72 @@ test "a batch that never goes in doesn't make up a shortage" {
   tab.type("Length", "20 s")
   expect text_of(tab, ".short") == "The sketch asks for 100 pops, but the pan holds 60."
   expect tab.is_visible("Shrink to fit")
+}
+
+// The times of a batch's dots.
+fn pop_times(tab: BrowserTab, corn: Corn) -> List<Int> {
+  path_of(tab, ".pops[stroke='{corn.color}']")
+    .split('M')
+    .list()
+    .filter_map(dot => dot.cut(' ').0.to_int())
+}
+
+test "two swells of the same temperatures each get a chord of their own" {
+  tab = open_pan(two_swells)
+  expect text_of(tab, ".verdict") == follows
+  (first, second) = (pop_times(tab, :gold), pop_times(tab, :ruby))
+  expect first.count(ms => 6000 <= ms < 16_000) == 100
+  expect second.count(ms => 20_000 <= ms < 30_000) == 100
+  tab.click("Keep flame")
+  expect pop_times(tab, :gold) == first and pop_times(tab, :ruby) == second
+  expect tab.count(css(".sketch, .entry-notice")) == 0
+}
+
+test "pops that the pan had no kernels for are gray, and aren't made up later" {
+  tab = open_pan(two_swells)
+  tab.type("Kernels", "60")
+  expect text_of(tab, ".verdict") == text_of(tab, ".short") and tab.count(css(".too-slow")) == 0
+  gray = css(".out-of-kernels")
+  expect tab.attribute(gray, "x") == "12000" and tab.attribute(gray, "width") == "4000"
+  tab.type("Playhead", "21000")
+  expect counts(tab).cut(' ').0.to_int() is some(70..=75)
+  tab.click("Shrink to fit")
+  expect text_of(tab, ".verdict") == follows and tab.count(gray) == 0
+}
+
+test "pops that are due come first, and the burst is reported in place of other verdicts" {
+  tab = open_pan(Pan {
+    ..two_swells,
+    batches: [gold, Batch { ..ruby, hottest: 180, goes_in: 64 }],
+    sketch: level_through([(6, 26)]),
+  })
+
+  expect pop_times(tab, :gold).count(ms => ms < 16_000) == 100 and tab.count(css(".too-slow")) == 0
+  expect text_of(tab, ".verdict") == "Ruby goes into a hot pan at 16.0 s, and 100 pop at once."
+}
+
+test "a burst that's too small to be a bunch isn't said to follow either" {
+  tab = open_pan(Pan {
+    ..two_swells,
+    batches: [
+      Batch { ..gold, count: 200 },
+      Batch { ..ruby, count: 2, coolest: 120, hottest: 120, goes_in: 48 },
+    ],
+    sketch: level_through([(6, 16)]),
+  })
+
+  expect text_of(tab, ".verdict") == "Ruby goes into a hot pan at 12.0 s, and 2 pop at once."
+}
+
+test "a burst is reported beside a shortage" {
+  tab = open_pan(Pan {
+    ..two_swells,
+    batches: [Batch { ..gold, count: 98 }, Batch { ..ruby, hottest: 180, goes_in: 64 }],
+    sketch: level_through([(6, 26)]),
+  })
+
+  expect tab.texts(css(".verdict p")) == [
+    "The sketch asks for 100 pops by 16.0 s, but the pan holds 98 until then.",
+    "Ruby goes into a hot pan at 16.0 s, and 100 pop at once.",
+  ]
 }

@@ -1,5 +1,6 @@
 // What a pan holds as its batches go in.
 import ./batch { Kernel }
+import ./heat { Temperature, hottest }
 import ./timeline { StepCount }
 
 pub spec fn count_held(kernels: [Kernel], step: Int) -> Int {
@@ -23,4 +24,26 @@ pub fn held_by_step(kernels: [Kernel], steps: StepCount) -> List<Size> {
   }
 
   held
+}
+
+// The hottest that the pan can be as each step begins, for nothing that goes in then to burst.
+pub fn burst_limits(kernels: [Kernel], steps: StepCount) -> List<Temperature> {
+  claim result.size == steps
+  claim every kernel in kernels {
+    kernel.goes_in >= steps or result[kernel.goes_in] < kernel.pops_at
+  }
+
+  claim every step, limit in result {
+    limit == hottest
+      or kernels.any(kernel => kernel.goes_in == step and kernel.pops_at == limit + 1)
+  }
+
+  var limits = List.filled(steps, Temperature(hottest))
+  for kernel in kernels {
+    if kernel.goes_in < steps {
+      limits[kernel.goes_in] = min(limits[kernel.goes_in], kernel.pops_at - 1)
+    }
+  }
+
+  limits
 }

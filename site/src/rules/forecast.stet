@@ -1,13 +1,15 @@
 // What will happen in one pan during a pass. The pictures and the sound both come from this.
-import ./arrivals { held_by_step }
+import ./arrivals { count_held, held_by_step }
 import ./batch { Corn, Kernel, max_kernels }
 import ./curve { Curve }
 import ./heat {
-  Temperature, is_first_hot_enough, peak_after, pops_by_its_peak, room_temperature, temperatures,
-  time_to_pop, warm,
+  Temperature, is_first_hot_enough, pops_by_its_peak, room_temperature, temperatures, time_to_pop,
+  warm,
 }
 import ./pan { Burner, Pan }
-import ./proposal { Proposal, Standing, count_popped, is_within_allowance, propose, true_standing }
+import ./proposal {
+  Proposal, Standing, count_popped, has_popped, is_within_allowance, propose, true_standing,
+}
 import ./swell { first_shortage, parts_per_pop, running_demand }
 import ./timeline { StepCount, step_ms }
 
@@ -56,7 +58,7 @@ pub fn forecast(burner: Burner, pan: Pan, steps: StepCount) -> Forecast {
   claim match pan.sketch {
     none => result.flame == pan.flame and result.standings.is_empty()
     some(sketch) => Proposal { flame: result.flame, standings: result.standings }
-      == propose(pan.metal, result.fates.map(it => Temperature(it.kernel.pops_at)), sketch, steps)
+      == propose(pan.metal, result.fates.map(it => it.kernel), sketch, steps)
   }
 
   // The pan starts cold, and is warmed through its own metal by that flame.
@@ -97,7 +99,7 @@ pub fn forecast(burner: Burner, pan: Pan, steps: StepCount) -> Forecast {
 
   kernels = kernels_in(pan)
   Proposal { flame, standings } = match pan.sketch {
-    some(sketch) => propose(pan.metal, kernels.map(it => Temperature(it.pops_at)), sketch, steps)
+    some(sketch) => propose(pan.metal, kernels, sketch, steps)
     none => Proposal { flame: pan.flame, standings: [] }
   }
 
@@ -179,15 +181,17 @@ pub proof fn marks_match_the_pops(
   spec told = forecast(burner, pan, steps)
   spec due = running_demand(sketch, told.held())[step] / parts_per_pop
   claim told.standings[step] == true_standing(
-    pan.poured(),
+    told.held()[step],
     told.popped_in(step),
     told.popped_in(step + 1),
     due,
     sketch.at(step),
   )
 
-  // Nothing pops in a step that began with no pops owed.
-  claim if told.popped_in(step) >= due { told.popped_in(step + 1) == told.popped_in(step) }
+  // Only a burst pops in a step that began with no pops owed.
+  spec with_burst = told.popped_in(step)
+    + told.fates.count(fate => fate.kernel.goes_in == step and told.is_in_burst(fate))
+  claim if with_burst >= due { told.popped_in(step + 1) == with_burst }
 
   counts_by_its_peak(burner, pan, steps, step)
   counts_by_its_peak(burner, pan, steps, step + 1)
@@ -221,14 +225,14 @@ proof fn counts_by_its_peak(burner: Burner, pan: Pan, steps: StepCount, done: In
   require pan.sketch is not none and 0 <= done <= steps
 
   spec told = forecast(burner, pan, steps)
-  spec peak = peak_after(pan.metal, told.flame.heights[..done])
-  claim told.popped_in(done)
-    == count_popped(told.fates.map(it => Temperature(it.kernel.pops_at)), peak)
+  spec levels = told.flame.heights[..done]
+  claim told.popped_in(done) == count_popped(pan.metal, told.fates.map(it => it.kernel), levels)
 
   prove every fate in told.fates {
-    fate.pops_between(0, done * step_ms) == (fate.kernel.pops_at <= peak)
+    fate.pops_between(0, done * step_ms)
+      == (fate.kernel.goes_in < done and has_popped(pan.metal, levels, fate.kernel))
   } by {
-    pops_by_its_peak(pan.metal, told.flame, steps, fate.kernel.pops_at, done)
+    pops_by_its_peak(pan.metal, told.flame, steps, fate.kernel.pops_at, fate.kernel.goes_in, done)
   }
 }
 

@@ -77,10 +77,10 @@ pub spec fn heat_after(metal: Metal, levels: [Percent]) -> Temperature {
   warm(metal, heat_after(metal, levels[..(levels.size - 1)]), last)
 }
 
-// The hottest that it has been by then.
-pub spec fn peak_after(metal: Metal, levels: [Percent]) -> Temperature {
-  if levels.is_empty() { return room_temperature }
-  max(peak_after(metal, levels[..(levels.size - 1)]), heat_after(metal, levels))
+// The hottest that it has been by then, from the start of step `from` on.
+pub spec fn peak_since(metal: Metal, levels: [Percent], from: Step) -> Temperature {
+  if levels.is_empty() or levels.size < from { return room_temperature }
+  max(peak_since(metal, levels[..(levels.size - 1)], from), heat_after(metal, levels))
 }
 
 // The pan's temperature at any millisecond, on the straight line from one step to the next, and
@@ -150,20 +150,24 @@ pub proof fn a_cooler_kernel_pops_no_later(
   }
 }
 
-// A kernel has popped by the end of a step exactly if the pan's peak by then is hot enough for it.
+// A kernel has popped by the end of a step exactly if the pan's peak since it went in is hot
+// enough.
 pub proof fn pops_by_its_peak(
   metal: Metal,
   flame: Curve,
   steps: StepCount,
   target: Temperature,
+  from: Step,
   done: Int,
 ) {
   require flame.heights.size == steps and 0 <= done <= steps and target > room_temperature
 
   spec history = temperatures(metal, flame, steps)
   claim history[done] == heat_after(metal, flame.heights[..done])
-  claim (time_to_reach(history, target) is some(ms) and ms < done * step_ms)
-    == (target <= peak_after(metal, flame.heights[..done]))
+  claim (time_to_pop(history, target, from) is some(ms) and ms < done * step_ms)
+    == (from < done and target <= peak_since(metal, flame.heights[..done], from))
 
-  if done > 0 { pops_by_its_peak(metal, flame, steps, target, done - 1) }
+  if done > 0 {
+    pops_by_its_peak(metal, flame, steps, target, from, done - 1)
+  }
 }

@@ -3,9 +3,14 @@
 // Kernels pop from the coolest up, so "n pops by now" means "as hot as the nth kernel by now". The
 // flame steers the pan along those temperatures. Where a later pop would then be out of reach, it
 // takes a head start, up to just short of the next kernel.
+//
+// A batch that goes in later brings new kernels, so they're lined up afresh then. Once no more pops
+// are owed before it, the pan waits just short of the coolest kernel that it will hold.
+import ./arrivals { burst_limits, count_held, held_by_step }
+import ./batch { Kernel }
 import ./curve { Curve, Percent }
 import ./heat {
-  Metal, Temperature, coolest_to_reach, degree, full_flame, heat_after, hottest, peak_after,
+  Metal, Temperature, coolest_to_reach, degree, full_flame, heat_after, hottest, peak_since,
   room_temperature, warm,
 }
 import ./swell { parts_per_pop, pops_in_a_second, running_demand }
@@ -20,8 +25,8 @@ pub type Standing = on_time | too_slow | out_of_kernels | bunched
 
 pub data Proposal { flame: Curve, standings: List<Standing> }
 
-// How a pan of `poured` kernels stands after a step in which the sketch has this height, the count
-// of popped kernels goes from `before` to `popped`, and that of due ones gets to `due`.
+// How a pan that holds `poured` kernels stands after a step in which the sketch has this height,
+// the count of popped kernels goes from `before` to `popped`, and that of due ones gets to `due`.
 pub spec fn true_standing(
   poured: Int,
   before: Int,
@@ -44,228 +49,224 @@ pub spec fn is_within_allowance(ahead: Int, height: Percent) -> Bool {
   10_000 * ahead <= 10_000 * 5 + 160 * height * height
 }
 
-pub spec fn count_popped(points: [Temperature], peak: Temperature) -> Int {
-  points.count(point => point <= peak)
+// Whether the kernel has popped after these levels, or does as it goes in just then.
+pub spec fn has_popped(metal: Metal, levels: [Percent], kernel: Kernel) -> Bool {
+  kernel.pops_at <= peak_since(metal, levels, kernel.goes_in)
 }
 
-// Whether the last of these levels pops nothing, unless fewer than `due` had popped before it.
-pub spec fn keeps_rest(metal: Metal, points: [Temperature], levels: [Percent], due: Int) -> Bool {
-  before = count_popped(points, peak_after(metal, levels[..(levels.size - 1)]))
-  before < due or count_popped(points, peak_after(metal, levels)) == before
+// How many have popped by the end of these levels.
+pub spec fn count_popped(metal: Metal, kernels: [Kernel], levels: [Percent]) -> Int {
+  kernels.count(kernel => kernel.goes_in < levels.size and has_popped(metal, levels, kernel))
 }
 
-// Whether these levels pop no kernel ahead of its turn. Kernels that tie take their turn together.
-pub spec fn is_never_early(
+// How many have popped by the end of one more step, if that leaves the pan at `heat`.
+pub spec fn count_at(metal: Metal, kernels: [Kernel], levels: [Percent], heat: Temperature) -> Int {
+  kernels.count(kernel => {
+    kernel.goes_in <= levels.size and (has_popped(metal, levels, kernel) or kernel.pops_at <= heat)
+  })
+}
+
+// How many have popped as the next step begins, with any burst.
+pub spec fn count_with_burst(metal: Metal, kernels: [Kernel], levels: [Percent]) -> Int {
+  count_at(metal, kernels, levels, room_temperature)
+}
+
+// Whether, in the step after these levels, a pop is owed that the pan has a kernel for.
+pub spec fn is_owed(metal: Metal, kernels: [Kernel], demand: [Size], levels: [Percent]) -> Bool {
+  require levels.size < demand.size
+
+  count_with_burst(metal, kernels, levels)
+    < min(demand[levels.size] / parts_per_pop, count_held(kernels, levels.size))
+}
+
+// Whether the flame has been off ever since the last such step, or else since the start.
+pub spec fn is_off_since_owed(
   metal: Metal,
-  points: [Temperature],
+  kernels: [Kernel],
   demand: [Size],
   levels: [Percent],
 ) -> Bool {
   require levels.size <= demand.size
 
-  if levels.is_empty() { return true }
-  due = demand[levels.size - 1] / parts_per_pop
-  is_never_early(metal, points, demand, levels[..(levels.size - 1)]) and every point in points {
-    if point <= heat_after(metal, levels) { points.count(other => other < point) < due }
-  }
+  last = levels.last() else return true
+  earlier = levels[..(levels.size - 1)]
+  is_owed(metal, kernels, demand, earlier)
+    or (last == 0 and is_off_since_owed(metal, kernels, demand, earlier))
 }
 
-// Whether no flame that's never early could have the pan hotter than `heat` after `done` steps, by
-// more than a quarter of a degree. That's what one percent of flame does to copper in a step.
+// Whether a batch that goes in at this step bursts, in a pan that's this hot.
+pub spec fn bursts(kernels: [Kernel], step: Int, heat: Temperature) -> Bool {
+  kernels.any(kernel => kernel.goes_in == step and kernel.pops_at <= heat)
+}
+
+// Whether a rival flame lets no batch burst, and at no step has the pan hot enough for a kernel
+// that's ahead of its turn, among those that `levels` have left. Kernels that tie take their turn
+// together.
+pub spec fn is_never_early(
+  metal: Metal,
+  kernels: [Kernel],
+  demand: [Size],
+  levels: [Percent],
+  rival: [Percent],
+) -> Bool {
+  require rival.size == levels.size <= demand.size
+
+  if rival.is_empty() { return true }
+  (step, heat) = (rival.size - 1, heat_after(metal, rival))
+  is_never_early(metal, kernels, demand, levels[..step], rival[..step])
+    and not bursts(kernels, step + 1, heat)
+    and every cooler: Temperature {
+      not (demand[step] / parts_per_pop
+        <= count_at(metal, kernels, levels[..step], cooler)
+        < count_at(metal, kernels, levels[..step], heat))
+    }
+}
+
+// Whether no flame that's never early could have the pan hotter than these levels do, by more than
+// a quarter of a degree. That's what one percent of flame does to copper in a step.
 pub spec fn is_unbeaten(
   metal: Metal,
-  points: [Temperature],
+  kernels: [Kernel],
   demand: [Size],
-  done: Int,
-  heat: Temperature,
+  levels: [Percent],
 ) -> Bool {
-  require done <= demand.size
+  require levels.size <= demand.size
 
   every rival: List<Percent> {
-    if rival.size == done and is_never_early(metal, points, demand, rival) {
-      heat_after(metal, rival) <= heat + degree / 4
+    if rival.size == levels.size and is_never_early(metal, kernels, demand, levels, rival) {
+      heat_after(metal, rival) <= heat_after(metal, levels) + degree / 4
     }
   }
 }
 
-pub fn propose(
-  metal: Metal,
-  popping_points: [Temperature],
-  swell: Curve,
-  steps: StepCount,
-) -> Proposal {
+pub fn propose(metal: Metal, kernels: [Kernel], swell: Curve, steps: StepCount) -> Proposal {
   claim result.flame.heights.size == steps and result.standings.size == steps
 
   // A proposed flame stays within the burner's range, since its levels are Percents. A level
   // outside that range would be a panic, so this proves that no sketch can lead to one.
   claim never panics
 
+  spec flame = result.flame.heights
+  spec asked = running_demand(swell, held_by_step(kernels, steps))
+
   // The pan is only blamed for being slow where the burner had nothing more to give.
   claim every step in 0..steps {
-    if result.standings[step] == :too_slow { result.flame.heights[step] == 100 }
+    if result.standings[step] == :too_slow { flame[step] == 100 }
   }
 
   // Nor is it blamed where more flame at some earlier time would have helped.
   claim every step in 0..steps {
     if result.standings[step] == :too_slow {
-      heat = heat_after(metal, result.flame.heights[..(step + 1)])
-      is_unbeaten(
-        metal,
-        popping_points,
-        running_demand(swell, List.filled(steps, popping_points.size)),
-        step + 1,
-        heat,
-      )
+      is_unbeaten(metal, kernels, asked, flame[..(step + 1)])
     }
   }
 
   // Each standing is true of a pan that's heated by this flame.
   claim every step in 0..steps {
     result.standings[step] == true_standing(
-      popping_points.size,
-      count_popped(popping_points, peak_after(metal, result.flame.heights[..step])),
-      count_popped(popping_points, peak_after(metal, result.flame.heights[..(step + 1)])),
-      running_demand(swell, List.filled(steps, popping_points.size))[step] / parts_per_pop,
+      count_held(kernels, step),
+      count_popped(metal, kernels, flame[..step]),
+      count_popped(metal, kernels, flame[..(step + 1)]),
+      asked[step] / parts_per_pop,
       swell.at(step),
     )
   }
 
-  // Nothing pops in a step that began with no pops owed, so rests are silent.
+  // Only a burst pops in a step that began with no pops owed, so rests are otherwise silent.
   claim every step in 0..steps {
-    keeps_rest(
-      metal,
-      popping_points,
-      result.flame.heights[..(step + 1)],
-      running_demand(swell, List.filled(steps, popping_points.size))[step] / parts_per_pop,
-    )
+    is_owed(metal, kernels, asked, flame[..step])
+      or count_popped(metal, kernels, flame[..(step + 1)])
+        == count_with_burst(metal, kernels, flame[..step])
   }
 
-  points = popping_points.sorted()
-  demand = running_demand(swell, List.filled(steps, popping_points.size))
-  last_goal = heat_to_pop(points, demand[steps - 1] / parts_per_pop)
-  starts = head_starts(metal, points, demand)
+  // A batch bursts only if the pan has done all that it can to cool since its last pop was owed.
+  claim every step in 0..steps {
+    if bursts(kernels, step, heat_after(metal, flame[..step])) {
+      is_off_since_owed(metal, kernels, asked, flame[..step])
+    }
+  }
 
+  held = held_by_step(kernels, steps)
+  demand = running_demand(swell, held)
+  owed = List.filled_by(steps, step => Size(min(demand[step] / parts_per_pop, held[step])))
+  limits = burst_limits(kernels, steps)
+
+  // `points` lines up the kernels in the pan, and `peak` is its hottest since that was done.
   var levels = List<Percent>(), standings = List<Standing>()
   var now: Temperature = room_temperature, peak: Temperature = room_temperature
+  var points = List<Temperature>(), starts = head_starts(metal, points, demand, limits)
   for step, parts in demand {
-    invariant levels.size == step and standings.size == step
-    invariant now == heat_after(metal, levels) and peak == peak_after(metal, levels)
-    invariant every done in 0..step {
-      standings[done] == true_standing(
-        popping_points.size,
-        count_popped(popping_points, peak_after(metal, levels[..done])),
-        count_popped(popping_points, peak_after(metal, levels[..(done + 1)])),
-        demand[done] / parts_per_pop,
-        swell.at(done),
-      )
+    before = popped_at(points, peak)
+    if limits[step] < hottest {
+      points = line_up(points, peak, kernels, step, now)
+      peak = now
+      starts = head_starts(metal, points, demand, limits)
     }
-
-    invariant every done in 0..step {
-      keeps_rest(metal, popping_points, levels[..(done + 1)], demand[done] / parts_per_pop)
-    }
-
-    invariant peak >= last_goal
-      or now >= starts[step]
-      or is_unbeaten(metal, popping_points, demand, step, now)
-    invariant every done in 0..step {
-      if standings[done] == :too_slow {
-        heat = heat_after(metal, levels[..(done + 1)])
-        is_unbeaten(metal, popping_points, demand, done + 1, heat)
-      }
-    }
-
-    proof popped_are_the_coolest(points, peak)
 
     due = parts / parts_per_pop
     goal = heat_to_pop(points, due)
     needed = if peak >= goal { 0 } else { lowest_flame_to_reach(metal, now, goal) }
     ceiling = just_short_of_next(points, max(peak, goal))
-    target = max(aim(points, parts), min(starts[step + 1] + slack, ceiling))
-    glide = if peak >= last_goal { 0 } else { highest_flame_within(metal, now, target) }
-    level = max(needed, glide)
-    warmed = warm(metal, now, level)
-
-    // The pan gets its head start, unless the burner or the next kernel holds it back. Either of
-    // those would hold back any other flame too.
-    prove peak >= last_goal
-      or warmed >= starts[step + 1]
-      or level == 100
-      or warmed + slack >= ceiling
-    proof full_flame_stays_unbeaten(metal, popping_points, demand, step, now)
-    proof the_ceiling_is_unbeaten(metal, popping_points, demand, step, peak, warmed)
-    prove goal <= last_goal
-    prove if max(peak, warmed) < goal {
-      level == 100
-        and now < starts[step]
-        and is_unbeaten(metal, popping_points, demand, step + 1, warmed)
+    settled = popped_at(points, max(peak, goal))
+    limit = limit_until_owed(limits, owed, step + 1, settled)
+    wanted = if settled >= owed[steps - 1] {
+      aim(points, parts)
+    } else if limit < hottest {
+      limit
+    } else {
+      max(aim(points, parts), starts[step + 1] + slack)
     }
 
-    before = popped_at(points, peak)
-    prove before == count_popped(popping_points, peak)
-    now = warmed
+    is_over = popped_at(points, peak) >= owed[steps - 1]
+    glide = if is_over {
+      0
+    } else {
+      highest_flame_within(metal, now, min(wanted, min(ceiling, limit)))
+    }
+
+    level = max(needed, glide)
+
+    now = warm(metal, now, level)
     peak = max(peak, now)
     levels.push(level)
-    proof popped_are_the_coolest(points, peak)
-    prove count_popped(popping_points, peak) == count_popped(points, peak)
     wants_more = due > points.size and swell.at(step) > 0
-    popped = popped_at(points, peak)
-    prove popped == count_popped(points, peak)
-    prove before < due or popped == before
-    is_ahead = is_far_ahead(points.size, before, popped, due, swell.at(step))
+    is_ahead = is_far_ahead(points.size, before, popped_at(points, peak), due, swell.at(step))
     standings.push(standing(peak < goal, wants_more, is_ahead))
-    prove standings[step]
-      == true_standing(points.size, before, count_popped(points, peak), due, swell.at(step))
   }
 
   Proposal { flame: Curve { heights: levels }, standings }
 }
 
-// This is what lets the code compare two temperatures, where the claims count kernels.
-proof fn popped_are_the_coolest(points: [Temperature], peak: Temperature) {
-  require every j in 0..points.size {
-    every i in 0..j { points[i] <= points[j] }
-  }
-
-  claim 0 <= count_popped(points, peak) <= points.size
-  claim every i in 0..points.size { (points[i] <= peak) == (i < count_popped(points, peak)) }
-}
-
-proof fn full_flame_stays_unbeaten(
-  metal: Metal,
+// The sorted popping points of a pan's kernels, once those of this step have gone in. Any that have
+// popped come first, at room temperature, so that they still count however the pan cools.
+fn line_up(
   points: [Temperature],
-  demand: [Size],
+  peak: Temperature,
+  kernels: [Kernel],
   step: Int,
   now: Temperature,
-) {
-  require 0 <= step < demand.size
-  claim if is_unbeaten(metal, points, demand, step, now) {
-    is_unbeaten(metal, points, demand, step + 1, warm(metal, now, 100))
-  }
+) -> List<Temperature> {
+  arriving = kernels.filter(kernel => kernel.goes_in == step)
+  (
+    points.map(point => unless_popped(point, peak))
+      + arriving.map(kernel => unless_popped(kernel.pops_at, now))
+  ).sorted()
 }
 
-proof fn the_ceiling_is_unbeaten(
-  metal: Metal,
-  points: [Temperature],
-  demand: [Size],
-  step: Int,
-  peak: Temperature,
-  heat: Temperature,
-) {
-  require 0 <= step < demand.size
+fn unless_popped(point: Temperature, peak: Temperature) -> Temperature {
+  if point <= peak { room_temperature } else { point }
+}
 
-  spec sorted = points.sorted()
-  spec reached = max(peak, heat_to_pop(sorted, demand[step] / parts_per_pop))
-  claim if heat + slack >= just_short_of_next(sorted, reached) {
-    is_unbeaten(metal, points, demand, step + 1, heat)
+// The hottest that a pan can wait at, for the batches that go in from step `from` until more than
+// `popped` pops are owed.
+fn limit_until_owed(limits: [Temperature], owed: [Size], from: Size, popped: Size) -> Temperature {
+  var limit: Temperature = hottest
+  for step in from..limits.size {
+    limit = min(limit, limits[step])
+    if owed[step] > popped { break }
   }
 
-  // The next kernel has at least as many cooler ones as are due, so a rival can't have popped it.
-  spec place = sorted.partition_point(point => point <= reached)
-  if place < sorted.size {
-    spec next = sorted[place]
-    proof popped_are_the_coolest(sorted, next - 1)
-    prove place >= demand[step] / parts_per_pop
-  }
+  limit
 }
 
 table standing(is_behind: Bool, wants_more: Bool, is_ahead: Bool) -> Standing {
@@ -299,28 +300,38 @@ fn just_short_of_next(points: [Temperature], reached: Temperature) -> Int {
 }
 
 // How hot the pan has to be as each step begins, for full flame to make all that's left on time.
-fn head_starts(metal: Metal, points: [Temperature], demand: [Size]) -> List<Temperature> {
+// What's needed after a batch goes in isn't known yet, so by then it's as hot as that batch allows.
+fn head_starts(
+  metal: Metal,
+  points: [Temperature],
+  demand: [Size],
+  limits: [Temperature],
+) -> List<Temperature> {
+  require limits.size == demand.size
   claim result.size == demand.size + 1
   claim every step, parts in demand {
     warm(metal, result[step], 100)
       >= max(heat_to_pop(points, parts / parts_per_pop), result[step + 1])
   }
 
+  claim every step, limit in limits { limit == hottest or result[step] >= limit }
+
   var starts = List.filled(demand.size + 1, Temperature(room_temperature))
   for step, parts in reverse demand {
     goal = max(heat_to_pop(points, parts / parts_per_pop), starts[step + 1])
-    starts[step] = coolest_to_reach(metal, goal)
+    start = coolest_to_reach(metal, goal)
+    starts[step] = if limits[step] < hottest { max(start, limits[step]) } else { start }
   }
 
   starts
 }
 
 // A temperature between the last kernel that's due and the next, by how nearly due the next is.
-// Before the first pop it's just short of the first kernel, so that the pan is preheated.
+// Until a kernel of this line-up is due, it's as hot as can be, so that the pan is preheated.
 fn aim(points: [Temperature], parts: Size) -> Int {
   due = parts / parts_per_pop
   (last, next) = (heat_to_pop(points, due), heat_to_pop(points, due + 1))
-  if due == 0 { return next - 1 }
+  if last == room_temperature { return hottest }
   min(last + (next - last) * (parts % parts_per_pop) / parts_per_pop, next - 1)
 }
 

@@ -8,6 +8,12 @@ fn points_of(batch: Batch) -> List<Temperature> {
   batch.kernels().map(kernel => Temperature(kernel.pops_at))
 }
 
+// Proposes a flame for kernels that are all in the pan from the start.
+fn propose_for(metal: Metal, points: [Temperature], swell: Curve, length: StepCount) -> Proposal {
+  kernel = Batch { corn: :gold, count: 1 }.kernels()[0]
+  propose(metal, points.map(pops_at => Kernel { ..kernel, pops_at }), swell, length)
+}
+
 fn plateau(from: Int, to: Int, height: Percent) -> Curve {
   Curve.through([Point { step: from, height }, Point { step: to, height }])
 }
@@ -29,7 +35,7 @@ test "a gentle swell is followed to within a few kernels" {
   points = points_of(Batch { corn: :gold, count: 400, coolest: 150, hottest: 190 })
 
   // Ten pops a second, from 10 s to 15 s.
-  proposal = propose(metal, points, plateau(40, 59, 25), steps)
+  proposal = propose_for(metal, points, plateau(40, 59, 25), steps)
   popped = popped_by_step(metal, points, proposal.flame)
   expect proposal.standings.all(it => it == :on_time)
   expect popped[39] == 0
@@ -40,7 +46,7 @@ test "a gentle swell is followed to within a few kernels" {
 
 test "a roar from a cold pan is late until full flame gets there" {
   // At full flame, copper is at 142.0° after six steps and 156.8° after seven.
-  proposal = propose(:copper, List.filled(40, Temperature(150_000)), plateau(0, 0, 100), 8)
+  proposal = propose_for(:copper, List.filled(40, Temperature(150_000)), plateau(0, 0, 100), 8)
   expect proposal.standings.map(it => it == :too_slow)
     == [true, true, true, true, true, true, false, false]
   expect proposal.flame.heights == [100, 100, 100, 100, 100, 100, 73, 0]
@@ -48,14 +54,14 @@ test "a roar from a cold pan is late until full flame gets there" {
 
 test "running out of kernels isn't blamed on the flame" {
   // Ten pops a step, for five steps, from 25 kernels.
-  proposal = propose(:copper, List.filled(25, Temperature(150_000)), plateau(40, 44, 50), steps)
+  proposal = propose_for(:copper, List.filled(25, Temperature(150_000)), plateau(40, 44, 50), steps)
   expect proposal.standings[41..46]
     == [:on_time, :out_of_kernels, :out_of_kernels, :out_of_kernels, :on_time]
 }
 
 test "an empty pan or a blank sketch leaves the burner off" {
-  expect propose(:steel, [], plateau(0, 9, 80), 10).flame.heights.all(level => level == 0)
-  expect propose(:steel, [150_000], Curve {}, 10).flame.heights.all(level => level == 0)
+  expect propose_for(:steel, [], plateau(0, 9, 80), 10).flame.heights.all(level => level == 0)
+  expect propose_for(:steel, [150_000], Curve {}, 10).flame.heights.all(level => level == 0)
 }
 
 test "the pan is marked too slow exactly where fewer have popped than were due" (
@@ -64,7 +70,7 @@ test "the pan is marked too slow exactly where fewer have popped than were due" 
   swell: Curve,
 ) {
   points = points_of(batch)
-  proposal = propose(metal, points.reversed(), swell, steps)
+  proposal = propose_for(metal, points.reversed(), swell, steps)
   popped = popped_by_step(metal, points, proposal.flame)
   for step, parts in running_demand(swell, List.filled(steps, points.size)) {
     due = min(parts / 1000, batch.count)
@@ -84,7 +90,7 @@ test "neighboring steps join into stretches" {
 fn standing_with_early_pops(poured: Int, height: Percent, early: Int) -> Standing {
   clump = 4 * height * height / 1000 + early
   points = List.filled_by(poured, i => Temperature(if i < clump { 150_000 } else { 250_000 }))
-  propose(:copper, points, plateau(39, 39, height), 40).standings[39]
+  propose_for(:copper, points, plateau(39, 39, height), 40).standings[39]
 }
 
 test standing_with_early_pops {
@@ -105,5 +111,31 @@ test standing_with_early_pops {
 
 test "a pan that got ahead in a roar isn't blamed for that in the rest that follows" {
   points = List.filled_by(2000, i => Temperature(if i < 50 { 150_000 } else { 250_000 }))
-  expect propose(:copper, points, plateau(39, 39, 50), steps).standings.all(it => it == :on_time)
+  expect propose_for(:copper, points, plateau(39, 39, 50), steps).standings
+    .all(it => it == :on_time)
+}
+
+test "the pan waits just short of a later batch, whether it has to warm or to cool for it" {
+  (metal, degrees) = (each(Metal.copper, Metal.steel, Metal.iron), each(130, 230))
+  first = Batch { corn: :gold, count: 10, coolest: 160, hottest: 170 }
+  later = Batch { corn: :ruby, count: 10, coolest: degrees, hottest: degrees, goes_in: 70 }
+
+  // Each swell takes one batch, and the second begins a little after its batch goes in.
+  swell = Curve {
+    heights: List.filled_by(steps, step => Percent(if step is 36..=39 | 74..=77 { 25 } else { 0 })),
+  }
+
+  proposal = propose(metal, first.kernels() + later.kernels(), swell, steps)
+  expect not proposal.standings.has(:too_slow)
+  for heat in temperatures(metal, proposal.flame, steps)[66..=74] {
+    expect degrees * 1000 - 250 <= heat < degrees * 1000
+  }
+}
+
+test "the burner stays off for a batch that the sketch has no use for" {
+  first = Batch { corn: :gold, count: 10, coolest: 160, hottest: 170 }
+  unused = Batch { corn: :ruby, coolest: 250, hottest: 260, goes_in: each(40, 60, 80) }
+  alone = propose(:copper, first.kernels(), plateau(36, 39, 25), steps)
+  flame = propose(:copper, first.kernels() + unused.kernels(), plateau(36, 39, 25), steps).flame
+  expect flame.heights[39] == alone.flame.heights[39] and flame.heights[40..].all(it => it == 0)
 }
