@@ -1,7 +1,7 @@
-import random
 import ./batch { Batch }
 import ./curve { Percent }
 import ./heat { Metal }
+import ./sample_pans { scattered_pan }
 
 test "kernels pop when the pan reaches them, and the rest stay unpopped" {
   pan = Pan {
@@ -50,23 +50,6 @@ test "a sketched pan is heated through its own metal by the flame that's shown" 
   // That's ten pops a second, for ten seconds.
   expect proposed.pop_times().size is 100..=103
   expect proposed.temperatures == kept.temperatures and proposed.fates == kept.fates
-}
-
-// A sketched pan of up to four batches, some of them clumps, with swells and rests.
-fn scattered_pan(seed: Int) -> Pan {
-  var rng = random.new(seed), batches = List<Batch>(), heights = List<Percent>()
-  for corn in Corn.all[..rng.below(5)] {
-    coolest = 120 + rng.below(141)
-    hottest = if rng.below(3) == 0 { coolest } else { coolest + rng.below(261 - coolest) }
-    batches.push(Batch { corn, count: 1 + rng.below(150), coolest, hottest })
-  }
-
-  while heights.size < 80 {
-    height = if rng.below(3) == 0 { 0 } else { rng.below(10 + rng.below(70)) }
-    heights.grow_by(1 + rng.below(16), height)
-  }
-
-  Pan { metal: Metal.all[rng.below(3)], batches, sketch: Curve { heights } }
 }
 
 // The number was taken from the page as it was before a batch could go in later.
