@@ -1,7 +1,7 @@
 // Sketches for pans whose batches go in later.
 import json
-import test_tabs { BrowserTab, css, open_blank_tab }
-import ./helpers { counts, path_of, text_of }
+import test_tabs { BrowserTab, css, open_blank_tab, open_tab }
+import ./helpers { counts, open_example, path_of, text_of }
 import ./rules/batch { Batch, Corn }
 import ./rules/curve { Curve, Percent }
 import ./rules/examples { stove }
@@ -141,4 +141,19 @@ test "a burst is reported beside a shortage" {
     "The sketch asks for 100 pops by 16.0 s, but the pan holds 98 until then.",
     "Ruby goes into a hot pan at 16.0 s, and 100 pop at once.",
   ]
+}
+
+test "an example gives each of three chords its own swell, and the hint says how" {
+  tab = open_tab("/")
+  expect tab.has_text(css(".hint"), "needs a hotter pan, or a batch that goes in later.")
+  open_example(tab, "Chords that take turns")
+  expect text_of(tab, ".summary").ends_with("all pop")
+  expect text_of(tab, ".verdict") == follows
+  for (corn, from, to) in [
+    (Corn.gold, 2000, 9000),
+    (:ruby, 11_000, 18_000),
+    (:blue, 20_000, 27_000),
+  ] {
+    expect pop_times(tab, corn).all(ms => from <= ms < to)
+  }
 }

@@ -9,6 +9,7 @@ pub table Example | title: Str {
   matinee         | "Matinee"
   tin_roof        | "Rain on a tin roof"
   cadence         | "Four chords, one pan"
+  turns           | "Chords that take turns"
   blank           | "One cold pan"
 }
 
@@ -17,6 +18,7 @@ pub fn Example.piece(self) -> Piece {
     :matinee => matinee()
     :tin_roof => tin_roof()
     :cadence => cadence()
+    :turns => turns()
     :blank => stove(30, [fresh_pan(:a, 0)])
   }
 }
@@ -179,4 +181,41 @@ fn cadence() -> Piece {
 
   flame = line([(0, 100), (1, 60), (2, 36), (38, 87), (39, 0)])
   stove(40, [Pan { metal: :copper, batches: [first, second, third, home], flame }])
+}
+
+// The chords share their temperatures. Each goes in for a swell of its own, which uses it up.
+fn turns() -> Piece {
+  first = Batch {
+    corn: :gold,
+    count: 133,
+    root: :d,
+    chord: :minor_seventh,
+    voice: :glass,
+    contour: :rising,
+    coolest: 150,
+    hottest: 200,
+  }
+
+  second = Batch {
+    ..first,
+    corn: :ruby,
+    root: :g,
+    chord: :dominant,
+    seed: 1,
+    goes_in: 11 * steps_per_second,
+  }
+
+  home = Batch {
+    ..first,
+    corn: :blue,
+    count: 136,
+    root: :c,
+    chord: :major_seventh,
+    contour: :falling,
+    seed: 2,
+    goes_in: 20 * steps_per_second,
+  }
+
+  sketch = line([(2, 0), (6, 60), (9, 0), (11, 0), (15, 60), (18, 0), (20, 0), (23, 60), (27, 0)])
+  stove(30, [Pan { metal: :copper, batches: [first, second, home], sketch }])
 }

@@ -26,7 +26,7 @@ pub view Legend() {
     <li><i class="key-spent"></i>"The kernels have run out"</li>
   </ul>
   <p class="hint">
-    "A kernel pops only once in a pass, so a second swell needs a hotter pan than the first. "
+    "A kernel pops only once in a pass, so a second swell needs a hotter pan, or a batch that goes in later. "
     <button class="link" on.click={@shows_keys = true}>"Keyboard shortcuts"</button>
   </p>
   if @shows_keys {
