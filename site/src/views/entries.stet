@@ -15,7 +15,7 @@ pub view EntryMarkers(pan: Pan) {
       style.left="{100.0 * F64(batch.goes_in) / F64(@steps)}%"
       style.color={batch.corn.color}
     >
-      <span style.top="{3 + 14 * place}px">
+      <span style.bottom="{3 + 14 * place}px">
         "{batch.corn.label} {words.seconds(batch.goes_in * step_ms)}"
       </span>
     </div>
