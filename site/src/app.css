@@ -52,3 +52,8 @@ aside { position: sticky; top: 52px; max-height: calc(100dvh - 56px); overflow-y
   .kitchen { grid-template-columns: minmax(0, 1fr); row-gap: 10px; padding-inline: 8px }
   .top, aside { position: static; max-height: none }
 }
+
+@media (max-width: 540px) {
+  .transport { gap: 2px; font-size: 14px }
+  .tools { flex-grow: 1; justify-content: space-between; gap: 0 }
+}

@@ -1,4 +1,4 @@
-import test_tabs { css, open_tab, wait }
+import test_tabs { css, open_blank_tab, open_tab, wait }
 import ./helpers { count_dots, open_with, path_of, text_of }
 import ./rules/batch { Batch }
 import ./rules/curve { Curve, Percent }
@@ -62,6 +62,18 @@ test "the toolbar stays on one row while the side panel is beside the stove" {
   tab = open_tab("/")
   tab.resize(each(1001, 1121), 740)
   expect tab.bounding_box(css(".top")).height <= 52.0
+}
+
+test "on a phone, Save shares a row with the other tools" {
+  set_time_limit(120s)
+  tab = open_blank_tab()
+  if each(false, true) { tab.add_touch_screen() }
+  tab.visit("/")
+  width = each(320, 360, 390, 430, 541)
+  tab.resize(width, 740)
+  expect tab.bounding_box("Save").y == tab.bounding_box("Undo").y
+  expect not tab.overflows_horizontally(css(".tools"))
+  if width >= 360 { expect not tab.overflows_horizontally(css("html")) }
 }
 
 test "random use doesn't break it" {

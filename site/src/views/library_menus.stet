@@ -7,7 +7,7 @@ import ../rules/examples { Example }
 import ../state/library
 
 pub view LibraryMenus() {
-  <menus.Menu class="ghost">
+  <menus.Menu class="ghost tool">
     view label() { <Icon name={icons.popcorn}/>"Examples" }
     for example in Example.all {
       <menus.MenuItem on.click={library.open_example(example)}>{example.title}</menus.MenuItem>
@@ -15,14 +15,14 @@ pub view LibraryMenus() {
   </menus.Menu>
   <EarlierMenu/>
   <uploads.FileButton
-    class="ghost"
+    class="ghost tool"
     accept=".json"
     multiple={false}
     on.files={for file in value { library.open_file(file) }}
   >
     "Open"
   </uploads.FileButton>
-  <menus.Menu class="ghost">
+  <menus.Menu class="ghost tool">
     view label() {
       if library.save_recording.running { "Recording…" } else { "Save" }
     }
@@ -34,7 +34,7 @@ pub view LibraryMenus() {
 }
 
 view EarlierMenu() {
-  <menus.Menu class="ghost">
+  <menus.Menu class="ghost tool">
     view label() { <Icon name={icons.history}/>"Earlier pieces" }
     for place, entry in library.earlier_pieces key place {
       kernels = entry.piece.poured().with_noun("kernel", "kernels")
