@@ -1,17 +1,20 @@
 // What will happen in one pan during a pass. The pictures and the sound both come from this.
 import ./arrivals { count_held, held_by_step }
 import ./batch { Corn, Kernel, max_kernels }
-import ./curve { Curve }
+import ./curve { Curve, Percent }
 import ./heat {
-  Temperature, is_first_hot_enough, pops_by_its_peak, room_temperature, temperatures, time_to_pop,
-  warm,
+  Metal, Temperature, heat_after, hottest, is_first_hot_enough, pops_by_its_peak, room_temperature,
+  temperatures, time_to_pop, warm,
 }
 import ./pan { Burner, Pan }
 import ./proposal {
-  Proposal, Standing, count_popped, has_popped, is_within_allowance, propose, true_standing,
+  Proposal, Standing, bursts, count_popped, count_with_burst, is_off_since_owed, is_owed,
+  has_popped, is_within_allowance, propose, true_standing,
 }
 import ./swell { first_shortage, parts_per_pop, running_demand }
 import ./timeline { StepCount, step_ms }
+
+part proofs/forecast
 
 const places_in_pan = Corn.all.size * max_kernels
 const places_on_stove = Burner.all.size * places_in_pan
@@ -22,11 +25,13 @@ const places_on_stove = Burner.all.size * places_in_pan
 // before it can go in.
 pub data Fate { id: Int, place: Int, burner: Burner, kernel: Kernel, poured_at: Int? = 0, at: Int? }
 
-// `flame` is the one that heats the pan. There are no `standings` unless it was proposed.
+// `flame` is the one that heats the pan. There are no `standings` unless it was proposed. `held`
+// is the number of kernels in the pan during each step.
 pub data Forecast {
   flame: Curve,
   standings: List<Standing>,
   temperatures: List<Temperature>,
+  held: List<Size>,
   fates: List<Fate>,
 }
 
@@ -77,6 +82,11 @@ pub fn forecast(burner: Burner, pan: Pan, steps: StepCount) -> Forecast {
     }
   }
 
+  // At each step, the pan holds just the kernels whose time has come.
+  claim result.held.size == steps and every step in 0..steps {
+    result.held[step] == count_held(result.fates.map(it => it.kernel), step)
+  }
+
   // No kernel pops before its batch goes in, or after the end.
   claim every fate in result.fates {
     if fate.at is some(ms) { fate.kernel.goes_in * step_ms <= ms < steps * step_ms }
@@ -113,7 +123,7 @@ pub fn forecast(burner: Burner, pan: Pan, steps: StepCount) -> Forecast {
     at: time_to_pop(history, kernel.pops_at, kernel.goes_in),
   })
 
-  Forecast { flame, standings, temperatures: history, fates }
+  Forecast { flame, standings, temperatures: history, held: held_by_step(kernels, steps), fates }
 }
 
 fn kernels_in(pan: Pan) -> List<Kernel> {
@@ -168,6 +178,12 @@ spec fn Forecast.popped_in(self, steps: Int) -> Int {
   @fates.count(fate => fate.pops_between(0, steps * step_ms))
 }
 
+spec fn Forecast.burst_at(self, step: Int) -> Int {
+  require 0 <= step < @temperatures.size
+
+  @fates.count(fate => fate.kernel.goes_in == step and fate.kernel.pops_at <= @temperatures[step])
+}
+
 // The marks in the lanes are true of the pops that are heard.
 pub proof fn marks_match_the_pops(
   burner: Burner,
@@ -179,9 +195,9 @@ pub proof fn marks_match_the_pops(
   require pan.sketch == sketch and 0 <= step < steps
 
   spec told = forecast(burner, pan, steps)
-  spec due = running_demand(sketch, told.held())[step] / parts_per_pop
+  spec due = running_demand(sketch, told.held)[step] / parts_per_pop
   claim told.standings[step] == true_standing(
-    told.held()[step],
+    told.held[step],
     told.popped_in(step),
     told.popped_in(step + 1),
     due,
@@ -189,10 +205,11 @@ pub proof fn marks_match_the_pops(
   )
 
   // Only a burst pops in a step that began with no pops owed.
-  spec with_burst = told.popped_in(step)
-    + told.fates.count(fate => fate.kernel.goes_in == step and told.is_in_burst(fate))
+  spec with_burst = told.popped_in(step) + told.burst_at(step)
   claim if with_burst >= due { told.popped_in(step + 1) == with_burst }
 
+  prove told.held == held_by_step(told.fates.map(it => it.kernel), steps)
+  counts_its_burst(burner, pan, steps, step)
   counts_by_its_peak(burner, pan, steps, step)
   counts_by_its_peak(burner, pan, steps, step + 1)
 }
@@ -209,10 +226,10 @@ pub proof fn no_warning_means_it_follows(
   require pan.sketch == sketch and 0 <= step < steps
 
   spec told = forecast(burner, pan, steps)
-  spec ahead = told.popped_in(step + 1) - running_demand(sketch, told.held())[step] / parts_per_pop
+  spec ahead = told.popped_in(step + 1) - running_demand(sketch, told.held)[step] / parts_per_pop
   spec warns = told.standings.has(:too_slow)
     or told.standings.has(:bunched)
-    or first_shortage(sketch, told.held()) is not none
+    or first_shortage(sketch, told.held) is not none
   claim warns or ahead >= 0
   claim warns
     or told.popped_in(step + 1) <= told.popped_in(step)
@@ -221,18 +238,51 @@ pub proof fn no_warning_means_it_follows(
   marks_match_the_pops(burner, pan, sketch, steps, step)
 }
 
-proof fn counts_by_its_peak(burner: Burner, pan: Pan, steps: StepCount, done: Int) {
-  require pan.sketch is not none and 0 <= done <= steps
+// A kernel is reported as in a burst exactly if it goes into a pan that's hot enough for it, and
+// then it pops in that very millisecond.
+pub proof fn a_burst_pops_at_once(burner: Burner, pan: Pan, steps: StepCount) {
+  spec told = forecast(burner, pan, steps)
+  claim every fate in told.fates {
+    told.is_in_burst(fate)
+      == (fate.kernel.goes_in < steps
+        and fate.kernel.pops_at <= told.temperatures[fate.kernel.goes_in])
+  }
+
+  claim every fate in told.fates {
+    if told.is_in_burst(fate) { fate.at == fate.kernel.goes_in * step_ms }
+  }
+}
+
+// If a proposed flame is lit at any step before a burst, then a pop that the pan has a kernel for
+// is owed in that step, or in a later one before the burst.
+pub proof fn only_owed_pops_cause_a_burst(
+  burner: Burner,
+  pan: Pan,
+  sketch: Curve,
+  steps: StepCount,
+  lit: Int,
+  step: Int,
+) {
+  require pan.sketch == sketch and 0 <= lit < step < steps
 
   spec told = forecast(burner, pan, steps)
-  spec levels = told.flame.heights[..done]
-  claim told.popped_in(done) == count_popped(pan.metal, told.fates.map(it => it.kernel), levels)
+  spec demand = running_demand(sketch, told.held)
+  claim if told.burst_at(step) > 0 and told.flame.at(lit) > 0 {
+    any owing in lit..step {
+      told.popped_in(owing) + told.burst_at(owing)
+        < min(demand[owing] / parts_per_pop, told.held[owing])
+    }
+  }
 
-  prove every fate in told.fates {
-    fate.pops_between(0, done * step_ms)
-      == (fate.kernel.goes_in < done and has_popped(pan.metal, levels, fate.kernel))
+  spec (kernels, levels) = (told.fates.map(it => it.kernel), told.flame.heights)
+  prove told.held == held_by_step(kernels, steps)
+  counts_its_burst(burner, pan, steps, step)
+  a_lit_flame_is_followed_by_an_owed_pop(pan.metal, kernels, demand, levels, lit, step)
+  prove every owing in lit..step {
+    told.popped_in(owing) + told.burst_at(owing)
+      == count_with_burst(pan.metal, kernels, levels[..owing])
   } by {
-    pops_by_its_peak(pan.metal, told.flame, steps, fate.kernel.pops_at, fate.kernel.goes_in, done)
+    counts_its_burst(burner, pan, steps, owing)
   }
 }
 
@@ -244,11 +294,6 @@ pub fn Fate.pops_between(self, from: Int, to: Int) -> Bool { @at is some(ms) and
 
 pub fn Forecast.pop_times(self) -> List<Int> { @fates.filter_map(fate => fate.at) }
 
-// How many kernels are in the pan during each step.
-pub fn Forecast.held(self) -> List<Size> {
-  held_by_step(@fates.map(fate => fate.kernel), @temperatures.size - 1)
-}
-
 // The kernels that go in before the end.
 pub fn Forecast.going_in(self) -> List<Kernel> {
   @fates.filter(fate => fate.poured_at is not none).map(fate => fate.kernel)
@@ -257,6 +302,9 @@ pub fn Forecast.going_in(self) -> List<Kernel> {
 // Whether the pan is already hot enough for the kernel as it goes in. One that the pan only reaches
 // within that millisecond pops at the same time, but isn't in a burst.
 fn Forecast.is_in_burst(self, fate: Fate) -> Bool {
+  require fate.poured_at is none or fate.kernel.goes_in < @temperatures.size
+  claim never panics
+
   fate.poured_at is not none and @temperatures[fate.kernel.goes_in] >= fate.kernel.pops_at
 }
 

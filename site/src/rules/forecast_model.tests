@@ -96,7 +96,7 @@ test "the first shortage is the one that's found, and shrinking leaves none" (se
   set_time_limit(120s)
   pan = staggered_pan(seed)
   sketch = pan.sketch else panic("the pan has a sketch")
-  held = forecast(:a, pan, steps).held()
+  held = forecast(:a, pan, steps).held
   expect first_shortage(sketch, held) == asked_of(pan, sketch).1.first()
   expect asked_of(pan, shrunk_to_fit(sketch, held)).1.is_empty()
 }

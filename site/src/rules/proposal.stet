@@ -6,7 +6,7 @@
 //
 // A batch that goes in later brings new kernels, so they're lined up afresh then. Once no more pops
 // are owed before it, the pan waits just short of the coolest kernel that it will hold.
-import ./arrivals { burst_limits, count_held, held_by_step }
+import ./arrivals { are_burst_limits, burst_limits, count_held, held_by_step }
 import ./batch { Kernel }
 import ./curve { Curve, Percent }
 import ./heat {
@@ -14,7 +14,9 @@ import ./heat {
   room_temperature, warm,
 }
 import ./swell { parts_per_pop, pops_in_a_second, running_demand }
-import ./timeline { StepCount, step_ms }
+import ./timeline { StepCount, max_steps, step_ms }
+
+part proofs/proposal
 
 // A flame moves by whole percents, so it can fall this far short of a temperature that it aims at.
 const slack = degree / 4
@@ -186,55 +188,111 @@ pub fn propose(metal: Metal, kernels: [Kernel], swell: Curve, steps: StepCount) 
     }
   }
 
-  held = held_by_step(kernels, steps)
-  demand = running_demand(swell, held)
-  owed = List.filled_by(steps, step => Size(min(demand[step] / parts_per_pop, held[step])))
-  limits = burst_limits(kernels, steps)
+  plan = Plan(metal, kernels, swell, steps)
 
   // `points` lines up the kernels in the pan, and `peak` is its hottest since that was done.
   var levels = List<Percent>(), standings = List<Standing>()
   var now: Temperature = room_temperature, peak: Temperature = room_temperature
-  var points = List<Temperature>(), starts = head_starts(metal, points, demand, limits)
-  for step, parts in demand {
+  var points = List<Temperature>(), starts = head_starts(metal, points, plan.demand, plan.limits)
+  proof begins_cold(plan, starts)
+  for step, parts in plan.demand {
+    invariant levels.size == step and standings.size == step
+    invariant now == heat_after(metal, levels)
+    invariant plan.is_between_steps(levels, points, peak, starts)
+    invariant every done in 0..step {
+      plan.keeps_the_rules(levels[..(done + 1)], swell.at(done), standings[done])
+    }
+
     before = popped_at(points, peak)
-    if limits[step] < hottest {
+    spec (old_points, old_peak, old_starts) = (points, peak, starts)
+    if plan.limits[step] < hottest {
       points = line_up(points, peak, kernels, step, now)
       peak = now
-      starts = head_starts(metal, points, demand, limits)
+      starts = head_starts(metal, points, plan.demand, plan.limits)
     }
 
-    due = parts / parts_per_pop
-    goal = heat_to_pop(points, due)
-    needed = if peak >= goal { 0 } else { lowest_flame_to_reach(metal, now, goal) }
-    ceiling = just_short_of_next(points, max(peak, goal))
-    settled = popped_at(points, max(peak, goal))
-    limit = limit_until_owed(limits, owed, step + 1, settled)
-    wanted = if settled >= owed[steps - 1] {
-      aim(points, parts)
-    } else if limit < hottest {
-      limit
-    } else {
-      max(aim(points, parts), starts[step + 1] + slack)
-    }
-
-    is_over = popped_at(points, peak) >= owed[steps - 1]
-    glide = if is_over {
-      0
-    } else {
-      highest_flame_within(metal, now, min(wanted, min(ceiling, limit)))
-    }
-
-    level = max(needed, glide)
+    proof goes_in(plan, levels, old_points, old_peak, old_starts, points, peak, starts)
+    level = plan.next_level(step, points, peak, now, starts)
+    proof heats(plan, levels, points, peak, starts, level)
 
     now = warm(metal, now, level)
     peak = max(peak, now)
     levels.push(level)
+    (due, popped) = (parts / parts_per_pop, popped_at(points, peak))
     wants_more = due > points.size and swell.at(step) > 0
-    is_ahead = is_far_ahead(points.size, before, popped_at(points, peak), due, swell.at(step))
-    standings.push(standing(peak < goal, wants_more, is_ahead))
+    is_ahead = is_far_ahead(points.size, before, popped, due, swell.at(step))
+    standings.push(standing(popped < plan.owed[step], wants_more, is_ahead))
+    prove plan.keeps_the_rules(levels, swell.at(step), standings[step])
   }
 
   Proposal { flame: Curve { heights: levels }, standings }
+}
+
+// What's known before any flame is chosen. `owed` counts the pops that are due by the end of each
+// step, as far as the pan has kernels for them.
+type Plan {
+  metal: Metal,
+  kernels: [Kernel],
+  demand: List<Size>,
+  owed: List<Size>,
+  limits: List<Temperature>,
+}
+  claim 1 <= @demand.size <= max_steps and @demand.size == @owed.size == @limits.size
+  claim every step, count in @owed {
+    count == min(@demand[step] / parts_per_pop, count_held(@kernels, step))
+  }
+  claim every count in @owed { count <= @owed[@owed.size - 1] }
+  claim are_burst_limits(@kernels, @limits)
+
+fn Plan.new(metal: Metal, kernels: [Kernel], swell: Curve, steps: StepCount) -> Plan {
+  claim never panics
+  claim result.metal == metal and identical(result.kernels, kernels) and result.demand.size == steps
+  claim result.demand == running_demand(swell, held_by_step(kernels, steps))
+
+  held = held_by_step(kernels, steps)
+  demand = running_demand(swell, held)
+  var owed = List<Size>()
+  for step, parts in demand { owed.push(min(parts / parts_per_pop, held[step])) }
+  Plan { metal, kernels, demand, owed, limits: burst_limits(kernels, steps) }
+}
+
+// The flame for one step, once its batches have gone in.
+fn Plan.next_level(
+  self,
+  step: Size,
+  points: [Temperature],
+  peak: Temperature,
+  now: Temperature,
+  starts: [Temperature],
+) -> Percent {
+  proved require step < @demand.size and starts.size == @demand.size + 1 and now <= peak
+  proved require is_in_order(points) and points.size == count_held(@kernels, step)
+  claim never panics
+  claim @is_good_level(step, points, peak, now, starts, result)
+
+  total = @owed[@owed.size - 1]
+  goal = heat_to_pop(points, @demand[step] / parts_per_pop)
+  reached = max(peak, goal)
+  proof popped_are_the_coolest(points, peak)
+  proof popped_are_the_coolest(points, reached)
+  if popped_at(points, peak) >= total { return 0 }
+
+  settled = popped_at(points, reached)
+  limit = @limit_until_owed(step + 1, settled)
+  wanted = if settled >= total {
+    aim(points, @demand[step])
+  } else if limit < hottest {
+    limit
+  } else {
+    max(aim(points, @demand[step]), starts[step + 1] + slack)
+  }
+
+  // Pops that are due come first, whatever that does to a batch that's still to go in.
+  needed = if peak >= goal { 0 } else { lowest_flame_to_reach(@metal, now, goal) }
+  target = min(wanted, min(just_short_of_next(points, reached), limit))
+  level = max(needed, highest_flame_within(@metal, now, target))
+  proof popped_are_the_coolest(points, max(peak, warm(@metal, now, level)))
+  level
 }
 
 // The sorted popping points of a pan's kernels, once those of this step have gone in. Any that have
@@ -246,11 +304,26 @@ fn line_up(
   step: Int,
   now: Temperature,
 ) -> List<Temperature> {
-  arriving = kernels.filter(kernel => kernel.goes_in == step)
-  (
-    points.map(point => unless_popped(point, peak))
-      + arriving.map(kernel => unless_popped(kernel.pops_at, now))
-  ).sorted()
+  claim is_lined_up_afresh(points, peak, kernels, step, now, result)
+
+  staying = points.map(point => unless_popped(point, peak))
+  arriving = kernels.filter(it => it.goes_in == step).map(it => unless_popped(it.pops_at, now))
+  prove every heat: Temperature {
+    count_within(staying, heat) == count_within(points, max(peak, heat))
+  }
+
+  prove every heat: Temperature {
+    count_within(arriving, heat)
+      == kernels.count(it => it.goes_in == step and it.pops_at <= max(now, heat))
+  }
+
+  spec (stays, arrives) = (staying, arriving)
+  fresh = (staying + arriving).sorted()
+  prove every heat: Temperature {
+    count_within(fresh, heat) == count_within(stays, heat) + count_within(arrives, heat)
+  }
+
+  fresh
 }
 
 fn unless_popped(point: Temperature, peak: Temperature) -> Temperature {
@@ -259,11 +332,15 @@ fn unless_popped(point: Temperature, peak: Temperature) -> Temperature {
 
 // The hottest that a pan can wait at, for the batches that go in from step `from` until more than
 // `popped` pops are owed.
-fn limit_until_owed(limits: [Temperature], owed: [Size], from: Size, popped: Size) -> Temperature {
+fn Plan.limit_until_owed(self, from: Size, popped: Size) -> Temperature {
+  claim result == @limit_from(from, popped)
+
   var limit: Temperature = hottest
-  for step in from..limits.size {
-    limit = min(limit, limits[step])
-    if owed[step] > popped { break }
+  for step in from..@limits.size {
+    invariant min(limit, @limit_from(step, popped)) == @limit_from(from, popped)
+
+    limit = min(limit, @limits[step])
+    if @owed[step] > popped { break }
   }
 
   limit
@@ -308,13 +385,7 @@ fn head_starts(
   limits: [Temperature],
 ) -> List<Temperature> {
   require limits.size == demand.size
-  claim result.size == demand.size + 1
-  claim every step, parts in demand {
-    warm(metal, result[step], 100)
-      >= max(heat_to_pop(points, parts / parts_per_pop), result[step + 1])
-  }
-
-  claim every step, limit in limits { limit == hottest or result[step] >= limit }
+  claim are_head_starts(metal, points, demand, limits, result)
 
   var starts = List.filled(demand.size + 1, Temperature(room_temperature))
   for step, parts in reverse demand {

@@ -75,6 +75,8 @@ pub fn first_shortage(swell: Curve, held: [Size]) -> Shortage? {
 
 // The same shape, lowered until it's never short of kernels.
 pub fn shrunk_to_fit(swell: Curve, held: [Size]) -> Curve {
+  claim first_shortage(result, held) is none
+
   var scale = 100, shrunk = copy swell
   while first_shortage(shrunk, held) is not none {
     scale -= 1

@@ -9,8 +9,7 @@ import ./words
 
 pub view ProposalBar(track: Track, sketch: Curve) {
   live late = stretches(track.forecast.standings, :too_slow)
-  live held = track.forecast.held()
-  live shortage = first_shortage(sketch, @held)
+  live shortage = first_shortage(sketch, track.forecast.held)
   live has_burst = track.forecast.has_burst()
 
   fn change(pan_edit: PanEdit) { studio.edit_pan(track.burner, pan_edit) }
@@ -30,7 +29,10 @@ pub view ProposalBar(track: Track, sketch: Curve) {
       <EntryNotices track={track}/>
     </div>
     if @shortage is some(shortage) and shortage.held > 0 {
-      <button class="small" on.click={change(:use_sketch(shrunk_to_fit(sketch, @held)))}>
+      <button
+        class="small"
+        on.click={change(:use_sketch(shrunk_to_fit(sketch, track.forecast.held)))}
+      >
         "Shrink to fit"
       </button>
     }
