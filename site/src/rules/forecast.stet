@@ -208,9 +208,10 @@ pub proof fn marks_match_the_pops(
   spec with_burst = told.popped_in(step) + told.burst_at(step)
   claim if with_burst >= due { told.popped_in(step + 1) == with_burst }
 
-  prove told.held == held_by_step(told.fates.map(it => it.kernel), steps)
   counts_its_burst(burner, pan, steps, step)
   counts_by_its_peak(burner, pan, steps, step)
+
+  // The standing counts the pops at both ends of the step.
   counts_by_its_peak(burner, pan, steps, step + 1)
 }
 

@@ -277,6 +277,9 @@ fn Plan.next_level(
   proof popped_are_the_coolest(points, reached)
   if popped_at(points, peak) >= total { return 0 }
 
+  // With no more pops to come, there's nothing to get ready for. If a batch goes in before the next
+  // one, the pan waits at that batch's limit. Otherwise it follows the sketch, or takes a head
+  // start.
   settled = popped_at(points, reached)
   limit = @limit_until_owed(step + 1, settled)
   wanted = if settled >= total {
@@ -308,22 +311,13 @@ fn line_up(
 
   staying = points.map(point => unless_popped(point, peak))
   arriving = kernels.filter(it => it.goes_in == step).map(it => unless_popped(it.pops_at, now))
-  prove every heat: Temperature {
-    count_within(staying, heat) == count_within(points, max(peak, heat))
-  }
 
   prove every heat: Temperature {
     count_within(arriving, heat)
       == kernels.count(it => it.goes_in == step and it.pops_at <= max(now, heat))
   }
 
-  spec (stays, arrives) = (staying, arriving)
-  fresh = (staying + arriving).sorted()
-  prove every heat: Temperature {
-    count_within(fresh, heat) == count_within(stays, heat) + count_within(arrives, heat)
-  }
-
-  fresh
+  (staying + arriving).sorted()
 }
 
 fn unless_popped(point: Temperature, peak: Temperature) -> Temperature {

@@ -35,6 +35,7 @@ proof fn counts_its_burst(burner: Burner, pan: Pan, steps: StepCount, step: Int)
       == (fate.kernel.goes_in == step and has_popped(pan.metal, levels, fate.kernel))
   }
 
+  // A kernel that has only just gone in has popped exactly if it's in the burst.
   prove told.burst_at(step)
     == kernels.count(it => it.goes_in == step and has_popped(pan.metal, levels, it))
 }

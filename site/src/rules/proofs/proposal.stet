@@ -174,9 +174,6 @@ spec fn Plan.keeps_the_rules(self, levels: [Percent], height: Percent, told: Sta
 proof fn begins_cold(plan: Plan, starts: [Temperature]) {
   require are_head_starts(plan.metal, [], plan.demand, plan.limits, starts)
   claim plan.is_between_steps([], [], room_temperature, starts)
-
-  prove plan.is_lined_up([], 0, [], room_temperature)
-  prove is_unbeaten(plan.metal, plan.kernels, plan.demand, [])
 }
 
 proof fn goes_in(
@@ -323,14 +320,6 @@ proof fn stays_lined_up(
   claim plan.is_lined_up(longer, longer.size, points, max(peak, warmed))
   claim count_within(points, peak) == count_with_burst(plan.metal, plan.kernels, levels)
 
-  prove longer[..levels.size] == levels and heat_after(plan.metal, longer) == warmed
-  prove every kernel in plan.kernels {
-    if kernel.goes_in <= levels.size {
-      has_popped(plan.metal, longer, kernel)
-        == (has_popped(plan.metal, levels, kernel) or kernel.pops_at <= warmed)
-    }
-  }
-
   prove every heat: Temperature {
     count_within(points, max(peak, heat)) == count_at(plan.metal, plan.kernels, levels, heat)
   }
@@ -374,7 +363,5 @@ proof fn the_ceiling_is_unbeaten(
         <= count_at(plan.metal, plan.kernels, levels, reached)
         < count_at(plan.metal, plan.kernels, levels, heat)
     }
-  } by {
-    popped_are_the_coolest(points, max(peak, heat))
   }
 }
