@@ -29,3 +29,10 @@ test "retuning a batch leaves its popping temperatures alone" (
   expect retuned.kernels().map(kernel => kernel.pops_at)
     == batch.kernels().map(kernel => kernel.pops_at)
 }
+
+test "moving a batch changes nothing about its kernels but their time" (
+  batch: Batch,
+  goes_in: EntryStep,
+) {
+  expect Batch { ..batch, goes_in }.kernels() == batch.kernels().map(it => Kernel { ..it, goes_in })
+}
