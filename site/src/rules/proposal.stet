@@ -229,13 +229,14 @@ pub fn propose(metal: Metal, kernels: [Kernel], swell: Curve, steps: StepCount) 
 }
 
 // What's known before any flame is chosen. `owed` counts the pops that are due by the end of each
-// step, as far as the pan has kernels for them.
+// step, as far as the pan has kernels for them. No batch goes in after step `last_entry`.
 type Plan {
   metal: Metal,
   kernels: [Kernel],
   demand: List<Size>,
   owed: List<Size>,
   limits: List<Temperature>,
+  last_entry: Size,
 }
   claim 1 <= @demand.size <= max_steps and @demand.size == @owed.size == @limits.size
   claim every step, count in @owed {
@@ -243,6 +244,8 @@ type Plan {
   }
   claim every count in @owed { count <= @owed[@owed.size - 1] }
   claim are_burst_limits(@kernels, @limits)
+  claim @last_entry < @limits.size
+    and every step in (@last_entry + 1)..@limits.size { @limits[step] == hottest }
 
 fn Plan.new(metal: Metal, kernels: [Kernel], swell: Curve, steps: StepCount) -> Plan {
   claim never panics
@@ -253,7 +256,9 @@ fn Plan.new(metal: Metal, kernels: [Kernel], swell: Curve, steps: StepCount) -> 
   demand = running_demand(swell, held)
   var owed = List<Size>()
   for step, parts in demand { owed.push(min(parts / parts_per_pop, held[step])) }
-  Plan { metal, kernels, demand, owed, limits: burst_limits(kernels, steps) }
+  limits = burst_limits(kernels, steps)
+  last_entry = limits.find_last_where(limit => limit < hottest) else 0
+  Plan { metal, kernels, demand, owed, limits, last_entry }
 }
 
 // The flame for one step, once its batches have gone in.
@@ -330,7 +335,8 @@ fn Plan.limit_until_owed(self, from: Size, popped: Size) -> Temperature {
   claim result == @limit_from(from, popped)
 
   var limit: Temperature = hottest
-  for step in from..@limits.size {
+  proof has_no_limit_after_the_last_entry(self, max(from, @last_entry + 1), popped)
+  for step in from..(@last_entry + 1) {
     invariant min(limit, @limit_from(step, popped)) == @limit_from(from, popped)
 
     limit = min(limit, @limits[step])

@@ -60,6 +60,14 @@ spec fn Plan.limit_from(self, step: Size, popped: Int) -> Temperature {
   }
 }
 
+proof fn has_no_limit_after_the_last_entry(plan: Plan, step: Size, popped: Int) {
+  require step > plan.last_entry
+  decreases plan.limits.size - step
+  claim plan.limit_from(step, popped) == hottest
+
+  if step < plan.limits.size { has_no_limit_after_the_last_entry(plan, step + 1, popped) }
+}
+
 // Whether `points` and `peak` stand for the kernels that go in before step `until`.
 spec fn Plan.is_lined_up(
   self,
