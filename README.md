@@ -72,8 +72,8 @@ kernel waits for the next pass.
 - "Pour a batch" and "Add a pan" make new kernels, whatever was in that place before, and so does
   opening a different piece. New kernels begin unpopped. Those that come due ahead of the playhead
   pop in this pass, and are heard.
-- Changing a batch's settings, or shaking it, leaves its kernels the same kernels. Lowering its
-  number and raising it again brings the same ones back.
+- Changing a batch's settings or its time, or shaking it, leaves its kernels the same kernels.
+  Lowering its number and raising it again brings the same ones back.
 - Undo and Redo bring back the very kernels that were taken away. Any that had popped in this pass
   stay popped, and aren't heard again.
 - All of that holds for an edit in another tab too.
@@ -85,28 +85,41 @@ changes its scoops, except to pour or tip out. The rest is only tested, against 
 the page draws a scoop for each pouring and each opened piece, and that Undo, Redo and other tabs
 keep it.
 
-**Popped plus unpopped equals the number poured.** It's proved that a pan's forecast has each poured
-kernel exactly once, that no two kernels in it or in two pans' forecasts have the same id, and that
-the popped and unpopped counts add up to the number poured. As a pass moves on, the popped count is
-proved to rise by just the number of kernels that pop.
+**Popped plus unpopped equals poured, and poured plus "to come" equals all of a pan's kernels.** It's
+proved that a pan's forecast has each kernel of its batches exactly once, that no two kernels in it or
+in two pans' forecasts have the same id, and that both sums hold in any pass. So is that the kernels
+to come are just those that haven't popped in this pass, and whose time is ahead of the playhead or
+isn't before the end. As a pass moves on, the popped count is proved to rise by just the number of
+kernels that pop. That the picture of the pan leaves out those to come is only tested.
 
 **A proposed flame stays within the burner's range.** This is proved for every sketch and every pan.
-So are these, of the pops that the forecast really has, at the end of each quarter of a second:
+So are these, of the pops that the forecast really has, at the end of each quarter of a second. In
+them, the pan holds just the batches that have gone in, and what the sketch has asked for is cut back
+as each one does.
 
 - The pan is marked as too slow exactly where fewer have popped than the sketch has asked for and
   the pan holds, and there its flame is at 100%. No other flame could have had the pan more than a
-  quarter of a degree hotter by then, without popping a kernel early.
+  quarter of a degree hotter by then, without a burst or without getting hot enough for a kernel
+  ahead of its turn. The turns go by the kernels that the proposed flame has left.
 - Elsewhere, it's marked as out of kernels exactly where the sketch is still asking for pops, and
   has asked for more than the pan holds.
 - Failing those, the kernels count as popping in bunches exactly where more than five are early, and
   more than a twentieth of the pan, or where something has just popped and more are early than five
   plus a second's worth, at the sketch's rate in that quarter.
-- Nothing pops in a quarter of a second whose pops had all come before it began.
-- If the pan is never too slow, never pops in bunches and holds all that the sketch asks for, then no
-  pop is late, and none leaves the pan further ahead than five plus a second's worth.
+- Nothing but a burst pops in a quarter of a second whose pops had all come before it began, or came
+  in that burst.
+- A batch bursts only if the flame has been off ever since the last quarter of a second in which a pop
+  was owed that the pan had a kernel for, or since the start if there was none.
+- No shortage is found exactly if the pan always holds all that the sketch has asked for, and "Shrink
+  to fit" leaves none.
+- If the pan is never too slow, never pops in bunches and has no shortage, then no pop is late, and
+  none leaves the pan further ahead than five plus a second's worth.
 
-It's only tested that the page says "follows" in just that case, that a gentle sketch is followed
-closely, and that the lanes and the words below them show those marks.
+It's only tested that the page says "follows" just when that's so and no batch bursts, that a gentle
+sketch is followed closely, that the pan waits just short of a later batch's coolest kernel, and that
+the lanes and the words below them show those marks. So are which shortage is reported and its
+figures, and that shrinking goes no further than it has to. A test also holds 300 pans whose batches
+all go in at 0 to the flames, marks and pops that they had before a batch could go in later.
 
 **Editing one pan never changes the timing in another.** It's proved that editing, adding or removing
 a pan leaves every other pan and its whole forecast identical, and that working out a forecast always
@@ -122,19 +135,21 @@ from that flame or past it, nor by more than 25 °C in a quarter of a second, an
 within a twentieth of a degree of it. Copper is never slower than steel, nor steel than cast iron.
 Each metal's exact rate, and the temperature that each level of flame leads to, are only tested.
 
-**A kernel pops when the pan first reaches its temperature.** That's proved to the millisecond, with
-the heat taken along a straight line through each quarter of a second. So is that a kernel stays
-unpopped exactly when the pan never gets hot enough for it, and that each has a temperature in its
-batch's spread, its batch's voice, and a note of its chord. Which notes a chord has, and the bell
-shape of the spread, are only tested.
+**A kernel pops when the pan is first hot enough for it, and never before its batch goes in.** That's
+proved to the millisecond, with the heat taken along a straight line through each quarter of a second.
+So is that a kernel has no pop exactly when it never goes in or the pan is never hot enough once it
+has, and that it's in a burst exactly when the pan is hot enough as it goes in. Each is proved to have
+a temperature in its batch's spread, its batch's voice, and a note of its chord. Which notes a chord
+has, the bell shape of the spread, and the words about bursts and silent pans are only tested.
 
 **What's heard is what's counted, less the muted pans.** This is only tested. The page tests play
 what the page tells the synthesizer, and compare the pops to the millisecond, through loops, pauses,
 moves of the playhead, mutes and edits, both by hand and against a plain model. The model also says
 which dots flash. A second model tries edits during a pause that change any of the pans, and the
-length, all at once. test/live-sound.mjs listens to the built page in Chromium, for loops, a mute
-and the pitch, but doesn't time the pops. test/live-clock.mjs tries early timers, and edits between
-two frames. That the synthesizer's score is in order is checked at run time.
+length, all at once, and a third moves a batch during play. test/live-sound.mjs listens to the built
+page in Chromium, for loops, a mute and the pitch, but doesn't time the pops. test/live-clock.mjs
+tries early timers, and edits between two frames. That the synthesizer's score is in order is checked
+at run time.
 
 **Opening something never silently loses your piece, until ten newer ones have been set aside.** The
 piece that's replaced goes to the top of Earlier pieces, unless it's the same composition as an
@@ -164,6 +179,9 @@ The density curve, the synthesizer's tuning and voices, recordings, saving and U
 - With all 8,000 kernels on the stove, drawing slows to about 15 frames a second.
 - The sound is made on another thread, so it may disagree with the counts about a kernel that's due
   between an edit and that thread's hearing of it.
+- A batch's slider stops half a second before the end, even while the batch keeps a later time. The
+  figure beside it is the true one.
+- On a touch screen narrower than 360 pixels, the row with Play is wider than the screen.
 - Tabs share one piece, and a change in one clears the Undo history of the others.
 - The keyboard's pen moves by a second and 5%, where a pointer draws by a quarter of a second and 1%.
 - A browser that's killed can lose the last minute of edits, and of changes to Earlier pieces.
