@@ -123,11 +123,14 @@ pub fn forecast(burner: Burner, pan: Pan, steps: StepCount) -> Forecast {
     at: time_to_pop(history, kernel.pops_at, kernel.goes_in),
   })
 
+  // Naming the kernels here saves the prover a long search.
+  prove identical(fates.map(fate => fate.kernel), kernels)
   Forecast { flame, standings, temperatures: history, held: held_by_step(kernels, steps), fates }
 }
 
 fn kernels_in(pan: Pan) -> List<Kernel> {
   claim result.size == pan.poured()
+  claim identical(result, pan.batches.flat_map(it => it.kernels()))
   claim every kernel in result { pan.batches.any(it => it.includes(kernel)) }
   claim every later in 0..result.size {
     every earlier in 0..later {

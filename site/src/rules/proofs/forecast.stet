@@ -38,6 +38,11 @@ proof fn counts_its_burst(burner: Burner, pan: Pan, steps: StepCount, step: Int)
   // A kernel that has only just gone in has popped exactly if it's in the burst.
   prove told.burst_at(step)
     == kernels.count(it => it.goes_in == step and has_popped(pan.metal, levels, it))
+
+  // Those that have popped went in either before this step or at its start.
+  prove count_with_burst(pan.metal, kernels, levels)
+    == count_popped(pan.metal, kernels, levels)
+      + kernels.count(it => it.goes_in == step and has_popped(pan.metal, levels, it))
 }
 
 proof fn counts_by_its_peak(burner: Burner, pan: Pan, steps: StepCount, done: Int) {
