@@ -25,6 +25,7 @@ The sound needs https or localhost.
 - **Pour batches** in the side panel. Each has up to 500 kernels, a chord, a voice and a spread of
   popping temperatures. A pan holds four batches, and the stove holds four pans.
 - **Choose when a batch goes in** with "Goes in at", by half seconds. See the next section.
+- **Move a batch** to another pan with "Move to". See the section after that.
 - **The piece is kept in the browser.** Save writes it to a file, or records it as a WAV.
 - **Earlier pieces** has the last ten that you replaced by opening another. Choose one to open it.
 
@@ -51,6 +52,19 @@ arrows move a pen in a lane, and it draws while Shift is held.
   for. A burst counts as early, and its report takes the place of "follows" and of the warning of
   bunches.
 
+## Moving a batch
+
+- **"Move to"** lists the other pans. One that has four batches can't be chosen, and with no other
+  pan the button is disabled.
+- **The batch** keeps its settings, and each kernel its note and its popping temperature. It comes
+  last in its new pan. If that pan has its color, it takes the first that's free of Gold, Ruby, Blue,
+  Jade, Plum and Pearl.
+- **The pans** keep their metal, flame, sketch and mute, even if one is left empty.
+- **The side panel** and the keyboard's focus go with the batch. A move is one step to undo, and like
+  any Undo, that leaves the panel on the pan that it's showing.
+- **While it plays,** kernels that have popped stay popped, and aren't heard again in that pass. The
+  others pop by their new pan's heat. While it's paused, a move begins a new pass for both pans.
+
 ## The rules that it keeps
 
 The rules are in site/src/rules. No proof covers site/src/state, site/src/views or site/src/audio,
@@ -72,8 +86,8 @@ kernel waits for the next pass.
 - "Pour a batch" and "Add a pan" make new kernels, whatever was in that place before, and so does
   opening a different piece. New kernels begin unpopped. Those that come due ahead of the playhead
   pop in this pass, and are heard.
-- Changing a batch's settings or its time, or shaking it, leaves its kernels the same kernels.
-  Lowering its number and raising it again brings the same ones back.
+- Changing a batch's settings or its time, shaking it, or moving it to another pan leaves its kernels
+  the same kernels. Lowering its number and raising it again brings the same ones back.
 - Undo and Redo bring back the very kernels that were taken away. Any that had popped in this pass
   stay popped, and aren't heard again.
 - All of that holds for an edit in another tab too.
@@ -128,6 +142,9 @@ as they were. Loudness is shared, though: pops are softer in a crowd.
 
 Within a pan, it's proved that each edit changes just its own part, and that a stroke ends at the
 pointer and leaves the curve on both sides alone. That it's straight is only tested.
+
+**A move never loses a batch or leaves a copy behind,** and changes nothing in the pans that it doesn't
+involve.
 
 **Pans warm and cool gradually.** It's proved that a pan starts cold, and is heated through its own
 metal by the forecast's flame, which is the proposed one while there's a sketch. It never moves away
