@@ -3,6 +3,7 @@ import json { Json }
 import ./chance { chance }
 import ./harmony { Chord, Octave, Pitch, Root, Voice, chord_tones }
 import ./heat { degree }
+import ./pan { Burner }
 import ./timeline { Step }
 
 pub const max_kernels = 500
@@ -41,6 +42,17 @@ pub table Contour | label: Str {
 pub Corn is Json
 pub Contour is Json
 
+// Where a batch is on the stove: in which pan, and under which color.
+pub data Spot is Json { burner: Burner, corn: Corn }
+
+const spots_on_stove = Burner.all.size * Corn.all.size
+
+pub fn Spot.number(self) -> Int { Int(@burner) * Corn.all.size + Int(@corn) }
+
+// The batches of an opened piece share a scoop, so a batch is also known by where it was poured.
+pub fn batch_id(scoop: Scoop, origin: Spot) -> Int { Int(scoop) * spots_on_stove + origin.number() }
+
+// `origin` is where the batch was poured, and is none until it's moved from there.
 pub data Batch is Json {
   key corn: Corn,
   count: KernelCount = 300,
@@ -55,12 +67,14 @@ pub data Batch is Json {
   seed: u16 = 0,
   scoop: Scoop = 0,
   goes_in: EntryStep = 0,
+  origin: Spot? = none,
 } where low_octave <= high_octave and coolest <= hottest
 
 // `number` counts from 0 within the batch. `heft`, from 0 to 1, is how loudly the kernel pops.
 pub data Kernel {
   corn: Corn,
   scoop: Scoop,
+  origin: Spot? = none,
   number: Int,
   goes_in: Step = 0,
   pops_at: PoppingPoint,
@@ -71,9 +85,15 @@ pub data Kernel {
 
 pub fn Batch.chord_name(self) -> Text { "{@root.label} {@chord.label}" }
 
+// `burner` is that of the pan which the batch is in now.
+pub fn Batch.poured_in(self, burner: Burner) -> Spot { @origin else Spot { burner, corn: @corn } }
+
+pub fn Batch.id(self, burner: Burner) -> Int { batch_id(@scoop, @poured_in(burner)) }
+
 pub spec fn Batch.includes(self, kernel: Kernel) -> Bool {
   kernel.corn == @corn
     and kernel.scoop == @scoop
+    and kernel.origin == @origin
     and 0 <= kernel.number < @count
     and kernel.goes_in == @goes_in
 }
@@ -97,6 +117,7 @@ pub fn Batch.kernels(self) -> List<Kernel> {
     kernels.push(Kernel {
       corn: @corn,
       scoop: @scoop,
+      origin: @origin,
       number,
       goes_in: @goes_in,
       pops_at: @popping_point(rank),

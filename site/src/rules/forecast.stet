@@ -1,6 +1,6 @@
 // What will happen in one pan during a pass. The pictures and the sound both come from this.
 import ./arrivals { count_held, held_by_step }
-import ./batch { Corn, Kernel, max_kernels }
+import ./batch { Corn, Kernel, Spot, batch_id, max_kernels }
 import ./curve { Curve, Percent }
 import ./heat {
   Metal, Temperature, heat_after, hottest, is_first_hot_enough, pops_by_its_peak, room_temperature,
@@ -16,13 +16,10 @@ import ./timeline { StepCount, step_ms }
 
 part proofs/forecast
 
-const places_in_pan = Corn.all.size * max_kernels
-const places_on_stove = Burner.all.size * places_in_pan
-
 // A kernel, and the millisecond at which it pops, if it does. It shares its `id` with no other on
-// the stove, nor with any that had its place before. Its look and its sound vary by `place`, so
-// that a piece is the same each time that it's opened. It has no `poured_at` if the piece ends
-// before it can go in.
+// the stove, nor with any that had its place before, and keeps it if it's moved to another pan. Its
+// look and its sound vary by `place`, so that a piece is the same each time that it's opened. It
+// has no `poured_at` if the piece ends before it can go in.
 pub data Fate { id: Int, place: Int, burner: Burner, kernel: Kernel, poured_at: Int? = 0, at: Int? }
 
 // `flame` is the one that heats the pan. There are no `standings` unless it was proposed. `held`
@@ -50,7 +47,7 @@ pub fn forecast(burner: Burner, pan: Pan, steps: StepCount) -> Forecast {
   claim result.fates.size == pan.poured()
 
   // No kernel is there twice, and each is as its batch made it.
-  claim have_different_ids(result.fates)
+  claim if pan.has_no_batch_twice(burner) { have_different_ids(result.fates) }
   claim identical(result.fates.map(fate => fate.kernel), pan.batches.flat_map(it => it.kernels()))
   claim every fate in result.fates { fate.burner == burner }
 
@@ -144,19 +141,15 @@ fn kernels_in(pan: Pan) -> List<Kernel> {
 }
 
 fn kernel_id(burner: Burner, kernel: Kernel) -> Int {
-  Int(kernel.scoop) * places_on_stove + place_on_stove(burner, kernel)
+  batch_id(kernel.scoop, poured_in(burner, kernel)) * max_kernels + kernel.number
 }
 
-// Whether the kernel with this id was poured at this burner, even if it has since been tipped out.
-pub fn is_from(id: Int, burner: Burner) -> Bool {
-  id % places_on_stove / places_in_pan == Int(burner)
+fn poured_in(burner: Burner, kernel: Kernel) -> Spot {
+  kernel.origin else Spot { burner, corn: kernel.corn }
 }
 
-pub proof fn an_id_is_from_its_own_burner(here: Burner, pan: Pan, steps: StepCount, asked: Burner) {
-  claim every fate in forecast(here, pan, steps).fates {
-    is_from(fate.id, asked) == (asked == here)
-  }
-}
+// The id of the batch that the kernel with this id belongs to.
+pub fn batch_of(id: Int) -> Int { id / max_kernels }
 
 pub proof fn only_the_same_kernel_has_the_same_id(
   here: Burner,
@@ -166,15 +159,7 @@ pub proof fn only_the_same_kernel_has_the_same_id(
 ) {
   require 0 <= a.number < max_kernels and 0 <= b.number < max_kernels
   claim (kernel_id(here, a) == kernel_id(there, b))
-    == (here == there and a.corn == b.corn and a.scoop == b.scoop and a.number == b.number)
-}
-
-// All the pans share one pass, so a pop in one mustn't count for a kernel in another.
-pub proof fn pans_share_no_ids(here: Burner, a: Pan, there: Burner, b: Pan, steps: StepCount) {
-  require here != there
-  claim every mine in forecast(here, a, steps).fates {
-    every theirs in forecast(there, b, steps).fates { mine.id != theirs.id }
-  }
+    == (poured_in(here, a) == poured_in(there, b) and a.scoop == b.scoop and a.number == b.number)
 }
 
 spec fn Forecast.popped_in(self, steps: Int) -> Int {
@@ -291,7 +276,7 @@ pub proof fn only_owed_pops_cause_a_burst(
 }
 
 fn place_on_stove(burner: Burner, kernel: Kernel) -> Int {
-  Int(burner) * places_in_pan + Int(kernel.corn) * max_kernels + kernel.number
+  Spot { burner, corn: kernel.corn }.number() * max_kernels + kernel.number
 }
 
 pub fn Fate.pops_between(self, from: Int, to: Int) -> Bool { @at is some(ms) and from <= ms < to }

@@ -52,7 +52,8 @@ pub fn Pan.has_room(self) -> Bool { @batches.size < max_batches }
 pub fn Pan.apply(edit self, change: PanEdit) {
   // Only pouring and tipping out change which batches are in the pan.
   claim if change is not (:pour(_) | :tip_out(_)) {
-    @batches.map(it => (it.corn, it.scoop)) == (old @batches).map(it => (it.corn, it.scoop))
+    @batches.map(it => (it.corn, it.scoop, it.origin))
+      == (old @batches).map(it => (it.corn, it.scoop, it.origin))
   }
 
   // Each edit changes its own part of the pan, and loses nothing else that was drawn or poured.
@@ -79,7 +80,11 @@ pub fn Pan.apply(edit self, change: PanEdit) {
   claim if change is :change_batch(changed) {
     every i, batch in was.batches {
       @batches[i]
-        == if batch.corn == changed.corn { Batch { ..changed, scoop: batch.scoop } } else { batch }
+        == if batch.corn == changed.corn {
+          Batch { ..changed, scoop: batch.scoop, origin: batch.origin }
+        } else {
+          batch
+        }
     }
   }
 
@@ -103,7 +108,7 @@ pub fn Pan.apply(edit self, change: PanEdit) {
     :toggle_mute => @is_muted = not @is_muted
     :pour(batch) => if @has_room() and not @holds(batch.corn) { @batches.push(batch) }
     :change_batch(changed) => @batches = @batches.map(batch => if batch.corn == changed.corn {
-      Batch { ..changed, scoop: batch.scoop }
+      Batch { ..changed, scoop: batch.scoop, origin: batch.origin }
     } else {
       batch
     })
@@ -112,6 +117,11 @@ pub fn Pan.apply(edit self, change: PanEdit) {
 }
 
 fn Pan.holds(self, corn: Corn) -> Bool { @batches.any(batch => batch.corn == corn) }
+
+// Whether no two of the batches would count as the same one, with the pan on this burner.
+pub spec fn Pan.has_no_batch_twice(self, burner: Burner) -> Bool {
+  @batches.all(a => @batches.all(b => a.corn == b.corn or a.id(burner) != b.id(burner)))
+}
 
 // The batch to pour next, in the key of the last one. Each burner starts at a different color.
 pub fn Pan.next_batch(self, burner: Burner, scoop: Scoop) -> Batch {

@@ -1,8 +1,9 @@
 // One run through the piece. A flame can be redrawn while it plays, which may move a kernel that
 // has already popped to a later time. So a pass remembers what it has popped, and won't pop it
 // again.
-import ./forecast { Fate, have_different_ids, is_from }
+import ./forecast { Fate, have_different_ids }
 import ./pan { Burner }
+import ./whereabouts { Whereabouts }
 
 // `popped` has the millisecond at which each kernel popped, by the kernel's id.
 pub type Pass { pub readonly now: Int, popped: Map<Int, Int> }
@@ -22,20 +23,20 @@ pub fn Pass.new(fates: [Fate], now: Int) -> Pass {
 }
 
 // Begins a new pass from here for one pan, and goes on with the old one for the others.
-pub fn Pass.restart_pan(edit self, burner: Burner, fates: [Fate]) {
+pub fn Pass.restart_pan(edit self, burner: Burner, fates: [Fate], whereabouts: Whereabouts) {
   claim @now == old @now
   claim every id: Int {
-    if is_from(id, burner) {
+    if whereabouts.of_kernel(id) == burner {
       @popped.has(id) == fates.any(fate => fate.id == id and fate.pops_between(0, @now))
     } else {
       @popped.get(id) == (old @popped).get(id)
     }
   }
 
-  @popped.retain((id, _) => not is_from(id, burner))
+  @popped.retain((id, _) => whereabouts.of_kernel(id) != burner)
   for fate in fates {
     ms = fate.at else continue
-    if is_from(fate.id, burner) and 0 <= ms < @now { @popped[fate.id] = ms }
+    if 0 <= ms < @now and whereabouts.of_kernel(fate.id) == burner { @popped[fate.id] = ms }
   }
 }
 

@@ -1,4 +1,6 @@
-import ./batch { Batch }
+import ./batch { Batch, Spot }
+import ./examples { stove }
+import ./pan { Pan }
 
 fn fates_at(times: [Int?]) -> List<Fate> {
   kernel = Batch { corn: :gold, count: 1 }.kernels()[0]
@@ -40,4 +42,18 @@ test "a pass stands where it was told to go, and never goes back" {
   var pass = Pass([], 500)
   expect pass.advance(fates, 50).is_empty() and pass.now == 500
   expect pass.advance(fates, 700).map(pop => pop.id) == [1] and pass.now == 700
+}
+
+test "a new pass for a pan goes by where a batch was last, and not by where it was poured" {
+  (burner, is_forgotten) = each((Burner.a, false), (Burner.b, true))
+  moved = Batch { corn: :gold, count: 1, origin: Spot { burner: :a, corn: :gold } }
+  piece = stove(20, [Pan {}, Pan { batches: [moved] }])
+  fates = (piece.forecast_on(:b)?.fates else []).map(fate => Fate { ..fate, at: 100 })
+
+  // The batch pops in Pan B, and is then tipped out.
+  var pass = Pass(fates, 500), whereabouts = Whereabouts()
+  whereabouts.follow(piece)
+  whereabouts.follow(stove(20, [Pan {}, Pan {}]))
+  pass.restart_pan(burner, [], whereabouts)
+  expect (pass.time_since_pop(fates[0]) is none) == is_forgotten
 }

@@ -1,13 +1,23 @@
 // A whole composition, which is what gets saved and what Undo brings back.
 import json { Json }
 import ./batch { Batch, Scoop }
-import ./forecast { Forecast, forecast }
+import ./forecast { Forecast, forecast, have_different_ids }
 import ./pan { Burner, Pan, PanEdit }
 import ./timeline { StepCount, max_seconds, steps_per_second }
 
 pub type Seconds = Int where 10 <= it <= max_seconds and it % 10 == 0
 
-pub data Piece is Json { seconds: Seconds, pans: Map<Burner, Pan> }
+pub data Piece is Json { seconds: Seconds, pans: Map<Burner, Pan> } where have_no_batch_twice(pans)
+
+// All the pans share one pass, in which two batches with one id would count as the same kernels.
+// Batches that have never moved are told apart by where they are.
+fn have_no_batch_twice(pans: Map<Burner, Pan>) -> Bool {
+  pans.all((here, mine) => mine.batches.all(batch => {
+    batch.origin is none or pans.all((there, theirs) => theirs.batches.all(other => {
+      (here == there and batch.corn == other.corn) or batch.id(here) != other.id(there)
+    }))
+  }))
+}
 
 // Everything that can be done at one burner.
 pub type BurnerEdit = add_pan(Scoop) | remove_pan | edit_pan(PanEdit)
@@ -26,8 +36,19 @@ pub fn Piece.forecast_on(self, burner: Burner) -> Forecast? {
   claim never panics
   claim terminates
   claim (result is none) == not @pans.has(burner)
+  claim if result is some(told) { have_different_ids(told.fates) }
 
   forecast(burner, try @pans.get(burner), @steps())
+}
+
+// All the pans share one pass, so a pop in one mustn't count for a kernel in another.
+pub proof fn pans_share_no_ids(piece: Piece, here: Burner, there: Burner) {
+  require here != there
+  claim if piece.forecast_on(here) is some(a) and piece.forecast_on(there) is some(b) {
+    every mine in a.fates {
+      every theirs in b.fates { mine.id != theirs.id }
+    }
+  }
 }
 
 pub fn Piece.apply(edit self, burner: Burner, change: BurnerEdit) {
@@ -55,16 +76,18 @@ pub fn Piece.apply(edit self, burner: Burner, change: BurnerEdit) {
   }
 }
 
-// The same composition, with all of its kernels poured anew.
+// The same composition, with all of its kernels poured anew where they are now.
 pub fn Piece.poured_from(self, scoop: Scoop) -> Piece {
-  claim every _, pan in result.pans { pan.batches.all(batch => batch.scoop == scoop) }
-
-  var piece = self
-  for _, edit pan in piece.pans {
-    pan.batches = pan.batches.map(batch => Batch { ..batch, scoop })
+  claim every _, pan in result.pans {
+    pan.batches.all(batch => batch.scoop == scoop and batch.origin is none)
   }
 
-  piece
+  var pans = @pans
+  for _, edit pan in pans {
+    pan.batches = pan.batches.map(batch => Batch { ..batch, scoop, origin: none })
+  }
+
+  Piece { ..self, pans }
 }
 
 pub fn Piece.is_same_composition(self, other: Piece) -> Bool {

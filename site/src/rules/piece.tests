@@ -1,4 +1,6 @@
+import ./batch { Spot }
 import ./curve { Curve, Percent }
+import ./examples { stove }
 
 test "pans go on the first free burner, until the stove is full" {
   var piece = Piece { seconds: 30, pans: Map() }
@@ -28,4 +30,31 @@ test "a piece is the same composition when it's poured anew, but not at another 
 ) {
   poured = Piece { ..piece.poured_from(scoop), seconds }
   expect piece.is_same_composition(poured) == (seconds == piece.seconds)
+}
+
+const gold = Batch { corn: :gold, count: 3 }
+const gold_from_a = Batch { ..gold, corn: :blue, origin: Spot { burner: :a, corn: :gold } }
+
+fn ids_on(piece: Piece, burner: Burner) -> List<Int>? {
+  piece.forecast_on(burner)?.fates.map(fate => fate.id)
+}
+
+test "a kernel's id goes by where it was poured, and not by where it is" {
+  before = stove(20, [Pan { batches: [gold] }, Pan { batches: [Batch { ..gold, corn: :blue }] }])
+  after = stove(20, [Pan {}, Pan { batches: [gold_from_a] }])
+  expect ids_on(after, :b) == ids_on(before, :a) and ids_on(after, :b) != ids_on(before, :b)
+}
+
+test "where a batch was poured is no part of the composition" {
+  poured_there = stove(20, [Pan {}, Pan { batches: [Batch { ..gold, corn: :blue }] }])
+  expect stove(20, [Pan {}, Pan { batches: [gold_from_a] }]).is_same_composition(poured_there)
+}
+
+test "a saved piece is refused if it has one batch twice" {
+  (scoop, is_read) = each((0, false), (1, true))
+  text = `{"seconds":10,"pans":[["a",{"batches":[{"corn":"gold","scoop":`
+    + "{scoop}"
+    + `}]}],`
+    + `["b",{"batches":[{"corn":"blue","origin":{"burner":"a","corn":"gold"}}]}]]}`
+  expect (json.try_decode<Piece>(text) is not none) == is_read
 }

@@ -3,11 +3,13 @@
 import ../rules/pan { Burner }
 import ../rules/pass { Pass }
 import ../rules/piece { Piece }
+import ../rules/whereabouts { Whereabouts }
 import ./studio
 
 pub var pass = Pass([], 0)
 pub var pass_number = 0
 pub var is_looping = true
+var whereabouts = Whereabouts()
 
 // While it plays, this is what the clock would have read at the very start of the pass.
 pub var origin: MonotonicTime? = none
@@ -36,11 +38,13 @@ pub fn seek(ms: Int) {
 // An edit while it's paused begins a new pass for the pans that it changed, so that they show its
 // effect.
 pub fn follow_edit(before: Piece) {
+  @whereabouts.follow(before)
+  @whereabouts.follow(studio.piece)
   if @is_playing { return }
   if before.seconds != studio.piece.seconds { return seek(@pass.now) }
   for burner in Burner.all {
     if before.pans.get(burner) == studio.piece.pans.get(burner) { continue }
-    @pass.restart_pan(burner, studio.fates)
+    @pass.restart_pan(burner, studio.fates, @whereabouts)
     @pass_number += 1
   }
 }

@@ -1,0 +1,31 @@
+// Which pan each batch is in, or was last in if it has left the stove. A kernel's id doesn't tell,
+// since that stays the same when its batch is moved.
+import ./forecast { batch_of }
+import ./pan { Burner }
+import ./piece { Piece }
+
+// `burners` goes by the batch's id.
+pub type Whereabouts { burners: Map<Int, Burner> }
+
+pub fn Whereabouts.new() -> Whereabouts { Whereabouts { burners: Map() } }
+
+pub fn Whereabouts.of_kernel(self, id: Int) -> Burner? { @burners.get(batch_of(id)) }
+
+pub fn Whereabouts.follow(edit self, piece: Piece) {
+  // A kernel that's on the stove is found in its own pan.
+  claim every burner: Burner {
+    if piece.forecast_on(burner) is some(told) {
+      every fate in told.fates { @of_kernel(fate.id) == burner }
+    }
+  }
+
+  // Any other is still found where it was last seen.
+  claim every id: Int {
+    piece.pans.any((burner, pan) => pan.batches.any(batch => batch.id(burner) == batch_of(id)))
+      or @of_kernel(id) == (old self).of_kernel(id)
+  }
+
+  for burner, pan in piece.pans {
+    for batch in pan.batches { @burners[batch.id(burner)] = burner }
+  }
+}
