@@ -118,6 +118,22 @@ pub fn Pan.apply(edit self, change: PanEdit) {
 
 fn Pan.holds(self, corn: Corn) -> Bool { @batches.any(batch => batch.corn == corn) }
 
+// The color that a batch of this one would have here.
+pub fn Pan.color_for(self, corn: Corn) -> Corn {
+  claim never panics
+  claim @batches.all(batch => batch.corn != result)
+
+  // It keeps its color if that's free, and otherwise takes the first that is.
+  claim if @batches.all(batch => batch.corn != corn) {
+    result == corn
+  } else {
+    every earlier: Corn { Int(earlier) >= Int(result) or @batches.any(it => it.corn == earlier) }
+  }
+
+  if not @holds(corn) { return corn }
+  Corn.all.first_where(it => not @holds(it)) else panic("there are more colors than batches")
+}
+
 // Whether no two of the batches would count as the same one, with the pan on this burner.
 pub spec fn Pan.has_no_batch_twice(self, burner: Burner) -> Bool {
   @batches.all(a => @batches.all(b => a.corn == b.corn or a.id(burner) != b.id(burner)))

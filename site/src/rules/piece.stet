@@ -1,6 +1,6 @@
 // A whole composition, which is what gets saved and what Undo brings back.
 import json { Json }
-import ./batch { Batch, Scoop }
+import ./batch { Batch, Corn, Scoop, Spot }
 import ./forecast { Forecast, forecast, have_different_ids }
 import ./pan { Burner, Pan, PanEdit }
 import ./timeline { StepCount, max_seconds, steps_per_second }
@@ -74,6 +74,66 @@ pub fn Piece.apply(edit self, burner: Burner, change: BurnerEdit) {
     :remove_pan => _ = @pans.swap_remove(burner)
     :edit_pan(pan_edit) => if edit @pans.get(burner) is some(pan) { pan.apply(pan_edit) }
   }
+}
+
+pub fn Piece.batch_at(self, spot: Spot) -> Batch? {
+  (try @pans.get(spot.burner)).batches.first_where(batch => batch.corn == spot.corn)
+}
+
+// Carries a batch to another pan, and returns its color there, or none if it can't be moved.
+pub fn Piece.move_batch(edit self, from: Spot, to: Burner) -> Corn? {
+  claim never panics
+
+  // It's refused just if there's no such batch, or no other pan there with room for it.
+  spec was = old self
+  claim (result is not none)
+    == (was.batch_at(from) is not none
+      and to != from.burner
+      and was.pans.get(to) is some(pan)
+      and pan.batches.size < 4)
+  claim if result is none { identical(self, was) }
+
+  // The batch leaves its pan and comes last in the other, and both pans keep everything else.
+  claim if result is some(corn) {
+    was.batch_at(from) is some(batch)
+      and was.pans.get(from.burner) is some(source)
+      and was.pans.get(to) is some(target)
+      and corn == target.color_for(from.corn)
+      and @pans.get(from.burner)
+        == Pan { ..source, batches: source.batches.filter(it => it.corn != from.corn) }
+      and @pans.get(to) is some(filled)
+      and filled == Pan { ..target, batches: filled.batches }
+      and filled.batches
+        == target.batches + [Batch { ..batch, corn, origin: batch.poured_in(from.burner) }]
+  }
+
+  // No batch is lost and none is made, and the stove has as many kernels as before.
+  claim every id: Int { @has_batch(id) == was.has_batch(id) }
+  claim @poured() == was.poured()
+
+  // Nothing changes in the other pans, or in their timing.
+  claim @seconds == was.seconds
+  claim every other: Burner {
+    other == from.burner or other == to or identical(@pans.get(other), was.pans.get(other))
+  }
+
+  claim every other: Burner {
+    other == from.burner or other == to or identical(@forecast_on(other), was.forecast_on(other))
+  }
+
+  batch = try @batch_at(from)
+  target = try @pans.get(to)
+  if to == from.burner or not target.has_room() { return none }
+
+  corn = target.color_for(from.corn)
+  moved = Batch { ..batch, corn, origin: batch.poured_in(from.burner) }
+  @apply(from.burner, :edit_pan(:tip_out(from.corn)))
+  @apply(to, :edit_pan(:pour(moved)))
+  corn
+}
+
+pub spec fn Piece.has_batch(self, id: Int) -> Bool {
+  @pans.any((burner, pan) => pan.batches.any(batch => batch.id(burner) == id))
 }
 
 // The same composition, with all of its kernels poured anew where they are now.

@@ -1,4 +1,4 @@
-import ./batch { Spot }
+import ./batch { Kernel }
 import ./curve { Curve, Percent }
 import ./examples { stove }
 
@@ -57,4 +57,55 @@ test "a saved piece is refused if it has one batch twice" {
     + `}]}],`
     + `["b",{"batches":[{"corn":"blue","origin":{"burner":"a","corn":"gold"}}]}]]}`
   expect (json.try_decode<Piece>(text) is not none) == is_read
+}
+
+fn pan_of(colors: [Corn]) -> Pan { Pan { batches: colors.map(corn => Batch { ..gold, corn }) } }
+
+test "a moved batch comes last, in its own color or else the first that's free" {
+  (colors, expected) = each(
+    (List<Corn>(), Corn.ruby),
+    ([Corn.plum, :blue].list(), Corn.ruby),
+    ([Corn.ruby].list(), Corn.gold),
+    ([Corn.ruby, :jade, :gold].list(), Corn.blue),
+    ([Corn.blue, :ruby, :gold].list(), Corn.jade),
+  )
+
+  var piece = stove(20, [pan_of([:ruby, :gold]), pan_of(colors)])
+  expect piece.move_batch(Spot { burner: :a, corn: :ruby }, :b) == expected
+  expect piece.pans.get(:a) == pan_of([:gold])
+  expect piece.pans.get(:b)?.batches.map(it => it.corn) == colors + [expected]
+}
+
+test "a batch isn't moved to its own pan, a full one or a bare burner, or if it has gone" {
+  (corn, to) = each((Corn.gold, Burner.a), (:gold, :b), (:gold, :d), (:ruby, :c))
+  before = stove(20, [pan_of([:gold]), pan_of(Corn.all[2..]), Pan {}])
+  var piece = copy before
+  expect piece.move_batch(Spot { burner: :a, corn }, to) is none and piece == before
+}
+
+// What each kernel is and sounds like, in the order of their ids.
+fn all_kernels(piece: Piece) -> List<(Int, Kernel)> {
+  fates = Burner.all.flat_map(burner => piece.forecast_on(burner)?.fates else [])
+  fates
+    .map(fate => (fate.id, Kernel { ..fate.kernel, corn: :gold, origin: none }))
+    .sorted_by(((id, _)) => id)
+}
+
+test "through any moves, each kernel keeps its id, its note and its popping temperature" (
+  recipe: Batch,
+  moves: List<(Spot, Burner)>,
+) {
+  batches = Corn.all[..3].map(corn => Batch {
+    ..recipe,
+    corn,
+    count: 1 + recipe.count % 20,
+    seed: recipe.seed +% u16(Int(corn)),
+    origin: none,
+  })
+
+  before = stove(20, [Pan { batches }, Pan { batches }, Pan { batches: batches[1..] }])
+  var piece = copy before
+  for (from, to) in moves { _ = piece.move_batch(from, to) }
+  expect all_kernels(piece) == all_kernels(before)
+  expect json.try_decode<Piece>(json.encode(piece)) == piece
 }

@@ -21,8 +21,7 @@ pub fn Whereabouts.follow(edit self, piece: Piece) {
 
   // Any other is still found where it was last seen.
   claim every id: Int {
-    piece.pans.any((burner, pan) => pan.batches.any(batch => batch.id(burner) == batch_of(id)))
-      or @of_kernel(id) == (old self).of_kernel(id)
+    piece.has_batch(batch_of(id)) or @of_kernel(id) == (old self).of_kernel(id)
   }
 
   for burner, pan in piece.pans {
