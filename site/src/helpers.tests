@@ -61,3 +61,9 @@ pub fn choose_earlier(tab: BrowserTab, place: Int) {
   tab.click("Earlier pieces")
   tab.click(css(".earlier-piece:nth-of-type({place + 1})"))
 }
+
+// Moves the batch that the side panel is showing.
+pub fn move_batch(tab: BrowserTab, pan: Str) {
+  tab.click("Move to")
+  tab.click(css("[role=menuitem]", text: pan))
+}

@@ -1,7 +1,7 @@
 // The piece that's being composed, and its history.
 import storage
 import extra/undo
-import ../rules/batch { Scoop }
+import ../rules/batch { Scoop, Spot }
 import ../rules/curve { Point }
 import ../rules/examples { Example }
 import ../rules/forecast { Forecast }
@@ -23,6 +23,9 @@ pub var piece = @saved.value
 var history = undo.History<Piece>.new(max_steps: 200)
 var stroke: Stroke? = none
 var chosen = Burner.a
+
+// The batch that the inspector shows, if it's in the selected pan.
+pub var chosen_batch: Spot? = none
 
 // The piece as it was before the stroke or the slide that's under way, which is one step to undo.
 var before_gesture: Piece? = none
@@ -97,6 +100,14 @@ pub fn add_pan() {
   select(burner)
 }
 
+pub fn move_batch(from: Spot, to: Burner) {
+  var changed = @piece
+  corn = changed.move_batch(from, to) else return
+  replace_piece(changed)
+  select(to)
+  select_batch(Spot { burner: to, corn })
+}
+
 pub fn replace_piece(take replacement: Piece) {
   finish_gesture()
   @before_gesture = @piece
@@ -107,7 +118,12 @@ pub fn replace_piece(take replacement: Piece) {
 // Whatever is drawn past the new end is kept, and comes back if the piece is lengthened again.
 pub fn set_length(seconds: Seconds) { replace_piece(Piece { ..@piece, seconds }) }
 
-pub fn select(burner: Burner) { @chosen = burner }
+pub fn select(burner: Burner) {
+  @chosen = burner
+  if @chosen_batch?.burner != burner { @chosen_batch = none }
+}
+
+pub fn select_batch(spot: Spot) { @chosen_batch = spot }
 
 // Nothing is drawn until the pointer moves, so a stray click does no harm.
 pub fn begin_stroke(new_stroke: Stroke) {

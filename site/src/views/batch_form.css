@@ -2,3 +2,5 @@
 .measure { grid-column: 1 / -1; display: grid; grid-template-columns: 1fr auto; gap: 2px }
 .measure b { font-variant-numeric: tabular-nums; color: var(--cream) }
 .measure input, .span { grid-column: 1 / -1; width: 100%; margin: 0 }
+.actions { grid-column: 1 / -1; display: flex; flex-wrap: wrap; gap: 6px }
+.actions > :global(button) { flex-grow: 1 }

@@ -1,8 +1,9 @@
 // The recipe for one batch.
 import icons { Icon }
+import widgets/menus
 import widgets/range_slider { Range }
 import ../rules/batch {
-  Batch, Contour, EntryStep, entry_spacing, max_degrees, max_kernels, min_degrees,
+  Batch, Contour, EntryStep, Spot, entry_spacing, max_degrees, max_kernels, min_degrees,
 }
 import ../rules/harmony { Chord, Root, Voice, max_octave, min_octave }
 import ../rules/pan { Burner }
@@ -72,17 +73,42 @@ pub view BatchForm(burner: Burner, batch: Batch) {
         for contour in Contour.all { <option value={contour.name}>{contour.label}</option> }
       </select>
     </label>
-    <button
-      class="small"
-      data-tip="Deal out the notes and temperatures afresh"
-      on.click={choose(Batch { ..batch, seed: batch.seed +% 101 })}
-    >
-      <Icon name={icons.shuffle}/>"Shake"
-    </button>
-    <button class="small ghost" on.click={studio.edit_pan(burner, :tip_out(batch.corn))}>
-      "Tip out batch"
-    </button>
+    <div class="actions">
+      <button
+        class="small"
+        data-tip="Deal out the notes and temperatures afresh"
+        on.click={choose(Batch { ..batch, seed: batch.seed +% 101 })}
+      >
+        <Icon name={icons.shuffle}/>"Shake"
+      </button>
+      <MoveMenu from={Spot { burner, corn: batch.corn }}/>
+      <button class="small ghost" on.click={studio.edit_pan(burner, :tip_out(batch.corn))}>
+        "Tip out batch"
+      </button>
+    </div>
   </div>
+}
+
+// The arrow keys would make a select choose each pan on the way, so this is a menu.
+view MoveMenu(from: Spot) {
+  live others = Burner.all.filter(it => it != from.burner and studio.piece.pans.has(it))
+
+  fn move_to(burner: Burner) {
+    studio.move_batch(from, burner)
+
+    // The panel is drawn afresh for the new pan, and this button with it.
+    Window.focus("move-batch")
+  }
+
+  <menus.Menu id="move-batch" class="small" disabled={@others.is_empty()}>
+    view label() { "Move to" }
+    for burner in @others {
+      pan = studio.piece.pans.get(burner) else continue
+      <menus.MenuItem disabled={not pan.has_room()} on.click={move_to(burner)}>
+        {burner.title}
+      </menus.MenuItem>
+    }
+  </menus.Menu>
 }
 
 view EntrySlider(step: EntryStep, on.slide: EntryStep) {

@@ -1,19 +1,19 @@
 // The panel that sets up the selected pan and its batches.
 import icons { Icon }
 import widgets/tabs
-import ../rules/batch { Corn }
+import ../rules/batch { Spot }
 import ../rules/heat { Metal }
 import ../rules/pan { Burner, Pan }
 import ../state/studio
 import ./batch_form { BatchForm }
 
 pub view Inspector(burner: Burner, pan: Pan) {
-  var chosen: Corn? = none
-  live shown = pan.batches.first_where(batch => batch.corn == @chosen) else pan.batches.first()
+  live shown = pan.batches.first_where(it => studio.chosen_batch == Spot { burner, corn: it.corn })
+    else pan.batches.first()
 
   fn pour() {
     batch = pan.next_batch(burner, studio.new_scoop())
-    @chosen = batch.corn
+    studio.select_batch(Spot { burner, corn: batch.corn })
     studio.edit_pan(burner, :pour(batch))
   }
 
@@ -47,7 +47,7 @@ pub view Inspector(burner: Burner, pan: Pan) {
       aria-label="Batches"
       items={pan.batches.map(it => it.corn)}
       selected={batch.corn}
-      on.select={@chosen = value}
+      on.select={studio.select_batch(Spot { burner, corn: value })}
     >
       view label(corn) {
         <span class="swatch" style.background-color={corn.color}></span>{corn.label}
