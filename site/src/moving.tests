@@ -212,3 +212,74 @@ test "a sketch's flame is proposed afresh for what its pan holds after a move" {
   pops = bursts(Output.first_play, Output.updates)
   expect pops.sum(((_, count)) => count) == 100 and pops.all(((ms, _)) => 6000 <= ms <= 16_000)
 }
+
+test "a batch that has popped stays popped through a move, its Undo and its Redo" {
+  tab = open_piece()
+  tab.click("Play")
+  wait(3s)
+  move_batch(tab, "Pan C")
+  expect counts(tab) == "30 | 0 | 30 | 0 | 5 | 5 | 12 | 16 | 28"
+  tab.click("Undo")
+  expect counts(tab) == "42 | 0 | 42 | 0 | 5 | 5 | 0 | 16 | 16"
+  tab.click("Redo")
+  tab.click("Shake")
+
+  // It's next heard in the second pass.
+  wait(27s)
+  expect heard()
+    == "30 at 1634, 12 at 2635, 5 at 3337, 16 at 5609, "
+      + "30 at 21634, 5 at 23337, 16 at 25609, 12 at 29049"
+}
+
+test "a moved batch isn't taken for a popped one that had its new place" {
+  tab = open_piece()
+  tab.click("Play")
+  wait(2s)
+  tab.click("Gold")
+  tab.click("Tip out batch")
+  tab.click("Set up Pan C")
+  move_batch(tab, "Pan A")
+  expect panel(tab) == "Pan A: Ruby | Gold, showing Gold"
+  expect text_of(tab, "#pan-a .tally b") == "0 | 20 | 20"
+}
+
+test "a batch that's poured where a moved one was is new" {
+  tab = open_piece()
+  tab.click("Play")
+  wait(3s)
+  move_batch(tab, "Pan B")
+  tab.click("Set up Pan A")
+  tab.click("Pour a batch")
+  expect panel(tab) == "Pan A: Gold | Ruby, showing Ruby"
+  expect counts(tab) == "30 | 300 | 330 | 12 | 5 | 17 | 0 | 16 | 16"
+}
+
+test "a move in another tab carries the same kernels, even while the playing tab is hidden" {
+  tab = open_piece()
+  tab.click("Play")
+  tab.hide()
+  wait(3s)
+  other = open_tab("/")
+  other.click("Ruby")
+  move_batch(other, "Pan B")
+  other.reload()
+  other.click("Set up Pan B")
+  other.click("Ruby")
+  move_batch(other, "Pan C")
+  wait(7s)
+  tab.show()
+  wait(1s)
+  expect heard() == "30 at 1634, 12 at 2635, 5 at 3337, 16 at 5609"
+  expect counts(tab) == "30 | 0 | 30 | 5 | 0 | 5 | 28 | 0 | 28"
+}
+
+test "during a pause, a moved batch begins a new pass with its new pan, and not with its old one" {
+  (pan, expected) = each(("Pan A", "12 | 5 | 17"), ("Pan B", "0 | 17 | 17"))
+  tab = open_piece()
+  tab.click("Play")
+  wait(3s)
+  move_batch(tab, "Pan B")
+  tab.click("Pause")
+  tab.click("Mute {pan}")
+  expect text_of(tab, "#pan-b .tally b") == expected
+}
