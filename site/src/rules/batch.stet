@@ -109,25 +109,34 @@ pub fn Batch.kernels(self) -> List<Kernel> {
       and chord_tones(@root, @chord, @low_octave, @high_octave).has(kernel.pitch)
   }
 
-  tones = chord_tones(@root, @chord, @low_octave, @high_octave)
-  var kernels = List<Kernel>()
-  for number in 0..@count {
-    // Each kernel has a slice of the spread to itself, so even a small batch fills out the bell.
-    rank = (F64(number) + chance(@seed, 3 * number)) / F64(@count)
-    kernels.push(Kernel {
-      corn: @corn,
-      scoop: @scoop,
-      origin: @origin,
-      number,
-      goes_in: @goes_in,
-      pops_at: @popping_point(rank),
-      pitch: pick_tone(tones, @contour, rank, chance(@seed, 3 * number + 1)),
-      voice: @voice,
-      heft: chance(@seed, 3 * number + 2),
-    })
+  // Each depends only on the batch and its own number.
+  claim every i in 0..result.size {
+    identical(result[i], @kernel(i, chord_tones(@root, @chord, @low_octave, @high_octave)))
   }
 
+  tones = chord_tones(@root, @chord, @low_octave, @high_octave)
+  var kernels = List<Kernel>()
+  for number in 0..@count { kernels.push(@kernel(number, tones)) }
   kernels
+}
+
+fn Batch.kernel(self, number: Int, tones: [Pitch]) -> Kernel {
+  require 0 <= number < @count and not tones.is_empty()
+  claim never panics
+
+  // Each kernel has a slice of the spread to itself, so even a small batch fills out the bell.
+  rank = (F64(number) + chance(@seed, 3 * number)) / F64(@count)
+  Kernel {
+    corn: @corn,
+    scoop: @scoop,
+    origin: @origin,
+    number,
+    goes_in: @goes_in,
+    pops_at: @popping_point(rank),
+    pitch: pick_tone(tones, @contour, rank, chance(@seed, 3 * number + 1)),
+    voice: @voice,
+    heft: chance(@seed, 3 * number + 2),
+  }
 }
 
 fn Batch.popping_point(self, rank: F64) -> PoppingPoint {

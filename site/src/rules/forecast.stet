@@ -1,6 +1,6 @@
 // What will happen in one pan during a pass. The pictures and the sound both come from this.
 import ./arrivals { count_held, held_by_step }
-import ./batch { Corn, Kernel, Spot, batch_id, max_kernels }
+import ./batch { Batch, Corn, Kernel, Spot, batch_id, max_kernels }
 import ./curve { Curve, Percent }
 import ./heat {
   Metal, Temperature, heat_after, hottest, is_first_hot_enough, pops_by_its_peak, room_temperature,
@@ -160,6 +160,22 @@ pub proof fn only_the_same_kernel_has_the_same_id(
   require 0 <= a.number < max_kernels and 0 <= b.number < max_kernels
   claim (kernel_id(here, a) == kernel_id(there, b))
     == (poured_in(here, a) == poured_in(there, b) and a.scoop == b.scoop and a.number == b.number)
+}
+
+// A batch that's moved has the same kernels, with the same notes and popping temperatures.
+pub proof fn a_move_keeps_each_kernel(
+  batch: Batch,
+  from: Burner,
+  to: Burner,
+  corn: Corn,
+  number: Int,
+) {
+  require 0 <= number < batch.count
+
+  spec before = batch.kernels()[number]
+  spec after = Batch { ..batch, corn, origin: batch.poured_in(from) }.kernels()[number]
+  claim after.pitch == before.pitch and after.pops_at == before.pops_at
+  claim kernel_id(to, after) == kernel_id(from, before)
 }
 
 spec fn Forecast.popped_in(self, steps: Int) -> Int {

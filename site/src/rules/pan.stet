@@ -89,6 +89,11 @@ pub fn Pan.apply(edit self, change: PanEdit) {
   }
 
   claim if change is :tip_out(corn) { @batches == was.batches.filter(it => it.corn != corn) }
+  claim if change is :tip_out(corn) {
+    every batch in was.batches {
+      batch.corn != corn or @poured() == was.poured() - batch.count
+    }
+  }
 
   // allow(slow-guard): there are at most four batches to compare.
   match change {
@@ -127,7 +132,9 @@ pub fn Pan.color_for(self, corn: Corn) -> Corn {
   claim if @batches.all(batch => batch.corn != corn) {
     result == corn
   } else {
-    every earlier: Corn { Int(earlier) >= Int(result) or @batches.any(it => it.corn == earlier) }
+    every earlier: Corn {
+      Int(earlier) >= Int(result) or @batches.any(it => it.corn == earlier)
+    }
   }
 
   if not @holds(corn) { return corn }

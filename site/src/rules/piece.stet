@@ -5,6 +5,8 @@ import ./forecast { Forecast, forecast, have_different_ids }
 import ./pan { Burner, Pan, PanEdit }
 import ./timeline { StepCount, max_seconds, steps_per_second }
 
+part proofs/piece
+
 pub type Seconds = Int where 10 <= it <= max_seconds and it % 10 == 0
 
 pub data Piece is Json { seconds: Seconds, pans: Map<Burner, Pan> } where have_no_batch_twice(pans)
@@ -12,6 +14,16 @@ pub data Piece is Json { seconds: Seconds, pans: Map<Burner, Pan> } where have_n
 // All the pans share one pass, in which two batches with one id would count as the same kernels.
 // Batches that have never moved are told apart by where they are.
 fn have_no_batch_twice(pans: Map<Burner, Pan>) -> Bool {
+  claim result == every here, mine in pans {
+    every there, theirs in pans {
+      every a in mine.batches {
+        every b in theirs.batches {
+          a.id(here) != b.id(there) or (here == there and a.corn == b.corn)
+        }
+      }
+    }
+  }
+
   pans.all((here, mine) => mine.batches.all(batch => {
     batch.origin is none or pans.all((there, theirs) => theirs.batches.all(other => {
       (here == there and batch.corn == other.corn) or batch.id(here) != other.id(there)
@@ -122,22 +134,37 @@ pub fn Piece.move_batch(edit self, from: Spot, to: Burner) -> Corn? {
   }
 
   batch = try @batch_at(from)
-  target = try @pans.get(to)
+  var source = copy try @pans.get(from.burner), target = copy try @pans.get(to)
   if to == from.burner or not target.has_room() { return none }
 
   corn = target.color_for(from.corn)
   moved = Batch { ..batch, corn, origin: batch.poured_in(from.burner) }
-  @apply(from.burner, :edit_pan(:tip_out(from.corn)))
-  @apply(to, :edit_pan(:pour(moved)))
+  source.apply(:tip_out(from.corn))
+  target.apply(:pour(moved))
+  prove @pans.get(from.burner)?.poured() == source.poured() + batch.count
+  prove @pans.get(to)?.poured() == target.poured() - batch.count
+
+  var pans = @pans
+  pans[from.burner] = source
+  prove pans.values().sum(pan => pan.poured()) == @poured() - batch.count
+  pans[to] = target
+  prove pans.values().sum(pan => pan.poured()) == @poured()
+
+  proof a_move_copies_no_batch(@pans, pans, from.burner, to, batch, moved)
+  proof a_move_loses_no_batch(@pans, pans, from.burner, to, batch, moved)
+  @pans = pans
   corn
 }
 
-pub spec fn Piece.has_batch(self, id: Int) -> Bool {
-  @pans.any((burner, pan) => pan.batches.any(batch => batch.id(burner) == id))
+pub spec fn Piece.has_batch(self, id: Int) -> Bool { have_batch(@pans, id) }
+
+spec fn have_batch(pans: Map<Burner, Pan>, id: Int) -> Bool {
+  pans.any((burner, pan) => pan.batches.any(batch => batch.id(burner) == id))
 }
 
 // The same composition, with all of its kernels poured anew where they are now.
 pub fn Piece.poured_from(self, scoop: Scoop) -> Piece {
+  claim never panics
   claim every _, pan in result.pans {
     pan.batches.all(batch => batch.scoop == scoop and batch.origin is none)
   }
