@@ -93,18 +93,21 @@ kernel waits for the next pass.
 - All of that holds for an edit in another tab too.
 
 Each pouring gets a random number, its scoop, which is saved with the batch. Two pourings get the
-same one about once in four billion times. It's proved that a pass takes two kernels for the same
-one exactly when their burner, color, scoop and number all match, and that no edit within a pan
-changes its scoops, except to pour or tip out. The rest is only tested, against a plain model: that
-the page draws a scoop for each pouring and each opened piece, and that Undo, Redo and other tabs
-keep it.
+same one about once in four billion times. The batches of an opened piece share one, so a batch that's
+moved also saves its origin, which is the pan and the color that it was poured with. It's proved that
+a pass takes two kernels for the same one exactly when their origin, scoop and number all match, that
+a move changes none of those, and that no edit within a pan does, except to pour or tip out. The rest
+is only tested, against plain models: that the page draws a scoop for each pouring and each opened
+piece, and that Undo, Redo and other tabs keep it.
 
 **Popped plus unpopped equals poured, and poured plus "to come" equals all of a pan's kernels.** It's
 proved that a pan's forecast has each kernel of its batches exactly once, that no two kernels in it or
 in two pans' forecasts have the same id, and that both sums hold in any pass. So is that the kernels
 to come are just those that haven't popped in this pass, and whose time is ahead of the playhead or
 isn't before the end. As a pass moves on, the popped count is proved to rise by just the number of
-kernels that pop. That the picture of the pan leaves out those to come is only tested.
+kernels that pop. That the picture of the pan leaves out those to come is only tested. The ids differ
+because no piece has the same batch twice, which is checked at each edit within a pan and whenever a
+piece is read, and proved of a move.
 
 **A proposed flame stays within the burner's range.** This is proved for every sketch and every pan.
 So are these, of the pops that the forecast really has, at the end of each quarter of a second. In
@@ -138,13 +141,19 @@ all go in at 0 to the flames, marks and pops that they had before a batch could 
 **Editing one pan never changes the timing in another.** It's proved that editing, adding or removing
 a pan leaves every other pan and its whole forecast identical, and that working out a forecast always
 ends and never panics. It's also proved that a new pass for one pan leaves the others' popped kernels
-as they were. Loudness is shared, though: pops are softer in a crowd.
+as they were. A kernel goes by the pan that it's in, or was last in, and it's only tested that the
+page keeps that record up to date. Loudness is shared, though: pops are softer in a crowd.
 
 Within a pan, it's proved that each edit changes just its own part, and that a stroke ends at the
 pointer and leaves the curve on both sides alone. That it's straight is only tested.
 
 **A move never loses a batch or leaves a copy behind,** and changes nothing in the pans that it doesn't
-involve.
+involve. It's proved that the stove has the same batches afterward, each once, and as many kernels,
+and that every other pan and its whole forecast are identical. It's also proved that a move is refused
+just when the batch has gone or there's no other pan there with room, that the batch comes last with
+all of its settings and the right color, that each kernel keeps its note and its popping temperature,
+and that the two pans keep everything else. The menu, the side panel, the focus and Undo are only
+tested.
 
 **Pans warm and cool gradually.** It's proved that a pan starts cold, and is heated through its own
 metal by the forecast's flame, which is the proposed one while there's a sketch. It never moves away
@@ -163,10 +172,10 @@ has, the bell shape of the spread, and the words about bursts and silent pans ar
 what the page tells the synthesizer, and compare the pops to the millisecond, through loops, pauses,
 moves of the playhead, mutes and edits, both by hand and against a plain model. The model also says
 which dots flash. A second model tries edits during a pause that change any of the pans, and the
-length, all at once, and a third moves a batch during play. test/live-sound.mjs listens to the built
-page in Chromium, for loops, a mute and the pitch, but doesn't time the pops. test/live-clock.mjs
-tries early timers, and edits between two frames. That the synthesizer's score is in order is checked
-at run time.
+length, all at once. A third changes a batch's time during play, and a fourth moves batches between
+pans, playing and paused. test/live-sound.mjs listens to the built page in Chromium, for loops, a mute
+and the pitch, but doesn't time the pops. test/live-clock.mjs tries early timers, and edits between
+two frames. That the synthesizer's score is in order is checked at run time.
 
 **Opening something never silently loses your piece, until ten newer ones have been set aside.** The
 piece that's replaced goes to the top of Earlier pieces, unless it's the same composition as an
@@ -198,6 +207,8 @@ The density curve, the synthesizer's tuning and voices, recordings, saving and U
   between an edit and that thread's hearing of it.
 - A batch's slider stops half a second before the end, even while the batch keeps a later time. The
   figure beside it is the true one.
+- Where a pop lies between the speakers, and its few cents of mistuning, go by its pan and its color.
+  So a move deals those out afresh, though it keeps the notes.
 - On a touch screen narrower than 360 pixels, the row with Play is wider than the screen.
 - Tabs share one piece, and a change in one clears the Undo history of the others.
 - The keyboard's pen moves by a second and 5%, where a pointer draws by a quarter of a second and 1%.
