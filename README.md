@@ -63,119 +63,125 @@ arrows move a pen in a lane, and it draws while Shift is held.
 - **The side panel** and the keyboard's focus go with the batch. A move is one step to undo, and like
   any Undo, that leaves the panel on the pan that it's showing.
 - **While it plays,** kernels that have popped stay popped, and aren't heard again in that pass. The
-  others pop by their new pan's heat. While it's paused, a move begins a new pass for both pans.
+  others pop by their new pan's heat, but wait for the next pass if that would have popped them
+  already. While it's paused, a move begins a new pass for both pans.
 
 ## The rules that it keeps
 
-The rules are in site/src/rules. No proof covers site/src/state, site/src/views or site/src/audio,
-so it's only tested that the page feeds these rules the right things, and shows and plays their
-answers. The proofs assume that memory doesn't run out.
+The proofs cover the rules in site/src/rules, and assume that memory doesn't run out. It's only tested
+that the page hands those rules the right things, and shows and plays their answers.
 
-**Each kernel pops at most once per pass.** It's proved that a pass never pops the same kernel twice,
-however the piece is edited meanwhile, and that it pops every unpopped kernel that comes due. It's
-also proved that a pass gets to the time that it's sent to and never goes back, that it remembers
-just the kernels that it has popped, and that a new one counts just those that were due before it.
+A **pass** is one run through the piece. A new one begins at each loop, when you move the playhead or
+open a piece, and when you change the length while it's paused. Editing a pan while it's paused begins
+a new pass for that pan alone. When passes begin is only tested. A pan's **forecast** is the page's
+prediction of its heat and its pops.
 
-A new pass begins at each loop, when you move the playhead or open a piece, and when you change the
-length while it's paused. Editing a pan while it's paused begins a new pass for that pan alone. When
-passes begin is only tested. If an edit puts an unpopped kernel behind a running playhead, that
-kernel waits for the next pass.
+**Each kernel pops at most once per pass,** however the piece is edited meanwhile. If an edit puts an
+unpopped kernel's pop behind a running playhead, that kernel waits for the next pass.
 
-**A kernel counts as popped only if that very kernel has popped.**
+- Proved: no kernel pops twice, and every unpopped one pops when the pass reaches its time. A pass
+  never goes back, and remembers just what it has popped. One that begins partway counts just the
+  kernels that were due before then as popped.
 
-- "Pour a batch" and "Add a pan" make new kernels, whatever was in that place before, and so does
-  opening a different piece. New kernels begin unpopped. Those that come due ahead of the playhead
-  pop in this pass, and are heard.
-- Changing a batch's settings or its time, shaking it, or moving it to another pan leaves its kernels
-  the same kernels. Lowering its number and raising it again brings the same ones back.
-- Undo and Redo bring back the very kernels that were taken away. Any that had popped in this pass
-  stay popped, and aren't heard again.
-- All of that holds for an edit in another tab too.
+**A kernel counts as popped only if that very kernel has popped.** "Pour a batch", "Add a pan" and
+opening a different piece make new kernels, which begin unpopped. Changing, shaking or moving a batch
+keeps the same kernels, even if you lower their number and raise it again. Undo and Redo bring back the
+very kernels that were taken away, so those that had popped in this pass aren't heard again. All of
+that holds for an edit in another tab too.
 
-Each pouring gets a random number, its scoop, which is saved with the batch. Two pourings get the
-same one about once in four billion times. The batches of an opened piece share one, so a batch that's
-moved also saves its origin, which is the pan and the color that it was poured with. It's proved that
-a pass takes two kernels for the same one exactly when their origin, scoop and number all match, that
-a move changes none of those, and that no edit within a pan does, except to pour or tip out. The rest
-is only tested, against plain models: that the page draws a scoop for each pouring and each opened
-piece, and that Undo, Redo and other tabs keep it.
+- A kernel is known by three things: the pan and color that it was poured with, a random number that's
+  drawn for that pouring, and its place in the batch. Two pourings draw the same number about once in
+  four billion times.
+- Proved: two kernels count as one exactly when all three match. Changing, shaking or moving a batch
+  alters none of the three.
+- Only tested: each pouring and each opened piece gets a new number, and Undo, Redo and other tabs
+  keep it.
 
-**Popped plus unpopped equals poured, and poured plus "to come" equals all of a pan's kernels.** It's
-proved that a pan's forecast has each kernel of its batches exactly once, that no two kernels in it or
-in two pans' forecasts have the same id, and that both sums hold in any pass. So is that the kernels
-to come are just those that haven't popped in this pass, and whose time is ahead of the playhead or
-isn't before the end. As a pass moves on, the popped count is proved to rise by just the number of
-kernels that pop. That the picture of the pan leaves out those to come is only tested. The ids differ
-because no piece has the same batch twice, which is checked at each edit within a pan and whenever a
-piece is read, and proved of a move.
+**Popped plus unpopped equals poured, and poured plus "to come" equals all of a pan's kernels.**
 
-**A proposed flame stays within the burner's range.** This is proved for every sketch and every pan.
-So are these, of the pops that the forecast really has, at the end of each quarter of a second. In
-them, the pan holds just the batches that have gone in, and what the sketch has asked for is cut back
-as each one does.
+- Proved: both sums hold in any pass, with each kernel counted once, and the popped count rises by
+  just the number that pop. The kernels to come are just those that haven't popped in this pass, and
+  whose batch goes in after the playhead, or never.
+- Those proofs need a piece that has no batch twice. That's checked at each edit of a pan and whenever
+  a piece is read, and proved of a move.
+- Only tested: the picture of the pan leaves out those to come.
 
-- The pan is marked as too slow exactly where fewer have popped than the sketch has asked for and
-  the pan holds, and there its flame is at 100%. No other flame could have had the pan more than a
-  quarter of a degree hotter by then, without a burst or without getting hot enough for a kernel
-  ahead of its turn. The turns go by the kernels that the proposed flame has left.
-- Elsewhere, it's marked as out of kernels exactly where the sketch is still asking for pops, and
-  has asked for more than the pan holds.
-- Failing those, the kernels count as popping in bunches exactly where more than five are early, and
-  more than a twentieth of the pan, or where something has just popped and more are early than five
-  plus a second's worth, at the sketch's rate in that quarter.
-- Nothing but a burst pops in a quarter of a second whose pops had all come before it began, or came
-  in that burst.
-- A batch bursts only if the flame has been off ever since the last quarter of a second in which a pop
-  was owed that the pan had a kernel for, or since the start if there was none.
-- No shortage is found exactly if the pan always holds all that the sketch has asked for, and "Shrink
-  to fit" leaves none.
-- If the pan is never too slow, never pops in bunches and has no shortage, then no pop is late, and
-  none leaves the pan further ahead than five plus a second's worth.
+**A proposed flame stays within the burner's range.** That's proved for every sketch and every pan.
 
-It's only tested that the page says "follows" just when that's so and no batch bursts, that a gentle
-sketch is followed closely, that the pan waits just short of a later batch's coolest kernel, and that
-the lanes and the words below them show those marks. So are which shortage is reported and its
-figures, and that shrinking goes no further than it has to. A test also holds 300 pans whose batches
-all go in at 0 to the flames, marks and pops that they had before a batch could go in later.
+**The marks on a sketch are true of the pops.** They're judged at the end of each quarter of a second,
+by the batches that have gone in and the sketch's total, cut back as described above. These are proved:
 
-**Editing one pan never changes the timing in another.** It's proved that editing, adding or removing
-a pan leaves every other pan and its whole forecast identical, and that working out a forecast always
-ends and never panics. It's also proved that a new pass for one pan leaves the others' popped kernels
-as they were. A kernel goes by the pan that it's in, or was last in, and it's only tested that the
-page keeps that record up to date. Loudness is shared, though: pops are softer in a crowd.
+- Red, or too slow, is exactly where a pop is overdue that the pan has a kernel for. The flame there
+  is at 100%. Any flame that had the pan over a quarter of a degree hotter by then would have caused a
+  burst, or at some point been hot enough for a kernel that the proposed flame is saving for later.
+- Elsewhere gray, or out of kernels, is exactly where the sketch is still asking for pops, and has
+  asked for more than the pan holds.
+- Elsewhere again, the kernels count as popping in bunches in just two cases. One is that the early
+  pops are more than five, and more than a twentieth of the pan. The other is that something has just
+  popped, and they're more than five plus a second's worth, at the sketch's rate just then.
+- Once the pan has caught up with the sketch, nothing but a burst pops until the quarter of a second
+  in which the next pop is due.
+- A batch bursts only if the flame has been off since the pan last owed a pop that it had a kernel
+  for. If it has never owed one, there's no burst.
+- A shortage is found exactly when the sketch at some point asks for more than the pan holds, and
+  "Shrink to fit" leaves none.
+- With no red, no bunches and no shortage, no pop is late, and none puts the pan more than five plus a
+  second's worth ahead.
 
-Within a pan, it's proved that each edit changes just its own part, and that a stroke ends at the
-pointer and leaves the curve on both sides alone. That it's straight is only tested.
+These are only tested: that the page says "follows" just when that last point applies and no batch
+bursts, that a gentle sketch is followed closely, that the pan waits just short of a later batch's
+coolest kernel, which shortage is reported and its figures, and that shrinking goes no further than it
+has to. A test also checks, on 300 pans whose batches all go in at 0, that older pieces keep their
+flames, marks and pops.
+
+**Editing one pan never changes the timing in another.** Loudness is shared, though, so pops are softer
+in a crowd.
+
+- Proved: editing, adding or removing a pan leaves every other pan and its forecast identical, and a
+  forecast can always be worked out. A new pass for one pan leaves the others' popped kernels alone.
+- Only tested: the page keeps track of which pan a kernel is in, or was last in, for that new pass.
+
+**An edit changes just its own part of a pan.** Drawing on a proposed flame does more: it first keeps
+that flame, and drops the sketch.
+
+- Proved: what each kind of edit does to a pan that it's given. A stroke ends at the pointer, and
+  leaves the curve on both sides alone.
+- Only tested: the chosen pan on the stove gets that edit and no other, and a stroke is straight.
 
 **A move never loses a batch or leaves a copy behind,** and changes nothing in the pans that it doesn't
-involve. It's proved that the stove has the same batches afterward, each once, and as many kernels,
-and that every other pan and its whole forecast are identical. It's also proved that a move is refused
-just when the batch has gone or there's no other pan there with room, that the batch comes last with
-all of its settings and the right color, that each kernel keeps its note and its popping temperature,
-and that the two pans keep everything else. The menu, the side panel, the focus and Undo are only
-tested.
+involve.
 
-**Pans warm and cool gradually.** It's proved that a pan starts cold, and is heated through its own
-metal by the forecast's flame, which is the proposed one while there's a sketch. It never moves away
-from that flame or past it, nor by more than 25 °C in a quarter of a second, and it only stands still
-within a twentieth of a degree of it. Copper is never slower than steel, nor steel than cast iron.
-Each metal's exact rate, and the temperature that each level of flame leads to, are only tested.
+- Proved: the stove has the same batches afterward, each once, and as many kernels. The other pans
+  and their forecasts are identical.
+- Also proved: the batch comes last, with all of its settings and the right color, and each kernel
+  keeps its note and its popping temperature. The two pans keep everything else. A move is refused
+  just when the batch has gone, or the chosen pan is its own, full or gone.
+- Only tested: the menu, the side panel and the focus.
 
-**A kernel pops when the pan is first hot enough for it, and never before its batch goes in.** That's
-proved to the millisecond, with the heat taken along a straight line through each quarter of a second.
-So is that a kernel has no pop exactly when it never goes in or the pan is never hot enough once it
-has, and that it's in a burst exactly when the pan is hot enough as it goes in. Each is proved to have
-a temperature in its batch's spread, its batch's voice, and a note of its chord. Which notes a chord
-has, the bell shape of the spread, and the words about bursts and silent pans are only tested.
+**Pans warm and cool gradually.**
 
-**What's heard is what's counted, less the muted pans.** This is only tested. The page tests play
-what the page tells the synthesizer, and compare the pops to the millisecond, through loops, pauses,
-moves of the playhead, mutes and edits, both by hand and against a plain model. The model also says
-which dots flash. A second model tries edits during a pause that change any of the pans, and the
-length, all at once. A third changes a batch's time during play, and a fourth moves batches between
-pans, playing and paused. test/live-sound.mjs listens to the built page in Chromium, for loops, a mute
-and the pitch, but doesn't time the pops. test/live-clock.mjs tries early timers, and edits between
-two frames. That the synthesizer's score is in order is checked at run time.
+- Proved: a pan starts cold, and is heated through its own metal by its flame, or by the proposed one
+  while there's a sketch. Its heat moves toward the flame's and never past it, by at most 25 °C in a
+  quarter of a second, and only stops within a twentieth of a degree of it. Copper is never slower
+  than steel, nor steel than cast iron.
+- Only tested: each metal's exact rate, and the heat that each level of flame leads to.
+
+**A kernel pops when the pan is first hot enough for it, and never before its batch goes in.**
+
+- Proved: the forecast has that time to the millisecond, with the heat taken along a straight line
+  through each quarter of a second. A kernel has no pop exactly when it never goes in, or the pan is
+  never hot enough once it has. It's in a burst exactly when the pan is hot enough as it goes in.
+- Also proved: each kernel has its batch's voice, a note of its chord and a temperature in its spread.
+- Only tested: which notes a chord has, the bell shape of the spread, and the words about bursts and
+  silent pans.
+
+**What's heard is what's counted, less the muted pans.** This is only tested, and it misses a few pops
+at the very start and end of playing (see Limits).
+
+- The page tests compare what the synthesizer is told to play with the counts, to the millisecond,
+  through loops, pauses, mutes, edits, and moves of the playhead and of batches.
+- test/live-sound.mjs listens to the built page in Chromium, for loops, a mute and the pitch, but
+  doesn't time the pops. test/live-clock.mjs tries early timers, and edits between two frames.
 
 **Opening something never silently loses your piece, until ten newer ones have been set aside.** The
 piece that's replaced goes to the top of Earlier pieces, unless it's the same composition as an
@@ -184,20 +190,21 @@ leave the list alone. If the browser can't store the piece, the other still open
 so until you dismiss that.
 
 An entry stays listed when it's chosen, with one exception. If it's the oldest of ten, and the piece
-that it replaces is an eleventh, then it drops off as it opens, since dropping any other would lose
-that one too soon. It's listed again when it's next replaced.
+that it replaces is an eleventh, then it drops off as it opens. It's listed again when you next open
+something in its place.
 
-It's proved that setting a piece aside puts it on top of the nine newest that are other compositions,
-in their order. So the only one that's ever lost is the last of ten, to a piece that wasn't listed.
-The rest is only tested, mostly against a plain model: what counts as an example or as the same
-composition, that each way of opening sets the piece aside, and that reloads and tabs keep the list.
+- Proved: a piece that's set aside goes on top of the nine newest others, which keep their order. So
+  only the last of ten is ever lost, and only to a piece that wasn't listed.
+- Only tested: what counts as an example or as the same composition, that each way of opening sets the
+  piece aside, and that reloads and tabs keep the list.
 
 **What's kept but can't be read is offered as a file.** If it's the piece, Matinee opens in its place,
 and if it's the list of earlier pieces, that starts empty. Either way the page says so, and offers
 the text, unchanged, in every tab and through edits and reloads. Dismissing the offer erases the
-text. This is only tested, against a plain model.
+text. This is only tested.
 
 The density curve, the synthesizer's tuning and voices, recordings, saving and Undo are only tested.
+REVIEWS.md has one slide that isn't saved.
 
 ## Limits
 
@@ -205,6 +212,8 @@ The density curve, the synthesizer's tuning and voices, recordings, saving and U
 - With all 8,000 kernels on the stove, drawing slows to about 15 frames a second.
 - The sound is made on another thread, so it may disagree with the counts about a kernel that's due
   between an edit and that thread's hearing of it.
+- The first Play after the page loads is silent until the synthesizer has started, and a pop in the
+  last few milliseconds of a piece may not be heard. Those pops are still counted.
 - A batch's slider stops half a second before the end, even while the batch keeps a later time. The
   figure beside it is the true one.
 - Where a pop lies between the speakers, and its few cents of mistuning, go by its pan and its color.
