@@ -56,3 +56,72 @@ I drove the built page in Chromium with mouse, key and touch events, and listene
 - **"Keep flame" in a shortened piece drops what lay past the end.** Sketch a swell from 6 s to 26 s,
   shorten the piece to 10 s, keep the flame, and lengthen it again. The pops now stop at 9.9 s, and
   only Undo brings back the rest. Without "Keep flame", shortening loses nothing.
+
+## 2027-01-08, at d9d7442
+
+I found three more bugs, and none in the proved rules. The two above are still open.
+
+I drove the built page in Chromium where the last review hadn't, and measured its sound and its WAVs.
+
+- **Sketches:** 600 random sketched pans, against a model of my own. "Follows", and the notices of a
+  slow pan and of a shortage, were always true. "Shrink to fit" left no shortage, and "Keep flame" moved
+  no pop. Neither changed another pan. All 414 batches of one temperature had the model's millisecond.
+- **Leaving and returning:** Back, with and without the browser's cache of pages, a frozen tab that
+  missed an edit, a minute of loops in a hidden tab, and a browser that's closed or killed.
+- **Sound:** recordings of every example, bursts alone and together, recording during play, a page
+  that's stalled for 3 s, and outputs at 16 and 96 kHz.
+- **Input:** scrolls and cancelled touches on sliders, scrolls on lanes, double clicks, held keys,
+  Space on sliders, lists and lanes, blocked storage, and files with a BOM, CRLF or indents, each twice.
+
+### Bugs
+
+**1. After Back, the sound runs behind the playhead, and pops are lost.**
+
+- Input: a piece of 20 s has a copper pan at full flame, with 30 Gold that go in at 10 s and 30 Ruby
+  that go in at 18 s, all at 150–150 °C. Turn Loop off and press Play. At 2 s, go to another page in
+  the same tab, and 5 s later press Back. The piece is still playing.
+- Right answer: the bursts are heard with the playhead at 10.0 s and 18.0 s, as they are if you stay.
+  README.md says "What's heard is what's counted", and its Limits don't cover this.
+- It did: played Gold with the playhead at 15.0 s, never played Ruby, and counted 60 + 0 = 60, three
+  times out of three. The sound is late by the time spent away, until the next loop. The same happened
+  when I suspended the page's AudioContext for 2 s, to stand for an interruption such as a call.
+
+**2. A burst in one pan can wipe out the notes of another.**
+
+- Input: a piece of 20 s has two copper pans at full flame. Pan A has 100 Glass kernels on C, and Pan B
+  has 300 Crackle kernels on F♯. Both batches have the chord "octaves", octaves 5–5 and 150–220 °C, and
+  go in at 15 s. Save the sound as a WAV, and measure the C (523 Hz) from 15 s to 16 s.
+- Right answer: both notes ring. README.md lets pops be "softer in a crowd", but says that all that are
+  counted are heard, less the muted pans.
+- It did: left Pan A's note out. The C is at −8 dB with Pan B muted, and at −48 dB with both playing,
+  which is no more than the −47 dB with Pan A itself muted. With 60 kernels in Pan B, it's still −8 dB.
+- The loss depends on the moment. At four other times, and in live play, the C lost from 8 to 26 dB.
+  With Wood in place of Crackle, it lost from 18 to 29 dB. When both batches go in at 0, and so don't
+  burst, it loses under 2 dB.
+
+**3. A slide by touch that's interrupted is shown, but never saved.** This has the effect of the last
+review's first bug, but needs no time past the end.
+
+- Input: on a touch screen, open Matinee and drag Kernels from 260 to 421. Have the touch cancelled
+  before the finger lifts, as a phone does when something takes over the screen. (I sent Chromium a
+  touch cancel.) Reload.
+- Right answer: either 421 is kept, as one step to undo, or the slider goes back to 260 at once.
+- It did: showed 421 with Undo disabled, and went back to 260 at the reload, without a word. "Goes in
+  at", the temperatures and the octaves weren't saved either.
+
+### For the owner to decide
+
+- **Scrolling on a phone can change the piece.** A swipe up or down that begins on a slider scrolls the
+  page, but also sets the slider, and that's saved. One swipe took Kernels from 320 to 460, and another
+  took "Goes in at" from 0 to 27 s. It's how Chromium's sliders work, but on a phone they span the panel.
+- **A click that slips by one pixel replaces a flame.** Click near the right end of Pan A's cloud in
+  Matinee, as if to choose the pan, and move a pixel. That's a sketch, so the pan's 500 pops become 9.
+  Undo or "Discard sketch" brings them back. Should a stroke need a few pixels to begin?
+- **A held arrow key can use up all of Undo.** Each repeat is a step, and 200 are kept. Remove a pan,
+  and hold the right arrow on Kernels from 260 to 471. Undo stops at 271, and the pan is gone for good.
+  With the mouse, that slide is one step.
+- **Muting a pan in one tab clears Undo in the others.** Limits says so of any change, but the page
+  doesn't. A pan that had just been removed in the first tab couldn't be brought back.
+- **A burst is very loud.** 300 Wood kernels that go into a hot pan reach full scale, at −3 dB over a
+  tenth of a second. The loudest tenth of any example is −15 dB. That could startle someone who has set
+  their headphones by the examples.
