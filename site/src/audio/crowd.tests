@@ -1,13 +1,16 @@
 // What's left of each batch in a crowd, as measured in a recording.
 import math { tau }
-import ../rules/batch { Batch }
+import ../rules/batch { Batch, KernelCount }
 import ../rules/curve { Curve, Percent }
-import ../rules/examples { stove }
+import ../rules/examples { Example, stove }
+import ../rules/forecast { Fate }
+import ../rules/harmony { Root, Voice }
 import ../rules/pan { Burner, Pan }
 import ../rules/piece { Piece }
 import ../rules/timeline { step_ms }
+import ./pop { frequency }
 import ./recording { record }
-import ./synth { Score }
+import ./synth { Score, Synth }
 
 const rate = 44_100
 
@@ -79,4 +82,108 @@ test "100 Glass ring through a burst of 300, in either pan" {
 test "100 Glass ring through a burst of 300, whenever they go in" {
   set_time_limit(120s)
   expect loss([glass, crackle], 500 * each(10..40), :b) <= 12.0
+}
+
+table Helping | count: KernelCount {
+  one         | 1
+  few         | 12
+  many        | 100
+  most        | 500
+}
+
+data Lot { helping: Helping, voice: Voice, seed: u8 }
+
+type Crowd = List<Lot> where 2 <= it.size <= 4
+
+// These are far apart, and within an octave, so that none is taken for another or its overtone.
+const roots = [Root.c, Root.e, Root.g, Root.b_flat]
+
+fn pops_of(lot: Lot, pan: Int, ms: Int) -> List<Fate> {
+  batch = Batch {
+    ..glass,
+    count: lot.helping.count,
+    voice: lot.voice,
+    seed: lot.seed,
+    root: roots[pan],
+    low_octave: 6,
+    high_octave: 6,
+  }
+
+  fates = stove(20, List.filled(4, Pan { batches: [batch] })).forecast_on(Burner.all[pan])?.fates
+  (fates else panic("the stove is full")).map(fate => Fate { ..fate, at: ms })
+}
+
+// What rings between the snaps and the first echo. The clipping is undone and the ends are faded,
+// since either would smear a loud note over the place of a missing one.
+fn ringing_after(pops: [Fate], ms: Int) -> List<F64> {
+  var synth = Synth(rate), block = List.filled(512, F32(0.0)), left = List<F64>()
+  synth.load(Score(pops))
+  synth.play_from(0)
+  (from, to) = ((ms + 15) * rate / 1000, (ms + 43) * rate / 1000)
+  while left.size < to {
+    synth.fill(edit block)
+    for frame in 0..256 { left.push(F64(block[2 * frame])) }
+  }
+
+  List.filled_by(to - from, i => {
+    sample = left[from + i]
+    sample / (1.0 - sample * sample).sqrt() * (1.0 - (tau * F64(i) / F64(to - from)).cos())
+  })
+}
+
+test "in any crowd, each batch rings at least as one soft pop of it would" (crowd: Crowd, ms: u8) {
+  batches = List.filled_by(crowd.size, pan => pops_of(crowd[pan], pan, ms))
+  together = ringing_after(batches.flat_map(pops => pops), ms)
+  for pops in batches {
+    hertz = frequency(pops[0].kernel.pitch)
+    lone = decibels(power_at(ringing_after(pops[..1], ms), hertz))
+    expect decibels(power_at(together, hertz)) > lone - 18.0
+  }
+}
+
+fn mean_level(samples: [F64]) -> F64 {
+  decibels(samples.sum(sample => sample * sample) / F64(samples.size))
+}
+
+fn loudest_tenth(samples: [F64]) -> F64 {
+  var loudest = -200.0
+  for from in 0..(samples.size - rate / 10) by rate / 100 {
+    loudest = max(loudest, mean_level(samples[from..(from + rate / 10)]))
+  }
+
+  loudest
+}
+
+// People set their volume by what they've heard, so the figures below were measured on the page as
+// it was released, and aren't to be measured again.
+test "no burst has grown louder" {
+  set_time_limit(120s)
+  every_voice = Voice.all.map(voice => Batch { corn: :gold, count: 500, voice })
+  ceilings: List<(List<Batch>, F64)> = [
+    ([wood], -0.94),
+    ([crackle], -4.20),
+    ([Batch { ..glass, count: 500 }], -0.60),
+    ([Batch { corn: :gold }], -3.12),
+    ([glass, crackle], -4.57),
+    ([crackle, glass], -4.17),
+    ([glass, wood], -1.08),
+    (every_voice, -6.74),
+  ]
+
+  for (batches, ceiling) in ceilings { expect loudest_tenth(burst(batches, 15_000)) <= ceiling }
+}
+
+test "the examples keep their loudness" {
+  set_time_limit(120s)
+  (example, mean, loudest) = each(
+    (Example.matinee, -21.6, -14.1),
+    (Example.tin_roof, -25.0, -17.7),
+    (Example.cadence, -22.8, -15.9),
+    (Example.turns, -26.2, -18.4),
+  )
+
+  piece = example.piece()
+  samples = samples_of(record(score_of(piece), piece.seconds), 0, piece.length_ms())
+  expect (mean_level(samples) - mean).abs() < 1.0
+  expect (loudest_tenth(samples) - loudest).abs() < 1.0
 }
