@@ -127,18 +127,38 @@ fn ringing_after(pops: [Fate], ms: Int) -> List<F64> {
 
   List.filled_by(to - from, i => {
     sample = left[from + i]
-    sample / (1.0 - sample * sample).sqrt() * (1.0 - (tau * F64(i) / F64(to - from)).cos())
+    fade = (1.0 - (tau * F64(i) / F64(to - from)).cos()).pow(2.0)
+    fade * sample / (1.0 - sample * sample).sqrt()
   })
 }
 
-test "in any crowd, each batch rings at least as one soft pop of it would" (crowd: Crowd, ms: u8) {
+fn expect_each_to_ring(crowd: [Lot], ms: Int) {
   batches = List.filled_by(crowd.size, pan => pops_of(crowd[pan], pan, ms))
   together = ringing_after(batches.flat_map(pops => pops), ms)
   for pops in batches {
     hertz = frequency(pops[0].kernel.pitch)
     lone = decibels(power_at(ringing_after(pops[..1], ms), hertz))
-    expect decibels(power_at(together, hertz)) > lone - 18.0
+    expect decibels(power_at(together, hertz)) > lone - 10.0
   }
+}
+
+test "in any crowd, each batch rings at least as one soft pop of it would" (crowd: Crowd, ms: u8) {
+  expect_each_to_ring(crowd, ms)
+}
+
+test "a lone kernel isn't softened to make up for two large batches" {
+  large = [Voice.glass, Voice.crackle].map(voice => Lot { helping: :most, voice, seed: 0 })
+  expect_each_to_ring(large + [Lot { helping: :one, voice: :crackle, seed: 2 }], 1)
+}
+
+test "a roar that goes on and on doesn't wear another batch away" {
+  chimes = pops_of(Lot { helping: :many, voice: :glass, seed: 0 }, 0, 0)
+  roar = [1, 2, 3]
+    .flat_map(pan => pops_of(Lot { helping: :most, voice: :crackle, seed: 0 }, pan, 0))
+    .map(fate => Fate { ..fate, at: fate.kernel.number / 5 })
+
+  level = [chimes, chimes + roar].map(pops => power_at(ringing_after(pops, 200), frequency(84)))
+  expect decibels(level[0] / level[1]) < 20.0
 }
 
 fn mean_level(samples: [F64]) -> F64 {

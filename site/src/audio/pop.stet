@@ -1,7 +1,7 @@
 // The sound of one kernel: a snap of noise as its hull splits, and a few partials that ring on.
 import math { tau }
 import ../rules/chance { chance }
-import ../rules/forecast { Fate }
+import ../rules/forecast { Fate, batch_of }
 import ../rules/harmony { Pitch, Voice }
 
 // `fade` is the seconds in which a middle C falls to about a third. Each partial is a multiple of
@@ -16,20 +16,26 @@ table timbre(voice: Voice) -> Timbre {
 }
 
 const snap_fade = 0.003
+const min_softening = 0.3
 const hiss = List.filled_by(4096, i => 2.0 * chance(0, i) - 1.0)
 
 // A fading sine wave, made by turning a point round the origin and shrinking it a little each
 // frame.
 type Partial { x: F64, y: F64 = 0.0, turn_x: F64, turn_y: F64 }
 
+// `softening` is the share of its loudness that crowds have left it.
 pub type Pop {
+  pub readonly batch: Int,
+  pub readonly pitch: Pitch,
   partials: List<Partial>,
   snap: F64,
   snap_shrink: F64,
   hiss_at: Int,
   left: F64,
   right: F64,
+  fade_frames: F64,
   frames_left: Int,
+  softening: F64 = 1.0,
 }
 
 pub fn frequency(pitch: Pitch) -> F64 { 440.0 * (F64(pitch - 69) / 12.0).exp2() }
@@ -57,17 +63,34 @@ pub fn Pop.new(fate: Fate, gain: F64, rate: F64) -> Pop {
   }
 
   Pop {
+    batch: batch_of(fate.id),
+    pitch: fate.kernel.pitch,
     partials,
     snap: loudness * sound.snap,
     snap_shrink: (-1.0 / (snap_fade * rate)).exp(),
     hiss_at: fate.place * 613,
     left: angle.cos(),
     right: angle.sin(),
+    fade_frames: fade * rate,
     frames_left: (6.0 * fade * rate).to_int_clamped(),
   }
 }
 
 pub fn Pop.is_over(self) -> Bool { @frames_left <= 0 }
+
+// It's down to a twentieth of the loudness that it began with.
+pub fn Pop.has_faded(self) -> Bool { F64(@frames_left) < 3.0 * @fade_frames }
+
+// A roar may ask for this many times over, so there's a limit to how soft it gets in all.
+pub fn Pop.soften(edit self, share: F64) {
+  scale = max(share, min_softening / @softening)
+  @softening *= scale
+  @snap *= scale
+  for edit partial in @partials {
+    partial.x *= scale
+    partial.y *= scale
+  }
+}
 
 // Adds the next part of the sound to a block of samples, which alternate left and right.
 pub fn Pop.ring(edit self, edit block: [F32]) {
@@ -92,5 +115,8 @@ fn Partial.next(edit self) -> F64 {
   @y
 }
 
-// How much sound is left in the pop.
+// How loud the pop is now, as a power.
 pub fn Pop.energy(self) -> F64 { @partials.sum(it => it.x * it.x + it.y * it.y) }
+
+// Its amplitude, added up over all the frames to come.
+pub fn Pop.sound_left(self) -> F64 { @energy().sqrt() * @fade_frames }

@@ -2,10 +2,9 @@
 import ../rules/forecast { Fate }
 import ../rules/pan { Burner }
 import ../rules/pass { Pass, Progress }
+import ./crowd { gain_among, thin_out }
 import ./pop { Pop }
 import ./room { Room }
-
-const max_ringing = 160
 
 // The kernels that pop, in order. A muted pan's kernels still pop, though nobody hears them.
 pub data Score { pops: List<Fate>, muted: List<Burner> } where pops.is_sorted_by(pop_time)
@@ -81,6 +80,7 @@ pub fn Synth.fill(edit self, edit block: [F32]) {
   }
 
   @ringing.retain(pop => not pop.is_over())
+  thin_out(edit @ringing)
   @room.echo(edit block)
   for edit sample in block { sample = soft_clip(sample) }
 }
@@ -95,17 +95,9 @@ fn Synth.advance(edit self, frames: Int) -> List<Fate> {
 }
 
 fn Synth.strike(edit self, fate: Fate, edit block: [F32]) {
-  if @ringing.size >= max_ringing { @drop_faintest() }
-
-  // Each pop is softer in a crowd, so that a lone one is clear and a roar isn't deafening.
-  var pop = Pop(fate, 0.34 / (1.0 + F64(@ringing.size) / 60.0).sqrt(), F64(@rate))
+  var pop = Pop(fate, gain_among(@ringing.size), F64(@rate))
   pop.ring(edit block)
   @ringing.push(pop)
-}
-
-fn Synth.drop_faintest(edit self) {
-  @ringing.sort_with((a, b) => a.energy() > b.energy())
-  @ringing.truncate(max_ringing * 7 / 8)
 }
 
 // Leaves quiet samples as they are, and bends loud ones so that they stay between -1 and 1.

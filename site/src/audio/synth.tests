@@ -4,6 +4,7 @@ import ../rules/examples { stove }
 import ../rules/harmony { Pitch, Voice }
 import ../rules/pan { Pan }
 import ../rules/piece { BurnerEdit, Piece }
+import ./crowd { max_ringing }
 import ./pop { frequency }
 
 const rate = 22_050
