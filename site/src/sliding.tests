@@ -1,12 +1,29 @@
 // What a mouse or a finger on one of a batch's sliders does to the piece.
 import test_tabs { BrowserTab, open_blank_tab, wait }
-import ./helpers { text_of }
+import ./helpers { count_dots, text_of }
+import ./rules/batch { Corn }
 
 with test_tabs
 
 const matinee = "260 | 135–205 °C | 0.0 s | 4–5"
 
 fn figures(tab: BrowserTab) -> Text { text_of(tab, ".measure b") }
+
+const sliders: List<Text> = [
+  "Kernels",
+  "Lowest popping temperature",
+  "Highest popping temperature",
+  "Goes in at",
+  "Lowest octave",
+  "Highest octave",
+]
+
+// The figures, the thumbs and the cloud.
+fn shown(tab: BrowserTab) -> Text {
+  thumbs = sliders.map(slider => tab.value(slider)).join(" ")
+  dots = count_dots(tab, "#pan-a .pops[stroke='{Corn.gold.color}']")
+  "{figures(tab)}; {thumbs}; {dots} dots; {text_of(tab, "#pan-a .summary")}"
+}
 
 fn show_sliders(tab: BrowserTab) {
   tab.click("Set up Pan A")
@@ -39,4 +56,54 @@ test "a swipe down from the end of Kernels only scrolls" {
   expect figures(tab) == matinee and tab.value("Kernels") == "260" and tab.is_disabled("Undo")
   tab.reload()
   expect figures(tab) == matinee
+}
+
+test "no swipe up or down from any slider changes the piece, even for a moment" {
+  set_time_limit(120s)
+  slider = sliders[each(0..sliders.size)]
+  tab = open_phone()
+  tab.click("Shake")
+  tab.press("ctrl+z")
+  (before, kept) = (shown(tab), tab.stored(:local, "piece"))
+  for (share, slant) in [(0.1, 0.0), (0.5, 20.0), (0.9, -50.0)] {
+    for down in [60.0, -60.0] {
+      top = tab.bounding_box(slider).y
+      (x, y) = along(tab, slider, share)
+      tab.finger_down(slider, x, y)
+      expect shown(tab) == before
+      tab.finger_move(slider, x + slant, y + down)
+      expect shown(tab) == before
+      tab.finger_up()
+      expect (tab.bounding_box(slider).y - top) / down > 0.5
+      expect shown(tab) == before and tab.stored(:local, "piece") == kept
+      expect tab.is_disabled("Undo") and tab.is_enabled("Redo")
+    }
+  }
+}
+
+test "after a swipe, a tap, a sideways drag or a key still sets the slider, as one step" {
+  set_time_limit(120s)
+  slider = sliders[each(0..sliders.size)]
+  tab = open_phone()
+  for way in ["tap", "drag", "key"] {
+    (x, y) = along(tab, slider, 0.5)
+    tab.finger_down(slider, x, y)
+    tab.finger_move(slider, x, y + 40.0)
+    tab.finger_up()
+
+    // A lower thumb is at the right end of its part of the track, and an upper one at the left.
+    is_lower = slider.starts_with("Lowest")
+    (far, _) = along(tab, slider, if is_lower { 0.1 } else { 0.9 })
+    if way == "key" {
+      tab.press_in(slider, if is_lower { "left" } else { "right" })
+    } else {
+      tab.finger_down(slider, if way == "tap" { far } else { x }, y)
+      if way == "drag" { tab.finger_move(slider, far, y) }
+      tab.finger_up()
+    }
+
+    expect figures(tab) != matinee
+    tab.press("ctrl+z")
+    expect figures(tab) == matinee and tab.is_disabled("Undo")
+  }
 }
