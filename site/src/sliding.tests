@@ -1,7 +1,8 @@
 // What a mouse or a finger on one of a batch's sliders does to the piece.
 import test_tabs { BrowserTab, open_blank_tab, wait }
-import ./helpers { count_dots, text_of }
-import ./rules/batch { Corn }
+import ./helpers { count_dots, open_with, text_of }
+import ./rules/batch { Batch, Corn }
+import ./rules/pan { Pan }
 
 with test_tabs
 
@@ -106,4 +107,40 @@ test "after a swipe, a tap, a sideways drag or a key still sets the slider, as o
     tab.press("ctrl+z")
     expect figures(tab) == matinee and tab.is_disabled("Undo")
   }
+}
+
+// In a piece of 20 s, this batch's time of 25 s is past the end.
+const late_pan = Pan { batches: [Batch { corn: :gold, goes_in: 100 }] }
+
+test "a slide that ends where the thumb began is kept, if the time was past the end" {
+  tab = open_with([late_pan])
+  (right, y) = along(tab, "Goes in at", 0.98)
+  tab.point_at("Goes in at", right, y)
+  tab.pointer_down()
+  tab.point_at("Goes in at", right / 2.0, y)
+  tab.point_at("Goes in at", right, y)
+  tab.pointer_up()
+  if each(false, true) {
+    tab.reload()
+  } else {
+    tab.press("escape")
+    expect figures(tab).contains("19.5 s")
+    tab.click("Undo")
+    expect figures(tab).contains("25.0 s")
+    tab.click("Redo")
+  }
+
+  expect figures(tab).contains("19.5 s")
+}
+
+test "Kernels goes back at once if the touch that's dragging it is cancelled" {
+  tab = open_phone()
+  before = shown(tab)
+  (x, y) = along(tab, "Kernels", 0.52)
+  tab.finger_down("Kernels", x, y)
+  tab.finger_move("Kernels", x + 120.0, y)
+  expect tab.value("Kernels").to_int() is some(count) and count > 400
+  expect figures(tab).starts_with(tab.value("Kernels"))
+  tab.cancel_touch()
+  expect shown(tab) == before and tab.is_disabled("Undo")
 }
