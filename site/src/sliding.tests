@@ -1,5 +1,5 @@
 // What a mouse or a finger on one of a batch's sliders does to the piece.
-import test_tabs { BrowserTab, open_blank_tab, wait }
+import test_tabs { BrowserTab, css, open_blank_tab, open_tab, wait }
 import ./helpers { count_dots, open_with, text_of }
 import ./rules/batch { Batch, Corn }
 import ./rules/pan { Pan }
@@ -143,4 +143,79 @@ test "Kernels goes back at once if the touch that's dragging it is cancelled" {
   expect figures(tab).starts_with(tab.value("Kernels"))
   tab.cancel_touch()
   expect shown(tab) == before and tab.is_disabled("Undo")
+}
+
+type Hand = mouse | finger
+type Ending = let_go | escape | cancel
+
+// Takes hold of a slider's middle, and moves through these shares of its width.
+fn drag(tab: BrowserTab, slider: Str, hand: Hand, shares: [F64]) {
+  start = tab.bounding_box(slider)
+  y = start.height / 2.0
+  if hand == :finger {
+    tab.finger_down(slider, start.width / 2.0, y)
+  } else {
+    tab.point_at(slider, start.width / 2.0, y)
+    tab.pointer_down()
+  }
+
+  for share in shares {
+    x = start.x + share * start.width - tab.bounding_box(slider).x
+    if hand == :finger { tab.finger_move(slider, x, y) } else { tab.point_at(slider, x, y + 60.0) }
+  }
+}
+
+test "however a slide ends, what's shown is what's kept, and is one step if it's a change" {
+  set_time_limit(120s)
+  slider = sliders[each(0..sliders.size)]
+  (hand, ending) = each(
+    (Hand.mouse, Ending.let_go),
+    (Hand.mouse, Ending.escape),
+    (Hand.finger, Ending.let_go),
+    (Hand.finger, Ending.cancel),
+  )
+
+  // Each thumb begins at one end, so one of these brings it back.
+  for shares in [[-0.1, 1.02], [1.02, -0.1]] {
+    tab = open_with([late_pan])
+    before = shown(tab)
+    drag(tab, slider, hand, shares)
+    held = shown(tab)
+    if ending == :escape { tab.press("escape") }
+    match (hand, ending) {
+      (_, :cancel) => tab.cancel_touch()
+      (:finger, _) => tab.finger_up()
+      (:mouse, _) => tab.pointer_up()
+    }
+
+    after = shown(tab)
+    expect after == if ending == :let_go { held } else { before }
+    other = open_tab("/")
+    expect shown(other) == after
+    other.close()
+    if after != before { tab.click("Undo") }
+    expect shown(tab) == before and tab.is_disabled("Undo")
+    tab.close()
+  }
+}
+
+test "a slide is kept if another finger takes the slider away, by choosing a pan" {
+  tab = open_with([late_pan, Pan {}])
+  drag(tab, "Kernels", :finger, [1.0])
+  tab.finger_down(css("#pan-b .summary"), 5.0, 5.0, finger: 2)
+  tab.finger_up(finger: 2)
+  tab.finger_up()
+  expect text_of(tab, "aside h2") == "Pan B"
+  tab.reload()
+  expect tab.value("Kernels") == "500"
+}
+
+test "a time that's past the end is left alone until its slider moves" {
+  tab = open_with([late_pan])
+  (x, y) = along(tab, "Goes in at", 0.98)
+  tab.point_at("Goes in at", x, y)
+  tab.pointer_down()
+  tab.pointer_up()
+  tab.press("tab")
+  expect figures(tab).contains("25.0 s") and tab.is_disabled("Undo")
 }
