@@ -119,11 +119,20 @@ pub fn replace_piece(take replacement: Piece) {
 pub fn set_length(seconds: Seconds) { replace_piece(Piece { ..@piece, seconds }) }
 
 pub fn select(burner: Burner) {
+  leave_sliders()
   @chosen = burner
   if @chosen_batch?.burner != burner { @chosen_batch = none }
 }
 
-pub fn select_batch(spot: Spot) { @chosen_batch = spot }
+pub fn select_batch(spot: Spot) {
+  leave_sliders()
+  @chosen_batch = spot
+}
+
+// A slider that's taken from under a finger never hears it lift.
+fn leave_sliders() {
+  if @stroke is none { finish_gesture() }
+}
 
 // Nothing is drawn until the pointer moves, so a stray click does no harm.
 pub fn begin_stroke(new_stroke: Stroke) {

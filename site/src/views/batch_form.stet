@@ -18,8 +18,7 @@ pub view BatchForm(burner: Burner, batch: Batch) {
   fn slide(changed: Batch) { studio.adjust_pan(burner, :change_batch(changed)) }
 
   <div class="recipe">
-    <div class="measure">
-      "Kernels"<b>"{batch.count}"</b>
+    <Measure name="Kernels" figure="{batch.count}">
       <input
         type="range"
         aria-label="Kernels"
@@ -27,18 +26,16 @@ pub view BatchForm(burner: Burner, batch: Batch) {
         max={max_kernels}
         value={batch.count}
         on.input={slide(Batch { ..batch, count: value })}
-        on.change={studio.finish_gesture()}
       />
-    </div>
-    <div class="measure">
-      "Popping temperatures"<b>"{batch.coolest}–{batch.hottest} °C"</b>
+    </Measure>
+    <Measure name="Popping temperatures" figure="{batch.coolest}–{batch.hottest} °C">
       <SpanSlider
         range={Range { low: batch.coolest, high: batch.hottest }}
         limits={Range { low: min_degrees, high: max_degrees }}
         noun="popping temperature"
         on.slide={slide(Batch { ..batch, coolest: value.low, hottest: value.high })}
       />
-    </div>
+    </Measure>
     <EntrySlider step={batch.goes_in} on.slide={slide(Batch { ..batch, goes_in: value })}/>
     <label>
       "Root"
@@ -52,15 +49,14 @@ pub view BatchForm(burner: Burner, batch: Batch) {
         for chord in Chord.all { <option value={chord.name}>{chord.label}</option> }
       </select>
     </label>
-    <div class="measure">
-      "Octaves"<b>"{batch.low_octave}–{batch.high_octave}"</b>
+    <Measure name="Octaves" figure="{batch.low_octave}–{batch.high_octave}">
       <SpanSlider
         range={Range { low: batch.low_octave, high: batch.high_octave }}
         limits={Range { low: min_octave, high: max_octave }}
         noun="octave"
         on.slide={slide(Batch { ..batch, low_octave: value.low, high_octave: value.high })}
       />
-    </div>
+    </Measure>
     <label>
       "Voice"
       <select value={batch.voice} on.change={choose(Batch { ..batch, voice: value })}>
@@ -111,12 +107,25 @@ view MoveMenu(from: Spot) {
   </menus.Menu>
 }
 
+// Labels a slider, and ends each of its slides. The browser reports no change if the thumb ends where
+// it began, or if the touch is cancelled, so this follows the pointer too.
+view Measure(name: Str, figure: Str, children: view()) {
+  <div
+    class="measure"
+    on.change={studio.finish_gesture()}
+    on.pointerup={studio.finish_gesture()}
+    on.pointercancel={studio.cancel_gesture()}
+  >
+    {name}<b>{figure}</b>
+    children()
+  </div>
+}
+
 view EntrySlider(step: EntryStep, on.slide: EntryStep) {
   live latest = studio.piece.steps() - entry_spacing
   live time = words.seconds(step * step_ms)
 
-  <div class="measure">
-    "Goes in at"<b>{@time}</b>
+  <Measure name="Goes in at" figure={@time}>
     // A batch keeps a time that's past the end, and only the thumb stops short.
     <input
       type="range"
@@ -129,9 +138,8 @@ view EntrySlider(step: EntryStep, on.slide: EntryStep) {
       on.input={on.slide(
         (value * F64(steps_per_second)).to_int() else panic("a slider has a number")
       )}
-      on.change={studio.finish_gesture()}
     />
-  </div>
+  </Measure>
 }
 
 fn in_seconds(steps: Int) -> F64 { F64(steps) / F64(steps_per_second) }
@@ -155,6 +163,5 @@ view SpanSlider(range: Range, limits: Range, noun: Str, on.slide: Range) {
     high_label="Highest {noun}"
     value={edit @thumbs}
     on.input={on.slide(@thumbs)}
-    on.change={studio.finish_gesture()}
   />
 }
