@@ -8,16 +8,16 @@ import ../rules/batch {
 import ../rules/harmony { Chord, Root, Voice, max_octave, min_octave }
 import ../rules/pan { Burner }
 import ../rules/timeline { step_ms, steps_per_second }
+import ../state/slides
 import ../state/studio
 import ./words
 
 pub view BatchForm(burner: Burner, batch: Batch) {
   fn choose(changed: Batch) { studio.edit_pan(burner, :change_batch(changed)) }
+  fn slide(changed: Batch) { slides.slide(burner, changed) }
 
-  // The cloud follows a slider as it moves, and the whole slide is one step to undo.
-  fn slide(changed: Batch) { studio.adjust_pan(burner, :change_batch(changed)) }
-
-  <div class="recipe">
+  // An element that heard both presses and moves would capture the pointer from its slider.
+  <div class="recipe" on.pointermove={slides.move(event)}>
     <Measure name="Kernels" figure="{batch.count}">
       <input
         type="range"
@@ -107,14 +107,17 @@ view MoveMenu(from: Spot) {
   </menus.Menu>
 }
 
-// Labels a slider, and ends each of its slides. The browser reports no change if the thumb ends where
-// it began, or if the touch is cancelled, so this follows the pointer too.
+// Labels a slider, and ends each of its slides. The browser reports no change if the thumb ends
+// where it began, or if the touch is cancelled, so this follows the pointer too.
 view Measure(name: Str, figure: Str, children: view()) {
   <div
     class="measure"
-    on.change={studio.finish_gesture()}
-    on.pointerup={studio.finish_gesture()}
-    on.pointercancel={studio.cancel_gesture()}
+    on.pointerdown={slides.press(event)}
+    on.pointerup={slides.finish()}
+    on.pointercancel={slides.cancel(event)}
+    on.touchend={slides.finish()}
+    on.touchcancel={slides.finish()}
+    on.change={slides.finish()}
   >
     {name}<b>{figure}</b>
     children()
@@ -162,6 +165,9 @@ view SpanSlider(range: Range, limits: Range, noun: Str, on.slide: Range) {
     low_label="Lowest {noun}"
     high_label="Highest {noun}"
     value={edit @thumbs}
-    on.input={on.slide(@thumbs)}
+    on.input={
+      on.slide(@thumbs)
+      if not slides.is_following { @thumbs = range }
+    }
   />
 }
