@@ -3,23 +3,12 @@
 // there's a frame before each step.
 import assert from "node:assert/strict"
 import { setTimeout as sleep } from "node:timers/promises"
-import { inChromium, popped } from "./support/chromium.mjs"
+import { inChromium, isPaused, playButton, popped, set, timer } from "./support/chromium.mjs"
 
 // All thirty kernels pop at 1,634 ms.
 const batch = { corn: "gold", count: 30, coolest: 150, hottest: 150 }
 const pan = { metal: "copper", batches: [batch], flame: { heights: Array(8).fill(100) } }
 const piece = { seconds: 90, pans: [["a", pan]] }
-
-const playButton = ".transport .primary"
-const isPaused = `document.querySelector("${playButton}").textContent == "Play"`
-const timer = `document.querySelector("[role=timer]").textContent`
-
-// An expression that changes a control. With only "input", it's a slide that's still under way.
-const set = (label, value, events = ["input", "change"]) => `{
-  const control = document.querySelector('[aria-label="${label}"]')
-  control.value = "${value}"
-  for (const type of ${JSON.stringify(events)}) control.dispatchEvent(new Event(type, { bubbles: true }))
-}`
 
 // This runs in the page, and makes each of its longer timers early or late by `timerError`.
 function skewTimers() {

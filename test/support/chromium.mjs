@@ -14,6 +14,17 @@ const patienceMs = 60_000
 // An expression for the first pan's count of popped kernels.
 export const popped = `document.querySelector(".tally b")?.textContent`
 
+export const playButton = ".transport .primary"
+export const isPaused = `document.querySelector("${playButton}").textContent == "Play"`
+export const timer = `document.querySelector("[role=timer]").textContent`
+
+// An expression that changes a control. With only "input", it's a slide that's still under way.
+export const set = (label, value, events = ["input", "change"]) => `{
+  const control = document.querySelector('[aria-label="${label}"]')
+  control.value = "${value}"
+  for (const type of ${JSON.stringify(events)}) control.dispatchEvent(new Event(type, { bubbles: true }))
+}`
+
 // This runs in the page before its own script.
 function prepare(saved) {
   localStorage.setItem("piece", saved)
@@ -29,9 +40,10 @@ function prepare(saved) {
   }
 }
 
-async function serve(folder) {
+async function serve(folder, network) {
   const types = { ".html": "text/html", ".js": "text/javascript", ".css": "text/css" }
-  const server = createServer((request, response) => {
+  const server = createServer(async (request, response) => {
+    await sleep(network.delayMs)
     const path = new URL(request.url, "http://127.0.0.1").pathname.replace(/\/$/, "/index.html")
     try {
       const body = readFileSync(join(folder, path))
@@ -101,7 +113,8 @@ async function openTab(send, url) {
 }
 
 export async function inChromium(tryPage) {
-  const server = await serve(process.env.SITE)
+  const network = { delayMs: 0 }
+  const server = await serve(process.env.SITE, network)
   const url = `http://127.0.0.1:${server.address().port}/`
   const profile = mkdtempSync(join(tmpdir(), "popcorn-"))
   const flags = ["--headless", "--remote-debugging-pipe", "--mute-audio", `--user-data-dir=${profile}`]
@@ -115,7 +128,7 @@ export async function inChromium(tryPage) {
   const closed = once(chromium, "close")
   try {
     await Promise.race([
-      openTab(connectTo(chromium), url).then(tryPage),
+      openTab(connectTo(chromium), url).then(page => tryPage({ ...page, url, network })),
       closed.then(() => assert.fail("Chromium stopped.")),
     ])
   } finally {
