@@ -5,9 +5,11 @@ import ./state/output { Output }
 // `ms` counts from the first Play.
 pub data Told { ms: Int, update: Update }
 
-// The synthesizer takes `start_ms` to start.
+// The synthesizer takes `start_ms` to start. At each of the `switches`, the browser takes the sound
+// away or gives it back.
 pub shared type Ear {
   pub start_ms: Int = 0,
+  pub switches: List<Int> = [],
   pub first_play: MonotonicTime? = none,
   pub updates: List<Told> = [],
 }
@@ -19,7 +21,8 @@ pub Ear is Output {
     if @first_play is none { @first_play = Clock.monotonic() }
 
     // To a fake's caller, :timed_out means "not yet", and the page goes on meanwhile.
-    if ms_since(@first_play) < @start_ms { :timed_out } else { :running }
+    ms = ms_since(@first_play)
+    if ms >= @start_ms and is_on(@switches, ms) { :running } else { :timed_out }
   }
 
   fn tell(edit self, update: Update) -> Output.tell {
@@ -28,20 +31,25 @@ pub Ear is Output {
   }
 }
 
+fn is_on(switches: [Int], ms: Int) -> Bool { switches.count(at => at <= ms) % 2 == 0 }
+
 fn ms_since(first_play: MonotonicTime?) -> Int {
   (Clock.monotonic() - (first_play else panic("Play hasn't been pressed"))).ms()
 }
 
-// Each millisecond since the first Play in which pops were heard, and how many there were.
-pub fn bursts(first_play: MonotonicTime?, updates: [Told]) -> List<(Int, Int)> {
+// Each millisecond since the first Play in which pops were heard, and how many there were. The
+// synthesizer sets off `lag` milliseconds after it's told to, and so runs that far behind.
+pub fn bursts(first_play: MonotonicTime?, updates: [Told], switches: [Int] = [], lag: Int = 0) -> List<(Int, Int)> {
   // At this rate, a frame is a millisecond.
   var synth = Synth(1000), next = 0, heard = Map<Int, Int>()
   for ms in 0..ms_since(first_play) {
     while updates.get(next) is some(told) and told.ms <= ms {
+      if told.update.motion is :play_from(_) and ms < told.ms + lag { break }
       synth.follow(told.update)
       next += 1
     }
 
+    if not is_on(switches, ms) { continue }
     for _ in skim(edit synth, 1) { heard.get_or_insert(ms, 0) += 1 }
   }
 

@@ -21,6 +21,7 @@ const two_bursts = Pan {
 }
 
 const iron = "Cast iron, slow to heat and cool"
+const warning = "This browser wouldn't start the sound, so the piece plays silently."
 
 fn heard() -> Text {
   bursts(Output.first_play, Output.updates).map(((ms, pops)) => "{pops} at {ms}").join(", ")
@@ -147,25 +148,62 @@ test "if the browser won't make sound, the page says so and plays on" {
   tab = open_with([two_bursts])
   tab.click("Play")
   wait(2s)
-  expect tab.is_visible("This browser wouldn't start the sound, so the piece plays silently.")
+  expect tab.is_visible(warning)
   expect counts(tab) == "30 | 12 | 42"
 }
 
+test "the playhead waits for the sound, so that a burst under it is heard"
+    with Output = Ear { start_ms: 4000 } {
+  sim.set_max_delay(0s)
+  burst = Batch { corn: :gold, count: 12, coolest: 150, hottest: 150, goes_in: 60 }
+  tab = open_with([Pan { ..two_bursts, batches: [burst] }])
+  tab.type("Playhead", "15000")
+  tab.click("Play")
+  wait(3s)
+  expect tab.value("Playhead") == "15000" and counts(tab) == "0 | 12 | 12"
+  for _ in 0..3 { wait(1s) }
+  expect heard() == "12 at 4000" and counts(tab) == "12 | 0 | 12" and not tab.is_visible(warning)
+}
+
+test "Pause works while it waits for the sound, whether or not that comes in time" {
+  Output.start_ms = each(3000, 8000)
+  tab = play()
+  wait(1s)
+  tab.click("Pause")
+  for _ in 0..9 {
+    wait(1s)
+    expect tab.is_visible("Play") and tab.value("Playhead") == "0" and not tab.is_visible(warning)
+  }
+
+  tab.click("Play")
+  wait(2s)
+  expect heard() == "30 at 11634"
+}
+
+test "after five seconds with no sound, the page says so and plays on"
+    with Output = Ear { start_ms: 60_000 } {
+  tab = play()
+  wait(4900ms)
+  expect tab.value("Playhead") == "0" and not tab.is_visible(warning)
+  wait(2100ms)
+  expect tab.is_visible(warning) and counts(tab) == "30 | 12 | 42"
+}
+
 test "a synthesizer that's slow to start joins in at the right time, even in a hidden tab"
-    with Output = Ear { start_ms: 3000 } {
+    with Output = Ear { start_ms: 8000 } {
   tab = play()
   if each(false, true) { tab.hide() }
 
   // With no frames, the port is only asked again when a wait ends.
-  for _ in 0..10 { wait(1s) }
-  expect heard() == "12 at 4183"
+  for _ in 0..15 { wait(1s) }
+  expect heard() == "12 at 9183"
 }
 
 test "a kernel that popped before the synthesizer started isn't heard later in that pass"
-    with Output = Ear { start_ms: 3000 } {
+    with Output = Ear { start_ms: 8000 } {
   tab = play()
-  wait(2s)
+  wait(7s)
   tab.type("Metal", iron)
   wait(13s)
-  expect heard() == "12 at 14372"
+  expect heard() == "12 at 19372"
 }
