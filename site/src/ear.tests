@@ -17,12 +17,16 @@ pub shared type Ear {
 pub Ear is Output {
   fn wake(self) -> Output.wake { :awake }
 
-  fn wait_for_synth(edit self) -> Output.wait_for_synth {
+  fn wait_for_sound(edit self) -> Output.wait_for_sound {
     if @first_play is none { @first_play = Clock.monotonic() }
 
     // To a fake's caller, :timed_out means "not yet", and the page goes on meanwhile.
     ms = ms_since(@first_play)
     if ms >= @start_ms and is_on(@switches, ms) { :running } else { :timed_out }
+  }
+
+  fn wait_for_interruption(self) -> Output.wait_for_interruption {
+    if is_on(@switches, ms_since(@first_play)) { :timed_out } else { :interrupted }
   }
 
   fn tell(edit self, update: Update) -> Output.tell {

@@ -1,8 +1,11 @@
+import sim
 import test_tabs { BrowserTab, css, open_tab, wait }
+import ./ear { Ear }
 import ./helpers { count_dots, count_flashes, counts, open_with, text_of }
 import ./rules/batch { Batch }
 import ./rules/curve { Curve, Percent }
 import ./rules/pan { Pan }
+import ./state/output { Output }
 
 with test_tabs
 
@@ -22,7 +25,8 @@ fn open_bursts() -> BrowserTab {
   tab
 }
 
-test "kernels are counted as they pop, and a pause holds everything still" {
+test "kernels are counted as they pop, and a pause holds everything still" with Output = Ear {} {
+  sim.set_max_delay(0s)
   tab = open_bursts()
   expect text_of(tab, ".tally") == "0 popped + 42 unpopped = 42 poured"
   tab.click("Play")
@@ -83,7 +87,9 @@ test "a paused edit begins a new pass for every pan that it changes" {
   expect counts(tab) == "500 | 0 | 500 | 97 | 223 | 320 | 94 | 16 | 110"
 }
 
-test "changing the length while it's paused begins a new pass, from the same place" {
+test "changing the length while it's paused begins a new pass, from the same place"
+    with Output = Ear {} {
+  sim.set_max_delay(0s)
   tab = open_bursts()
   tab.click("Play")
   wait(3s)

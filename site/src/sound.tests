@@ -142,7 +142,7 @@ test "if the browser won't make sound, the page says so and plays on" {
   if each(false, true) {
     Output.wake.answer_next(:silent)
   } else {
-    Output.wait_for_synth.answer_next(:silent)
+    Output.wait_for_sound.answer_next(:silent)
   }
 
   tab = open_with([two_bursts])

@@ -1,7 +1,7 @@
 // Compares the playhead and what's heard with a plain model, while the sound comes late, comes and
 // goes, or runs a little behind the page.
 import sim
-import test_tabs { BrowserTab, wait }
+import test_tabs { BrowserTab, role, wait }
 import ./ear { Ear, bursts }
 import ./helpers { open_with }
 import ./rules/batch { Batch }
@@ -128,7 +128,7 @@ test "while there's sound, each pop that's counted is heard once, with the playh
     model.take_step(tab, step)
     model.pass_a_beat()
     expect tab.value("Playhead") == "{model.playhead}"
-    expect tab.is_visible("Play") == (model.motion == :paused)
+    expect tab.is_visible(role(:button, "Play")) == (model.motion == :paused)
   }
 
   // This lets the last pops through.

@@ -8,8 +8,11 @@ pub port Output {
   // A browser allows sound only after a click or a key press, so this has to be called from one.
   wake() within forever -> awake | silent
 
-  // Waits for the synthesizer, which starts at the first `wake`.
-  wait_for_synth() within forever -> running | silent
+  // Waits until the browser is playing the synthesizer, which starts at the first `wake`.
+  wait_for_sound() within forever -> running | silent
+
+  // Waits until the browser stops playing it, as it does for a phone call.
+  wait_for_interruption() within forever -> interrupted
 
   // Waits until the synthesizer has taken the update.
   tell(update: Update) within forever -> told
@@ -19,6 +22,7 @@ type Stage = starting | running | failed
 
 var audio: AudioContext? = none
 var stage = Stage.starting
+var is_audio_running = false
 var untold: Update? = none
 
 pub data WebAudio {}
@@ -32,9 +36,16 @@ pub WebAudio is Output {
     :awake
   }
 
-  fn wait_for_synth(self) -> Output.wait_for_synth {
+  fn wait_for_sound(self) -> Output.wait_for_sound {
     await until output.stage != :starting
-    if output.stage == :running { :running } else { :silent }
+    if output.stage == :failed { return :silent }
+    await until output.is_audio_running
+    :running
+  }
+
+  fn wait_for_interruption(self) -> Output.wait_for_interruption {
+    await until not output.is_audio_running
+    :interrupted
   }
 
   fn tell(self, update: Update) -> Output.tell {
@@ -61,6 +72,8 @@ task run_synth {
   }
 
   node.connect(context.destination)
+  context.on_statechange(_ => @is_audio_running = context.state == :running)
+  @is_audio_running = context.state == :running
   @stage = :running
 
   loop {

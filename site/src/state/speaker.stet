@@ -6,17 +6,32 @@ import ./output { Output }
 import ./studio
 import ./transport
 
-// Everything that the synthesizer has to follow.
-data Cue { piece: Piece, pass_number: Int, origin: MonotonicTime? }
+// The playhead waits this long for the sound.
+const patience = 5s
+
+type Sound = stopped | running | failed
+
+// Everything that the synthesizer has to follow. It's kept paused while there's no sound.
+data Cue { piece: Piece, pass_number: Int, sound: Sound, origin: MonotonicTime? }
 
 var has_played = false
+var sound = Sound.stopped
 
-live cue = Cue { piece: studio.piece, pass_number: transport.pass_number, origin: transport.origin }
+// The pass has gone on without the synthesizer.
+var is_left_behind = false
+
+live cue = Cue {
+  piece: studio.piece,
+  pass_number: transport.pass_number,
+  sound: @sound,
+  origin: if @sound == :running { transport.origin } else { none },
+}
 
 // A browser allows sound only after a click or a key press, so this has to be called from one.
 pub fn play_or_pause() {
-  transport.toggle_playing()
-  if not transport.is_playing { return }
+  if transport.is_playing { return transport.pause() }
+  transport.play()
+  if @sound == :running { transport.set_off() }
   @has_played = true
   wake()
 }
@@ -25,46 +40,74 @@ pub fn play_or_pause() {
 action wake() {
   restart if running
 
-  if await Output.wake() is :silent { report_silence() }
+  if await Output.wake() is :silent and transport.is_playing { play_silently() }
 }
 
-fn report_silence() {
+task limit_wait {
+  run while transport.is_waiting
+  restart on @sound == :failed
+
+  if @sound != :failed { await sleep(patience) }
+  play_silently()
+}
+
+fn play_silently() {
   toasts.show("This browser wouldn't start the sound, so the piece plays silently.", kind: :warning)
+  @is_left_behind = true
+  transport.set_off()
+}
+
+task follow_sound {
+  run while @has_played
+
+  while await Output.wait_for_sound() is :running {
+    @sound = :running
+    _ = await Output.wait_for_interruption()
+    @sound = :stopped
+    transport.pause()
+  }
+
+  @sound = :failed
 }
 
 task perform {
-  run while @has_played
-
-  if await Output.wait_for_synth() is not :running { return report_silence() }
-
-  // The tab may have been hidden meanwhile, and then no frame has moved the pass on.
-  transport.catch_up()
+  await until @sound == :running
 
   var told: Cue? = none
   loop {
     await until told != @cue
     next = copy @cue
-    score = if told?.piece == next.piece {
-      none
-    } else {
-      some(Score(studio.fates, muted: studio.muted))
+    if next.sound == :running and @is_left_behind {
+      // The tab may have been hidden meanwhile, and then no frame has moved the pass on.
+      transport.catch_up()
+      @is_left_behind = false
+      told = none
     }
 
-    pass = if told?.pass_number == next.pass_number {
-      none
-    } else {
-      some(transport.pass.progress())
-    }
-
-    motion: Motion = if not transport.is_playing {
-      :pause
-    } else if told?.origin == next.origin {
-      :carry_on
-    } else {
-      :play_from(transport.pass.now)
-    }
-
+    _ = await Output.tell(update_between(told, next))
     told = next
-    _ = await Output.tell(Update { score, pass, motion })
+
+    // A large score takes a while to hand over, so the sound is only ready now.
+    if next.sound == :running and @sound == :running { transport.set_off() }
   }
+}
+
+fn update_between(told: Cue?, next: Cue) -> Update {
+  score = if told?.piece == next.piece {
+    none
+  } else {
+    some(Score(studio.fates, muted: studio.muted))
+  }
+
+  pass = if told?.pass_number == next.pass_number { none } else { some(transport.pass.progress()) }
+
+  motion: Motion = if next.origin is none {
+    :pause
+  } else if told?.origin == next.origin {
+    :carry_on
+  } else {
+    :play_from(transport.pass.now)
+  }
+
+  Update { score, pass, motion }
 }

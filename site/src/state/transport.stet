@@ -8,22 +8,30 @@ import ./studio
 
 pub var pass = Pass([], 0)
 pub var pass_number = 0
+pub var is_playing = false
 pub var is_looping = true
 var whereabouts = Whereabouts()
 
-// While it plays, this is what the clock would have read at the very start of the pass.
+// While the playhead moves, this is what the clock would have read at the very start of the pass.
 pub var origin: MonotonicTime? = none
 
-pub live is_playing = @origin is not none
+pub live is_moving = @origin is not none
+pub live is_waiting = @is_playing and not @is_moving
 
-pub fn toggle_playing() {
-  if @is_playing {
-    catch_up()
-    @origin = none
-  } else {
-    if @pass.now >= studio.piece.length_ms() { seek(0) }
-    start_clock()
-  }
+// The playhead waits for `set_off`.
+pub fn play() {
+  if @pass.now >= studio.piece.length_ms() { seek(0) }
+  @is_playing = true
+}
+
+pub fn set_off() {
+  if @is_waiting { start_clock() }
+}
+
+pub fn pause() {
+  catch_up()
+  @origin = none
+  @is_playing = false
 }
 
 pub fn toggle_looping() { @is_looping = not @is_looping }
@@ -32,7 +40,7 @@ pub fn toggle_looping() { @is_looping = not @is_looping }
 pub fn seek(ms: Int) {
   @pass = Pass(studio.fates, ms.clamp(0, studio.piece.length_ms()))
   @pass_number += 1
-  if @is_playing { start_clock() }
+  if @is_moving { start_clock() }
 }
 
 // An edit while it's paused begins a new pass for the pans that it changed, so that they show its
@@ -58,11 +66,19 @@ pub fn catch_up() {
 }
 
 task follow_clock {
-  run while @is_playing
+  run while @is_moving
 
   loop {
     _ = await Window.next_frame()
     catch_up()
+  }
+}
+
+// The browser may keep a page that's left or frozen. Its sound then stands still, but its clock doesn't.
+task pause_on_leaving {
+  loop {
+    await Window.wait_for(["pagehide", "freeze"])
+    pause()
   }
 }
 
@@ -76,7 +92,7 @@ task end_pass {
 
   // A timer may come a little early, so the clock can't be trusted to have reached the end.
   _ = @pass.advance(studio.fates, studio.piece.length_ms())
-  @origin = none
+  pause()
 
   // The piece may have been shortened from under the playhead.
   if @pass.now > studio.piece.length_ms() { seek(@pass.now) }

@@ -30,7 +30,7 @@ pub view CloudLane(track: Track) {
           stroke={batch.corn.color}
           d={paths.pop_dots(track.forecast.fates, batch.corn, fate => fate.at)}
         />
-        if transport.is_playing {
+        if transport.is_moving {
           <path class="flash" d={paths.pop_dots(track.forecast.fates, batch.corn, flash_time)}/>
         }
       }
