@@ -45,16 +45,17 @@ fn ms_since(first_play: MonotonicTime?) -> Int {
 // synthesizer sets off `lag` milliseconds after it's told to, and so runs that far behind.
 pub fn bursts(first_play: MonotonicTime?, updates: [Told], switches: [Int] = [], lag: Int = 0) -> List<(Int, Int)> {
   // At this rate, a frame is a millisecond.
-  var synth = Synth(1000), next = 0, heard = Map<Int, Int>()
+  var synth = Synth(1000), next = 0, sets_off = 0, heard = Map<Int, Int>()
   for ms in 0..ms_since(first_play) {
     while updates.get(next) is some(told) and told.ms <= ms {
-      if told.update.motion is :play_from(_) and ms < told.ms + lag { break }
+      if told.update.motion is :play_from(_) { sets_off = ms + lag }
       synth.follow(told.update)
       next += 1
     }
 
     if not is_on(switches, ms) { continue }
-    for _ in skim(edit synth, 1) { heard.get_or_insert(ms, 0) += 1 }
+    frames = if ms < sets_off { 0 } else { 1 }
+    for _ in skim(edit synth, frames) { heard.get_or_insert(ms, 0) += 1 }
   }
 
   heard.map((ms, pops) => (ms, pops))

@@ -142,3 +142,19 @@ test "while there's sound, each pop that's counted is heard once, with the playh
     expect due <= heard[i].0 and time_with_sound(due, heard[i].0, Output.switches) <= lag
   }
 }
+
+test "pops in the last millisecond are heard once in each of twelve passes" {
+  sim.set_max_delay(0s)
+  is_looping = each(false, true)
+  tab = open_with(pans[1..])
+  tab.type("Length", "10 s")
+  if not is_looping { tab.click("Loop") }
+  for pass in 0..12 {
+    tab.type("Playhead", "9300")
+    if pass == 0 or not is_looping { tab.click("Play") }
+    wait(1s)
+  }
+
+  expect bursts(Output.first_play, Output.updates, lag: 8)
+    == List.filled_by(12, pass => (1000 * pass + 700, 30))
+}

@@ -19,6 +19,7 @@ fn pop_time(fate: Fate) -> Int { fate.at else panic("a score has only kernels th
 fn Score.count_before(self, ms: Int) -> Int { @pops.partition_point(fate => pop_time(fate) < ms) }
 
 // `rate` is the number of frames in a second, and `frame` is how far into the piece it has played.
+// The page has counted the `overdue` pops, which it has yet to strike.
 pub type Synth {
   rate: Int,
   room: Room,
@@ -26,6 +27,7 @@ pub type Synth {
   pass: Pass,
   is_playing: Bool = false,
   frame: Int = 0,
+  overdue: List<Fate> = [],
   ringing: List<Pop> = [],
 }
 
@@ -35,11 +37,13 @@ pub fn Synth.new(rate: Int) -> Synth {
 
 pub type Motion = pause | play_from(Int) | carry_on
 
-// What has changed on the page. A `score` or a `pass` that's none is as it was.
-pub data Update { score: Score?, pass: Progress?, motion: Motion }
+// What has changed on the page. A `score` or a `pass` that's none is as it was. If the
+// synth was playing, `counted_to` is how far the page had got before the change.
+pub data Update { counted_to: Int?, score: Score?, pass: Progress?, motion: Motion }
 
 // Takes a whole update at once, so that it never plays half of a change.
 pub fn Synth.follow(edit self, update: Update) {
+  if update.counted_to is some(ms) { @catch_up(ms) }
   if update.score is some(score) { @load(score) }
   if update.pass is some(progress) { @begin(Pass.resume(progress)) }
   match update.motion {
@@ -47,6 +51,13 @@ pub fn Synth.follow(edit self, update: Update) {
     :play_from(ms) => @play_from(ms)
     :carry_on => {}
   }
+}
+
+// The synth runs a little behind the page, so any change could cut off pops that have been counted.
+fn Synth.catch_up(edit self, ms: Int) {
+  missed = @pop_until(ms)
+  @overdue.append(missed)
+  @frame = max(@frame, ms * @rate / 1000)
 }
 
 // Changes the score without beginning a new pass.
@@ -58,7 +69,7 @@ pub fn Synth.begin(edit self, take pass: Pass) {
 }
 
 // The pass lasts through a pause, so nothing pops twice if the synth had run ahead of the page.
-// If it had fallen behind, it catches up in silence.
+// What the page has played without it is skipped in silence.
 pub fn Synth.play_from(edit self, ms: Int) {
   _ = @pass.advance(@score.pops, ms)
   @frame = ms * @rate / 1000
@@ -73,11 +84,7 @@ pub fn Synth.fill(edit self, edit block: [F32]) {
   block.fill(0.0)
   for edit pop in @ringing { pop.ring(edit block) }
 
-  start = @frame
-  for fate in @advance(block.size / 2) {
-    delay = max(pop_time(fate) * @rate / 1000 - start, 0)
-    @strike(fate, edit block[(2 * delay)..])
-  }
+  for (fate, delay) in @advance(block.size / 2) { @strike(fate, edit block[(2 * delay)..]) }
 
   @ringing.retain(pop => not pop.is_over())
   thin_out(edit @ringing)
@@ -85,11 +92,22 @@ pub fn Synth.fill(edit self, edit block: [F32]) {
   for edit sample in block { sample = soft_clip(sample) }
 }
 
-// Moves the pass on, and returns the pops that are to be heard in those frames.
-fn Synth.advance(edit self, frames: Int) -> List<Fate> {
-  if not @is_playing { return [] }
+// Moves the pass on, and returns the pops that are to be heard in those frames, each with the
+// frame that it begins at.
+fn Synth.advance(edit self, frames: Int) -> List<(Fate, Int)> {
+  var strikes = replace(edit @overdue, []).map(fate => (fate, 0))
+  if not @is_playing { return strikes }
+  start = @frame
   @frame += frames
-  to = max((@frame * 1000).ceil_div(@rate), @pass.now)
+  for fate in @pop_until((@frame * 1000).ceil_div(@rate)) {
+    strikes.push((fate, max(pop_time(fate) * @rate / 1000 - start, 0)))
+  }
+
+  strikes
+}
+
+fn Synth.pop_until(edit self, ms: Int) -> List<Fate> {
+  to = max(ms, @pass.now)
   due = @score.pops[@score.count_before(@pass.now)..@score.count_before(to)]
   @pass.advance(due, to).filter(fate => not @score.muted.has(fate.burner))
 }

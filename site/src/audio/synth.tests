@@ -104,6 +104,15 @@ test "a synth that had fallen behind skips to where it's told, in silence" {
   expect first_sound(listen(edit synth, 300)) == 4410
 }
 
+test "a pop that the page has counted is heard once, whatever change cuts in before it" {
+  var synth = playing(Score([note(0, 500), note(1, 501)]))
+  _ = listen(edit synth, 490)
+  motion = each(Motion.pause, Motion.play_from(0), Motion.carry_on)
+  pass = if motion is :play_from(_) { some(Pass([], 0).progress()) } else { none }
+  synth.follow(Update { counted_to: 501, score: Score([]), pass, motion })
+  expect first_sound(listen(edit synth, 100)) == 0 and synth.ringing.size == 1
+}
+
 test "a muted pan is silent, and so is a stopped synth" {
   var muted = playing(Score([note(0, 50)], muted: [:a])), stopped = playing(Score([note(0, 50)]))
   stopped.pause()
@@ -177,4 +186,4 @@ test "a piece sounds the same whichever scoop it's poured from" {
 }
 
 // Plays on without making samples, and returns the pops that would have been struck.
-pub fn skim(edit synth: Synth, frames: Int) -> List<Fate> { synth.advance(frames) }
+pub fn skim(edit synth: Synth, frames: Int) -> List<Fate> { synth.advance(frames).map(it => it.0) }

@@ -93,6 +93,9 @@ task perform {
 }
 
 fn update_between(told: Cue?, next: Cue) -> Update {
+  reach = transport.take_reach()
+  counted_to = if told?.origin is none { none } else { some(reach) }
+
   score = if told?.piece == next.piece {
     none
   } else {
@@ -109,5 +112,5 @@ fn update_between(told: Cue?, next: Cue) -> Update {
     :play_from(transport.pass.now)
   }
 
-  Update { score, pass, motion }
+  Update { counted_to, score, pass, motion }
 }

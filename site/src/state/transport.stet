@@ -15,6 +15,9 @@ var whereabouts = Whereabouts()
 // While the playhead moves, this is what the clock would have read at the very start of the pass.
 pub var origin: MonotonicTime? = none
 
+// Where the playhead first stopped or jumped from, since the last call of `take_reach`.
+var first_stop: Int? = none
+
 pub live is_moving = @origin is not none
 pub live is_waiting = @is_playing and not @is_moving
 
@@ -29,7 +32,7 @@ pub fn set_off() {
 }
 
 pub fn pause() {
-  catch_up()
+  end_stretch()
   @origin = none
   @is_playing = false
 }
@@ -38,6 +41,7 @@ pub fn toggle_looping() { @is_looping = not @is_looping }
 
 // Begins a new pass from this point.
 pub fn seek(ms: Int) {
+  end_stretch()
   @pass = Pass(studio.fates, ms.clamp(0, studio.piece.length_ms()))
   @pass_number += 1
   if @is_moving { start_clock() }
@@ -65,6 +69,14 @@ pub fn catch_up() {
   _ = @pass.advance(studio.fates, min((Clock.monotonic() - began).ms(), studio.piece.length_ms()))
 }
 
+fn end_stretch() {
+  catch_up()
+  if @first_stop is none { @first_stop = @pass.now }
+}
+
+// How far the playhead has gone without a break, from where it was at the last call.
+pub fn take_reach() -> Int { @first_stop.take() else @pass.now }
+
 task follow_clock {
   run while @is_moving
 
@@ -88,10 +100,10 @@ task end_pass {
 
   began = @origin else return
   await sleep(max(began + Duration.from_ms(studio.piece.length_ms()) - Clock.monotonic(), 0s))
-  if @is_looping { return seek(0) }
 
   // A timer may come a little early, so the clock can't be trusted to have reached the end.
   _ = @pass.advance(studio.fates, studio.piece.length_ms())
+  if @is_looping { return seek(0) }
   pause()
 
   // The piece may have been shortened from under the playhead.
