@@ -15,9 +15,9 @@ pub fn gain_among(ringing: Int) -> F64 {
 // If too many are ringing, cuts some short, and leaves every batch its share of the rest.
 pub fn thin_out(edit ringing: List<Pop>) {
   if ringing.size <= max_ringing { return }
-  ringing.sort_with((a, b) => a.energy() > b.energy())
-  allowed = sound_left(ringing[..thinned_size])
-  ringing = in_turns(ringing, thinned_size)
+  places = loudest_first(ringing)
+  allowed = sound_left(places[..thinned_size].map(place => ringing[place]))
+  ringing = in_turns(ringing, places)[..thinned_size].map(place => ringing[place])
 
   // Soft pops may ring for longer, so keeping them in place of the loudest can make a burst louder.
   // The crowd is softened to make up for that, but for the loudest pop of each batch.
@@ -29,21 +29,25 @@ pub fn thin_out(edit ringing: List<Pop>) {
   }
 }
 
-// The batches take turns to choose their loudest pop. Those that have faded get any room that's
-// left.
-fn in_turns(loudest_first: [Pop], count: Int) -> List<Pop> {
-  var turns_taken = Map<Int, Int>(), order = List<(Int, Int)>()
-  for place, pop in loudest_first {
-    if pop.has_faded() {
-      order.push((loudest_first.size, place))
-    } else {
-      edit turn = turns_taken.get_or_insert(pop.batch, 0)
-      order.push((turn, place))
-      turn += 1
-    }
+// A burst may have 8,000 pops, and the sound skips if this is slow. So it sorts just their places.
+fn loudest_first(pops: [Pop]) -> List<Int> {
+  energies = pops.map(pop => pop.energy())
+  var places = List.filled_by(pops.size, place => place)
+  places.sort_with((a, b) => energies[a] > energies[b])
+  places
+}
+
+// Reorders the places so that the batches take turns, with the pops that have faded coming last.
+fn in_turns(pops: [Pop], places: [Int]) -> List<Int> {
+  var turns_taken = Map<Int, Int>(), rounds = List<List<Int>>()
+  for place in places.filter(it => not pops[it].has_faded()) {
+    edit turn = turns_taken.get_or_insert(pops[place].batch, 0)
+    if turn == rounds.size { rounds.push([]) }
+    rounds[turn].push(place)
+    turn += 1
   }
 
-  order.sorted()[..count].map(((_, place)) => loudest_first[place])
+  rounds.flat_map(round => round) + places.filter(it => pops[it].has_faded())
 }
 
 // Pops that begin together on one note add their amplitudes, and different notes add their powers.
