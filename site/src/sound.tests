@@ -207,3 +207,12 @@ test "a kernel that popped before the synthesizer started isn't heard later in t
   wait(13s)
   expect heard() == "12 at 19372"
 }
+
+test "sound that has fallen behind is back in step within a second, even in a hidden tab" {
+  tab = play()
+  if each(false, true) { tab.hide() }
+  wait(5s)
+  for lag in [1, 300, 900] {
+    expect bursts(Output.first_play, Output.updates, lag: lag) == [(1634, 30), (4183, 12)]
+  }
+}
