@@ -147,6 +147,7 @@ test "pops in the last millisecond are heard once in each of twelve passes" {
   sim.set_max_delay(0s)
   is_looping = each(false, true)
   tab = open_with(pans[1..])
+  tab.set_frame_rate(10)
   tab.type("Length", "10 s")
   if not is_looping { tab.click("Loop") }
   for pass in 0..12 {

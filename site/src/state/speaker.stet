@@ -12,10 +12,11 @@ const patience = 5s
 type Sound = stopped | running | failed
 
 // Everything that the synthesizer has to follow. It's kept paused while there's no sound.
-data Cue { piece: Piece, pass_number: Int, sound: Sound, origin: MonotonicTime? }
+data Cue { piece: Piece, pass_number: Int, sound: Sound, checks: Int, origin: MonotonicTime? }
 
 var has_played = false
 var sound = Sound.stopped
+var checks = 0
 
 // The pass has gone on without the synthesizer.
 var is_left_behind = false
@@ -24,6 +25,7 @@ live cue = Cue {
   piece: studio.piece,
   pass_number: transport.pass_number,
   sound: @sound,
+  checks: @checks,
   origin: if @sound == :running { transport.origin } else { none },
 }
 
@@ -68,6 +70,18 @@ task follow_sound {
   }
 
   @sound = :failed
+}
+
+// Sound that skips is late from then on. Any update makes it catch up, so there's one each second.
+task check_step {
+  run while transport.is_moving
+  restart on transport.origin
+
+  loop {
+    await sleep(1s)
+    transport.catch_up()
+    @checks += 1
+  }
 }
 
 task perform {
