@@ -5,10 +5,11 @@ import ./state/output { Output }
 // `ms` counts from the first Play.
 pub data Told { ms: Int, update: Update }
 
-// The synthesizer takes `start_ms` to start. At each of the `switches`, the browser takes the sound
-// away or gives it back.
+// The synthesizer takes `start_ms` to start, and takes no update before `busy_until`. At each of the
+// `switches`, the browser takes the sound away or gives it back.
 pub shared type Ear {
   pub start_ms: Int = 0,
+  pub busy_until: Int = 0,
   pub switches: List<Int> = [],
   pub first_play: MonotonicTime? = none,
   pub updates: List<Told> = [],
@@ -30,6 +31,7 @@ pub Ear is Output {
   }
 
   fn tell(edit self, update: Update) -> Output.tell {
+    if ms_since(@first_play) < @busy_until { return :timed_out }
     @updates.push(Told { ms: ms_since(@first_play), update })
     :told
   }

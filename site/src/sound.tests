@@ -216,3 +216,13 @@ test "sound that has fallen behind is back in step within a second, even in a hi
     expect bursts(Output.first_play, Output.updates, lag: lag) == [(1634, 30), (4183, 12)]
   }
 }
+
+test "a jump that the synthesizer is slow to hear of loses no pop" {
+  tab = play()
+  wait(500ms)
+  Output.busy_until = 1500
+  tab.click("Shake")
+  tab.type("Playhead", "4100")
+  for _ in 0..4 { wait(500ms) }
+  expect heard() == "12 at 1583"
+}
