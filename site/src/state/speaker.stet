@@ -116,14 +116,16 @@ fn update_between(told: Cue?, next: Cue) -> Update {
     some(Score(studio.fates, muted: studio.muted))
   }
 
-  pass = if told?.pass_number == next.pass_number { none } else { some(transport.pass.progress()) }
+  // Unless it's joining in, the synthesizer sets off where the playhead did, and skips nothing.
+  from = if told is none or next.origin is none { transport.pass } else { transport.outset }
+  pass = if told?.pass_number == next.pass_number { none } else { some(from.progress()) }
 
   motion: Motion = if next.origin is none {
     :pause
   } else if told?.origin == next.origin {
     :carry_on
   } else {
-    :play_from(transport.pass.now)
+    :play_from(from.now)
   }
 
   Update { counted_to, score, pass, motion }

@@ -15,6 +15,9 @@ var whereabouts = Whereabouts()
 // While the playhead moves, this is what the clock would have read at the very start of the pass.
 pub var origin: MonotonicTime? = none
 
+// The pass as it was when the playhead last set off or jumped.
+pub var outset = Pass([], 0)
+
 // Where the playhead first stopped or jumped from, since the last call of `take_reach`.
 var first_stop: Int? = none
 
@@ -61,7 +64,10 @@ pub fn follow_edit(before: Piece) {
   }
 }
 
-fn start_clock() { @origin = Clock.monotonic() - Duration.from_ms(@pass.now) }
+fn start_clock() {
+  @origin = Clock.monotonic() - Duration.from_ms(@pass.now)
+  @outset = @pass
+}
 
 // Brings the pass up to the clock.
 pub fn catch_up() {
