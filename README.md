@@ -29,8 +29,23 @@ The sound needs https or localhost.
 - **The piece is kept in the browser.** Save writes it to a file, or records it as a WAV.
 - **Earlier pieces** has the last ten that you replaced by opening another. Choose one to open it.
 
-With a finger, begin a stroke sideways, since up and down scrolls the page. With the keyboard, the
-arrows move a pen in a lane, and it draws while Shift is held.
+With a finger, begin a stroke or a slide sideways, since up and down only scrolls the page. With the
+keyboard, the arrows move a pen in a lane, and it draws while Shift is held.
+
+## Playing and sound
+
+- **After Play, the playhead waits until the sound is ready.** Pause works meanwhile, and an edit counts
+  as one that's made while it plays.
+- **If the browser refuses sound, or hasn't started it in 5 s,** the piece plays silently, and the page
+  says so at each such Play. Sound that starts later joins in at the playhead.
+- **It pauses** when you go to another page, when the browser freezes the tab, and when the browser
+  interrupts sound that had started. Play carries on in the same pass. A hidden tab goes on playing.
+
+## A batch's sliders
+
+- **Letting go** keeps what the page shows, as one step to undo if anything changed. So does choosing
+  another pan or batch during a slide. Escape or a cancelled touch takes the slide back, with no step.
+- **A finger** changes nothing until it has moved sideways, or lifted without scrolling.
 
 ## Batches that go in later
 
@@ -175,13 +190,26 @@ involve.
 - Only tested: which notes a chord has, the bell shape of the spread, and the words about bursts and
   silent pans.
 
-**What's heard is what's counted, less the muted pans.** This is only tested, and it misses a few pops
-at the very start and end of playing (see Limits).
+**While there's sound, each pop that's counted in play is heard with the playhead,** unless its pan is
+muted. This is only tested, and Limits has the exceptions.
 
 - The page tests compare what the synthesizer is told to play with the counts, to the millisecond,
-  through loops, pauses, mutes, edits, and moves of the playhead and of batches.
-- test/live-sound.mjs listens to the built page in Chromium, for loops, a mute and the pitch, but
-  doesn't time the pops. test/live-clock.mjs tries early timers, and edits between two frames.
+  through loops, pauses, mutes, edits, and moves of the playhead and of batches. They also have the
+  sound start late, stop, and run behind the page.
+- The scripts in test/ listen to the built page in Chromium, for loops, a mute, the pitch, Back, a
+  suspended sound, and the first and last pops. They time pops only to a second. They also try early
+  timers, and edits between two frames.
+
+**A crowd may soften a batch, but never silences it,** live or in a WAV. When over 160 pops are ringing,
+some are cut short, and the batches share the places that are left. Each keeps its loudest pop, until
+that has faded. The rest are softened if that sharing would make the crowd louder.
+
+- Only tested: each batch's note is measured in the sound of random crowds. Eight bursts and the
+  examples are held to fixed levels of loudness.
+
+**Once your hand is off a slider, the piece that you see is the piece that's kept,** and **scrolling
+never changes the piece.** These are only tested, on each of a batch's sliders, with a mouse and with
+Chromium's emulated touch.
 
 **Opening something never silently loses your piece, until ten newer ones have been set aside.** The
 piece that's replaced goes to the top of Earlier pieces, unless it's the same composition as an
@@ -204,22 +232,31 @@ the text, unchanged, in every tab and through edits and reloads. Dismissing the 
 text. This is only tested.
 
 The density curve, the synthesizer's tuning and voices, recordings, saving and Undo are only tested.
-REVIEWS.md has one slide that isn't saved.
 
 ## Limits
 
 - The cloud lane's scale ends at 160 pops a second. The line below it gives the true peak.
 - With all 8,000 kernels on the stove, drawing slows to about 15 frames a second.
 - The sound is made on another thread, so it may disagree with the counts about a kernel that's due
-  between an edit and that thread's hearing of it.
-- The first Play after the page loads is silent until the synthesizer has started, and a pop in the
-  last few milliseconds of a piece may not be heard. Those pops are still counted.
+  between an edit, or a move of the playhead, and that thread's hearing of it.
+- A burst of thousands can make the sound skip. It's then late for up to a second, and catches up.
+- What was about to sound at an interruption, about a twentieth of a second, is heard when the sound
+  comes back.
+- A burst is very loud. 300 kernels can reach full scale, about 12 dB over the loudest moment of any
+  example.
+- A move can put twins in one pan: a new batch may have the very notes and times of one that was moved
+  out of its place. Shake parts them.
+- A batch that's moved during play may sit out the pass, while its pan's summary says "all pop".
+- "Keep flame" in a shortened piece drops what was sketched past the end. Only Undo brings that back.
+- A click in a cloud that slips by a pixel is a sketch, and replaces the flame. Undo or "Discard sketch"
+  brings the flame back.
+- Each repeat of an arrow key that's held on a slider is a step, so it can use up all 200 steps of Undo.
 - A batch's slider stops half a second before the end, even while the batch keeps a later time. The
   figure beside it is the true one.
 - Where a pop lies between the speakers, and its few cents of mistuning, go by its pan and its color.
   So a move deals those out afresh, though it keeps the notes.
 - On a touch screen narrower than 360 pixels, the row with Play is wider than the screen.
-- Tabs share one piece, and a change in one clears the Undo history of the others.
+- Tabs share one piece, and a change in one, even a mute, clears the others' Undo without a word.
 - The keyboard's pen moves by a second and 5%, where a pointer draws by a quarter of a second and 1%.
 - A browser that's killed can lose the last minute of edits, and of changes to Earlier pieces.
 - The browser has no lock on its storage, so if two tabs open pieces within a few milliseconds of each
