@@ -5,8 +5,8 @@ import ./state/output { Output }
 // `ms` counts from the first Play.
 pub data Told { ms: Int, update: Update }
 
-// The synthesizer takes `start_ms` to start, and takes no update before `busy_until`. At each of the
-// `switches`, the browser takes the sound away or gives it back.
+// The synthesizer takes `start_ms` to start, and takes no update before `busy_until`. At each of
+// the `switches`, the browser takes the sound away or gives it back.
 pub shared type Ear {
   pub start_ms: Int = 0,
   pub busy_until: Int = 0,
@@ -45,7 +45,12 @@ fn ms_since(first_play: MonotonicTime?) -> Int {
 
 // Each millisecond since the first Play in which pops were heard, and how many there were. The
 // synthesizer sets off `lag` milliseconds after it's told to, and so runs that far behind.
-pub fn bursts(first_play: MonotonicTime?, updates: [Told], switches: [Int] = [], lag: Int = 0) -> List<(Int, Int)> {
+pub fn bursts(
+  first_play: MonotonicTime?,
+  updates: [Told],
+  switches: [Int] = [],
+  lag: Int = 0,
+) -> List<(Int, Int)> {
   // At this rate, a frame is a millisecond.
   var synth = Synth(1000), next = 0, sets_off = 0, heard = Map<Int, Int>()
   for ms in 0..ms_since(first_play) {

@@ -92,7 +92,8 @@ task follow_clock {
   }
 }
 
-// The browser may keep a page that's left or frozen. Its sound then stands still, but its clock doesn't.
+// The browser may keep a page that's left or frozen. Its sound then stands still, but its clock
+// doesn't.
 task pause_on_leaving {
   loop {
     await Window.wait_for(["pagehide", "freeze"])
