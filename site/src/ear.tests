@@ -44,12 +44,14 @@ fn ms_since(first_play: MonotonicTime?) -> Int {
 }
 
 // Each millisecond since the first Play in which pops were heard, and how many there were. The
-// synthesizer sets off `lag` milliseconds after it's told to, and so runs that far behind.
+// synthesizer sets off `lag` milliseconds after it's told to, and so runs that far behind. At each
+// of the `stalls`, the sound stands still or goes on again, and the page gets no notice.
 pub fn bursts(
   first_play: MonotonicTime?,
   updates: [Told],
   switches: [Int] = [],
   lag: Int = 0,
+  stalls: [Int] = [],
 ) -> List<(Int, Int)> {
   // At this rate, a frame is a millisecond.
   var synth = Synth(1000), next = 0, sets_off = 0, heard = Map<Int, Int>()
@@ -60,7 +62,7 @@ pub fn bursts(
       next += 1
     }
 
-    if not is_on(switches, ms) { continue }
+    if not is_on(switches, ms) or not is_on(stalls, ms) { continue }
     frames = if ms < sets_off { 0 } else { 1 }
     for _ in skim(edit synth, frames) { heard.get_or_insert(ms, 0) += 1 }
   }

@@ -11,6 +11,8 @@ export function hotPan(...batches) {
   return { seconds: 20, pans: [["a", pan]] }
 }
 
+export const goldAndRuby = hotPan(burst("gold", 30, 5), burst("ruby", 30, 14))
+
 // This runs in the page before its own script, and taps whatever it connects to the speakers.
 function tap() {
   window.heard = []

@@ -27,7 +27,8 @@ export const set = (label, value, events = ["input", "change"]) => `{
 
 // This runs in the page before its own script.
 function prepare(saved) {
-  localStorage.setItem("piece", saved)
+  localStorage.clear()
+  if (saved) localStorage.setItem("piece", saved)
 
   // While `heldFrames` is a list, the page gets no frames, as if the next one were slow to come.
   const requestFrame = window.requestAnimationFrame
@@ -77,6 +78,16 @@ function connectTo(chromium) {
   }
 }
 
+// Returns false if the process has ended, as Chromium's helpers may at any time.
+function signal(id, name) {
+  try {
+    return process.kill(id, name)
+  } catch (error) {
+    assert.equal(error.code, "ESRCH")
+    return false
+  }
+}
+
 async function openTab(send, url) {
   const { targetId } = await send("Target.createTarget", { url: "about:blank" })
   const { sessionId } = await send("Target.attachToTarget", { targetId, flatten: true })
@@ -98,7 +109,15 @@ async function openTab(send, url) {
 
   const click = selector => run(`document.querySelector('${selector}').click()`, true)
 
-  // Loads the page afresh on this piece. `script` runs before the page's own.
+  // Stops the whole browser for a while, as a computer that hangs or sleeps does.
+  async function stall(seconds) {
+    const { processInfo } = await send("SystemInfo.getProcessInfo")
+    const running = processInfo.map(it => it.id).filter(id => signal(id, "SIGSTOP"))
+    await sleep(1000 * seconds)
+    for (const id of running) signal(id, "SIGCONT")
+  }
+
+  // Loads the page afresh on this piece, or else on Matinee. `script` runs before the page's own.
   async function load(piece, script = "") {
     const { identifier } = await command("Page.addScriptToEvaluateOnNewDocument", {
       source: `(${prepare})(${JSON.stringify(JSON.stringify(piece))}); ${script}`,
@@ -109,7 +128,7 @@ async function openTab(send, url) {
   }
 
   await command("Page.enable")
-  return { command, run, until, click, load }
+  return { command, run, until, click, stall, load }
 }
 
 export async function inChromium(tryPage) {
