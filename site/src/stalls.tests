@@ -87,12 +87,12 @@ test "a stall through the end of a pass loses only the pops that are before its 
 
 test "a synthesizer that was too busy to be told catches up to the playhead, even in a hidden tab" {
   tab = play()
-  if each(false, true) { tab.hide() }
 
   // With no frames, the page then last reads its clock at 5,050 ms, when Gold is only just behind.
   wait(50ms)
   tab.click("Pause")
   tab.click("Play")
+  if each(false, true) { tab.hide() }
   wait(1950ms)
   Output.busy_until = 5500
   for _ in 0..26 { wait(500ms) }

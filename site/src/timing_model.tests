@@ -1,5 +1,5 @@
 // Compares the playhead and what's heard with a plain model, while the sound comes late, comes and
-// goes, or runs a little behind the page.
+// goes, stalls, or runs a little behind the page.
 import sim
 import test_tabs { BrowserTab, role, wait }
 import ./ear { Ear, bursts }
@@ -11,11 +11,21 @@ import ./state/output { Output }
 
 with test_tabs, Output = Ear {}
 
-type Step = listen | linger | play_or_pause | skip_to_burst | skip_near_burst | switch_sound | mute
+type Step =
+  | listen
+  | linger
+  | play_or_pause
+  | skip_to_burst
+  | skip_near_burst
+  | switch_sound
+  | switch_stall
+  | mute
+
 type Steps = List<Step> where it.size == 12
 
 const length_ms = 10_000
 const patience_ms = 5000
+const tenth_ms = 100
 
 // Each step is followed by this much time.
 const beat_ms = 500
@@ -44,29 +54,77 @@ table audible_pops(playhead: Int, is_first_pan_muted: Bool) -> Int {
 
 type Motion = paused | waiting(until: Int) | moving
 
-// `due` has the clock's time and the size of each burst that has to be heard.
+// Pops that have been counted but not yet heard, and how far the playhead has gone since.
+data Missed { pops: Int, behind: Int = 0 }
+
+// The playhead last set off or jumped at `set_off_at`, and the sound does so `lag` later. The sound
+// is now `sound_behind` the playhead. `heard` has the clock's time and the size of each burst.
 data Model {
   is_looping: Bool,
+  lag: Int,
   has_sound: Bool = true,
   is_muted: Bool = false,
   motion: Motion = :paused,
   clock: Int = 0,
   playhead: Int = 0,
-  due: List<(Int, Int)> = [],
+  set_off_at: Int = 0,
+  sound_sets_off_at: Int = 0,
+  sound_behind: Int = 0,
+  stalls: List<Int> = [],
+  missed: List<Missed> = [],
+  heard: List<(Int, Int)> = [],
+}
+
+fn Model.catch_up(edit self) {
+  @missed.retain(it => it.behind <= tenth_ms)
+  @sound_behind = 0
+}
+
+fn Model.set_off(edit self) {
+  @motion = :moving
+  @set_off_at = @clock
+  if @has_sound { @sound_sets_off_at = @clock + @lag }
+}
+
+fn Model.pause(edit self) {
+  @catch_up()
+  @motion = :paused
+}
+
+fn Model.jump(edit self, ms: Int) {
+  @catch_up()
+  @playhead = ms
+  if @motion == :moving { @set_off() }
+}
+
+// The sound plays what it has reached, unless it's standing still.
+fn Model.sound_a_millisecond(edit self) {
+  is_running = @has_sound and @stalls.size % 2 == 0
+  if @motion == :moving and @has_sound {
+    counted = audible_pops(@playhead, @is_muted)
+    if counted > 0 { @missed.push(Missed { pops: counted }) }
+    for edit it in @missed { it.behind += 1 }
+    if not is_running or @clock < @sound_sets_off_at { @sound_behind += 1 }
+  }
+
+  if not is_running { return }
+  pops = @missed.filter(it => it.behind > @sound_behind).sum(it => it.pops)
+  if pops > 0 { @heard.push((@clock, pops)) }
+  @missed.retain(it => it.behind <= @sound_behind)
 }
 
 fn Model.pass_a_millisecond(edit self) {
+  @sound_a_millisecond()
+  @clock += 1
   if @motion == :moving {
-    pops = audible_pops(@playhead, @is_muted)
-    if pops > 0 and @has_sound { @due.push((@clock, pops)) }
     @playhead += 1
+    if (@clock - @set_off_at) % 1000 == 0 { @catch_up() }
     if @playhead == length_ms {
-      if @is_looping { @playhead = 0 } else { @motion = :paused }
+      if @is_looping { @jump(0) } else { @pause() }
     }
   }
 
-  @clock += 1
-  if @motion == :waiting(@clock) { @motion = :moving }
+  if @motion == :waiting(@clock) { @set_off() }
 }
 
 fn Model.pass_a_beat(edit self) {
@@ -81,34 +139,38 @@ fn Model.take_step(edit self, tab: BrowserTab, step: Step) {
     :play_or_pause => if @motion == :paused {
       tab.click("Play")
       if @playhead == length_ms { @playhead = 0 }
-      @motion = if @has_sound { :moving } else { :waiting(@clock + patience_ms) }
+      if @has_sound { @set_off() } else { @motion = :waiting(@clock + patience_ms) }
     } else {
       tab.click("Pause")
-      @motion = :paused
+      @pause()
     }
     :skip_to_burst | :skip_near_burst => {
-      @playhead = if step == :skip_to_burst { 9000 } else { 7600 }
-      tab.type("Playhead", "{@playhead}")
+      ms = if step == :skip_to_burst { 9000 } else { 7600 }
+      tab.type("Playhead", "{ms}")
+      if ms != @playhead { @jump(ms) }
     }
     :switch_sound => {
       Output.switches.push(@clock)
       wait(0s)
       @has_sound = not @has_sound
-      @motion = if @has_sound and @motion != :paused { :moving } else { :paused }
+      if not @has_sound {
+        @pause()
+      } else if @motion == :moving {
+        @sound_sets_off_at = @clock + @lag
+      } else if @motion != :paused {
+        @set_off()
+      }
     }
+    :switch_stall => @stalls.push(@clock)
     :mute => {
       tab.click("Mute Pan A")
+      @catch_up()
       @is_muted = not @is_muted
     }
   }
 }
 
-// A pop that's cut off by an interruption is heard when the sound is back, and isn't late by that.
-fn time_with_sound(from: Int, to: Int, switches: [Int]) -> Int {
-  List.filled_by(to - from, i => from + i).count(ms => switches.count(at => at <= ms) % 2 == 0)
-}
-
-test "while there's sound, each pop that's counted is heard once, with the playhead" (
+test "while there's sound, each pop that's counted is heard once, unless a stall skips it" (
   steps: Steps,
   is_looping: Bool,
   starts_late: Bool,
@@ -121,7 +183,7 @@ test "while there's sound, each pop that's counted is heard once, with the playh
   tab.set_frame_rate(10)
   if not is_looping { tab.click("Loop") }
 
-  var model = Model { is_looping }
+  var model = Model { is_looping, lag }
   if starts_late { model.take_step(tab, :switch_sound) }
   model.take_step(tab, :skip_to_burst)
   for step in [Step.play_or_pause] + steps {
@@ -134,13 +196,16 @@ test "while there's sound, each pop that's counted is heard once, with the playh
   // This lets the last pops through.
   if model.motion != :paused { model.take_step(tab, :play_or_pause) }
   if not model.has_sound { model.take_step(tab, :switch_sound) }
+  if model.stalls.size % 2 == 1 { model.take_step(tab, :switch_stall) }
   model.pass_a_beat()
 
-  heard = bursts(Output.first_play, Output.updates, switches: Output.switches, lag: lag)
-  expect heard.map(it => it.1) == model.due.map(it => it.1)
-  for i, (due, _) in model.due {
-    expect due <= heard[i].0 and time_with_sound(due, heard[i].0, Output.switches) <= lag
-  }
+  expect model.heard == bursts(
+    Output.first_play,
+    Output.updates,
+    switches: Output.switches,
+    lag: lag,
+    stalls: model.stalls,
+  )
 }
 
 test "pops in the last millisecond are heard once in each of twelve passes" {

@@ -10,7 +10,7 @@ import ../rules/piece { Piece }
 import ../rules/timeline { step_ms }
 import ./pop { frequency }
 import ./recording { record }
-import ./synth { Score, Synth }
+import ./synth { Score, Synth, Update }
 
 const rate = 44_100
 
@@ -206,4 +206,25 @@ test "the examples keep their loudness" {
   samples = samples_of(record(score_of(piece), piece.seconds), 0, piece.length_ms())
   expect (mean_level(samples) - mean).abs() < 1.0
   expect (loudest_tenth(samples) - loudest).abs() < 1.0
+}
+
+test "no stall ends over 5 dB above Matinee's loudest moment, wherever it ends" {
+  set_time_limit(120s)
+  ms = each(List.filled_by(30, second => 1000 * second + 700))
+  var synth = Synth(rate), block = List.filled(256 * 2, F32(0.0)), samples = List<F64>()
+  synth.load(score_of(Example.matinee.piece()))
+
+  // The pops from before the stall are still ringing after it.
+  from = min(ms - 700, each(2000, 30_000))
+  synth.play_from(max(from - 500, 0))
+  for _ in 0..(rate / 2 / 256) { synth.fill(edit block) }
+  synth.follow(Update { counted_to: ms, score: none, pass: none, motion: :carry_on })
+  while samples.size < rate / 4 {
+    synth.fill(edit block)
+    for frame in block.chunks(2) { samples.push(F64(frame.sum()) / 2.0) }
+  }
+
+  for window in 0..(samples.size - rate / 20) by rate / 100 {
+    expect mean_level(samples[window..(window + rate / 20)]) <= -13.5 + 5.0
+  }
 }

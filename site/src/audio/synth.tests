@@ -113,6 +113,41 @@ test "a pop that the page has counted is heard once, whatever change cuts in bef
   expect first_sound(listen(edit synth, 100)) == 0 and synth.ringing.size == 1
 }
 
+// The playhead goes on for `ms` while the sound stands still, and then the page tells it this.
+type News = step | pause | jump_to(u8) | edited
+data Stretch { ms: u8, news: News }
+
+test "a stall piles up just its last tenth of a second, whatever the page does meanwhile" (
+  stretches: List<Stretch>,
+) {
+  // There's a pop in each millisecond, so every one that the playhead passes is counted.
+  score = Score(List.filled_by(1000, id => note(id, id)))
+  var synth = playing(score), playhead = 0, counted = List<Int>()
+  for stretch in stretches {
+    for _ in 0..min(Int(stretch.ms), 1000 - playhead) {
+      counted.push(playhead)
+      playhead += 1
+    }
+
+    plain = Update { counted_to: playhead, score: none, pass: none, motion: :carry_on }
+    match stretch.news {
+      :step => synth.follow(plain)
+      :edited => synth.follow(Update { ..plain, score })
+      :pause => {
+        synth.follow(Update { ..plain, motion: :pause })
+        synth.follow(Update { ..plain, counted_to: none, motion: :play_from(playhead) })
+      }
+      :jump_to(ms) => {
+        playhead = ms
+        pass = Pass(score.pops, ms).progress()
+        synth.follow(Update { ..plain, pass, motion: :play_from(ms) })
+      }
+    }
+  }
+
+  expect skim(edit synth, 0).map(pop_time) == counted[max(counted.size - 100, 0)..]
+}
+
 test "a muted pan is silent, and so is a stopped synth" {
   var muted = playing(Score([note(0, 50)], muted: [:a])), stopped = playing(Score([note(0, 50)]))
   stopped.pause()
