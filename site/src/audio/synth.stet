@@ -18,6 +18,13 @@ fn pop_time(fate: Fate) -> Int { fate.at else panic("a score has only kernels th
 
 fn Score.count_before(self, ms: Int) -> Int { @pops.partition_point(fate => pop_time(fate) < ms) }
 
+// Missed pops are struck all at once, so those that are further behind are skipped, or a stall
+// would end in a bang.
+const max_behind_ms = 100
+
+// `behind_ms` is how far the playhead has gone since the pop, even through a loop or a jump.
+data Missed { fate: Fate, behind_ms: Int }
+
 // `rate` is the number of frames in a second, and `frame` is how far into the piece it has played.
 // The page has counted the `overdue` pops, which it has yet to strike.
 pub type Synth {
@@ -27,7 +34,7 @@ pub type Synth {
   pass: Pass,
   is_playing: Bool = false,
   frame: Int = 0,
-  overdue: List<Fate> = [],
+  overdue: List<Missed> = [],
   ringing: List<Pop> = [],
 }
 
@@ -54,9 +61,15 @@ pub fn Synth.follow(edit self, update: Update) {
 }
 
 // The synth runs a little behind the page, so any change could cut off pops that have been counted.
+// The pass remembers those that it skips, so they aren't heard later either.
 fn Synth.catch_up(edit self, ms: Int) {
-  missed = @pop_until(ms)
-  @overdue.append(missed)
+  // If the sound is standing still, the pops from the last update haven't been struck yet.
+  for edit missed in @overdue { missed.behind_ms += max(ms - @pass.now, 0) }
+  for fate in @pop_until(ms) {
+    @overdue.push(Missed { fate, behind_ms: ms - pop_time(fate) })
+  }
+
+  @overdue.retain(missed => missed.behind_ms <= max_behind_ms)
   @frame = max(@frame, ms * @rate / 1000)
 }
 
@@ -95,7 +108,7 @@ pub fn Synth.fill(edit self, edit block: [F32]) {
 // Moves the pass on, and returns the pops that are to be heard in those frames, each with the
 // frame that it begins at.
 fn Synth.advance(edit self, frames: Int) -> List<(Fate, Int)> {
-  var strikes = replace(edit @overdue, []).map(fate => (fate, 0))
+  var strikes = replace(edit @overdue, []).map(missed => (missed.fate, 0))
   if not @is_playing { return strikes }
   start = @frame
   @frame += frames

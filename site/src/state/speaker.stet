@@ -92,12 +92,12 @@ task perform {
     await until told != @cue
     next = copy @cue
     if next.sound == :running and @is_left_behind {
-      // The tab may have been hidden meanwhile, and then no frame has moved the pass on.
-      transport.catch_up()
       @is_left_behind = false
       told = none
     }
 
+    // This may have waited a while, and in a hidden tab no frame has moved the pass on meanwhile.
+    transport.catch_up()
     _ = await Output.tell(update_between(told, next))
     told = next
 
