@@ -1,0 +1,43 @@
+#!/usr/bin/env node
+// Has Chromium itself freeze the tab while the built page plays, and then plays on.
+import assert from "node:assert/strict"
+import { setTimeout as sleep } from "node:timers/promises"
+import { assertHeardAt, counts, goldAndRuby, listening } from "./support/bursts.mjs"
+import { inChromium, isPaused, playButton, timer } from "./support/chromium.mjs"
+
+async function setVisibility({ command, until }, state) {
+  const { windowId } = await command("Browser.getWindowForTarget")
+  const windowState = state == "hidden" ? "minimized" : "normal"
+  await command("Browser.setWindowBounds", { windowId, bounds: { windowState } })
+  await until(`the tab to be ${state}`, `document.visibilityState == "${state}"`)
+}
+
+// Only a hidden tab is ever frozen.
+async function freeze(page, seconds) {
+  await setVisibility(page, "hidden")
+  await page.command("Page.setWebLifecycleState", { state: "frozen" })
+  await sleep(1000 * seconds)
+  await page.command("Page.setWebLifecycleState", { state: "active" })
+  await setVisibility(page, "visible")
+}
+
+async function carriesOnFromWhereItFroze(page) {
+  const { run, until, click, load } = page
+  await load(goldAndRuby, listening)
+  await click('[aria-label="Loop"]')
+  await click(playButton)
+  await until("two seconds", `parseFloat(${timer}) >= 2`)
+  await freeze(page, 5)
+  await assertHeardAt(page, [])
+  assert.ok(await run(isPaused), "It played on through the freeze.")
+  assert.match(await run(timer), /^2\./)
+  assert.equal(await run(counts), "0 0 0")
+
+  await click(playButton)
+  await until("the end", `parseFloat(${timer}) == 20`)
+  await assertHeardAt(page, [5, 14])
+  assert.equal(await run(counts), "60 0 60")
+}
+
+await inChromium(carriesOnFromWhereItFroze)
+console.log("The piece paused where its tab was frozen, and carried on with its sound in step.")
