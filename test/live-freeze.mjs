@@ -1,5 +1,5 @@
 #!/usr/bin/env node
-// Has Chromium itself freeze the tab while the built page plays, and then plays on.
+// Has Chromium itself hide and freeze the tab while the built page plays, and then plays on.
 import assert from "node:assert/strict"
 import { setTimeout as sleep } from "node:timers/promises"
 import { assertHeardAt, counts, goldAndRuby, listening } from "./support/bursts.mjs"
@@ -39,5 +39,33 @@ async function carriesOnFromWhereItFroze(page) {
   assert.equal(await run(counts), "60 0 60")
 }
 
-await inChromium(carriesOnFromWhereItFroze)
-console.log("The piece paused where its tab was frozen, and carried on with its sound in step.")
+async function pausesAtEachFreeze(page) {
+  const { run, until, click, load, network } = page
+  const playhead = () => run(`parseFloat(${timer})`)
+  await load(goldAndRuby)
+
+  // The sound is slow to load, so the playhead is still waiting for it.
+  network.delayMs = 3000
+  await click(playButton)
+  await freeze(page, 1)
+  network.delayMs = 0
+  await sleep(3000)
+  assert.ok(await run(isPaused), "It played on through a freeze that came before the sound.")
+  assert.equal(await playhead(), 0)
+
+  await click(playButton)
+  await until("it to set off", `parseFloat(${timer}) > 0`)
+  await setVisibility(page, "hidden")
+  await sleep(2500)
+  assert.ok(!(await run(isPaused)), "It paused in a tab that was only hidden.")
+  await freeze(page, 3)
+  assert.ok(await run(isPaused), "It played on through a freeze that came after a while hidden.")
+  const at = await playhead()
+  assert.ok(2.5 <= at && at < 5, `It was frozen at about 2.5 s, but paused at ${at} s.`)
+}
+
+await inChromium(async page => {
+  await pausesAtEachFreeze(page)
+  await carriesOnFromWhereItFroze(page)
+})
+console.log("The piece paused wherever its tab was frozen, and carried on with its sound in step.")
