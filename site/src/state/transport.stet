@@ -1,5 +1,6 @@
 // Playing, pausing and looping. The page's clock keeps time, so a piece still runs where there's no
 // sound.
+import browser
 import ../rules/pan { Burner }
 import ../rules/pass { Pass }
 import ../rules/piece { Piece }
@@ -95,8 +96,10 @@ task follow_clock {
 // The browser may keep a page that's left or frozen. Its sound then stands still, but its clock
 // doesn't.
 task pause_on_leaving {
+  // This event comes to the document, and doesn't go on to the window.
+  document.on("freeze", _ => pause())
   loop {
-    await Window.wait_for(["pagehide", "freeze"])
+    await Window.wait_for(["pagehide"])
     pause()
   }
 }
