@@ -12,7 +12,7 @@ It's written in Stet, whose pages are experimental, and has been tried only in C
     stet prove            # proves the rules below
     stet release          # writes the site to site/dist
 
-The sound needs https or localhost.
+The sound needs https or localhost. slow/long-stalls.mjs is a longer test, and says how to run it.
 
 ## Using it
 
@@ -40,6 +40,8 @@ keyboard, the arrows move a pen in a lane, and it draws while Shift is held.
   says so at each such Play. Sound that starts later joins in at the playhead.
 - **It pauses** when you go to another page, when the browser freezes the tab, and when the browser
   interrupts sound that had started. Play carries on in the same pass. A hidden tab goes on playing.
+- **After a stall,** as when the computer hangs or sleeps, it goes on playing, and the sound is back in
+  step within a second. Limits says which pops that skips.
 
 ## A batch's sliders
 
@@ -195,10 +197,16 @@ muted. This is only tested, and Limits has the exceptions.
 
 - The page tests compare what the synthesizer is told to play with the counts, to the millisecond,
   through loops, pauses, mutes, edits, and moves of the playhead and of batches. They also have the
-  sound start late, stop, and run behind the page.
+  sound start late, stop, stall, and run behind the page.
 - The scripts in test/ listen to the built page in Chromium, for loops, a mute, the pitch, Back, a
-  suspended sound, and the first and last pops. They time pops only to a second. They also try early
-  timers, and edits between two frames.
+  suspended sound, a frozen tab, a stall, and the first and last pops. They time pops only to a second.
+  They also try early timers, and edits between two frames.
+
+**A stall never piles up more than a tenth of a second of missed pops into one sound.**
+
+- Only tested: the synthesizer strikes just the last tenth, after random stalls with pauses, jumps and
+  edits in them. Matinee is then no more than 5 dB over its loudest moment, which the script in slow/
+  also measures in Chromium.
 
 **A crowd may soften a batch, but never silences it,** live or in a WAV. When over 160 pops are ringing,
 some are cut short, and the batches share the places that are left. Each keeps its loudest pop, until
@@ -239,9 +247,13 @@ The density curve, the synthesizer's tuning and voices, recordings, saving and U
 - With all 8,000 kernels on the stove, drawing slows to about 15 frames a second.
 - The sound is made on another thread, so it may disagree with the counts about a kernel that's due
   between an edit, or a move of the playhead, and that thread's hearing of it.
-- A burst of thousands can make the sound skip. It's then late for up to a second, and catches up.
-- What was about to sound at an interruption, about a twentieth of a second, is heard when the sound
-  comes back.
+- A stall or a burst of thousands can make the sound late. It catches up once a second, and at a pause,
+  a jump, an edit or the end of a pass. It then skips each missed pop that's more than a tenth of a
+  second behind the playhead. Skipped pops stay counted, and aren't heard until the next pass.
+- The missed pops within that tenth are heard once, all together. In a roar of 8,000 kernels, that can be
+  about 6 dB louder than the roar.
+- What was about to sound at an interruption or a freeze, about a twentieth of a second, is heard when
+  the sound comes back.
 - A burst is very loud. 300 kernels can reach full scale, about 12 dB over the loudest moment of any
   example.
 - A move can put twins in one pan: a new batch may have the very notes and times of one that was moved
