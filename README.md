@@ -77,8 +77,9 @@ keyboard, the arrows move a pen in a lane, and it draws while Shift is held.
   last in its new pan. If that pan has its color, it takes the first that's free of Gold, Ruby, Blue,
   Jade, Plum and Pearl.
 - **The pans** keep their metal, flame, sketch and mute, even if one is left empty.
-- **The side panel** and the keyboard's focus go with the batch. A move is one step to undo, and like
-  any Undo, that leaves the panel on the pan that it's showing.
+- **The side panel** and the keyboard's focus go with the batch. A move is one step to undo, and
+  undoing it leaves the panel on the pan that it's showing. But an Undo or a Redo that takes away the
+  chosen pan or batch shows the first one instead, and one that brings it back shows it again.
 - **While it plays,** kernels that have popped stay popped, and aren't heard again in that pass. The
   others pop by their new pan's heat, but wait for the next pass if that would have popped them
   already. While it's paused, a move begins a new pass for both pans.
@@ -268,6 +269,8 @@ The density curve, the synthesizer's tuning and voices, recordings, saving and U
 - Where a pop lies between the speakers, and its few cents of mistuning, go by its pan and its color.
   So a move deals those out afresh, though it keeps the notes.
 - On a touch screen narrower than 360 pixels, the row with Play is wider than the screen.
+- When the side panel is taller than the stove and the page is scrolled down, pressing in another pan
+  can make the page jump, so that the click misses its button.
 - Tabs share one piece, and a change in one, even a mute, clears the others' Undo without a word.
 - The keyboard's pen moves by a second and 5%, where a pointer draws by a quarter of a second and 1%.
 - A browser that's killed can lose the last minute of edits, and of changes to Earlier pieces.
