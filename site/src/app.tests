@@ -1,8 +1,8 @@
 import test_tabs { css, open_blank_tab, open_tab, wait }
 import ./helpers { count_dots, open_with, path_of, text_of }
 import ./rules/batch { Batch }
-import ./rules/curve { Curve, Percent }
 import ./rules/pan { Pan }
+import ./rules/sample_pans { full_flame_for }
 
 with test_tabs
 
@@ -20,7 +20,7 @@ fn dot_depth(path: Str) -> F64 {
 test "the lanes show the pan's heat, and each pop at its time and its pitch" {
   low = Batch { corn: :gold, count: 1, coolest: 150, hottest: 150, low_octave: 2, high_octave: 2 }
   high = Batch { ..low, corn: :ruby, low_octave: 6, high_octave: 6 }
-  flame = Curve { heights: List.filled(7, Percent(100)) }
+  flame = full_flame_for(7)
   tab = open_with([Pan { metal: :copper, flame, batches: [low, high] }])
 
   // The pan closes a twelfth of its gap in each step, and passes 150° at 1,634 ms.

@@ -2,10 +2,10 @@ import json
 import test_tabs { becomes_true, css, open_tab, wait }
 import ./helpers { counts, open_with, path_of, text_of }
 import ./rules/batch { Batch, Corn, Scoop }
-import ./rules/curve { Curve, Percent }
 import ./rules/examples { stove }
 import ./rules/pan { Pan }
 import ./rules/piece { Piece }
+import ./rules/sample_pans { full_flame_for }
 
 with test_tabs
 
@@ -53,7 +53,7 @@ test "a file whose pan has two batches of one color is refused" {
 
 test "the sound can be saved, without the pans that are muted" {
   is_muted = each(false, true)
-  flame = Curve { heights: List.filled(40, Percent(100)) }
+  flame = full_flame_for(40)
   tab = open_with([Pan { flame, batches: [Batch { corn: :gold, count: 3 }] }])
   if is_muted { tab.click("Mute Pan A") }
   tab.type("Length", "10 s")
@@ -74,7 +74,7 @@ test "a recording is as long as its piece, with two seconds to ring out" {
 }
 
 test "the fullest piece can be opened from a file" {
-  full = Curve { heights: List.filled(360, Percent(100)) }
+  full = full_flame_for(360)
   batches = Corn.all[..4].map(corn => Batch { corn, count: 500, scoop: Scoop.max_value() })
   piece = stove(90, List.filled(4, Pan { batches, flame: full, sketch: full }))
   tab = open_tab("/")

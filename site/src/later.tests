@@ -11,6 +11,7 @@ import ./rules/batch { Batch, Corn }
 import ./rules/curve { Curve, Percent }
 import ./rules/pan { Pan }
 import ./rules/piece { Piece }
+import ./rules/sample_pans { full_flame_for }
 import ./state/output { Output }
 
 with test_tabs, Output = Ear {}
@@ -254,7 +255,7 @@ test "a pan with no pops says how hot it gets once its kernels are in" {
 }
 
 test "a pan with no pops speaks of the batch that comes nearest, which may not be the coolest" {
-  flame = Curve { heights: List.filled(7, Percent(100)) }
+  flame = full_flame_for(7)
   tab = open_with([
     Pan { metal: :copper, flame, batches: [Batch { ..gold, coolest: 160, hottest: 160 }, ruby] },
   ])

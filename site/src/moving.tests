@@ -9,16 +9,17 @@ import ./rules/curve { Curve, Percent }
 import ./rules/examples { stove }
 import ./rules/pan { Burner, Pan }
 import ./rules/piece { Piece }
+import ./rules/sample_pans { full_flame_for, hot_pan }
 import ./state/output { Output }
 
 with test_tabs, Output = Ear {}
 
-const full = Curve { heights: List.filled(80, Percent(100)) }
+const full = full_flame_for(80)
 const gold = Batch { corn: :gold, count: 30, coolest: 150, hottest: 150 }
 const ruby = Batch { corn: :ruby, count: 12, coolest: 200, hottest: 200 }
 
 const three_pans = [
-  Pan { metal: :copper, flame: full, batches: [gold, ruby] },
+  hot_pan([gold, ruby]),
   Pan { metal: :steel, flame: full, batches: [Batch { ..gold, corn: :blue, count: 5 }] },
   Pan {
     metal: :iron,

@@ -5,9 +5,9 @@ import test_tabs { BrowserTab, css, wait }
 import ./ear { Ear, bursts }
 import ./helpers { counts, move_batch, open_with }
 import ./rules/batch { Batch, Corn }
-import ./rules/curve { Curve, Percent }
 import ./rules/heat { Metal }
 import ./rules/pan { Burner, Pan }
+import ./rules/sample_pans { full_flame_for }
 import ./state/output { Output }
 
 with test_tabs, Output = Ear {}
@@ -157,7 +157,7 @@ fn Model.take_step(edit self, tab: BrowserTab, step: Step) {
 fn open_first_pans() -> BrowserTab {
   open_with(List.filled_by(3, place => Pan {
     metal: Metal.all[place],
-    flame: Curve { heights: List.filled(80, Percent(100)) },
+    flame: full_flame_for(80),
     batches: List.filled_by(first_pans[place].batches.size, position => Batch {
       corn: Corn.all[position],
       count: first_pans[place].batches[position],

@@ -4,8 +4,8 @@ import test_tabs { BrowserTab, open_tab, wait }
 import ./ear { Ear }
 import ./helpers { count_dots, counts, draw_line, open_with, text_of }
 import ./rules/batch { Batch }
-import ./rules/curve { Curve, Percent }
 import ./rules/pan { Pan }
+import ./rules/sample_pans { full_flame_for }
 import ./state/output { Output }
 
 with test_tabs
@@ -13,7 +13,7 @@ with test_tabs
 // All 300 kernels pop between 1.6 s and 3.2 s.
 const short_pan = Pan {
   metal: :copper,
-  flame: Curve { heights: List.filled(16, Percent(100)) },
+  flame: full_flame_for(16),
   batches: [Batch { corn: :gold }],
 }
 

@@ -6,10 +6,10 @@ import test_tabs { BrowserTab, wait }
 import ./ear { Ear, bursts }
 import ./helpers { counts, open_with }
 import ./rules/batch { Batch }
-import ./rules/curve { Curve, Percent }
 import ./rules/examples { stove }
 import ./rules/pan { Pan }
 import ./rules/piece { Seconds }
+import ./rules/sample_pans { full_flame_for }
 import ./state/output { Output }
 
 with test_tabs, Output = Ear {}
@@ -33,7 +33,7 @@ fn pans_of(setups: [Setup]) -> List<Pan> {
   List.filled_by(setups.size, place => Pan {
     metal: if setups[place].is_iron { :iron } else { :copper },
     is_muted: setups[place].is_muted,
-    flame: Curve { heights: List.filled(40, Percent(100)) },
+    flame: full_flame_for(40),
     batches: [Batch { corn: :gold, count: kernels_at(place), coolest: 150, hottest: 150 }],
   })
 }

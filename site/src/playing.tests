@@ -2,32 +2,21 @@ import sim
 import test_tabs { BrowserTab, css, open_tab, wait }
 import ./ear { Ear }
 import ./helpers { count_dots, count_flashes, counts, open_with, text_of }
-import ./rules/batch { Batch }
-import ./rules/curve { Curve, Percent }
 import ./rules/pan { Pan }
+import ./rules/sample_pans { gold_then_ruby }
 import ./state/output { Output }
 
 with test_tabs
 
-// Copper reaches 150° at 1.6 s and 250° at 4.2 s. Iron would take 5.6 s and 14.4 s.
-const two_bursts = Pan {
-  metal: :copper,
-  flame: Curve { heights: List.filled(80, Percent(100)) },
-  batches: [
-    Batch { corn: :gold, count: 30, coolest: 150, hottest: 150 },
-    Batch { corn: :ruby, count: 12, coolest: 250, hottest: 250 },
-  ],
-}
-
-fn open_bursts() -> BrowserTab {
-  tab = open_with([two_bursts])
+fn open_piece() -> BrowserTab {
+  tab = open_with([gold_then_ruby])
   tab.set_frame_rate(5)
   tab
 }
 
 test "kernels are counted as they pop, and a pause holds everything still" with Output = Ear {} {
   sim.set_max_delay(0s)
-  tab = open_bursts()
+  tab = open_piece()
   expect text_of(tab, ".tally") == "0 popped + 42 unpopped = 42 poured"
   tab.click("Play")
   wait(3s)
@@ -40,7 +29,7 @@ test "kernels are counted as they pop, and a pause holds everything still" with 
 }
 
 test "each loop begins with fresh kernels, even in a hidden tab" {
-  tab = open_bursts()
+  tab = open_piece()
   tab.click("Play")
   tab.hide()
   wait(42s)
@@ -50,7 +39,7 @@ test "each loop begins with fresh kernels, even in a hidden tab" {
 }
 
 test "without the loop it stops at the end, and Play starts over" {
-  tab = open_bursts()
+  tab = open_piece()
   tab.click("Loop")
   tab.click("Play")
   wait(25s)
@@ -60,7 +49,7 @@ test "without the loop it stops at the end, and Play starts over" {
 }
 
 test "an edit while it plays can't unpop a kernel, even across a pause" {
-  tab = open_bursts()
+  tab = open_piece()
   tab.click("Play")
   wait(3s)
   tab.type("Metal", "Cast iron, slow to heat and cool")
@@ -70,7 +59,7 @@ test "an edit while it plays can't unpop a kernel, even across a pause" {
 }
 
 test "the playhead can be moved, and a paused pan follows an edit" {
-  tab = open_bursts()
+  tab = open_piece()
   tab.type("Playhead", "5000")
   expect counts(tab) == "42 | 0 | 42"
   expect (tab.attribute(css(".lanes .playhead"), "style") else "").contains("25")
@@ -90,7 +79,7 @@ test "a paused edit begins a new pass for every pan that it changes" {
 test "changing the length while it's paused begins a new pass, from the same place"
     with Output = Ear {} {
   sim.set_max_delay(0s)
-  tab = open_bursts()
+  tab = open_piece()
   tab.click("Play")
   wait(3s)
   tab.type("Metal", "Cast iron, slow to heat and cool")
@@ -101,7 +90,7 @@ test "changing the length while it's paused begins a new pass, from the same pla
 }
 
 test "the counts still add up when a popped batch is tipped out in the middle of a pass" {
-  tab = open_bursts()
+  tab = open_piece()
   tab.click("Play")
   wait(3s)
   tab.click("Tip out batch")
@@ -109,7 +98,7 @@ test "the counts still add up when a popped batch is tipped out in the middle of
 }
 
 test "shortening the piece from under the playhead ends the pass" {
-  tab = open_bursts()
+  tab = open_piece()
   tab.click("Loop")
   tab.click("Play")
   wait(15s)
@@ -119,7 +108,7 @@ test "shortening the piece from under the playhead ends the pass" {
 }
 
 test "Space plays and pauses, but still presses a button that has the focus" {
-  tab = open_bursts()
+  tab = open_piece()
   tab.press("space")
   expect tab.is_visible("Pause")
   tab.press_in("Mute Pan A", "space")
@@ -127,7 +116,7 @@ test "Space plays and pauses, but still presses a button that has the focus" {
 }
 
 test "the picture of the pan shows its heat, and which kernels have popped" {
-  tab = open_bursts()
+  tab = open_piece()
   expect text_of(tab, ".reading") == "20 °C · flame 100%"
 
   // After eight steps the gap is 300 × (11/12)⁸, which is 149.6.
@@ -139,7 +128,7 @@ test "the picture of the pan shows its heat, and which kernels have popped" {
 }
 
 test "a piece that ends while its tab is hidden has all of its pops counted" {
-  tab = open_bursts()
+  tab = open_piece()
   tab.click("Loop")
   tab.click("Play")
   tab.hide()
@@ -150,7 +139,7 @@ test "a piece that ends while its tab is hidden has all of its pops counted" {
 }
 
 test "a kernel's dot flashes when it pops, and not again if an edit moves it later" {
-  tab = open_bursts()
+  tab = open_piece()
   tab.set_frame_rate(10)
   tab.click("Play")
   wait(1700ms)
@@ -164,7 +153,7 @@ test "a kernel's dot flashes when it pops, and not again if an edit moves it lat
 
 test "a key that switches something does so once, however long it's held" {
   key = each("space", "l")
-  tab = open_bursts()
+  tab = open_piece()
   tab.key_down(key)
   for _ in 0..3 {
     tab.key_repeat(key)

@@ -2,15 +2,16 @@ import json
 import test_tabs { BrowserTab, css, open_tab }
 import ./helpers { count_dots, open_with, text_of }
 import ./rules/batch { Batch }
-import ./rules/curve { Curve, Percent }
+import ./rules/curve { Curve }
 import ./rules/pan { Pan }
 import ./rules/piece { Piece }
+import ./rules/sample_pans { full_flame_for }
 
 with test_tabs
 
-const hot_pan = Pan {
+const clump_pan = Pan {
   metal: :copper,
-  flame: Curve { heights: List.filled(40, Percent(100)) },
+  flame: full_flame_for(40),
   batches: [Batch { corn: :gold, count: 100, coolest: 150, hottest: 150 }],
 }
 
@@ -20,7 +21,7 @@ fn saved_batches(tab: BrowserTab) -> List<Batch>? {
 }
 
 test "the prediction follows the number of kernels and the metal" {
-  tab = open_with([hot_pan])
+  tab = open_with([clump_pan])
   expect text_of(tab, ".summary") == "First pop 1.6 s · peak 100/s · last 1.6 s · all pop"
   tab.type("Kernels", "40")
   expect count_dots(tab, ".pops") == 40
@@ -31,7 +32,7 @@ test "the prediction follows the number of kernels and the metal" {
 }
 
 test "each control sets its own part of the batch that's showing" {
-  tab = open_with([hot_pan])
+  tab = open_with([clump_pan])
   tab.click("Pour a batch")
   poured = saved_batches(tab)?.last() else panic("the batch wasn't saved")
   tab.type("Kernels", "77")
@@ -61,13 +62,13 @@ test "each control sets its own part of the batch that's showing" {
     goes_in: 30,
   }
 
-  expect saved_batches(tab) == hot_pan.batches + [expected]
+  expect saved_batches(tab) == clump_pan.batches + [expected]
   expect text_of(tab, ".chords li") == "C pentatonic | E♭ minor 7"
   expect text_of(tab, ".measure b") == "77 | 130–240 °C | 7.5 s | 2–6"
 }
 
 test "Undo puts a slider's thumb back" {
-  tab = open_with([hot_pan])
+  tab = open_with([clump_pan])
   tab.type("Highest popping temperature", "200")
   expect tab.attribute(css(".band"), "y") == "40"
   tab.click("Undo")
@@ -75,7 +76,7 @@ test "Undo puts a slider's thumb back" {
 }
 
 test "a pan that's empty, or too cool, says why it's silent" {
-  tab = open_with([Pan { ..hot_pan, flame: Curve { heights: [100] } }])
+  tab = open_with([Pan { ..clump_pan, flame: Curve { heights: [100] } }])
   expect text_of(tab, ".summary")
     == "No pops yet. The pan reaches 45 °C, and its first kernel needs 150 °C."
   tab.click("Tip out batch")
@@ -96,7 +97,7 @@ test "pans can be added until the stove is full, and removed until it's bare" {
 }
 
 test "the cloud follows a slider as it's dragged, and the whole drag is one step to undo" {
-  tab = open_with([hot_pan])
+  tab = open_with([clump_pan])
   tab.point_at("Kernels", 100.0, 10.0)
   tab.pointer_down()
   tab.point_at("Kernels", 150.0, 10.0)

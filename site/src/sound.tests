@@ -4,21 +4,11 @@ import test_tabs { BrowserTab, open_tab, wait }
 import ./ear { Ear, bursts }
 import ./helpers { counts, open_with }
 import ./rules/batch { Batch }
-import ./rules/curve { Curve, Percent }
 import ./rules/pan { Pan }
+import ./rules/sample_pans { gold_then_ruby }
 import ./state/output { Output }
 
 with test_tabs, Output = Ear {}
-
-// Copper reaches 150° at 1,634 ms and 250° at 4,183. Iron would take 5,609 and 14,372.
-const two_bursts = Pan {
-  metal: :copper,
-  flame: Curve { heights: List.filled(80, Percent(100)) },
-  batches: [
-    Batch { corn: :gold, count: 30, coolest: 150, hottest: 150 },
-    Batch { corn: :ruby, count: 12, coolest: 250, hottest: 250 },
-  ],
-}
 
 const iron = "Cast iron, slow to heat and cool"
 const warning = "This browser wouldn't start the sound, so the piece plays silently."
@@ -27,7 +17,7 @@ fn heard() -> Text {
   bursts(Output.first_play, Output.updates).map(((ms, pops)) => "{pops} at {ms}").join(", ")
 }
 
-fn play(pans: [Pan] = [two_bursts]) -> BrowserTab {
+fn play(pans: [Pan] = [gold_then_ruby]) -> BrowserTab {
   // Otherwise the test's clock gains on the page's at each call of the port.
   sim.set_max_delay(0s)
   tab = open_with(pans)
@@ -75,8 +65,8 @@ test "the sound follows the playhead forward and back" {
 }
 
 test "a mute silences its own pan, for as long as it's on" {
-  other = Pan { ..two_bursts, metal: :steel, batches: two_bursts.batches[..1] }
-  tab = play([Pan { ..two_bursts, is_muted: true }, other])
+  other = Pan { ..gold_then_ruby, metal: :steel, batches: gold_then_ruby.batches[..1] }
+  tab = play([Pan { ..gold_then_ruby, is_muted: true }, other])
   wait(4s)
   tab.click("Mute Pan A")
   wait(2s)
@@ -105,7 +95,7 @@ test "kernels that an edit during a pause has unpopped are heard when they pop a
 }
 
 test "editing one pan during a pause doesn't make another pop again" {
-  tab = play([two_bursts, Pan {}])
+  tab = play([gold_then_ruby, Pan {}])
   wait(3s)
   tab.type("Metal", iron)
   tab.click("Pause")
@@ -116,7 +106,7 @@ test "editing one pan during a pause doesn't make another pop again" {
 }
 
 test "kernels that are poured while it plays are heard, and those that Undo brings back aren't" {
-  tab = play([Pan { ..two_bursts, batches: two_bursts.batches[..1] }])
+  tab = play([Pan { ..gold_then_ruby, batches: gold_then_ruby.batches[..1] }])
   wait(2s)
   tab.type("Metal", iron)
   tab.click("Tip out batch")
@@ -145,7 +135,7 @@ test "if the browser won't make sound, the page says so and plays on" {
     Output.wait_for_sound.answer_next(:silent)
   }
 
-  tab = open_with([two_bursts])
+  tab = open_with([gold_then_ruby])
   tab.click("Play")
   wait(2s)
   expect tab.is_visible(warning)
@@ -156,7 +146,7 @@ test "the playhead waits for the sound, so that a burst under it is heard"
     with Output = Ear { start_ms: 4000 } {
   sim.set_max_delay(0s)
   burst = Batch { corn: :gold, count: 12, coolest: 150, hottest: 150, goes_in: 60 }
-  tab = open_with([Pan { ..two_bursts, batches: [burst] }])
+  tab = open_with([Pan { ..gold_then_ruby, batches: [burst] }])
   tab.type("Playhead", "15000")
   tab.click("Play")
   wait(3s)

@@ -4,9 +4,9 @@ import sim
 import test_tabs { BrowserTab, wait }
 import ./ear { Ear, bursts }
 import ./helpers { count_flashes, open_with, text_of }
-import ./rules/batch { Batch, Corn }
-import ./rules/curve { Curve, Percent }
+import ./rules/batch { Corn }
 import ./rules/pan { Pan }
+import ./rules/sample_pans { gold_then_ruby }
 import ./state/output { Output }
 
 with test_tabs, Output = Ear {}
@@ -29,15 +29,6 @@ const flash_ms = 160
 table Lot | corn: Corn | count: Int | in_copper: Int | in_steel: Int {
   gold    | :gold      | 30         | 1634           | 3337
   ruby    | :ruby      | 12         | 4183           | 8549
-}
-
-const hot_pan = Pan {
-  metal: :copper,
-  flame: Curve { heights: List.filled(40, Percent(100)) },
-  batches: [
-    Batch { corn: :gold, count: 30, coolest: 150, hottest: 150 },
-    Batch { corn: :ruby, count: 12, coolest: 250, hottest: 250 },
-  ],
 }
 
 data Setup { is_steel: Bool = false, is_muted: Bool = false }
@@ -136,7 +127,7 @@ fn Model.edit_other_pan(edit self, tab: BrowserTab) {
 test "each kernel that's counted as popped is heard once, unless it's muted" (turns: Turns) {
   set_time_limit(120s)
   sim.set_max_delay(0s)
-  tab = open_with([hot_pan, Pan {}])
+  tab = open_with([gold_then_ruby, Pan {}])
   tab.type("Length", "10 s")
   tab.set_frame_rate(1000 / frame_ms)
   tab.click("Play")

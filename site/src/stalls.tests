@@ -5,8 +5,8 @@ import test_tabs { BrowserTab, wait }
 import ./ear { Ear, bursts }
 import ./helpers { counts, open_with }
 import ./rules/batch { Batch }
-import ./rules/curve { Curve, Percent }
 import ./rules/pan { Pan }
+import ./rules/sample_pans { full_flame_for, hot_pan }
 import ./state/output { Output }
 
 with test_tabs, Output = Ear {}
@@ -14,13 +14,9 @@ with test_tabs, Output = Ear {}
 const gold = Batch { corn: :gold, count: 30, coolest: 150, hottest: 150, goes_in: 20 }
 
 // Gold bursts at 5 s, and Ruby at 14 s.
-const gold_and_ruby = Pan {
-  metal: :copper,
-  flame: Curve { heights: List.filled(80, Percent(100)) },
-  batches: [gold, Batch { ..gold, corn: :ruby, goes_in: 56 }],
-}
+const late_bursts = hot_pan([gold, Batch { ..gold, corn: :ruby, goes_in: 56 }])
 
-fn play(is_looping: Bool = false, pan: Pan = gold_and_ruby) -> BrowserTab {
+fn play(is_looping: Bool = false, pan: Pan = late_bursts) -> BrowserTab {
   sim.set_max_delay(0s)
   tab = open_with([pan])
   tab.set_frame_rate(2)
@@ -73,7 +69,7 @@ test "a stall through the end of a pass loses only the pops that are before its 
   // Gold pops at about 19.8 s, and Ruby at 19,999 ms.
   pan = Pan {
     metal: :copper,
-    flame: Curve { heights: List.filled(74, Percent(0)) + List.filled(6, Percent(100)) },
+    flame: full_flame_for(6, after: 74),
     batches: [
       Batch { corn: :gold, count: 30, coolest: 130, hottest: 130 },
       Batch { corn: :ruby, count: 12, coolest: 142, hottest: 142 },

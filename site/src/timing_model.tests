@@ -5,8 +5,8 @@ import test_tabs { BrowserTab, role, wait }
 import ./ear { Ear, bursts }
 import ./helpers { open_with }
 import ./rules/batch { Batch }
-import ./rules/curve { Curve, Percent }
 import ./rules/pan { Pan }
+import ./rules/sample_pans { full_flame_for }
 import ./state/output { Output }
 
 with test_tabs, Output = Ear {}
@@ -35,12 +35,12 @@ const gold = Batch { corn: :gold, count: 12, coolest: 142, hottest: 142, goes_in
 const pans = [
   Pan {
     metal: :copper,
-    flame: Curve { heights: List.filled(40, Percent(100)) },
+    flame: full_flame_for(40),
     batches: [gold, Batch { ..gold, corn: :ruby, count: 7, goes_in: 36 }],
   },
   Pan {
     metal: :copper,
-    flame: Curve { heights: List.filled(34, Percent(0)) + List.filled(6, Percent(100)) },
+    flame: full_flame_for(6, after: 34),
     batches: [Batch { ..gold, count: 30, goes_in: 0 }],
   },
 ]

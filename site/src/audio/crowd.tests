@@ -1,12 +1,12 @@
 // What's left of each batch in a crowd, as measured in a recording.
 import math { tau }
 import ../rules/batch { Batch, KernelCount }
-import ../rules/curve { Curve, Percent }
 import ../rules/examples { Example, stove }
 import ../rules/forecast { Fate }
 import ../rules/harmony { Root, Voice }
 import ../rules/pan { Burner, Pan }
 import ../rules/piece { Piece }
+import ../rules/sample_pans { hot_pan }
 import ../rules/timeline { step_ms }
 import ./pop { frequency }
 import ./recording { record }
@@ -28,12 +28,7 @@ fn samples_of(wav: [u8], from_ms: Int, ms: Int) -> List<F64> {
 
 // Records the second after these batches go in together, each to a hot pan of its own.
 fn burst(batches: [Batch], ms: Int, muted: [Burner] = []) -> List<F64> {
-  piece = stove(20, batches.map(batch => Pan {
-    metal: :copper,
-    flame: Curve { heights: List.filled(80, Percent(100)) },
-    batches: [Batch { ..batch, goes_in: ms / step_ms }],
-  }))
-
+  piece = stove(20, batches.map(batch => hot_pan([Batch { ..batch, goes_in: ms / step_ms }])))
   samples_of(record(score_of(piece, muted: muted), ms / 1000), ms, 1000)
 }
 

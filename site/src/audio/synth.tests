@@ -1,9 +1,9 @@
 import ../rules/batch { Batch, Kernel, Scoop }
-import ../rules/curve { Curve, Point }
 import ../rules/examples { stove }
 import ../rules/harmony { Pitch, Voice }
 import ../rules/pan { Pan }
 import ../rules/piece { BurnerEdit, Piece }
+import ../rules/sample_pans { full_flame_for }
 import ./crowd { max_ringing }
 import ./pop { frequency }
 
@@ -177,13 +177,9 @@ test "pops that have died away are let go" {
   expect synth.ringing.size == 1
 }
 
-fn full_flame(from_second: Int, to_second: Int) -> Curve {
-  Curve.through([4 * from_second, 4 * to_second - 1].map(step => Point { step, height: 100 }))
-}
-
 // All 300 kernels pop between 1.6 s and 3.2 s.
 const short_piece =
-  stove(20, [Pan { metal: :copper, flame: full_flame(0, 4), batches: [Batch { corn: :gold }] }])
+  stove(20, [Pan { metal: :copper, flame: full_flame_for(16), batches: [Batch { corn: :gold }] }])
 
 fn score_after(take piece: Piece, changes: [BurnerEdit]) -> Score {
   for change in changes { piece.apply(:a, change) }
@@ -196,7 +192,7 @@ test "a pan that's added in place of a popped one is heard in the same pass" {
   synth.load(score_after(short_piece, [
     :remove_pan,
     :add_pan(1),
-    :edit_pan(:use_flame(full_flame(10, 20))),
+    :edit_pan(:use_flame(full_flame_for(40, after: 40))),
   ]))
   expect first_sound(listen(edit synth, 7300)) is none
   expect first_sound(listen(edit synth, 100)) is not none
@@ -210,7 +206,7 @@ test "popped kernels that come back after another batch aren't heard again" {
     :edit_pan(:pour(Pan {}.next_batch(:a, 1))),
   ]))
   _ = listen(edit synth, 1000)
-  synth.load(score_after(short_piece, [:edit_pan(:use_flame(full_flame(10, 20)))]))
+  synth.load(score_after(short_piece, [:edit_pan(:use_flame(full_flame_for(40, after: 40)))]))
   expect first_sound(listen(edit synth, 13_000)) is none
 }
 

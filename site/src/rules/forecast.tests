@@ -1,12 +1,12 @@
 import ./batch { Batch }
 import ./curve { Percent }
 import ./heat { Metal }
-import ./sample_pans { scattered_pan }
+import ./sample_pans { full_flame_for, scattered_pan }
 
 test "kernels pop when the pan reaches them, and the rest stay unpopped" {
   pan = Pan {
     metal: :copper,
-    flame: Curve { heights: List.filled(7, Percent(100)) },
+    flame: full_flame_for(7),
     batches: [
       Batch { corn: :gold, count: 2, coolest: 150, hottest: 150 },
       Batch { corn: :ruby, count: 1, coolest: 160, hottest: 160 },
@@ -18,11 +18,7 @@ test "kernels pop when the pan reaches them, and the rest stay unpopped" {
 }
 
 test "a sketch takes the place of the drawn flame" {
-  pan = Pan {
-    flame: Curve { heights: List.filled(40, Percent(100)) },
-    sketch: Curve {},
-    batches: [Batch { corn: :gold }],
-  }
+  pan = Pan { flame: full_flame_for(40), sketch: Curve {}, batches: [Batch { corn: :gold }] }
 
   expect forecast(:a, pan, 40).pop_times().is_empty()
   expect forecast(:a, Pan { ..pan, sketch: none }, 40).pop_times().size == 300

@@ -1,6 +1,6 @@
 import ./batch { Kernel }
-import ./curve { Curve, Percent }
 import ./examples { stove }
+import ./sample_pans { full_flame_for }
 
 test "pans go on the first free burner, until the stove is full" {
   var piece = Piece { seconds: 30, pans: Map() }
@@ -18,7 +18,7 @@ test "an edit reaches its own pan, and adding that pan again doesn't empty it" {
   var piece = Piece { seconds: 30, pans: Map() }
   piece.apply(:c, :add_pan(1))
   expect piece.forecast_on(:c)?.pop_times().size == 0
-  piece.apply(:c, :edit_pan(:use_flame(Curve { heights: List.filled(60, Percent(100)) })))
+  piece.apply(:c, :edit_pan(:use_flame(full_flame_for(60))))
   piece.apply(:c, :add_pan(2))
   expect piece.forecast_on(:c)?.pop_times().size == 300
 }

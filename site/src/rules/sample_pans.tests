@@ -1,11 +1,28 @@
-// Pans of twenty seconds that a seed repeats.
+// Flames and pans that the tests share. The pans are for a piece of twenty seconds.
 import random
 import ./batch { Batch, Corn }
 import ./curve { Curve, Percent }
 import ./heat { Metal }
 import ./pan { Pan }
 
-// A sketched pan of up to four batches, some of them clumps, with swells and rests.
+// A flame that's at full for this many steps, once it has been out for `after` steps.
+pub fn full_flame_for(steps: Size, after: Size = 0) -> Curve {
+  Curve { heights: List.filled(after, Percent(0)) + List.filled(steps, Percent(100)) }
+}
+
+// A copper pan over a full flame throughout.
+pub fn hot_pan(batches: [Batch]) -> Pan {
+  Pan { metal: :copper, flame: full_flame_for(80), batches }
+}
+
+// Gold pops at 1,634 ms and Ruby at 4,183. In iron, they would pop at 5,609 and 14,372.
+pub const gold_then_ruby = hot_pan([
+  Batch { corn: :gold, count: 30, coolest: 150, hottest: 150 },
+  Batch { corn: :ruby, count: 12, coolest: 250, hottest: 250 },
+])
+
+// A sketched pan that its seed repeats. It has up to four batches, some of them clumps, and a
+// sketch with swells and rests.
 pub fn scattered_pan(seed: Int) -> Pan {
   var rng = random.new(seed), batches = List<Batch>(), heights = List<Percent>()
   for corn in Corn.all[..rng.below(5)] {
