@@ -4,11 +4,12 @@ import test_tabs { BrowserTab, css, open_blank_tab }
 import ./rules/batch { Corn }
 import ./rules/examples { stove }
 import ./rules/pan { Pan }
+import ./rules/piece { Seconds }
 
-// Opens the page on a saved piece of twenty seconds, which has these pans.
-pub fn open_with(pans: [Pan]) -> BrowserTab {
+// Opens the page on a kept piece that has these pans.
+pub fn open_with(pans: [Pan], seconds: Seconds = 20) -> BrowserTab {
   tab = open_blank_tab()
-  tab.store(:local, "piece", json.encode(stove(20, pans)))
+  tab.store(:local, "piece", json.encode(stove(seconds, pans)))
   tab.visit("/")
   tab
 }

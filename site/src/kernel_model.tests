@@ -2,12 +2,14 @@
 // of its own. Time passes only in a `heat` step, which pops every raw kernel that's in the pan.
 import json
 import test_tabs { BrowserTab, css, open_tab, wait }
+import ./ear { NoSound }
 import ./helpers { counts, open_with }
 import ./rules/batch { Batch }
 import ./rules/examples { stove }
 import ./rules/pan { Pan }
+import ./state/output { Output }
 
-with test_tabs
+with test_tabs, Output = NoSound {}
 
 type Step = heat | pour | tip_out | swap_batch | remove_pan | swap_pan | shake | undo | redo | open
 
@@ -123,8 +125,7 @@ test "a kernel counts as popped exactly when it has popped in this pass" (
   is_edited_elsewhere: Bool,
 ) {
   set_time_limit(120s)
-  player = open_with([first_pan])
-  player.type("Length", "90 s")
+  player = open_with([first_pan], seconds: 90)
   player.set_frame_rate(2)
   player.click("Play")
 

@@ -1,8 +1,7 @@
 // Batches that go in later, over a drawn flame.
 import json
-import sim
 import test_tabs { BrowserTab, becomes_true, css, open_tab, wait }
-import ./ear { Ear, bursts }
+import ./ear { Ear, heard, heard_pops, open_timed }
 import ./helpers {
   choose_earlier, count_dots, counts, draw_line, earlier_pieces, open_example, open_with, path_of,
   text_of,
@@ -30,10 +29,7 @@ const twice_lit = Pan {
 
 // Opens the piece with Ruby's recipe showing.
 fn open_piece() -> BrowserTab {
-  // Otherwise the test's clock gains on the page's at each call of the port.
-  sim.set_max_delay(0s)
-  tab = open_with([twice_lit])
-  tab.set_frame_rate(2)
+  tab = open_timed([twice_lit])
   tab.click("Ruby")
   tab
 }
@@ -41,10 +37,6 @@ fn open_piece() -> BrowserTab {
 fn move_to(tab: BrowserTab, seconds: Str) { tab.type("Goes in at", seconds) }
 
 fn ruby_dots(tab: BrowserTab) -> Text { path_of(tab, ".pops[stroke='{Corn.ruby.color}']") }
-
-fn heard() -> Text {
-  bursts(Output.first_play, Output.updates).map(((ms, pops)) => "{pops} at {ms}").join(", ")
-}
 
 test "a batch is heard when the pan is first hot enough, from its time on" {
   (time, ms) = each(("10", 11_184), ("15", 15_000), ("7", 11_184), ("0.5", 1634))
@@ -217,7 +209,7 @@ test "wherever a batch is moved during play, it's counted and heard as a plain m
       }
   }
 
-  expect bursts(Output.first_play, Output.updates) == expected.map((ms, pops) => (ms, pops))
+  expect heard_pops() == expected.map((ms, pops) => (ms, pops))
 }
 
 test "a burst is reported, and a batch that goes into a cool enough pan isn't" {

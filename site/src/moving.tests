@@ -1,8 +1,7 @@
 // Moving a batch to another pan.
 import json
-import sim
 import test_tabs { BrowserTab, css, open_blank_tab, open_tab, wait }
-import ./ear { Ear, bursts }
+import ./ear { Ear, heard, heard_pops, open_timed }
 import ./helpers { counts, move_batch, open_with, path_of, text_of }
 import ./rules/batch { Batch, Corn, Spot }
 import ./rules/curve { Curve, Percent }
@@ -30,10 +29,7 @@ const three_pans = [
 
 // Opens the piece with Pan A's Ruby showing.
 fn open_piece() -> BrowserTab {
-  // Otherwise the test's clock gains on the page's at each call of the port.
-  sim.set_max_delay(0s)
-  tab = open_with(three_pans)
-  tab.set_frame_rate(2)
+  tab = open_timed(three_pans)
   tab.click("Ruby")
   tab
 }
@@ -52,10 +48,6 @@ fn notes(tab: BrowserTab, burner: Burner, corn: Corn) -> List<Int> {
   piece = json.try_decode<Piece>(tab.stored(:local, "piece") else "")
   batch = piece?.batch_at(Spot { burner, corn }) else panic("that batch isn't in the kept piece")
   batch.kernels().map(kernel => Int(kernel.pitch))
-}
-
-fn heard() -> Text {
-  bursts(Output.first_play, Output.updates).map(((ms, pops)) => "{pops} at {ms}").join(", ")
 }
 
 fn heard_from_start(tab: BrowserTab) -> Text {
@@ -196,10 +188,9 @@ test "the keyboard alone moves a batch past another pan, and the focus goes with
 }
 
 test "a sketch's flame is proposed afresh for what its pan holds after a move" {
-  sim.set_max_delay(0s)
   spread = Batch { corn: :gold, count: 40, coolest: 150, hottest: 200 }
   sketch = Curve { heights: List.filled_by(64, step => Percent(if step < 24 { 0 } else { 25 })) }
-  tab = open_with([
+  tab = open_timed([
     Pan { metal: :copper, batches: [spread] },
     Pan { metal: :copper, batches: [Batch { ..spread, corn: :blue, count: 60 }], sketch },
   ])
@@ -207,10 +198,9 @@ test "a sketch's flame is proposed afresh for what its pan holds after a move" {
   expect text_of(tab, ".verdict") == "The sketch asks for 100 pops, but the pan holds 60."
   move_batch(tab, "Pan B")
   expect text_of(tab, ".verdict") == "This proposed flame follows the dashed sketch."
-  tab.set_frame_rate(2)
   tab.click("Play")
   wait(19s)
-  pops = bursts(Output.first_play, Output.updates)
+  pops = heard_pops()
   expect pops.sum(((_, count)) => count) == 100 and pops.all(((ms, _)) => 6000 <= ms <= 16_000)
 }
 

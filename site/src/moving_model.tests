@@ -1,9 +1,8 @@
 // Compares what's heard and counted as batches are moved with a plain model, in which each batch is
 // a thing of its own, known by its number of kernels.
-import sim
 import test_tabs { BrowserTab, css, wait }
-import ./ear { Ear, bursts }
-import ./helpers { counts, move_batch, open_with }
+import ./ear { Ear, heard_pops, open_timed }
+import ./helpers { counts, move_batch }
 import ./rules/batch { Batch, Corn }
 import ./rules/heat { Metal }
 import ./rules/pan { Burner, Pan }
@@ -155,7 +154,7 @@ fn Model.take_step(edit self, tab: BrowserTab, step: Step) {
 
 // The pans use the same colors and one scoop, as those of an opened piece may.
 fn open_first_pans() -> BrowserTab {
-  open_with(List.filled_by(3, place => Pan {
+  open_timed(List.filled_by(3, place => Pan {
     metal: Metal.all[place],
     flame: full_flame_for(80),
     batches: List.filled_by(first_pans[place].batches.size, position => Batch {
@@ -168,9 +167,7 @@ fn open_first_pans() -> BrowserTab {
 }
 
 fn compare_with_model(steps: [Step]) {
-  sim.set_max_delay(0s)
   tab = open_first_pans()
-  tab.set_frame_rate(2)
   tab.click("Play")
 
   var model = Model {}
@@ -181,7 +178,7 @@ fn compare_with_model(steps: [Step]) {
     expect counts(tab) == model.counts()
   }
 
-  expect bursts(Output.first_play, Output.updates) == model.heard.map((ms, pops) => (ms, pops))
+  expect heard_pops() == model.heard.map((ms, pops) => (ms, pops))
 }
 
 test "however batches are moved, they're counted and heard as a plain model says" (steps: Steps) {

@@ -1,7 +1,6 @@
 // Which kernels are new and which are the same, when the piece is edited while it plays.
-import sim
 import test_tabs { BrowserTab, open_tab, wait }
-import ./ear { Ear }
+import ./ear { Ear, keep_exact_time }
 import ./helpers { count_dots, counts, draw_line, open_with, text_of }
 import ./rules/batch { Batch }
 import ./rules/pan { Pan }
@@ -41,7 +40,7 @@ fn draw_late_flame(tab: BrowserTab) { draw_line(tab, "Pan A flame", 10.1, 19.9, 
 
 test "a pan that's added in place of a popped one is raw, and the others go on as they were"
     with Output = Ear {} {
-  sim.set_max_delay(0s)
+  keep_exact_time()
   tab = play(open_tab("/"), 11s)
   replace_pan(tab)
   wait(1s)

@@ -1,10 +1,9 @@
 // Compares what's heard and counted after an edit during a pause with a plain model. The edit may
 // change any of the four pans at once, and the length too.
 import json
-import sim
 import test_tabs { BrowserTab, wait }
-import ./ear { Ear, bursts }
-import ./helpers { counts, open_with }
+import ./ear { Ear, heard_pops, open_timed }
+import ./helpers { counts }
 import ./rules/batch { Batch }
 import ./rules/examples { stove }
 import ./rules/pan { Pan }
@@ -73,9 +72,7 @@ test "what's heard is what's counted, whatever is edited during a pause" (
   changes_length: Bool,
 ) {
   set_time_limit(120s)
-  sim.set_max_delay(0s)
-  tab = open_with(pans_of(stories.map(it => it.first)))
-  tab.set_frame_rate(1)
+  tab = open_timed(pans_of(stories.map(it => it.first)), frame_rate: 1)
   tab.click("Play")
   wait(Duration.from_ms(pause_ms))
   change_to(tab, 20, stories.map(it => it.second))
@@ -93,6 +90,5 @@ test "what's heard is what's counted, whatever is edited during a pause" (
     not it.has_popped(changes_length) and it.third.is_iron and not it.third.is_muted
   })
 
-  expect bursts(Output.first_play, Output.updates)
-    == [(copper_ms, before), (iron_ms, after)].filter(((_, pops)) => pops > 0)
+  expect heard_pops() == [(copper_ms, before), (iron_ms, after)].filter(((_, pops)) => pops > 0)
 }

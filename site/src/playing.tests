@@ -1,21 +1,15 @@
-import sim
 import test_tabs { BrowserTab, css, open_tab, wait }
-import ./ear { Ear }
-import ./helpers { count_dots, count_flashes, counts, open_with, text_of }
+import ./ear { Ear, open_timed }
+import ./helpers { count_dots, count_flashes, counts, text_of }
 import ./rules/pan { Pan }
 import ./rules/sample_pans { gold_then_ruby }
 import ./state/output { Output }
 
 with test_tabs
 
-fn open_piece() -> BrowserTab {
-  tab = open_with([gold_then_ruby])
-  tab.set_frame_rate(5)
-  tab
-}
+fn open_piece() -> BrowserTab { open_timed([gold_then_ruby], frame_rate: 5) }
 
 test "kernels are counted as they pop, and a pause holds everything still" with Output = Ear {} {
-  sim.set_max_delay(0s)
   tab = open_piece()
   expect text_of(tab, ".tally") == "0 popped + 42 unpopped = 42 poured"
   tab.click("Play")
@@ -78,7 +72,6 @@ test "a paused edit begins a new pass for every pan that it changes" {
 
 test "changing the length while it's paused begins a new pass, from the same place"
     with Output = Ear {} {
-  sim.set_max_delay(0s)
   tab = open_piece()
   tab.click("Play")
   wait(3s)

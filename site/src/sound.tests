@@ -1,11 +1,10 @@
 // What's heard while the page plays.
-import sim
 import test_tabs { BrowserTab, open_tab, wait }
-import ./ear { Ear, bursts }
+import ./ear { Ear, heard, open_timed }
 import ./helpers { counts, open_with }
 import ./rules/batch { Batch }
 import ./rules/pan { Pan }
-import ./rules/sample_pans { gold_then_ruby }
+import ./rules/sample_pans { gold_then_ruby, hot_pan }
 import ./state/output { Output }
 
 with test_tabs, Output = Ear {}
@@ -13,15 +12,8 @@ with test_tabs, Output = Ear {}
 const iron = "Cast iron, slow to heat and cool"
 const warning = "This browser wouldn't start the sound, so the piece plays silently."
 
-fn heard() -> Text {
-  bursts(Output.first_play, Output.updates).map(((ms, pops)) => "{pops} at {ms}").join(", ")
-}
-
 fn play(pans: [Pan] = [gold_then_ruby]) -> BrowserTab {
-  // Otherwise the test's clock gains on the page's at each call of the port.
-  sim.set_max_delay(0s)
-  tab = open_with(pans)
-  tab.set_frame_rate(2)
+  tab = open_timed(pans)
   tab.click("Play")
   tab
 }
@@ -144,9 +136,8 @@ test "if the browser won't make sound, the page says so and plays on" {
 
 test "the playhead waits for the sound, so that a burst under it is heard"
     with Output = Ear { start_ms: 4000 } {
-  sim.set_max_delay(0s)
   burst = Batch { corn: :gold, count: 12, coolest: 150, hottest: 150, goes_in: 60 }
-  tab = open_with([Pan { ..gold_then_ruby, batches: [burst] }])
+  tab = open_timed([hot_pan([burst])], frame_rate: 60)
   tab.type("Playhead", "15000")
   tab.click("Play")
   wait(3s)
@@ -202,9 +193,7 @@ test "sound that has fallen behind is back in step within a second, even in a hi
   tab = play()
   if each(false, true) { tab.hide() }
   wait(5s)
-  for lag in [1, 300, 900] {
-    expect bursts(Output.first_play, Output.updates, lag: lag) == [(1634, 30), (4183, 12)]
-  }
+  for lag in [1, 300, 900] { expect heard(lag: lag) == "30 at 1634, 12 at 4183" }
 }
 
 test "a jump that the synthesizer is slow to hear of loses no pop" {

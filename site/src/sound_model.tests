@@ -1,9 +1,8 @@
 // Compares what's heard, counted and flashed with a plain model of a pan that has two batches. The
 // model knows nothing of a second pan, so nothing that's done to that one may make a difference.
-import sim
 import test_tabs { BrowserTab, wait }
-import ./ear { Ear, bursts }
-import ./helpers { count_flashes, open_with, text_of }
+import ./ear { Ear, heard_pops, open_timed }
+import ./helpers { count_flashes, text_of }
 import ./rules/batch { Corn }
 import ./rules/pan { Pan }
 import ./rules/sample_pans { gold_then_ruby }
@@ -126,10 +125,7 @@ fn Model.edit_other_pan(edit self, tab: BrowserTab) {
 
 test "each kernel that's counted as popped is heard once, unless it's muted" (turns: Turns) {
   set_time_limit(120s)
-  sim.set_max_delay(0s)
-  tab = open_with([gold_then_ruby, Pan {}])
-  tab.type("Length", "10 s")
-  tab.set_frame_rate(1000 / frame_ms)
+  tab = open_timed([gold_then_ruby, Pan {}], seconds: 10, frame_rate: 1000 / frame_ms)
   tab.click("Play")
 
   var model = Model {}
@@ -147,5 +143,5 @@ test "each kernel that's counted as popped is heard once, unless it's muted" (tu
     expect text_of(tab, "#pan-a .tally b") == "{popped} | {42 - popped} | 42"
   }
 
-  expect bursts(Output.first_play, Output.updates) == model.heard
+  expect heard_pops() == model.heard
 }

@@ -1,9 +1,8 @@
 // What's heard after the sound has stood still. Here the page goes on meanwhile, so it's the
 // scripts that stall them both.
-import sim
 import test_tabs { BrowserTab, wait }
-import ./ear { Ear, bursts }
-import ./helpers { counts, open_with }
+import ./ear { Ear, heard, open_timed }
+import ./helpers { counts }
 import ./rules/batch { Batch }
 import ./rules/pan { Pan }
 import ./rules/sample_pans { full_flame_for, hot_pan }
@@ -17,16 +16,10 @@ const gold = Batch { corn: :gold, count: 30, coolest: 150, hottest: 150, goes_in
 const late_bursts = hot_pan([gold, Batch { ..gold, corn: :ruby, goes_in: 56 }])
 
 fn play(is_looping: Bool = false, pan: Pan = late_bursts) -> BrowserTab {
-  sim.set_max_delay(0s)
-  tab = open_with([pan])
-  tab.set_frame_rate(2)
+  tab = open_timed([pan])
   if not is_looping { tab.click("Loop") }
   tab.click("Play")
   tab
-}
-
-fn heard(stalls: [Int]) -> List<(Int, Int)> {
-  bursts(Output.first_play, Output.updates, stalls: stalls)
 }
 
 test "the pops that a stall skips are counted but not heard, and the piece plays on" {
@@ -34,17 +27,17 @@ test "the pops that a stall skips are counted but not heard, and the piece plays
   wait(8s)
   expect tab.is_visible("Pause") and counts(tab) == "30 | 0 | 30"
   wait(13s)
-  expect heard([2000, 8000]) == [(14_000, 30)] and counts(tab) == "60 | 0 | 60"
+  expect heard(stalls: [2000, 8000]) == "30 at 14000" and counts(tab) == "60 | 0 | 60"
 }
 
 test "the pops that a stall skips are heard in the next pass" {
   _ = play(is_looping: true)
   wait(35s)
-  expect heard([2000, 8000]) == [(14_000, 30), (25_000, 30), (34_000, 30)]
+  expect heard(stalls: [2000, 8000]) == "30 at 14000, 30 at 25000, 30 at 34000"
 }
 
 test "a pop that's missed at a pause is heard once if it's a tenth of a second behind, but no more" {
-  (paused_at, pops) = each((5100, 30), (5101, 0))
+  (paused_at, expected) = each((5100, "30 at 5100, 30 at 15000"), (5101, "30 at 15000"))
   tab = play()
   wait(Duration.from_ms(paused_at))
   tab.click("Pause")
@@ -52,7 +45,7 @@ test "a pop that's missed at a pause is heard once if it's a tenth of a second b
   wait(1s)
   tab.click("Play")
   wait(10s)
-  expect heard([4000, paused_at]) == [(paused_at, pops), (15_000, 30)].filter(it => it.1 > 0)
+  expect heard(stalls: [4000, paused_at]) == expected
 }
 
 test "a pop that a stall has skipped isn't heard if an edit moves it later in the pass" {
@@ -62,7 +55,7 @@ test "a pop that a stall has skipped isn't heard if an edit moves it later in th
   // In iron, Gold would pop at 5,609 ms.
   tab.type("Metal", "Cast iron, slow to heat and cool")
   wait(15s)
-  expect heard([2000, 5500]) == [(14_000, 30)]
+  expect heard(stalls: [2000, 5500]) == "30 at 14000"
 }
 
 test "a stall through the end of a pass loses only the pops that are before its last tenth" {
@@ -78,7 +71,7 @@ test "a stall through the end of a pass loses only the pops that are before its 
 
   _ = play(is_looping: each(false, true), pan: pan)
   wait(21s)
-  expect heard([2000, 20_000]) == [(20_000, 12)]
+  expect heard(stalls: [2000, 20_000]) == "12 at 20000"
 }
 
 test "a synthesizer that was too busy to be told catches up to the playhead, even in a hidden tab" {
@@ -92,5 +85,5 @@ test "a synthesizer that was too busy to be told catches up to the playhead, eve
   wait(1950ms)
   Output.busy_until = 5500
   for _ in 0..26 { wait(500ms) }
-  expect heard([2000, 5500]) == [(14_000, 30)]
+  expect heard(stalls: [2000, 5500]) == "30 at 14000"
 }

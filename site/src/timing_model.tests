@@ -1,9 +1,7 @@
 // Compares the playhead and what's heard with a plain model, while the sound comes late, comes and
 // goes, stalls, or runs a little behind the page.
-import sim
 import test_tabs { BrowserTab, role, wait }
-import ./ear { Ear, bursts }
-import ./helpers { open_with }
+import ./ear { Ear, heard_pops, open_timed }
 import ./rules/batch { Batch }
 import ./rules/pan { Pan }
 import ./rules/sample_pans { full_flame_for }
@@ -58,7 +56,7 @@ type Motion = paused | waiting(until: Int) | moving
 data Missed { pops: Int, behind: Int = 0 }
 
 // The playhead last set off or jumped at `set_off_at`, and the sound does so `lag` later. The sound
-// is now `sound_behind` the playhead. `heard` has the clock's time and the size of each burst.
+// is now `sound_behind` the playhead. `heard` has each sound's time and its number of pops.
 data Model {
   is_looping: Bool,
   lag: Int,
@@ -177,10 +175,7 @@ test "while there's sound, each pop that's counted is heard once, unless a stall
   lag: u8,
 ) {
   set_time_limit(120s)
-  sim.set_max_delay(0s)
-  tab = open_with(pans)
-  tab.type("Length", "10 s")
-  tab.set_frame_rate(10)
+  tab = open_timed(pans, seconds: 10, frame_rate: 10)
   if not is_looping { tab.click("Loop") }
 
   var model = Model { is_looping, lag }
@@ -199,21 +194,12 @@ test "while there's sound, each pop that's counted is heard once, unless a stall
   if model.stalls.size % 2 == 1 { model.take_step(tab, :switch_stall) }
   model.pass_a_beat()
 
-  expect model.heard == bursts(
-    Output.first_play,
-    Output.updates,
-    switches: Output.switches,
-    lag: lag,
-    stalls: model.stalls,
-  )
+  expect model.heard == heard_pops(lag: lag, stalls: model.stalls)
 }
 
 test "pops in the last millisecond are heard once in each of twelve passes" {
-  sim.set_max_delay(0s)
   is_looping = each(false, true)
-  tab = open_with(pans[1..])
-  tab.set_frame_rate(10)
-  tab.type("Length", "10 s")
+  tab = open_timed(pans[1..], seconds: 10, frame_rate: 10)
   if not is_looping { tab.click("Loop") }
   for pass in 0..12 {
     tab.type("Playhead", "9300")
@@ -221,6 +207,5 @@ test "pops in the last millisecond are heard once in each of twelve passes" {
     wait(1s)
   }
 
-  expect bursts(Output.first_play, Output.updates, lag: 8)
-    == List.filled_by(12, pass => (1000 * pass + 700, 30))
+  expect heard_pops(lag: 8) == List.filled_by(12, pass => (1000 * pass + 700, 30))
 }
