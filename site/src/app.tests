@@ -1,5 +1,5 @@
-import test_tabs { css, open_blank_tab, open_tab, wait }
-import ./helpers { count_dots, open_with, path_of, text_of }
+import test_tabs { css, open_tab, wait }
+import ./helpers { count_dots, open_page, open_with, path_of, text_of }
 import ./rules/batch { Batch }
 import ./rules/pan { Pan }
 import ./rules/sample_pans { full_flame_for }
@@ -66,9 +66,7 @@ test "the toolbar stays on one row while the side panel is beside the stove" {
 
 test "on a phone, Save shares a row with the other tools" {
   set_time_limit(120s)
-  tab = open_blank_tab()
-  if each(false, true) { tab.add_touch_screen() }
-  tab.visit("/")
+  tab = open_page(has_touch: each(false, true))
   width = each(320, 360, 390, 430, 541)
   tab.resize(width, 740)
   expect tab.bounding_box("Save").y == tab.bounding_box("Undo").y

@@ -1,7 +1,9 @@
 // The list of pieces that were replaced by opening another.
 import json
 import test_tabs { BrowserTab, css, open_tab, wait }
-import ./helpers { choose_earlier, counts, earlier_pieces, open_example, path_of, text_of }
+import ./helpers {
+  choose_earlier, counts, earlier_pieces, open_example, open_file, path_of, text_of,
+}
 import ./rules/batch { Batch }
 import ./rules/examples { Example, stove }
 import ./rules/pan { Pan }
@@ -68,8 +70,7 @@ test "an entry has its own length, and a change of length or a file that's refus
   tab = open_tab("/")
   tab.type("Length", "50 s")
   tab.type("Length", "70 s")
-  tab.add_file("odd.json", "application/json", "odd".bytes)
-  tab.type("Open", "odd.json")
+  open_file(tab, "odd.json", "odd".bytes)
   wait(5m)
   expect earlier_pieces(tab).is_empty()
   open_example(tab, "Matinee")

@@ -1,8 +1,8 @@
 // Compares "Earlier pieces" in two tabs with a plain model, which forgets nothing and shows the
 // newest ten. Each piece is the cold pan with some number of kernels, and is known by that number.
 import json
-import test_tabs { BrowserTab, open_blank_tab, open_tab, wait }
-import ./helpers { choose_earlier, earlier_pieces, open_example }
+import test_tabs { BrowserTab, open_tab, wait }
+import ./helpers { choose_earlier, earlier_pieces, open_example, open_file, open_page }
 import ./rules/batch { Batch }
 import ./rules/earlier { EarlierPieces, Entry }
 import ./rules/examples { stove }
@@ -72,8 +72,7 @@ fn Model.take_step(edit self, tab: BrowserTab, step: Step) {
       @current = kernels
     }
     :open_file(count) => {
-      tab.add_file("{@minute}.json", "application/json", json.encode(cold_pan(count)).bytes)
-      tab.type("Open", "{@minute}.json")
+      open_file(tab, "{@minute}.json", json.encode(cold_pan(count)).bytes)
       @open(count)
     }
     :open_example => {
@@ -111,10 +110,10 @@ test "the list has the last ten pieces that opening another replaced" (
   for kernels in 1..=(11 - room_left) { model.open(kernels) }
   entries =
     model.listed().map(it => Entry { piece: cold_pan(it.kernels), replaced_at: Clock.now() })
-  first = open_blank_tab()
-  first.store(:local, "earlier", json.encode(EarlierPieces { entries }))
-  first.store(:local, "piece", json.encode(cold_pan(model.current)))
-  first.visit("/")
+  first = open_page(kept: [
+    ("earlier", json.encode(EarlierPieces { entries })),
+    ("piece", json.encode(cold_pan(model.current))),
+  ])
   second = open_tab("/")
 
   for turn in turns {

@@ -1,6 +1,9 @@
 import json
-import test_tabs { becomes_true, css, open_tab, wait }
-import ./helpers { counts, open_with, path_of, text_of }
+import test_tabs { css, open_tab }
+import ./helpers {
+  counts, open_example, open_file, open_page, open_with, path_of, save_file, save_recording,
+  text_of,
+}
 import ./rules/batch { Batch, Corn, Scoop }
 import ./rules/examples { stove }
 import ./rules/pan { Pan }
@@ -12,8 +15,7 @@ with test_tabs
 test "an example opens at its start, and Undo brings back the piece that it replaced" {
   tab = open_tab("/")
   tab.type("Playhead", "9000")
-  tab.click("Examples")
-  tab.click("Four chords, one pan")
+  open_example(tab, "Four chords, one pan")
   expect text_of(tab, ".chords li") == "A minor 7 | F major 7 | G dominant 7 | C major"
   expect tab.value("Playhead") == "0" and tab.value("Length") == "40"
   tab.click("Undo")
@@ -23,13 +25,8 @@ test "an example opens at its start, and Undo brings back the piece that it repl
 test "a saved piece opens in another browser" {
   mine = open_tab("/")
   mine.type("Kernels", "123")
-  mine.click("Save")
-  mine.click("The piece, to open again")
-
   theirs = open_tab("/", browser: "friend")
-  theirs.add_file("gift.json", "application/json", mine.downloads()[0].body)
-  theirs.type("Open", "gift.json")
-  wait(100ms)
+  open_file(theirs, "gift.json", save_file(mine))
   expect theirs.value("Kernels") == "123"
   expect text_of(theirs, ".summary") == text_of(mine, ".summary")
 }
@@ -37,9 +34,7 @@ test "a saved piece opens in another browser" {
 test "a file that isn't a piece, or whose flame is out of range, changes nothing" {
   tab = open_tab("/")
   contents = each("", "\{}", `{"seconds":30,"pans":[["a",{"flame":{"heights":[101]}}]]}`)
-  tab.add_file("odd.json", "application/json", contents.bytes)
-  tab.type("Open", "odd.json")
-  wait(100ms)
+  open_file(tab, "odd.json", contents.bytes)
   expect tab.is_visible("“odd.json” isn't a piece that this page can read.")
   expect tab.count(css(".track")) == 3 and tab.is_disabled("Undo")
 }
@@ -57,20 +52,13 @@ test "the sound can be saved, without the pans that are muted" {
   tab = open_with([Pan { flame, batches: [Batch { corn: :gold, count: 3 }] }])
   if is_muted { tab.click("Mute Pan A") }
   tab.type("Length", "10 s")
-  tab.click("Save")
-  tab.click("The sound, as a WAV file")
-  expect becomes_true(10s, () => tab.downloads().size == 1)
-  wav = tab.downloads()[0].body
+  wav = save_recording(tab)
   expect wav.size == 44 + 12 * 44_100 * 4
   expect wav[44..].all(byte => byte == 0) == is_muted
 }
 
 test "a recording is as long as its piece, with two seconds to ring out" {
-  tab = open_with([])
-  tab.click("Save")
-  tab.click("The sound, as a WAV file")
-  expect becomes_true(10s, () => tab.downloads().size == 1)
-  expect tab.downloads()[0].body.size == 44 + 22 * 44_100 * 4
+  expect save_recording(open_with([])).size == 44 + 22 * 44_100 * 4
 }
 
 test "the fullest piece can be opened from a file" {
@@ -78,9 +66,7 @@ test "the fullest piece can be opened from a file" {
   batches = Corn.all[..4].map(corn => Batch { corn, count: 500, scoop: Scoop.max_value() })
   piece = stove(90, List.filled(4, Pan { batches, flame: full, sketch: full }))
   tab = open_tab("/")
-  tab.add_file("full.json", "application/json", json.encode(piece).bytes)
-  tab.type("Open", "full.json")
-  wait(100ms)
+  open_file(tab, "full.json", json.encode(piece).bytes)
   expect counts(tab) == List.filled(4, "0 | 2000 | 2000").join(" | ")
 }
 
@@ -94,24 +80,17 @@ test "a piece that was saved without scoops opens with the same notes at the sam
   expect fates.filter_map(fate => fate.at) == [1955, 2175, 2324, 2674]
   expect fates.map(fate => fate.kernel.pitch) == [62, 64, 74, 74]
 
-  kept = open_tab("/")
-  kept.store(:local, "piece", piece_without_scoops)
-  kept.reload()
+  kept = open_page(kept: [("piece", piece_without_scoops)])
   expect text_of(kept, ".summary").starts_with("First pop 1.9 s")
 
   opened = open_tab("/", browser: "friend")
-  opened.add_file("old.json", "application/json", piece_without_scoops.bytes)
-  opened.type("Open", "old.json")
-  wait(100ms)
+  open_file(opened, "old.json", piece_without_scoops.bytes)
   expect path_of(opened, ".pops") == path_of(kept, ".pops")
 }
 
 test "opening the piece that's already open leaves nothing more to undo" {
   tab = open_tab("/")
-  for _ in 0..2 {
-    tab.click("Examples")
-    tab.click("One cold pan")
-  }
+  for _ in 0..2 { open_example(tab, "One cold pan") }
 
   expect tab.is_visible("“One cold pan” is already open.")
   tab.click("Undo")

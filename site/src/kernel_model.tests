@@ -3,7 +3,7 @@
 import json
 import test_tabs { BrowserTab, css, open_tab, wait }
 import ./ear { NoSound }
-import ./helpers { counts, open_with }
+import ./helpers { counts, open_file, open_with }
 import ./rules/batch { Batch }
 import ./rules/examples { stove }
 import ./rules/pan { Pan }
@@ -95,9 +95,7 @@ fn Model.take_step(edit self, tab: BrowserTab, step: Step) {
       // Each file has a seed of its own, so it's never the piece that's already open.
       batch = @new_batch()
       piece = stove(90, [Pan { batches: [Batch { corn: :gold, seed: u16(batch) }] }])
-      tab.add_file("{batch}.json", "application/json", json.encode(piece).bytes)
-      tab.type("Open", "{batch}.json")
-      wait(100ms)
+      open_file(tab, "{batch}.json", json.encode(piece).bytes)
       @change_to(ModelPan { batches: [batch] })
 
       // Only the tab that opens a piece begins a new pass.

@@ -1,10 +1,10 @@
 // Batches that go in later, over a drawn flame.
 import json
-import test_tabs { BrowserTab, becomes_true, css, open_tab, wait }
+import test_tabs { BrowserTab, css, open_tab, wait }
 import ./ear { Ear, heard, heard_pops, open_timed }
 import ./helpers {
-  choose_earlier, count_dots, counts, draw_line, earlier_pieces, open_example, open_with, path_of,
-  text_of,
+  choose_earlier, count_dots, counts, draw_line, earlier_pieces, open_example, open_file, open_with,
+  path_of, save_file, save_recording, text_of,
 }
 import ./rules/batch { Batch, Corn }
 import ./rules/curve { Curve, Percent }
@@ -49,11 +49,7 @@ test "a batch is heard when the pan is first hot enough, from its time on" {
 
 // The millisecond in which a recording of this pan first makes a sound.
 fn first_sound(pan: Pan) -> Int? {
-  tab = open_with([pan])
-  tab.click("Save")
-  tab.click("The sound, as a WAV file")
-  expect becomes_true(10s, () => tab.downloads().size == 1)
-  byte = try tab.downloads()[0].body[44..].find_where(it => it != 0)
+  byte = try save_recording(open_with([pan]))[44..].find_where(it => it != 0)
   (byte / 4 * 1000 + 22_050) / 44_100
 }
 
@@ -67,13 +63,9 @@ test "a batch's time lasts through a reload, and through a file" {
   move_to(tab, "7.5")
   dots = ruby_dots(tab)
   tab.reload()
-  tab.click("Save")
-  tab.click("The piece, to open again")
 
   friend = open_tab("/", browser: "friend")
-  friend.add_file("gift.json", "application/json", tab.downloads()[0].body)
-  friend.type("Open", "gift.json")
-  wait(100ms)
+  open_file(friend, "gift.json", save_file(tab))
   for opened in [tab, friend] {
     opened.click("Ruby")
     expect opened.value("Goes in at") == "7.5" and ruby_dots(opened) == dots

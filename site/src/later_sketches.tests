@@ -1,15 +1,12 @@
 // Sketches for pans whose batches go in later.
-import json
-import test_tabs { BrowserTab, css, open_blank_tab, open_tab }
-import ./helpers { counts, open_example, path_of, text_of }
+import test_tabs { BrowserTab, css, open_tab }
+import ./helpers { counts, follows, open_example, open_with, path_of, text_of }
 import ./rules/batch { Batch, Corn }
 import ./rules/curve { Curve, Percent }
-import ./rules/examples { stove }
 import ./rules/pan { Pan }
 
 with test_tabs
 
-const follows = "This proposed flame follows the dashed sketch."
 const gold = Batch { corn: :gold, count: 100, coolest: 150, hottest: 200 }
 const ruby = Batch { ..gold, corn: :ruby, seed: 1, goes_in: 80 }
 
@@ -28,12 +25,7 @@ const two_swells = Pan {
   sketch: level_through([(6, 16), (20, 30)]),
 }
 
-fn open_pan(pan: Pan) -> BrowserTab {
-  tab = open_blank_tab()
-  tab.store(:local, "piece", json.encode(stove(30, [pan])))
-  tab.visit("/")
-  tab
-}
+fn open_pan(pan: Pan) -> BrowserTab { open_with([pan], seconds: 30) }
 
 test "a shortage before a batch goes in is reported, and shrinking removes it" {
   tab = open_pan(two_swells)

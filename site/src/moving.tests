@@ -1,13 +1,12 @@
 // Moving a batch to another pan.
-import json
-import test_tabs { BrowserTab, css, open_blank_tab, open_tab, wait }
+import test_tabs { BrowserTab, css, open_tab, wait }
 import ./ear { Ear, heard, heard_pops, open_timed }
-import ./helpers { counts, move_batch, open_with, path_of, text_of }
+import ./helpers {
+  counts, follows, kept_piece, move_batch, open_file, open_with, panel, path_of, save_file, text_of,
+}
 import ./rules/batch { Batch, Corn, Spot }
 import ./rules/curve { Curve, Percent }
-import ./rules/examples { stove }
 import ./rules/pan { Burner, Pan }
-import ./rules/piece { Piece }
 import ./rules/sample_pans { full_flame_for, hot_pan }
 import ./state/output { Output }
 
@@ -34,19 +33,13 @@ fn open_piece() -> BrowserTab {
   tab
 }
 
-// The pan in the side panel, its batches, and the one that's chosen.
-fn panel(tab: BrowserTab) -> Text {
-  chosen = text_of(tab, "[role=tab][aria-selected=true]")
-  "{text_of(tab, "aside h2")}: {text_of(tab, "[role=tab]")}, showing {chosen}"
-}
-
 fn dots(tab: BrowserTab, pan: Str, corn: Corn) -> Text {
   path_of(tab, "#pan-{pan} .pops[stroke='{corn.color}']")
 }
 
 fn notes(tab: BrowserTab, burner: Burner, corn: Corn) -> List<Int> {
-  piece = json.try_decode<Piece>(tab.stored(:local, "piece") else "")
-  batch = piece?.batch_at(Spot { burner, corn }) else panic("that batch isn't in the kept piece")
+  batch = kept_piece(tab)?.batch_at(Spot { burner, corn })
+    else panic("that batch isn't in the kept piece")
   batch.kernels().map(kernel => Int(kernel.pitch))
 }
 
@@ -68,14 +61,10 @@ test "a moved batch is counted and heard in its new pan, even after a reload or 
     :straight => {}
     :reload => tab.reload()
     :file => {
-      tab.click("Save")
-      tab.click("The piece, to open again")
-      saved = tab.downloads()[0].body
+      saved = save_file(tab)
       tab = open_tab("/", browser: "friend")
       tab.set_frame_rate(2)
-      tab.add_file("gift.json", "application/json", saved)
-      tab.type("Open", "gift.json")
-      wait(100ms)
+      open_file(tab, "gift.json", saved)
     }
   }
 
@@ -155,10 +144,7 @@ fn fits_across(tab: BrowserTab, selector: Str, width: Int) -> Bool {
 test "Move to is beside Shake and Tip out batch, and it and its choices fit the screen" {
   set_time_limit(120s)
   (width, has_touch) = each((390, false), (390, true), (360, true), (1280, false))
-  tab = open_blank_tab()
-  if has_touch { tab.add_touch_screen() }
-  tab.store(:local, "piece", json.encode(stove(20, three_pans)))
-  tab.visit("/")
+  tab = open_with(three_pans, has_touch: has_touch)
   tab.resize(width, 740)
   tab.click("Move to")
   for name in ["Shake", "Tip out batch"] {
@@ -197,7 +183,7 @@ test "a sketch's flame is proposed afresh for what its pan holds after a move" {
 
   expect text_of(tab, ".verdict") == "The sketch asks for 100 pops, but the pan holds 60."
   move_batch(tab, "Pan B")
-  expect text_of(tab, ".verdict") == "This proposed flame follows the dashed sketch."
+  expect text_of(tab, ".verdict") == follows
   tab.click("Play")
   wait(19s)
   pops = heard_pops()

@@ -1,7 +1,7 @@
 // Which kernels are new and which are the same, when the piece is edited while it plays.
 import test_tabs { BrowserTab, open_tab, wait }
 import ./ear { Ear, keep_exact_time }
-import ./helpers { count_dots, counts, draw_line, open_with, text_of }
+import ./helpers { count_dots, counts, draw_line, open_example, open_with, text_of }
 import ./rules/batch { Batch }
 import ./rules/pan { Pan }
 import ./rules/sample_pans { full_flame_for }
@@ -106,8 +106,7 @@ test "kernels that Undo brings back stay popped under a later flame" {
 
 test "an example's pops don't count for the piece that Undo brings back" {
   tab = play(open_with([short_pan]), 1s)
-  tab.click("Examples")
-  tab.click("Matinee")
+  open_example(tab, "Matinee")
   wait(11s)
   tab.click("Undo")
   expect counts(tab) == all_raw

@@ -1,7 +1,6 @@
 import test_tabs { BrowserTab, css, open_tab, wait }
 import ./ear { Ear, open_timed }
-import ./helpers { count_dots, count_flashes, counts, text_of }
-import ./rules/pan { Pan }
+import ./helpers { count_dots, count_flashes, counts, open_example, set_metal, text_of }
 import ./rules/sample_pans { gold_then_ruby }
 import ./state/output { Output }
 
@@ -46,7 +45,7 @@ test "an edit while it plays can't unpop a kernel, even across a pause" {
   tab = open_piece()
   tab.click("Play")
   wait(3s)
-  tab.type("Metal", "Cast iron, slow to heat and cool")
+  set_metal(tab, :iron)
   wait(1s)
   tab.click("Pause")
   expect counts(tab) == "30 | 12 | 42"
@@ -57,14 +56,13 @@ test "the playhead can be moved, and a paused pan follows an edit" {
   tab.type("Playhead", "5000")
   expect counts(tab) == "42 | 0 | 42"
   expect (tab.attribute(css(".lanes .playhead"), "style") else "").contains("25")
-  tab.type("Metal", "Cast iron, slow to heat and cool")
+  set_metal(tab, :iron)
   expect counts(tab) == "0 | 42 | 42"
 }
 
 test "a paused edit begins a new pass for every pan that it changes" {
   tab = open_tab("/")
-  tab.click("Examples")
-  tab.click("One cold pan")
+  open_example(tab, "One cold pan")
   tab.type("Playhead", "20000")
   tab.click("Undo")
   expect counts(tab) == "500 | 0 | 500 | 97 | 223 | 320 | 94 | 16 | 110"
@@ -75,7 +73,7 @@ test "changing the length while it's paused begins a new pass, from the same pla
   tab = open_piece()
   tab.click("Play")
   wait(3s)
-  tab.type("Metal", "Cast iron, slow to heat and cool")
+  set_metal(tab, :iron)
   tab.click("Pause")
   expect counts(tab) == "30 | 12 | 42"
   tab.type("Length", "30 s")
@@ -139,7 +137,7 @@ test "a kernel's dot flashes when it pops, and not again if an edit moves it lat
   expect count_flashes(tab, :gold) == 30
 
   // In steel, those kernels would pop at 3,337 ms.
-  tab.type("Metal", "Steel, steady to heat and cool")
+  set_metal(tab, :steel)
   wait(1700ms)
   expect count_flashes(tab, :gold) == 0
 }

@@ -1,10 +1,8 @@
-import json
 import test_tabs { BrowserTab, css, open_tab }
-import ./helpers { count_dots, open_with, text_of }
+import ./helpers { count_dots, kept_piece, open_with, set_metal, text_of }
 import ./rules/batch { Batch }
 import ./rules/curve { Curve }
 import ./rules/pan { Pan }
-import ./rules/piece { Piece }
 import ./rules/sample_pans { full_flame_for }
 
 with test_tabs
@@ -15,10 +13,7 @@ const clump_pan = Pan {
   batches: [Batch { corn: :gold, count: 100, coolest: 150, hottest: 150 }],
 }
 
-fn saved_batches(tab: BrowserTab) -> List<Batch>? {
-  piece = try json.try_decode<Piece>(try tab.stored(:local, "piece"))
-  piece.pans.get(:a)?.batches
-}
+fn saved_batches(tab: BrowserTab) -> List<Batch>? { kept_piece(tab)?.pans.get(:a)?.batches }
 
 test "the prediction follows the number of kernels and the metal" {
   tab = open_with([clump_pan])
@@ -27,7 +22,7 @@ test "the prediction follows the number of kernels and the metal" {
   expect count_dots(tab, ".pops") == 40
 
   // Iron needs ln(300 / 170) / ln(40 / 39) steps, which is 22.4.
-  tab.type("Metal", "Cast iron, slow to heat and cool")
+  set_metal(tab, :iron)
   expect text_of(tab, ".summary") == "First pop 5.6 s · peak 40/s · last 5.6 s · all pop"
 }
 

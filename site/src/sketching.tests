@@ -1,5 +1,5 @@
-import test_tabs { BrowserTab, css, open_tab }
-import ./helpers { count_dots, draw_line, open_with, path_of, text_of }
+import test_tabs { css, open_tab }
+import ./helpers { count_dots, draw_line, follows, open_example, open_with, path_of, text_of }
 import ./rules/batch { Batch, Corn, KernelCount }
 import ./rules/curve { Curve, Percent }
 import ./rules/forecast { forecast }
@@ -7,7 +7,6 @@ import ./rules/pan { Pan }
 
 with test_tabs
 
-const follows = "This proposed flame follows the dashed sketch."
 const bunches = "The kernels pop in bunches, ahead of the sketch. Widen their popping temperatures."
 
 // At full flame, this pan passes 150° at 1.63 s, in its seventh step.
@@ -129,14 +128,8 @@ fn clumped_pan(clump: KernelCount, other_batches: Int, height: Percent) -> Pan {
   }
 }
 
-fn open_for_thirty_seconds(pan: Pan) -> BrowserTab {
-  tab = open_with([pan])
-  tab.type("Length", "30 s")
-  tab
-}
-
 test "a clump that pops far too early isn't said to follow, however full the pan is" {
-  tab = open_for_thirty_seconds(clumped_pan(80, 3, 16))
+  tab = open_with([clumped_pan(80, 3, 16)], seconds: 30)
   expect text_of(tab, ".summary").starts_with("First pop 10.1 s · peak 80/s · last 10.1 s")
   expect count_dots(tab, ".pops[stroke='{Corn.gold.color}']") == 80
   expect text_of(tab, ".verdict") == bunches
@@ -145,14 +138,14 @@ test "a clump that pops far too early isn't said to follow, however full the pan
 test "a pan may be ahead by five pops and a second's worth, and no more" {
   // At 10.25 s, two pops are due, at ten a second.
   (clump, verdict) = each((17, follows), (18, bunches))
-  expect text_of(open_for_thirty_seconds(clumped_pan(clump, 1, 25)), ".verdict") == verdict
+  tab = open_with([clumped_pan(clump, 1, 25)], seconds: 30)
+  expect text_of(tab, ".verdict") == verdict
 }
 
 test "the three sketches in the examples are followed" {
   tab = open_tab("/")
   expect text_of(tab, ".verdict") == follows
-  tab.click("Examples")
-  tab.click("Rain on a tin roof")
+  open_example(tab, "Rain on a tin roof")
   expect text_of(tab, ".verdict") == "{follows} | {follows}"
 }
 

@@ -1,6 +1,6 @@
 // What a mouse or a finger on one of a batch's sliders does to the piece.
-import test_tabs { BrowserTab, css, open_blank_tab, open_tab, wait }
-import ./helpers { count_dots, open_with, text_of }
+import test_tabs { BrowserTab, css, open_tab, wait }
+import ./helpers { count_dots, open_page, open_with, text_of }
 import ./rules/batch { Batch, Corn }
 import ./rules/pan { Pan }
 
@@ -32,9 +32,7 @@ fn show_sliders(tab: BrowserTab) {
 }
 
 fn open_phone() -> BrowserTab {
-  tab = open_blank_tab()
-  tab.add_touch_screen()
-  tab.visit("/")
+  tab = open_page(has_touch: true)
   tab.resize(390, 740)
   show_sliders(tab)
   tab

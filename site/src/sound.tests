@@ -1,7 +1,7 @@
 // What's heard while the page plays.
 import test_tabs { BrowserTab, open_tab, wait }
 import ./ear { Ear, heard, open_timed }
-import ./helpers { counts, open_with }
+import ./helpers { counts, open_with, set_metal }
 import ./rules/batch { Batch }
 import ./rules/pan { Pan }
 import ./rules/sample_pans { gold_then_ruby, hot_pan }
@@ -9,7 +9,6 @@ import ./state/output { Output }
 
 with test_tabs, Output = Ear {}
 
-const iron = "Cast iron, slow to heat and cool"
 const warning = "This browser wouldn't start the sound, so the piece plays silently."
 
 fn play(pans: [Pan] = [gold_then_ruby]) -> BrowserTab {
@@ -70,7 +69,7 @@ test "a mute silences its own pan, for as long as it's on" {
 test "an edit moves the pops that are to come, and repeats none until the next loop" {
   tab = play()
   wait(3s)
-  tab.type("Metal", iron)
+  set_metal(tab, :iron)
   wait(23s)
   expect heard() == "30 at 1634, 12 at 14372, 30 at 25609"
 }
@@ -79,7 +78,7 @@ test "kernels that an edit during a pause has unpopped are heard when they pop a
   tab = play()
   wait(3s)
   tab.click("Pause")
-  tab.type("Metal", iron)
+  set_metal(tab, :iron)
   expect counts(tab) == "0 | 42 | 42"
   tab.click("Play")
   wait(3s)
@@ -89,7 +88,7 @@ test "kernels that an edit during a pause has unpopped are heard when they pop a
 test "editing one pan during a pause doesn't make another pop again" {
   tab = play([gold_then_ruby, Pan {}])
   wait(3s)
-  tab.type("Metal", iron)
+  set_metal(tab, :iron)
   tab.click("Pause")
   tab.click("Mute Pan B")
   tab.click("Play")
@@ -100,7 +99,7 @@ test "editing one pan during a pause doesn't make another pop again" {
 test "kernels that are poured while it plays are heard, and those that Undo brings back aren't" {
   tab = play([Pan { ..gold_then_ruby, batches: gold_then_ruby.batches[..1] }])
   wait(2s)
-  tab.type("Metal", iron)
+  set_metal(tab, :iron)
   tab.click("Tip out batch")
   tab.click("Pour a batch")
   tab.type("Highest popping temperature", "150")
@@ -115,7 +114,7 @@ test "an edit in another tab is heard, while the playing one is hidden" {
   tab = play()
   tab.hide()
   wait(3s)
-  open_tab("/").type("Metal", iron)
+  set_metal(open_tab("/"), :iron)
   wait(12s)
   expect heard() == "30 at 1634, 12 at 14372"
 }
@@ -184,7 +183,7 @@ test "a kernel that popped before the synthesizer started isn't heard later in t
     with Output = Ear { start_ms: 8000 } {
   tab = play()
   wait(7s)
-  tab.type("Metal", iron)
+  set_metal(tab, :iron)
   wait(13s)
   expect heard() == "12 at 19372"
 }

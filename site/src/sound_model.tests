@@ -2,7 +2,7 @@
 // model knows nothing of a second pan, so nothing that's done to that one may make a difference.
 import test_tabs { BrowserTab, wait }
 import ./ear { Ear, heard_pops, open_timed }
-import ./helpers { count_flashes, text_of }
+import ./helpers { count_flashes, set_metal, text_of }
 import ./rules/batch { Corn }
 import ./rules/pan { Pan }
 import ./rules/sample_pans { gold_then_ruby }
@@ -98,14 +98,7 @@ fn Model.take_step(edit self, tab: BrowserTab, step: Step) {
       @set_up(Setup { ..@setup, is_muted: not @setup.is_muted })
     }
     :swap_metal => {
-      tab.type(
-        "Metal",
-        if @setup.is_steel {
-          "Copper, quick to heat and cool"
-        } else {
-          "Steel, steady to heat and cool"
-        },
-      )
+      set_metal(tab, if @setup.is_steel { :copper } else { :steel })
       @past.push(@setup)
       @set_up(Setup { ..@setup, is_steel: not @setup.is_steel })
     }

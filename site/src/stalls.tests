@@ -2,7 +2,7 @@
 // scripts that stall them both.
 import test_tabs { BrowserTab, wait }
 import ./ear { Ear, heard, open_timed }
-import ./helpers { counts }
+import ./helpers { counts, set_metal }
 import ./rules/batch { Batch }
 import ./rules/pan { Pan }
 import ./rules/sample_pans { full_flame_for, hot_pan }
@@ -53,7 +53,7 @@ test "a pop that a stall has skipped isn't heard if an edit moves it later in th
   wait(5500ms)
 
   // In iron, Gold would pop at 5,609 ms.
-  tab.type("Metal", "Cast iron, slow to heat and cool")
+  set_metal(tab, :iron)
   wait(15s)
   expect heard(stalls: [2000, 5500]) == "30 at 14000"
 }

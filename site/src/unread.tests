@@ -1,21 +1,14 @@
 // What the page does with kept text that it can't read.
-import test_tabs { BrowserTab, css, open_blank_tab, open_tab }
-import ./helpers { earlier_pieces, open_example }
+import test_tabs { css, open_blank_tab, open_tab }
+import ./helpers { earlier_pieces, open_example, open_page }
 
 with test_tabs
 
 const notice = "The piece that was kept in this browser couldn't be read."
 const bad_length = `{"seconds":35,"pans":[]}`
 
-fn open_on(key: Str, text: Str) -> BrowserTab {
-  tab = open_blank_tab()
-  tab.store(:local, key, text)
-  tab.visit("/")
-  tab
-}
-
 test "a kept piece that can't be read is offered as a file, until that's dismissed" {
-  tab = open_on("piece", bad_length)
+  tab = open_page(kept: [("piece", bad_length)])
   expect tab.count(css(".track")) == 3 and tab.is_visible(notice)
   tab.click("Add a pan")
   tab.reload()
@@ -32,7 +25,7 @@ test "a kept piece that can't be read is offered as a file, until that's dismiss
 test "a first visit offers nothing" { expect not open_tab("/").is_visible(notice) }
 
 test "an offer that's dismissed before any edit stays away, in every tab" {
-  tab = open_on("piece", bad_length)
+  tab = open_page(kept: [("piece", bad_length)])
   other = open_tab("/")
   expect other.is_visible(notice)
   tab.set_storage_full(each(false, true))
@@ -67,7 +60,7 @@ test "an open tab offers text that's spoiled under it, and dismissing that keeps
 }
 
 test "a list of earlier pieces that can't be read is offered too" {
-  tab = open_on("earlier", "[")
+  tab = open_page(kept: [("earlier", "[")])
   tab.click("Add a pan")
   open_example(tab, "One cold pan")
   tab.reload()
