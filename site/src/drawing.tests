@@ -1,5 +1,5 @@
 import test_tabs { BrowserTab, css, open_tab, wait }
-import ./helpers { begin_line, draw_line, path_of }
+import ./helpers { begin_line, draw_line, open_example, path_of, text_of }
 
 with test_tabs
 
@@ -17,6 +17,13 @@ test "a stroke draws the flame under the pointer, and is one step to undo" {
   expect flame(tab) == before and tab.is_disabled("Undo")
   tab.press("ctrl+shift+z")
   expect flame(tab) == after and tab.is_disabled("Redo")
+}
+
+test "a full flame under the cold pan pops every kernel, as README.md shows" {
+  tab = open_tab("/")
+  open_example(tab, "One cold pan")
+  draw_line(tab, "Pan A flame", 0.1, 29.9, 99.6)
+  expect text_of(tab, ".summary") == "First pop 3.3 s · peak 179/s · last 6.3 s · all pop"
 }
 
 test "a stroke that leaves the lane stays within the burner's range" {

@@ -1,7 +1,8 @@
 import test_tabs { BrowserTab, css, open_tab, wait }
 import ./ear { Ear, open_timed }
-import ./helpers { count_dots, count_flashes, counts, open_example, set_metal, text_of }
-import ./rules/sample_pans { gold_then_ruby }
+import ./helpers { count_dots, count_flashes, counts, open_example, open_with, set_metal, text_of }
+import ./rules/batch { Batch }
+import ./rules/sample_pans { gold_then_ruby, hot_pan }
 import ./state/output { Output }
 
 with test_tabs
@@ -151,4 +152,28 @@ test "a key that switches something does so once, however long it's held" {
     expect tab.is_visible("Pause") == (key == "space")
     expect (tab.attribute("Loop", "aria-pressed") == "false") == (key == "l")
   }
+}
+
+// Gold and Ruby have both popped, and the piece hasn't been edited since the page loaded.
+fn open_at_four_seconds() -> BrowserTab {
+  ruby = Batch { corn: :ruby, count: 12, coolest: 200, hottest: 200 }
+  tab = open_with([hot_pan([gold_then_ruby.batches[0], ruby])])
+  tab.type("Playhead", "4000")
+  expect counts(tab) == "42 | 0 | 42"
+  tab
+}
+
+test "the first edit during a pause begins a new pass for a batch that it pours" {
+  tab = open_at_four_seconds()
+  tab.click("Pour a batch")
+  expect counts(tab) == "342 | 0 | 342"
+}
+
+test "the first edit during a pause begins a new pass for a batch that it tips out" {
+  tab = open_at_four_seconds()
+  tab.click("Tip out batch")
+  expect counts(tab) == "12 | 0 | 12"
+  tab.click("Play")
+  tab.click("Undo")
+  expect counts(tab) == "12 | 30 | 42"
 }

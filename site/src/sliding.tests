@@ -107,6 +107,17 @@ test "after a swipe, a tap, a sideways drag or a key still sets the slider, as o
   }
 }
 
+test "a finger that rests on a slider through an Undo changes nothing as it lifts" {
+  tab = open_phone()
+  tab.type("Root", "D")
+  (x, y) = along(tab, "Kernels", 0.9)
+  tab.finger_down("Kernels", x, y)
+  tab.press("ctrl+z")
+  tab.finger_up()
+  expect tab.value("Root") == "f" and tab.value("Kernels") == "260"
+  expect tab.is_disabled("Undo") and tab.is_enabled("Redo")
+}
+
 // In a piece of 20 s, this batch's time of 25 s is past the end.
 const late_pan = Pan { batches: [Batch { corn: :gold, goes_in: 100 }] }
 

@@ -1,7 +1,7 @@
 // What's heard while the page plays.
 import test_tabs { BrowserTab, open_tab, wait }
 import ./ear { Ear, heard, open_timed }
-import ./helpers { counts, open_with, set_metal }
+import ./helpers { counts, open_with, set_metal, text_of }
 import ./rules/batch { Batch }
 import ./rules/pan { Pan }
 import ./rules/sample_pans { gold_then_ruby, hot_pan }
@@ -167,6 +167,23 @@ test "after five seconds with no sound, the page says so and plays on"
   expect tab.value("Playhead") == "0" and not tab.is_visible(warning)
   wait(2100ms)
   expect tab.is_visible(warning) and counts(tab) == "30 | 12 | 42"
+}
+
+test "if the sound never starts, each Play waits five seconds and warns again"
+    with Output = Ear { start_ms: 600_000 } {
+  tab = play()
+  for _ in 0..2 {
+    wait(4900ms)
+    expect text_of(tab, "[role=timer]") == "0.0 s of" and not tab.is_visible(warning)
+    wait(1100ms)
+    tab.click("Pause")
+    expect text_of(tab, "[role=timer]") == "1.0 s of" and tab.is_visible(warning)
+
+    // This lets the warning fade.
+    wait(1m)
+    tab.click("Back to the start")
+    tab.click("Play")
+  }
 }
 
 test "a synthesizer that's slow to start joins in at the right time, even in a hidden tab"
