@@ -5,7 +5,7 @@ import ./audio/synth { Synth, Update, skim }
 import ./helpers { open_with }
 import ./rules/pan { Pan }
 import ./rules/piece { Seconds }
-import ./state/output { Output }
+import ./state/output { Output, Sound }
 
 // This lets the helpers below read the fields of their caller's Ear.
 with Output = Ear {}
@@ -26,16 +26,13 @@ pub shared type Ear {
 pub Ear is Output {
   fn wake(self) -> Output.wake { :awake }
 
-  fn wait_for_sound(edit self) -> Output.wait_for_sound {
+  fn wait_for_change(edit self, was: Sound) -> Output.wait_for_change {
     if @first_play is none { @first_play = Clock.monotonic() }
+    ms = ms_since(@first_play)
+    now: Sound = if ms >= @start_ms and is_on(@switches, ms) { :running } else { :stopped }
 
     // To a fake's caller, :timed_out means "not yet", and the page goes on meanwhile.
-    ms = ms_since(@first_play)
-    if ms >= @start_ms and is_on(@switches, ms) { :running } else { :timed_out }
-  }
-
-  fn wait_for_interruption(self) -> Output.wait_for_interruption {
-    if is_on(@switches, ms_since(@first_play)) { :timed_out } else { :interrupted }
+    if now == was { :timed_out } else { :changed(now) }
   }
 
   fn tell(edit self, update: Update) -> Output.tell {
@@ -51,8 +48,7 @@ pub data NoSound {}
 
 pub NoSound is Output {
   fn wake(self) -> Output.wake { :awake }
-  fn wait_for_sound(self) -> Output.wait_for_sound { :silent }
-  fn wait_for_interruption(self) -> Output.wait_for_interruption { panic("there's no sound") }
+  fn wait_for_change(self, _was: Sound) -> Output.wait_for_change { :changed(:failed) }
   fn tell(self, _update: Update) -> Output.tell { panic("there's no sound") }
 }
 

@@ -123,7 +123,7 @@ test "if the browser won't make sound, the page says so and plays on" {
   if each(false, true) {
     Output.wake.answer_next(:silent)
   } else {
-    Output.wait_for_sound.answer_next(:silent)
+    Output.wait_for_change.answer_next(:changed(:failed))
   }
 
   tab = open_with([gold_then_ruby])

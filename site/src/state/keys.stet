@@ -1,6 +1,5 @@
 // The page's keyboard shortcuts.
 import widgets/shortcuts { Command }
-import ./speaker
 import ./studio
 import ./transport
 
@@ -26,7 +25,7 @@ pub fn press(event: KeyEvent) {
   // A key that's held may go on undoing, but mustn't switch something on and off.
   if event.repeat and chosen is (:play | :repeat) { return }
   match chosen {
-    :play => speaker.play_or_pause()
+    :play => transport.play_or_pause()
     :rewind => transport.seek(0)
     :repeat => transport.toggle_looping()
     :undo => studio.undo_step()

@@ -4,25 +4,25 @@ import browser
 import sound
 import ../audio/synth { Synth, Update }
 
+// The sound is `stopped` until the first `wake`, and whenever the browser takes it away, as it does
+// for a phone call. Once it has `failed`, it never runs.
+pub type Sound = stopped | running | failed
+
 pub port Output {
   // A browser allows sound only after a click or a key press, so this has to be called from one.
   wake() within forever -> awake | silent
 
-  // Waits until the browser is playing the synthesizer, which starts at the first `wake`.
-  wait_for_sound() within forever -> running | silent
-
-  // Waits until the browser stops playing it, as it does for a phone call.
-  wait_for_interruption() within forever -> interrupted
+  // Waits until the sound is no longer as it was.
+  wait_for_change(was: Sound) within forever -> changed(to: Sound)
 
   // Waits until the synthesizer has taken the update.
   tell(update: Update) within forever -> told
 }
 
-type Stage = starting | running | failed
-
 var audio: AudioContext? = none
-var stage = Stage.starting
-var is_audio_running = false
+
+// These hold what's on its way from the browser and to the synthesizer, until it's taken.
+var report: Sound? = none
 var untold: Update? = none
 
 pub data WebAudio {}
@@ -36,16 +36,9 @@ pub WebAudio is Output {
     :awake
   }
 
-  fn wait_for_sound(self) -> Output.wait_for_sound {
-    await until output.stage != :starting
-    if output.stage == :failed { return :silent }
-    await until output.is_audio_running
-    :running
-  }
-
-  fn wait_for_interruption(self) -> Output.wait_for_interruption {
-    await until not output.is_audio_running
-    :interrupted
+  fn wait_for_change(self, was: Sound) -> Output.wait_for_change {
+    await until output.report is some(now) and now != was
+    :changed(output.report.take() else panic("there was a report"))
   }
 
   fn tell(self, update: Update) -> Output.tell {
@@ -67,14 +60,13 @@ task run_synth {
     Synth.fill,
     channels: 2,
   ) else {
-    @stage = :failed
+    @report = :failed
     return
   }
 
   node.connect(context.destination)
-  context.on_statechange(_ => @is_audio_running = context.state == :running)
-  @is_audio_running = context.state == :running
-  @stage = :running
+  context.on_statechange(_ => report_on(context))
+  report_on(context)
 
   loop {
     await until @untold is not none
@@ -82,4 +74,8 @@ task run_synth {
     await synth.run((edit it) => it.follow(update))
     @untold = none
   }
+}
+
+fn report_on(context: AudioContext) {
+  @report = if context.state == :running { :running } else { :stopped }
 }

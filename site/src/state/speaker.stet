@@ -1,132 +1,89 @@
-// Keeps the synthesizer in step with the transport and the piece.
-import widgets/toasts
+// What the synthesizer is told. It's on another thread and may be slow to listen, so all that
+// happens meanwhile is gathered into one update.
 import ../audio/synth { Motion, Score, Update }
+import ../rules/pass { Pass }
 import ../rules/piece { Piece }
 import ./output { Output }
+import ./playhead
 import ./studio
-import ./transport
 
-// The playhead waits this long for the sound.
-const patience = 5s
+// Everything that the synthesizer has to follow.
+data Cue { piece: Piece, pass_number: Int, zero_time: MonotonicTime? }
 
-type Sound = stopped | running | failed
+// The synthesizer is `apart` until it joins in, and again if the playhead sets off without it.
+type Link = apart | following(told: Cue)
 
-// Everything that the synthesizer has to follow. It's kept paused while there's no sound.
-data Cue { piece: Piece, pass_number: Int, sound: Sound, checks: Int, origin: MonotonicTime? }
+var link = Link.apart
+var is_catch_up_due = false
 
-var has_played = false
-var sound = Sound.stopped
-var checks = 0
+// The pass as it was when the playhead last set off.
+var outset = Pass([], 0)
 
-// The pass has gone on without the synthesizer.
-var is_left_behind = false
+// Where the playhead first stopped, since the last update.
+var stopped_at: Int? = none
 
 live cue = Cue {
   piece: studio.piece,
-  pass_number: transport.pass_number,
-  sound: @sound,
-  checks: @checks,
-  origin: if @sound == :running { transport.origin } else { none },
+  pass_number: playhead.pass_number,
+  zero_time: playhead.zero_time,
 }
 
-// A browser allows sound only after a click or a key press, so this has to be called from one.
-pub fn play_or_pause() {
-  if transport.is_playing { return transport.pause() }
-  transport.play()
-  if @sound == :running { transport.set_off() }
-  @has_played = true
-  wake()
+pub live is_following = @link is :following(_)
+pub live is_up_to_date = @link is :following(told) and told == @cue and not @is_catch_up_due
+
+pub fn note_start() { @outset = playhead.pass }
+
+pub fn note_stop() {
+  if @stopped_at is none { @stopped_at = playhead.pass.now }
 }
 
-// The browser may have suspended the sound, as it does for a phone call.
-action wake() {
-  restart if running
+// Any update makes the sound catch up, so this asks for one even if nothing has changed.
+pub fn ask_to_catch_up() { @is_catch_up_due = true }
 
-  if await Output.wake() is :silent and transport.is_playing { play_silently() }
-}
+pub fn leave_behind() { @link = :apart }
 
-task limit_wait {
-  run while transport.is_waiting
-  restart on @sound == :failed
-
-  if @sound != :failed { await sleep(patience) }
-  play_silently()
-}
-
-fn play_silently() {
-  toasts.show("This browser wouldn't start the sound, so the piece plays silently.", kind: :warning)
-  @is_left_behind = true
-  transport.set_off()
-}
-
-task follow_sound {
-  run while @has_played
-
-  while await Output.wait_for_sound() is :running {
-    @sound = :running
-    _ = await Output.wait_for_interruption()
-    @sound = :stopped
-    transport.pause()
+// Waits until the synthesizer has taken the update.
+pub fn send_update() {
+  // This may have waited a while, and in a hidden tab no frame has moved the pass on meanwhile.
+  playhead.catch_up()
+  update = match @link {
+    :apart => joining_in()
+    :following(told) => changes_since(told)
   }
 
-  @sound = :failed
+  @link = :following(@cue)
+  @stopped_at = none
+  @is_catch_up_due = false
+  _ = await Output.tell(update)
 }
 
-// Sound that skips is late from then on. Any update makes it catch up, so there's one each second.
-task check_step {
-  run while transport.is_moving
-  restart on transport.origin
-
-  loop {
-    await sleep(1s)
-    transport.catch_up()
-    @checks += 1
+// It joins in at the playhead, and what has popped without it isn't heard.
+fn joining_in() -> Update {
+  Update {
+    counted_to: none,
+    score: score(),
+    pass: playhead.pass.progress(),
+    motion: if playhead.is_moving { :play_from(playhead.pass.now) } else { :pause },
   }
 }
 
-task perform {
-  await until @sound == :running
-
-  var told: Cue? = none
-  loop {
-    await until told != @cue
-    next = copy @cue
-    if next.sound == :running and @is_left_behind {
-      @is_left_behind = false
-      told = none
-    }
-
-    // This may have waited a while, and in a hidden tab no frame has moved the pass on meanwhile.
-    transport.catch_up()
-    _ = await Output.tell(update_between(told, next))
-    told = next
-
-    // A large score takes a while to hand over, so the sound is only ready now.
-    if next.sound == :running and @sound == :running { transport.set_off() }
-  }
-}
-
-fn update_between(told: Cue?, next: Cue) -> Update {
-  reach = transport.take_reach()
-  counted_to = if told?.origin is none { none } else { some(reach) }
-
-  score = if told?.piece == next.piece {
-    none
-  } else {
-    some(Score(studio.fates, muted: studio.muted))
-  }
-
-  // Unless it's joining in, the synthesizer sets off where the playhead did, and skips nothing.
-  from = if told is none or next.origin is none { transport.pass } else { transport.outset }
-  pass = if told?.pass_number == next.pass_number { none } else { some(from.progress()) }
-
-  motion: Motion = if next.origin is none {
+// It plays on to where the playhead stopped, and sets off where that did, so it skips nothing.
+fn changes_since(told: Cue) -> Update {
+  from = if playhead.is_moving { @outset } else { playhead.pass }
+  motion: Motion = if not playhead.is_moving {
     :pause
-  } else if told?.origin == next.origin {
+  } else if told.zero_time == @cue.zero_time {
     :carry_on
   } else {
     :play_from(from.now)
   }
 
-  Update { counted_to, score, pass, motion }
+  Update {
+    counted_to: if told.zero_time is none { none } else { @stopped_at else playhead.pass.now },
+    score: if told.piece == @cue.piece { none } else { score() },
+    pass: if told.pass_number == @cue.pass_number { none } else { from.progress() },
+    motion,
+  }
 }
+
+fn score() -> Score { Score(studio.fates, muted: studio.muted) }

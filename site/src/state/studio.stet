@@ -7,6 +7,7 @@ import ../rules/examples { Example }
 import ../rules/forecast { Forecast }
 import ../rules/pan { Burner, Layer, Pan, PanEdit }
 import ../rules/piece { BurnerEdit, Piece, Seconds }
+import ./playhead
 import ./transport
 
 // A pan on the stove, with what will happen in it.
@@ -56,7 +57,7 @@ pub fn new_scoop() -> Scoop { u32(1 + Random.below(u32.max_value())) }
 fn set_piece(take changed: Piece) {
   // The pass stands at the last frame, which may be long ago in a hidden tab, and what has popped
   // since then was in the piece as it is now.
-  transport.catch_up()
+  playhead.catch_up()
   transport.follow_edit(replace(edit @piece, changed))
 }
 

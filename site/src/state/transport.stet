@@ -1,43 +1,35 @@
-// Playing, pausing and looping. The page's clock keeps time, so a piece still runs where there's no
-// sound.
+// Playing, pausing and looping: everything that decides when the playhead sets off and stops.
 import browser
+import widgets/toasts
 import ../rules/pan { Burner }
-import ../rules/pass { Pass }
 import ../rules/piece { Piece }
-import ../rules/whereabouts { Whereabouts }
+import ./output { Output, Sound }
+import ./playhead
+import ./speaker
 import ./studio
 
-pub var pass = Pass([], 0)
-pub var pass_number = 0
+// The playhead waits this long for the sound.
+const patience = 5s
+
 pub var is_playing = false
 pub var is_looping = true
-var whereabouts = Whereabouts()
+var has_played = false
+var sound = Sound.stopped
 
-// While the playhead moves, this is what the clock would have read at the very start of the pass.
-pub var origin: MonotonicTime? = none
+live is_waiting = @is_playing and not playhead.is_moving
 
-// The pass as it was when the playhead last set off or jumped.
-pub var outset = Pass([], 0)
-
-// Where the playhead first stopped or jumped from, since the last call of `take_reach`.
-var first_stop: Int? = none
-
-pub live is_moving = @origin is not none
-pub live is_waiting = @is_playing and not @is_moving
-
-// The playhead waits for `set_off`.
-pub fn play() {
-  if @pass.now >= studio.piece.length_ms() { seek(0) }
+// A browser allows sound only after a click or a key press, so this has to be called from one.
+pub fn play_or_pause() {
+  if @is_playing { return pause() }
+  if playhead.pass.now >= studio.piece.length_ms() { seek(0) }
   @is_playing = true
+  @has_played = true
+  if @sound == :running { set_off() }
+  wake()
 }
 
-pub fn set_off() {
-  if @is_waiting { start_clock() }
-}
-
-pub fn pause() {
-  end_stretch()
-  @origin = none
+fn pause() {
+  halt()
   @is_playing = false
 }
 
@@ -45,51 +37,92 @@ pub fn toggle_looping() { @is_looping = not @is_looping }
 
 // Begins a new pass from this point.
 pub fn seek(ms: Int) {
-  end_stretch()
-  @pass = Pass(studio.fates, ms.clamp(0, studio.piece.length_ms()))
-  @pass_number += 1
-  if @is_moving { start_clock() }
+  was_moving = playhead.is_moving
+  halt()
+  playhead.begin_pass(ms)
+  if was_moving { set_off() }
+}
+
+// The playhead starts only here, and stops only in `halt`, so that the speaker hears of each.
+fn set_off() {
+  if not @is_waiting { return }
+  playhead.start()
+  speaker.note_start()
+}
+
+fn halt() {
+  playhead.stop()
+  speaker.note_stop()
 }
 
 // An edit while it's paused begins a new pass for the pans that it changed, so that they show its
 // effect.
 pub fn follow_edit(before: Piece) {
-  @whereabouts.follow(before)
-  @whereabouts.follow(studio.piece)
+  playhead.locate_batches(before)
+  playhead.locate_batches(studio.piece)
   if @is_playing { return }
-  if before.seconds != studio.piece.seconds { return seek(@pass.now) }
+  if before.seconds != studio.piece.seconds { return seek(playhead.pass.now) }
   for burner in Burner.all {
-    if before.pans.get(burner) == studio.piece.pans.get(burner) { continue }
-    @pass.restart_pan(burner, studio.fates, @whereabouts)
-    @pass_number += 1
+    if before.pans.get(burner) != studio.piece.pans.get(burner) { playhead.begin_pass_for(burner) }
   }
 }
 
-fn start_clock() {
-  @origin = Clock.monotonic() - Duration.from_ms(@pass.now)
-  @outset = @pass
+// The browser may have suspended the sound, as it does for a phone call.
+action wake() {
+  restart if running
+
+  if await Output.wake() is :silent and @is_playing { play_silently() }
 }
 
-// Brings the pass up to the clock.
-pub fn catch_up() {
-  began = @origin else return
-  _ = @pass.advance(studio.fates, min((Clock.monotonic() - began).ms(), studio.piece.length_ms()))
+task limit_wait {
+  run while @is_waiting
+  restart on @sound == :failed
+
+  if @sound != :failed { await sleep(patience) }
+  play_silently()
 }
 
-fn end_stretch() {
-  catch_up()
-  if @first_stop is none { @first_stop = @pass.now }
+fn play_silently() {
+  toasts.show("This browser wouldn't start the sound, so the piece plays silently.", kind: :warning)
+  speaker.leave_behind()
+  set_off()
 }
 
-// How far the playhead has gone without a break, from where it was at the last call.
-pub fn take_reach() -> Int { @first_stop.take() else @pass.now }
-
-task follow_clock {
-  run while @is_moving
+task follow_sound {
+  run while @has_played
 
   loop {
-    _ = await Window.next_frame()
-    catch_up()
+    :changed(now) = await Output.wait_for_change(@sound) else continue
+    @sound = now
+    match @sound {
+      :running => speaker.ask_to_catch_up()
+      :stopped => pause()
+      :failed => return
+    }
+  }
+}
+
+task send_updates {
+  loop {
+    // The synthesizer can only join in while there's sound.
+    await until not speaker.is_up_to_date and (speaker.is_following or @sound == :running)
+    had_sound = @sound == :running
+    await speaker.send_update()
+
+    // A large score takes a while to hand over, so the sound is only ready now.
+    if had_sound and @sound == :running { set_off() }
+  }
+}
+
+// Sound that skips is late from then on, so it's made to catch up each second.
+task keep_in_step {
+  run while playhead.is_moving
+  restart on playhead.zero_time
+
+  loop {
+    await sleep(1s)
+    playhead.catch_up()
+    speaker.ask_to_catch_up()
   }
 }
 
@@ -106,16 +139,16 @@ task pause_on_leaving {
 
 // A hidden tab has no frames, so it's a timer that ends the pass.
 task end_pass {
-  restart on @origin, studio.piece.seconds
+  restart on playhead.zero_time, studio.piece.seconds
 
-  began = @origin else return
+  began = playhead.zero_time else return
   await sleep(max(began + Duration.from_ms(studio.piece.length_ms()) - Clock.monotonic(), 0s))
 
   // A timer may come a little early, so the clock can't be trusted to have reached the end.
-  _ = @pass.advance(studio.fates, studio.piece.length_ms())
+  playhead.advance(studio.piece.length_ms())
   if @is_looping { return seek(0) }
   pause()
 
   // The piece may have been shortened from under the playhead.
-  if @pass.now > studio.piece.length_ms() { seek(@pass.now) }
+  if playhead.pass.now > studio.piece.length_ms() { seek(playhead.pass.now) }
 }

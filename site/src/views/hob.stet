@@ -1,14 +1,14 @@
 // A pan as it is at the playhead.
 import ../rules/timeline { step_ms }
+import ../state/playhead
 import ../state/studio { Track }
-import ../state/transport
 import ./kernels { kernel_dots }
 import ./paths
 import ./words
 
 pub view Hob(track: Track) {
-  live tally = transport.pass.tally(track.forecast.fates)
-  live step = min(transport.pass.now / step_ms, track.forecast.temperatures.size - 1)
+  live tally = playhead.pass.tally(track.forecast.fates)
+  live step = min(playhead.pass.now / step_ms, track.forecast.temperatures.size - 1)
   live temperature = track.forecast.temperatures[@step]
   live level = track.forecast.flame.at(@step)
 
@@ -18,11 +18,11 @@ pub view Hob(track: Track) {
     role="img"
     aria-label="{track.pan.metal.label} pan at {words.celsius(@temperature)}, over a flame at {@level}%"
   >
-    <Flames level={@level} now={transport.pass.now}/>
+    <Flames level={@level} now={playhead.pass.now}/>
     <rect class="burner" x="36" y="121" width="84" height="4" rx="2"/>
     <path class="inside" d="M18 62L27 89Q29 96 37 96H119Q127 96 129 89L138 62Z"/>
     for batch in track.pan.batches {
-      dots = kernel_dots(track.forecast.fates, batch.corn, transport.pass, @tally.popped)
+      dots = kernel_dots(track.forecast.fates, batch.corn, playhead.pass, @tally.popped)
       <path class="raw" stroke={batch.corn.color} d={dots.raw}/>
       <path class="puff-shadows" d={dots.puffs}/>
       <path class="puffs" d={dots.puffs}/>

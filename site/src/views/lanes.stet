@@ -3,8 +3,8 @@ import ../rules/forecast { Fate }
 import ../rules/heat { degree }
 import ../rules/proposal { Standing, stretches }
 import ../rules/timeline { step_ms }
+import ../state/playhead
 import ../state/studio { Track }
-import ../state/transport
 import ./drawing_surface { DrawingSurface }
 import ./paths
 
@@ -12,8 +12,8 @@ const flash_ms = 160
 
 // A flash follows the pass and not the forecast, since an edit while it plays can make them differ.
 fn flash_time(fate: Fate) -> Int? {
-  age = try transport.pass.time_since_pop(fate)
-  if age <= flash_ms { transport.pass.now - age } else { none }
+  age = try playhead.pass.time_since_pop(fate)
+  if age <= flash_ms { playhead.pass.now - age } else { none }
 }
 
 pub view CloudLane(track: Track) {
@@ -30,7 +30,7 @@ pub view CloudLane(track: Track) {
           stroke={batch.corn.color}
           d={paths.pop_dots(track.forecast.fates, batch.corn, fate => fate.at)}
         />
-        if transport.is_moving {
+        if playhead.is_moving {
           <path class="flash" d={paths.pop_dots(track.forecast.fates, batch.corn, flash_time)}/>
         }
       }

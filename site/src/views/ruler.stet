@@ -1,4 +1,5 @@
 // The seconds along the top of the stove, which are also a slider for the playhead.
+import ../state/playhead
 import ../state/studio
 import ../state/transport
 import ./words
@@ -16,11 +17,11 @@ pub view Ruler() {
     <input
       type="range"
       aria-label="Playhead"
-      aria-valuetext={words.seconds(transport.pass.now)}
+      aria-valuetext={words.seconds(playhead.pass.now)}
       min="0"
       max={studio.piece.length_ms()}
       step="100"
-      value={transport.pass.now / 100 * 100}
+      value={playhead.pass.now / 100 * 100}
       on.input={transport.seek(value)}
     />
     <Playhead/>
@@ -30,6 +31,6 @@ pub view Ruler() {
 pub view Playhead() {
   <div
     class="playhead"
-    style.left="{100.0 * F64(transport.pass.now) / F64(studio.piece.length_ms())}%"
+    style.left="{100.0 * F64(playhead.pass.now) / F64(studio.piece.length_ms())}%"
   ></div>
 }

@@ -1,13 +1,13 @@
 // The controls along the top of the page.
 import icons { Icon }
 import ../rules/timeline { max_seconds }
-import ../state/speaker
+import ../state/playhead
 import ../state/studio
 import ../state/transport
 import ./words
 
 pub view TransportButtons() {
-  <button class="primary" style.min-width="6.2rem" on.click={speaker.play_or_pause()}>
+  <button class="primary" style.min-width="6.2rem" on.click={transport.play_or_pause()}>
     if transport.is_playing {
       <Icon name={icons.pause}/>"Pause"
     } else {
@@ -32,7 +32,7 @@ pub view TransportButtons() {
     <Icon name={icons.repeat}/>
   </button>
   <span class="number" role="timer" style.min-width="4.2em" style.text-align="right">
-    "{words.seconds(transport.pass.now)} of"
+    "{words.seconds(playhead.pass.now)} of"
   </span>
   <select aria-label="Length" value={studio.piece.seconds} on.change={studio.set_length(value)}>
     for seconds in 10..=max_seconds by 10 { <option value="{seconds}">"{seconds} s"</option> }
