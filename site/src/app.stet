@@ -1,6 +1,7 @@
 import icons { Icon }
 import widgets/toasts
 import widgets/tooltips
+import ./state/current
 import ./state/keys
 import ./state/output { Output, WebAudio }
 import ./state/studio
@@ -27,18 +28,18 @@ view Page() {
     <Invitation/>
     <main class="stove">
       <Ruler/>
-      for track in studio.tracks { <TrackRow track={track}/> }
-      if studio.tracks.is_empty() {
+      for track in current.tracks { <TrackRow track={track}/> }
+      if current.tracks.is_empty() {
         <p class="empty">"The stove is bare. Add a pan to begin."</p>
       }
-      if studio.piece.free_burner() is not none {
+      if current.piece.free_burner() is not none {
         <button class="ghost add-pan" on.click={studio.add_pan()}>
           <Icon name={icons.plus}/>"Add a pan"
         </button>
       }
     </main>
     <aside>
-      if studio.selected is some(burner) and studio.piece.pans.get(burner) is some(pan) {
+      if studio.selected is some(burner) and current.piece.pans.get(burner) is some(pan) {
         <section id="inspector" tabindex="-1" aria-label="Selected pan">
           <Inspector key={burner} burner={burner} pan={pan}/>
         </section>

@@ -9,6 +9,7 @@ import ../audio/synth { Score }
 import ../rules/earlier { EarlierPieces, Entry, is_example }
 import ../rules/examples { Example }
 import ../rules/piece { Piece }
+import ./current
 import ./studio
 import ./transport
 
@@ -38,9 +39,9 @@ fn set_aside(piece: Piece) {
 
 fn open(piece: Piece, name: Str) {
   studio.read_kept_piece()
-  is_change = not piece.is_same_composition(studio.piece)
+  is_change = not piece.is_same_composition(current.piece)
   if is_change {
-    set_aside(studio.piece)
+    set_aside(current.piece)
 
     // Undo can bring the old piece into this one's pass, so the two mustn't share any kernels.
     studio.replace_piece(piece.poured_from(studio.new_scoop()))
@@ -74,14 +75,14 @@ pub action open_file(file: File) {
 
 pub fn save_file() {
   Files.download(
-    Files.from_bytes("popcorn-cloud.json", "application/json", json.encode(studio.piece))
+    Files.from_bytes("popcorn-cloud.json", "application/json", json.encode(current.piece))
   )
 }
 
 pub action save_recording() {
   skip if running
 
-  (score, seconds) = (Score(studio.fates, muted: studio.muted), studio.piece.seconds)
+  (score, seconds) = (Score(current.fates, muted: current.muted), current.piece.seconds)
   match await worker.run(() => record(score, seconds)) {
     some(wav) => Files.download(Files.from_bytes("popcorn-cloud.wav", "audio/wav", wav))
     none => toasts.show("The recording couldn't be made.", kind: :error)

@@ -2,9 +2,8 @@
 // still runs where there's no sound. Only state/transport starts, stops or moves it.
 import ../rules/pan { Burner }
 import ../rules/pass { Pass }
-import ../rules/piece { Piece }
 import ../rules/whereabouts { Whereabouts }
-import ./studio
+import ./current
 
 pub var pass = Pass([], 0)
 
@@ -28,23 +27,24 @@ pub fn stop() {
 // Brings the pass up to the clock.
 pub fn catch_up() {
   began = @zero_time else return
-  advance(min((Clock.monotonic() - began).ms(), studio.piece.length_ms()))
+  advance(min((Clock.monotonic() - began).ms(), current.piece.length_ms()))
 }
 
-pub fn advance(ms: Int) { _ = @pass.advance(studio.fates, ms) }
+pub fn advance(ms: Int) { _ = @pass.advance(current.fates, ms) }
 
 pub fn begin_pass(ms: Int) {
-  @pass = Pass(studio.fates, ms.clamp(0, studio.piece.length_ms()))
+  @pass = Pass(current.fates, ms.clamp(0, current.piece.length_ms()))
   @pass_number += 1
 }
 
 pub fn begin_pass_for(burner: Burner) {
-  @pass.restart_pan(burner, studio.fates, @whereabouts)
+  @pass.restart_pan(burner, current.fates, @whereabouts)
   @pass_number += 1
 }
 
-// A new pass for one pan has to know which kernels are that pan's, even after they have left it.
-pub fn locate_batches(piece: Piece) { @whereabouts.follow(piece) }
+// This has to see every piece, since a new pass for a pan covers the batches that were tipped out
+// of it too.
+pub fn locate_batches() { @whereabouts.follow(current.piece) }
 
 task follow_clock {
   run while @is_moving

@@ -2,6 +2,7 @@
 // lands, before anyone knows whether that finger has come to slide or to scroll.
 import ../rules/batch { Batch }
 import ../rules/pan { Burner }
+import ./current
 import ./studio
 
 // A finger has to go this many pixels sideways to begin a slide.
@@ -57,7 +58,7 @@ pub fn cancel(event: PointerEvent) {
 
 // What's held is a whole batch, so it mustn't outlast an edit, or the form that it came from.
 task drop_stale_change {
-  restart on studio.piece, studio.selected, studio.chosen_batch
+  restart on current.piece, studio.selected, studio.chosen_batch
 
   if copy @grip is :undecided(landing) { @grip = :undecided(Landing { ..landing, held: none }) }
 }

@@ -3,9 +3,9 @@
 import ../audio/synth { Motion, Score, Update }
 import ../rules/pass { Pass }
 import ../rules/piece { Piece }
+import ./current
 import ./output { Output }
 import ./playhead
-import ./studio
 
 // Everything that the synthesizer has to follow.
 data Cue { piece: Piece, pass_number: Int, zero_time: MonotonicTime? }
@@ -23,7 +23,7 @@ var outset = Pass([], 0)
 var stopped_at: Int? = none
 
 live cue = Cue {
-  piece: studio.piece,
+  piece: current.piece,
   pass_number: playhead.pass_number,
   zero_time: playhead.zero_time,
 }
@@ -86,4 +86,4 @@ fn changes_since(told: Cue) -> Update {
   }
 }
 
-fn score() -> Score { Score(studio.fates, muted: studio.muted) }
+fn score() -> Score { Score(current.fates, muted: current.muted) }

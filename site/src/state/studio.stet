@@ -7,11 +7,8 @@ import ../rules/examples { Example }
 import ../rules/forecast { Forecast }
 import ../rules/pan { Burner, Layer, Pan, PanEdit }
 import ../rules/piece { BurnerEdit, Piece, Seconds }
-import ./playhead
+import ./current
 import ./transport
-
-// A pan on the stove, with what will happen in it.
-pub data Track { key burner: Burner, pan: Pan, forecast: Forecast }
 
 // A line that one pointer is drawing, which has got as far as `tip`.
 pub data Stroke { pointer: Int, burner: Burner, layer: Layer, tip: Point }
@@ -20,7 +17,6 @@ pub const piece_key = "piece"
 
 live saved = storage.slot(piece_key, Example.matinee.piece(), on.outside_change: take_saved())
 
-pub var piece = @saved.value
 var history = undo.History<Piece>.new(max_steps: 200)
 var stroke: Stroke? = none
 var chosen = Burner.a
@@ -31,18 +27,11 @@ pub var chosen_batch: Spot? = none
 // The piece as it was before the stroke or the slide that's under way, which is one step to undo.
 var before_gesture: Piece? = none
 
-pub live tracks = Burner.all.filter_map(burner => {
-  some(Track { burner, pan: try @piece.pans.get(burner), forecast: try @piece.forecast_on(burner) })
-})
-
-pub live fates = @tracks.flat_map(track => track.forecast.fates)
-pub live muted = @tracks.filter(track => track.pan.is_muted).map(track => track.burner)
-
 // The pan that the inspector shows. If the chosen one has gone, it's the first that's left.
-pub live selected: Burner? = if @piece.pans.has(@chosen) {
+pub live selected: Burner? = if current.piece.pans.has(@chosen) {
   @chosen
 } else {
-  @tracks.first()?.burner
+  current.tracks.first()?.burner
 }
 
 pub live is_drawing = @stroke is not none
@@ -53,19 +42,11 @@ pub live can_redo = @history.can_redo()
 // may still remember a batch that was undone, or that another tab poured and tipped out.
 pub fn new_scoop() -> Scoop { u32(1 + Random.below(u32.max_value())) }
 
-// Every change of the piece comes through here, so that the pass keeps in step with it.
-fn set_piece(take changed: Piece) {
-  // The pass stands at the last frame, which may be long ago in a hidden tab, and what has popped
-  // since then was in the piece as it is now.
-  playhead.catch_up()
-  transport.follow_edit(replace(edit @piece, changed))
-}
-
 fn apply(burner: Burner, change: BurnerEdit) {
-  if @before_gesture is none { @before_gesture = @piece }
-  var changed = @piece
+  if @before_gesture is none { @before_gesture = current.piece }
+  var changed = current.piece
   changed.apply(burner, change)
-  set_piece(changed)
+  transport.change_piece(changed)
 }
 
 // Makes one part of a gesture, which `finish_gesture` or `cancel_gesture` has to end.
@@ -74,14 +55,14 @@ pub fn adjust_pan(burner: Burner, change: PanEdit) { apply(burner, :edit_pan(cha
 pub fn finish_gesture() {
   @stroke = none
   before = @before_gesture.take() else return
-  if before == @piece { return }
+  if before == current.piece { return }
   @history.record(before)
   keep_piece()
 }
 
 pub fn cancel_gesture() {
   @stroke = none
-  if @before_gesture.take() is some(before) { set_piece(before) }
+  if @before_gesture.take() is some(before) { transport.change_piece(before) }
 }
 
 // Makes an edit that's a step to undo by itself.
@@ -96,13 +77,13 @@ pub fn edit_pan(burner: Burner, change: PanEdit) { apply_as_step(burner, :edit_p
 pub fn remove_pan(burner: Burner) { apply_as_step(burner, :remove_pan) }
 
 pub fn add_pan() {
-  burner = @piece.free_burner() else return
+  burner = current.piece.free_burner() else return
   apply_as_step(burner, :add_pan(new_scoop()))
   select(burner)
 }
 
 pub fn move_batch(from: Spot, to: Burner) {
-  var changed = @piece
+  var changed = current.piece
   corn = changed.move_batch(from, to) else return
   replace_piece(changed)
   select(to)
@@ -111,13 +92,13 @@ pub fn move_batch(from: Spot, to: Burner) {
 
 pub fn replace_piece(take replacement: Piece) {
   finish_gesture()
-  @before_gesture = @piece
-  set_piece(replacement)
+  @before_gesture = current.piece
+  transport.change_piece(replacement)
   finish_gesture()
 }
 
 // Whatever is drawn past the new end is kept, and comes back if the piece is lengthened again.
-pub fn set_length(seconds: Seconds) { replace_piece(Piece { ..@piece, seconds }) }
+pub fn set_length(seconds: Seconds) { replace_piece(Piece { ..current.piece, seconds }) }
 
 pub fn select(burner: Burner) {
   leave_sliders()
@@ -143,11 +124,11 @@ pub fn begin_stroke(new_stroke: Stroke) {
 }
 
 pub fn extend_stroke(pointer: Int, to: Point) {
-  current = copy @stroke else return
-  if current.pointer != pointer or current.tip == to { return }
-  if current.layer == :flame { adopt_proposal(current.burner) }
-  adjust_pan(current.burner, :draw(current.layer, current.tip, to))
-  @stroke = Stroke { ..current, tip: to }
+  line = copy @stroke else return
+  if line.pointer != pointer or line.tip == to { return }
+  if line.layer == :flame { adopt_proposal(line.burner) }
+  adjust_pan(line.burner, :draw(line.layer, line.tip, to))
+  @stroke = Stroke { ..line, tip: to }
 }
 
 pub fn end_stroke(pointer: Int) {
@@ -160,27 +141,29 @@ pub fn cancel_stroke(pointer: Int) {
 
 // Drawing on a proposed flame makes it the pan's own, so that what's changed is what was shown.
 fn adopt_proposal(burner: Burner) {
-  track = @tracks.first_where(it => it.burner == burner) else return
+  track = current.tracks.first_where(it => it.burner == burner) else return
   if track.pan.sketch is not none { adjust_pan(burner, :use_flame(track.forecast.flame)) }
 }
 
 pub fn undo_step() {
   finish_gesture()
-  var earlier = @piece
+  var earlier = current.piece
   if not @history.undo(edit earlier) { return }
-  set_piece(earlier)
+  transport.change_piece(earlier)
   keep_piece()
 }
 
 pub fn redo_step() {
   finish_gesture()
-  var later = @piece
+  var later = current.piece
   if not @history.redo(edit later) { return }
-  set_piece(later)
+  transport.change_piece(later)
   keep_piece()
 }
 
-pub fn keep_piece() { @saved.set(@piece) }
+task open_kept_piece { transport.change_piece(@saved.value) }
+
+pub fn keep_piece() { @saved.set(current.piece) }
 
 // A tab that was frozen may not have heard of another's edits.
 pub fn read_kept_piece() { @saved.read_again() }
@@ -189,5 +172,5 @@ pub fn read_kept_piece() { @saved.read_again() }
 fn take_saved() {
   cancel_gesture()
   @history.clear()
-  set_piece(@saved.value)
+  transport.change_piece(@saved.value)
 }

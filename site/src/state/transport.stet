@@ -3,10 +3,10 @@ import browser
 import widgets/toasts
 import ../rules/pan { Burner }
 import ../rules/piece { Piece }
+import ./current
 import ./output { Output, Sound }
 import ./playhead
 import ./speaker
-import ./studio
 
 // The playhead waits this long for the sound.
 const patience = 5s
@@ -21,7 +21,7 @@ live is_waiting = @is_playing and not playhead.is_moving
 // A browser allows sound only after a click or a key press, so this has to be called from one.
 pub fn play_or_pause() {
   if @is_playing { return pause() }
-  if playhead.pass.now >= studio.piece.length_ms() { seek(0) }
+  if playhead.pass.now >= current.piece.length_ms() { seek(0) }
   @is_playing = true
   @has_played = true
   if @sound == :running { set_off() }
@@ -55,15 +55,20 @@ fn halt() {
   speaker.note_stop()
 }
 
-// An edit while it's paused begins a new pass for the pans that it changed, so that they show its
-// effect.
-pub fn follow_edit(before: Piece) {
-  playhead.locate_batches(before)
-  playhead.locate_batches(studio.piece)
+// Every piece comes through here, even the first, so that the pass keeps in step with it.
+pub fn change_piece(take changed: Piece) {
+  // The pass stands at the last frame, which may be long ago in a hidden tab, and what has popped
+  // since then was in the piece as it is now.
+  playhead.catch_up()
+  before = current.swap(changed)
+  playhead.locate_batches()
   if @is_playing { return }
-  if before.seconds != studio.piece.seconds { return seek(playhead.pass.now) }
+
+  // An edit while it's paused begins a new pass for the pans that it changed, so that they show its
+  // effect.
+  if before.seconds != current.piece.seconds { return seek(playhead.pass.now) }
   for burner in Burner.all {
-    if before.pans.get(burner) != studio.piece.pans.get(burner) { playhead.begin_pass_for(burner) }
+    if before.pans.get(burner) != current.piece.pans.get(burner) { playhead.begin_pass_for(burner) }
   }
 }
 
@@ -139,16 +144,16 @@ task pause_on_leaving {
 
 // A hidden tab has no frames, so it's a timer that ends the pass.
 task end_pass {
-  restart on playhead.zero_time, studio.piece.seconds
+  restart on playhead.zero_time, current.piece.seconds
 
   began = playhead.zero_time else return
-  await sleep(max(began + Duration.from_ms(studio.piece.length_ms()) - Clock.monotonic(), 0s))
+  await sleep(max(began + Duration.from_ms(current.piece.length_ms()) - Clock.monotonic(), 0s))
 
   // A timer may come a little early, so the clock can't be trusted to have reached the end.
-  playhead.advance(studio.piece.length_ms())
+  playhead.advance(current.piece.length_ms())
   if @is_looping { return seek(0) }
   pause()
 
   // The piece may have been shortened from under the playhead.
-  if playhead.pass.now > studio.piece.length_ms() { seek(playhead.pass.now) }
+  if playhead.pass.now > current.piece.length_ms() { seek(playhead.pass.now) }
 }

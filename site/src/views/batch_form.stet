@@ -8,6 +8,7 @@ import ../rules/batch {
 import ../rules/harmony { Chord, Root, Voice, max_octave, min_octave }
 import ../rules/pan { Burner }
 import ../rules/timeline { step_ms, steps_per_second }
+import ../state/current
 import ../state/slides
 import ../state/studio
 import ./words
@@ -87,7 +88,7 @@ pub view BatchForm(burner: Burner, batch: Batch) {
 
 // The arrow keys would make a select choose each pan on the way, so this is a menu.
 view MoveMenu(from: Spot) {
-  live others = Burner.all.filter(it => it != from.burner and studio.piece.pans.has(it))
+  live others = Burner.all.filter(it => it != from.burner and current.piece.pans.has(it))
 
   fn move_to(burner: Burner) {
     studio.move_batch(from, burner)
@@ -99,7 +100,7 @@ view MoveMenu(from: Spot) {
   <menus.Menu id="move-batch" class="small" disabled={@others.is_empty()}>
     view label() { "Move to" }
     for burner in @others {
-      pan = studio.piece.pans.get(burner) else continue
+      pan = current.piece.pans.get(burner) else continue
       <menus.MenuItem disabled={not pan.has_room()} on.click={move_to(burner)}>
         {burner.title}
       </menus.MenuItem>
@@ -125,7 +126,7 @@ view Measure(name: Str, figure: Str, children: view()) {
 }
 
 view EntrySlider(step: EntryStep, on.slide: EntryStep) {
-  live latest = studio.piece.steps() - entry_spacing
+  live latest = current.piece.steps() - entry_spacing
   live time = words.seconds(step * step_ms)
 
   <Measure name="Goes in at" figure={@time}>

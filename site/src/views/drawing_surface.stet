@@ -2,6 +2,7 @@
 import ../rules/curve { Point }
 import ../rules/pan { Burner, Layer }
 import ../rules/timeline { step_ms, steps_per_second }
+import ../state/current
 import ../state/studio { Stroke }
 import ./words
 
@@ -30,7 +31,7 @@ pub view DrawingSurface(burner: Burner, layer: Layer, label: Str, children: view
   }
 
   <svg
-    viewBox="0 0 {studio.piece.length_ms()} 100"
+    viewBox="0 0 {current.piece.length_ms()} 100"
     preserveAspectRatio="none"
     role="application"
     tabindex="0"
@@ -63,14 +64,14 @@ table pen_motion(key: Str) -> (Int, Int)? {
 
 fn moved(point: Point, across: Int, up: Int) -> Point {
   Point {
-    step: (point.step + across).clamp(0, studio.piece.steps() - 1),
+    step: (point.step + across).clamp(0, current.piece.steps() - 1),
     height: (point.height + up).clamp(0, 100),
   }
 }
 
 // A pointer that leaves the lane goes on drawing along its edge.
 fn point_under(event: PointerEvent) -> Point {
-  steps = studio.piece.steps()
+  steps = current.piece.steps()
   Point {
     step: (event.x / event.width * F64(steps)).to_int_clamped(0, steps - 1),
     height: (100.0 - 100.0 * event.y / event.height).round().to_int_clamped(0, 100),

@@ -1,11 +1,11 @@
 // Shows when a pan's later batches go in, and says if one bursts or never does.
 import ../rules/pan { Pan }
 import ../rules/timeline { step_ms }
-import ../state/studio { Track }
+import ../state/current { Track }
 import ./words
 
 pub view EntryMarkers(pan: Pan) {
-  live steps = studio.piece.steps()
+  live steps = current.piece.steps()
 
   // Each label has a line of its own, since two batches may go in close together.
   for place, batch in pan.batches.filter(it => 0 < it.goes_in < @steps) {
@@ -24,7 +24,7 @@ pub view EntryMarkers(pan: Pan) {
 
 pub view EntryNotices(track: Track) {
   for batch in track.pan.batches.sorted_by(it => it.goes_in) {
-    if words.entry_notice(batch, track.forecast, studio.piece.steps()) is some(notice) {
+    if words.entry_notice(batch, track.forecast, current.piece.steps()) is some(notice) {
       <p class="entry-notice" style.color={batch.corn.color}>{notice}</p>
     }
   }

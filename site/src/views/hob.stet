@@ -1,7 +1,7 @@
 // A pan as it is at the playhead.
 import ../rules/timeline { step_ms }
+import ../state/current { Track }
 import ../state/playhead
-import ../state/studio { Track }
 import ./kernels { kernel_dots }
 import ./paths
 import ./words

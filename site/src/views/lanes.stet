@@ -3,8 +3,8 @@ import ../rules/forecast { Fate }
 import ../rules/heat { degree }
 import ../rules/proposal { Standing, stretches }
 import ../rules/timeline { step_ms }
+import ../state/current { Track }
 import ../state/playhead
-import ../state/studio { Track }
 import ./drawing_surface { DrawingSurface }
 import ./paths
 
@@ -17,8 +17,8 @@ fn flash_time(fate: Fate) -> Int? {
 }
 
 pub view CloudLane(track: Track) {
-  live steps = studio.piece.steps()
-  live end = studio.piece.length_ms()
+  live steps = current.piece.steps()
+  live end = current.piece.length_ms()
 
   <div class="lane cloud">
     <DrawingSurface burner={track.burner} layer={:sketch} label="{track.burner.title} cloud">
@@ -49,7 +49,7 @@ pub view CloudLane(track: Track) {
 }
 
 pub view FlameLane(track: Track) {
-  live steps = studio.piece.steps()
+  live steps = current.piece.steps()
 
   <div class="lane flame">
     <DrawingSurface burner={track.burner} layer={:flame} label="{track.burner.title} flame">

@@ -3,7 +3,8 @@ import ../rules/curve { Curve }
 import ../rules/pan { PanEdit }
 import ../rules/proposal { stretches }
 import ../rules/swell { first_shortage, shrunk_to_fit }
-import ../state/studio { Track }
+import ../state/current { Track }
+import ../state/studio
 import ./entries { EntryNotices }
 import ./words
 

@@ -1,11 +1,11 @@
 // The seconds along the top of the stove, which are also a slider for the playhead.
+import ../state/current
 import ../state/playhead
-import ../state/studio
 import ../state/transport
 import ./words
 
 pub view Ruler() {
-  live seconds = studio.piece.seconds
+  live seconds = current.piece.seconds
   live spacing = if @seconds > 45 { 10 } else { 5 }
 
   <div class="ruler">
@@ -19,7 +19,7 @@ pub view Ruler() {
       aria-label="Playhead"
       aria-valuetext={words.seconds(playhead.pass.now)}
       min="0"
-      max={studio.piece.length_ms()}
+      max={current.piece.length_ms()}
       step="100"
       value={playhead.pass.now / 100 * 100}
       on.input={transport.seek(value)}
@@ -31,6 +31,6 @@ pub view Ruler() {
 pub view Playhead() {
   <div
     class="playhead"
-    style.left="{100.0 * F64(playhead.pass.now) / F64(studio.piece.length_ms())}%"
+    style.left="{100.0 * F64(playhead.pass.now) / F64(current.piece.length_ms())}%"
   ></div>
 }

@@ -1,6 +1,7 @@
 // The controls along the top of the page.
 import icons { Icon }
 import ../rules/timeline { max_seconds }
+import ../state/current
 import ../state/playhead
 import ../state/studio
 import ../state/transport
@@ -34,7 +35,7 @@ pub view TransportButtons() {
   <span class="number" role="timer" style.min-width="4.2em" style.text-align="right">
     "{words.seconds(playhead.pass.now)} of"
   </span>
-  <select aria-label="Length" value={studio.piece.seconds} on.change={studio.set_length(value)}>
+  <select aria-label="Length" value={current.piece.seconds} on.change={studio.set_length(value)}>
     for seconds in 10..=max_seconds by 10 { <option value="{seconds}">"{seconds} s"</option> }
   </select>
 }

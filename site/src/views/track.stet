@@ -2,7 +2,8 @@
 import icons { Icon }
 import ../rules/curve { Curve }
 import ../rules/pan { Burner, Pan }
-import ../state/studio { Track }
+import ../state/current { Track }
+import ../state/studio
 import ./entries { EntryMarkers, EntryNotices }
 import ./lanes { CloudLane, FlameLane }
 import ./proposal_bar { ProposalBar }
@@ -29,7 +30,7 @@ pub view TrackRow(track: Track) {
         <EntryMarkers pan={track.pan}/>
         <Playhead/>
       </div>
-      <p class="summary">{words.cloud_summary(track.forecast, studio.piece.steps())}</p>
+      <p class="summary">{words.cloud_summary(track.forecast, current.piece.steps())}</p>
       if track.pan.sketch is some(sketch) {
         <ProposalBar track={track} sketch={sketch}/>
       } else {
