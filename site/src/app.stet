@@ -4,6 +4,8 @@ import widgets/tooltips
 import ./state/current
 import ./state/keys
 import ./state/output { Output, WebAudio }
+import ./state/selection
+import ./state/strokes
 import ./state/studio
 import ./state/unread { Kept }
 import ./views/toolbar { HistoryButtons, TransportButtons }
@@ -18,7 +20,7 @@ import ./views/unread_offers { UnreadOffers }
 with Output = WebAudio {}
 
 view Page() {
-  <div class="kitchen" class.drawing={studio.is_drawing} on.keydown={keys.press(event)}>
+  <div class="kitchen" class.drawing={strokes.is_drawing} on.keydown={keys.press(event)}>
     <header class="top">
       <h1><img src="/icon.svg" alt=""/>"Popcorn Cloud Composer"</h1>
       <div class="transport"><TransportButtons/></div>
@@ -39,9 +41,9 @@ view Page() {
       }
     </main>
     <aside>
-      if studio.selected is some(burner) and current.piece.pans.get(burner) is some(pan) {
+      if selection.shown is some(shown) {
         <section id="inspector" tabindex="-1" aria-label="Selected pan">
-          <Inspector key={burner} burner={burner} pan={pan}/>
+          <Inspector key={shown.burner} burner={shown.burner} pan={shown.pan} shown={shown.batch}/>
         </section>
       }
       <Legend/>

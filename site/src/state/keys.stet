@@ -1,6 +1,6 @@
 // The page's keyboard shortcuts.
 import widgets/shortcuts { Command }
-import ./studio
+import ./history
 import ./transport
 
 pub type Action = play | rewind | repeat | undo | redo | cancel
@@ -28,8 +28,8 @@ pub fn press(event: KeyEvent) {
     :play => transport.play_or_pause()
     :rewind => transport.seek(0)
     :repeat => transport.toggle_looping()
-    :undo => studio.undo_step()
-    :redo => studio.redo_step()
-    :cancel => studio.cancel_gesture()
+    :undo => history.undo_step()
+    :redo => history.redo_step()
+    :cancel => history.cancel_gesture()
   }
 }

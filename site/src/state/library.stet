@@ -10,6 +10,7 @@ import ../rules/earlier { EarlierPieces, Entry, is_example }
 import ../rules/examples { Example }
 import ../rules/piece { Piece }
 import ./current
+import ./history
 import ./studio
 import ./transport
 
@@ -38,13 +39,13 @@ fn set_aside(piece: Piece) {
 }
 
 fn open(piece: Piece, name: Str) {
-  studio.read_kept_piece()
+  history.read_kept_piece()
   is_change = not piece.is_same_composition(current.piece)
   if is_change {
     set_aside(current.piece)
 
     // Undo can bring the old piece into this one's pass, so the two mustn't share any kernels.
-    studio.replace_piece(piece.poured_from(studio.new_scoop()))
+    history.step_to(piece.poured_from(studio.new_scoop()))
   }
 
   transport.seek(0)

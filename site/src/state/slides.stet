@@ -3,6 +3,8 @@
 import ../rules/batch { Batch }
 import ../rules/pan { Burner }
 import ./current
+import ./history
+import ./selection
 import ./studio
 
 // A finger has to go this many pixels sideways to begin a slide.
@@ -47,18 +49,18 @@ fn begin_following() {
 
 pub fn finish() {
   begin_following()
-  studio.finish_gesture()
+  history.finish_gesture()
 }
 
 // A slider can go on hearing from a finger that's scrolling, so it's ignored until that touch ends.
 pub fn cancel(event: PointerEvent) {
   @grip = if event.touch { :cancelled } else { :direct }
-  studio.cancel_gesture()
+  history.cancel_gesture()
 }
 
 // What's held is a whole batch, so it mustn't outlast an edit, or the form that it came from.
 task drop_stale_change {
-  restart on current.piece, studio.selected, studio.chosen_batch
+  restart on current.piece, selection.shown?.burner, selection.choice.spot
 
   if copy @grip is :undecided(landing) { @grip = :undecided(Landing { ..landing, held: none }) }
 }

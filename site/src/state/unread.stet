@@ -5,11 +5,11 @@
 import json
 import ../rules/earlier { EarlierPieces }
 import ../rules/piece { Piece }
+import ./history
 import ./library
-import ./studio
 
 pub table Kept | key: Str            | title: Str {
-  piece        | studio.piece_key    | "The piece that was kept in this browser"
+  piece        | history.piece_key   | "The piece that was kept in this browser"
   earlier      | library.earlier_key | "The list of earlier pieces"
 }
 
@@ -61,7 +61,7 @@ pub fn Kept.dismiss(self, text: Str) {
   if @still_in_slot() != text { return }
   _ = Storage.set(:local, @key, none)
   match self {
-    :piece => studio.keep_piece()
+    :piece => history.keep_piece()
     :earlier => library.keep_earlier_pieces()
   }
 }

@@ -3,7 +3,7 @@ import ../rules/curve { Point }
 import ../rules/pan { Burner, Layer }
 import ../rules/timeline { step_ms, steps_per_second }
 import ../state/current
-import ../state/studio { Stroke }
+import ../state/strokes { Stroke }
 import ./words
 
 // No real pointer has this id.
@@ -20,14 +20,14 @@ pub view DrawingSurface(burner: Burner, layer: Layer, label: Str, children: view
     to = moved(from, across, up)
     @pen = to
     if not event.shift { return }
-    studio.begin_stroke(Stroke { pointer: keyboard_pointer, burner, layer, tip: from })
-    studio.extend_stroke(keyboard_pointer, to)
-    studio.end_stroke(keyboard_pointer)
+    strokes.begin(keyboard_pointer, Stroke { burner, layer, tip: from })
+    strokes.extend(keyboard_pointer, to)
+    strokes.finish(keyboard_pointer)
   }
 
   fn press(event: PointerEvent) {
     if event.button != 0 { return }
-    studio.begin_stroke(Stroke { pointer: event.id, burner, layer, tip: point_under(event) })
+    strokes.begin(event.id, Stroke { burner, layer, tip: point_under(event) })
   }
 
   <svg
@@ -38,9 +38,9 @@ pub view DrawingSurface(burner: Burner, layer: Layer, label: Str, children: view
     aria-label={label}
     aria-description="The arrow keys move the pen. Hold Shift to draw."
     on.pointerdown={press(event)}
-    on.pointermove={studio.extend_stroke(event.id, point_under(event))}
-    on.pointerup={studio.end_stroke(event.id)}
-    on.pointercancel={studio.cancel_stroke(event.id)}
+    on.pointermove={strokes.extend(event.id, point_under(event))}
+    on.pointerup={strokes.finish(event.id)}
+    on.pointercancel={strokes.cancel(event.id)}
     on.keydown={move_pen(event)}
     on.blur={@pen = none}
   >

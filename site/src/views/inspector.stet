@@ -1,25 +1,17 @@
 // The panel that sets up the selected pan and its batches.
 import icons { Icon }
 import widgets/tabs
-import ../rules/batch { Spot }
+import ../rules/batch { Batch, Spot }
 import ../rules/heat { Metal }
 import ../rules/pan { Burner, Pan }
+import ../state/selection
 import ../state/studio
 import ./batch_form { BatchForm }
 
-pub view Inspector(burner: Burner, pan: Pan) {
-  live shown = pan.batches.first_where(it => studio.chosen_batch == Spot { burner, corn: it.corn })
-    else pan.batches.first()
-
-  fn pour() {
-    batch = pan.next_batch(burner, studio.new_scoop())
-    studio.select_batch(Spot { burner, corn: batch.corn })
-    studio.edit_pan(burner, :pour(batch))
-  }
-
+pub view Inspector(burner: Burner, pan: Pan, shown: Batch?) {
   <header>
     <h2>{burner.title}</h2>
-    <button class="small" disabled={not pan.has_room()} on.click={pour()}>
+    <button class="small" disabled={not pan.has_room()} on.click={studio.pour_batch(burner)}>
       <Icon name={icons.plus}/>"Pour a batch"
     </button>
     <button
@@ -40,14 +32,14 @@ pub view Inspector(burner: Burner, pan: Pan) {
       <option value={metal.name}>"{metal.label}, {metal.manner} to heat and cool"</option>
     }
   </select>
-  if @shown is some(batch) {
+  if shown is some(batch) {
     <tabs.Tabs
       id="batches"
       class="batches"
       aria-label="Batches"
       items={pan.batches.map(it => it.corn)}
       selected={batch.corn}
-      on.select={studio.select_batch(Spot { burner, corn: value })}
+      on.select={selection.choose_batch(Spot { burner, corn: value })}
     >
       view label(corn) {
         <span class="swatch" style.background-color={corn.color}></span>{corn.label}

@@ -2,6 +2,7 @@
 import icons { Icon }
 import ../rules/timeline { max_seconds }
 import ../state/current
+import ../state/history
 import ../state/playhead
 import ../state/studio
 import ../state/transport
@@ -45,8 +46,8 @@ pub view HistoryButtons() {
     class="ghost icon"
     aria-label="Undo"
     data-tip="Undo"
-    disabled={not studio.can_undo}
-    on.click={studio.undo_step()}
+    disabled={not history.can_undo}
+    on.click={history.undo_step()}
   >
     <Icon name={icons.undo_2}/>
   </button>
@@ -54,8 +55,8 @@ pub view HistoryButtons() {
     class="ghost icon"
     aria-label="Redo"
     data-tip="Redo"
-    disabled={not studio.can_redo}
-    on.click={studio.redo_step()}
+    disabled={not history.can_redo}
+    on.click={history.redo_step()}
   >
     <Icon name={icons.redo_2}/>
   </button>

@@ -3,6 +3,7 @@ import icons { Icon }
 import ../rules/curve { Curve }
 import ../rules/pan { Burner, Pan }
 import ../state/current { Track }
+import ../state/selection
 import ../state/studio
 import ./entries { EntryMarkers, EntryNotices }
 import ./lanes { CloudLane, FlameLane }
@@ -16,8 +17,8 @@ pub view TrackRow(track: Track) {
     class="track"
     id="pan-{track.burner.name}"
     aria-label={track.burner.title}
-    class.selected={studio.selected == track.burner}
-    on.pointerdown={studio.select(track.burner)}
+    class.selected={selection.shown?.burner == track.burner}
+    on.pointerdown={selection.choose_pan(track.burner)}
   >
     <div class="hob">
       <PanHeading burner={track.burner} pan={track.pan}/>
@@ -77,6 +78,6 @@ view PanHeading(burner: Burner, pan: Pan) {
 }
 
 fn set_up(burner: Burner) {
-  studio.select(burner)
+  selection.choose_pan(burner)
   Window.focus("inspector")
 }
