@@ -2,12 +2,13 @@ import icons { Icon }
 import widgets/toasts
 import widgets/tooltips
 import ./state/current
+import ./state/history
 import ./state/keys
+import ./state/library
 import ./state/output { Output, WebAudio }
 import ./state/selection
 import ./state/strokes
 import ./state/studio
-import ./state/unread { Kept }
 import ./views/toolbar { HistoryButtons, TransportButtons }
 import ./views/ruler { Ruler }
 import ./views/guide { Invitation, Legend }
@@ -26,7 +27,8 @@ view Page() {
       <div class="transport"><TransportButtons/></div>
       <div class="tools"><HistoryButtons/><LibraryMenus/></div>
     </header>
-    for kept in Kept.all { <UnreadOffers kept={kept}/> }
+    <UnreadOffers subject="The piece that was kept in this browser" offers={history.unread_pieces}/>
+    <UnreadOffers subject="The list of earlier pieces" offers={library.unread_lists}/>
     <Invitation/>
     <main class="stove">
       <Ruler/>

@@ -1,15 +1,23 @@
 // The steps that the piece has been through. Each one that's finished can be undone, and is kept in
 // the browser. A gesture, such as a stroke or a slide, makes many changes but is only one step.
+import json
 import storage
 import extra/undo
 import ../rules/examples { Example }
 import ../rules/piece { Piece }
 import ./current
 import ./transport
+import ./unread
 
-pub const piece_key = "piece"
+const piece_key = "piece"
 
 live kept = storage.slot(piece_key, Example.matinee.piece(), on.outside_change: take_kept_piece())
+
+pub live unread_pieces = unread.offers(
+  piece_key,
+  text => json.try_decode<Piece>(text) is not none,
+  on.emptied: keep_piece(),
+)
 
 var steps = undo.History<Piece>.new(max_steps: 200)
 
@@ -71,7 +79,7 @@ pub fn redo_step() {
 
 task open_kept_piece { transport.change_piece(@kept.value) }
 
-pub fn keep_piece() { @kept.set(current.piece) }
+fn keep_piece() { @kept.set(current.piece) }
 
 // A tab that was frozen may not have heard of another's edits.
 pub fn read_kept_piece() { @kept.read_again() }

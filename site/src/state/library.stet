@@ -13,17 +13,22 @@ import ./current
 import ./history
 import ./studio
 import ./transport
+import ./unread
 
 // The fullest piece is under 20 KB, so there's no need to read a video that was chosen by mistake.
 const max_file_size = 100_000
 
-pub const earlier_key = "earlier"
+const earlier_key = "earlier"
 
 live earlier = storage.slot(earlier_key, EarlierPieces {}, shows_notice: false)
 
 pub live earlier_pieces = @earlier.value.entries
 
-pub fn keep_earlier_pieces() { @earlier.set(@earlier.value) }
+pub live unread_lists = unread.offers(
+  earlier_key,
+  text => json.try_decode<EarlierPieces>(text) is not none,
+  on.emptied: @earlier.set(@earlier.value),
+)
 
 fn set_aside(piece: Piece) {
   if is_example(piece) { return }
