@@ -34,14 +34,14 @@ fn open_piece() -> BrowserTab {
   tab
 }
 
-fn move_to(tab: BrowserTab, seconds: Str) { tab.type("Goes in at", seconds) }
+fn set_time(tab: BrowserTab, seconds: Str) { tab.type("Goes in at", seconds) }
 
 fn ruby_dots(tab: BrowserTab) -> Text { path_of(tab, ".pops[stroke='{Corn.ruby.color}']") }
 
 test "a batch is heard when the pan is first hot enough, from its time on" {
   (time, ms) = each(("10", 11_184), ("15", 15_000), ("7", 11_184), ("0.5", 1634))
   tab = open_piece()
-  move_to(tab, time)
+  set_time(tab, time)
   tab.click("Play")
   wait(19s)
   expect heard() == if ms == 1634 { "42 at 1634" } else { "30 at 1634, 12 at {ms}" }
@@ -60,7 +60,7 @@ test "a recording has each batch at its own time" {
 
 test "a batch's time lasts through a reload, and through a file" {
   tab = open_piece()
-  move_to(tab, "7.5")
+  set_time(tab, "7.5")
   dots = ruby_dots(tab)
   tab.reload()
 
@@ -80,12 +80,12 @@ test "a file is refused if a batch's time isn't one that the slider could give" 
 
 test "two pieces that differ only in a batch's time are both listed as earlier pieces" {
   tab = open_piece()
-  move_to(tab, "7")
+  set_time(tab, "7")
   open_example(tab, "Matinee")
   choose_earlier(tab, 0)
   tab.click("Ruby")
   expect tab.value("Goes in at") == "7"
-  move_to(tab, "7.5")
+  set_time(tab, "7.5")
   open_example(tab, "Matinee")
   expect earlier_pieces(tab).size == 2
 }
@@ -135,18 +135,18 @@ test "a batch is to come, and isn't drawn in the pan, until the playhead gets to
   expect count_dots(tab, ".raw[stroke='{Corn.ruby.color}']") == raw
 }
 
-test "a batch that's moved during play pops at most once in a pass" {
+test "a batch whose time is changed during play pops at most once in a pass" {
   tab = open_piece()
   tab.click("Play")
   wait(13s)
-  move_to(tab, "15")
+  set_time(tab, "15")
   expect tally(tab) == "42 | 0 | 42 | "
   expect count_dots(tab, ".hulls[stroke='{Corn.ruby.color}']") == 12
 
   // That's 9 s into the third pass.
   wait(36s)
   expect tally(tab) == "30 | 0 | 30 | 12 to come"
-  move_to(tab, "0")
+  set_time(tab, "0")
   expect counts(tab) == "30 | 12 | 42" and text_of(tab, ".to-come") == ""
   wait(13s)
   expect heard() == "30 at 1634, 12 at 11184, 30 at 21634, 12 at 35000, 30 at 41634, 42 at 61634"
@@ -160,15 +160,15 @@ test "a batch whose time is the very end is still to come there" {
 }
 
 type HalfSeconds = Int where 0 <= it < 40
-type Moves = List<HalfSeconds> where it.size == 8
+type Times = List<HalfSeconds> where it.size == 8
 
 // Going by the flame, the pan is hot enough from 1,634 ms until after 6.5 s, and from 11,184 ms on.
 fn pop_time(goes_in_ms: Int) -> Int {
   if goes_in_ms <= 6500 { max(goes_in_ms, 1634) } else { max(goes_in_ms, 11_184) }
 }
 
-test "wherever a batch is moved during play, it's counted and heard as a plain model says" (
-  moves: Moves,
+test "whatever times a batch is given during play, it's counted and heard as a plain model says" (
+  times: Times,
 ) {
   set_time_limit(120s)
   tab = open_piece()
@@ -176,8 +176,8 @@ test "wherever a batch is moved during play, it's counted and heard as a plain m
   tab.click("Play")
 
   var clock = 0, has_popped = false, expected = Map<Int, Int>()
-  for half_seconds in moves {
-    move_to(tab, "{half_seconds / 2}.{half_seconds % 2 * 5}")
+  for half_seconds in times {
+    set_time(tab, "{half_seconds / 2}.{half_seconds % 2 * 5}")
     wait(3200ms)
     for _ in 0..3200 {
       playhead = clock % 20_000
@@ -207,9 +207,9 @@ test "wherever a batch is moved during play, it's counted and heard as a plain m
 test "a burst is reported, and a batch that goes into a cool enough pan isn't" {
   tab = open_piece()
   expect text_of(tab, ".entry-notice") == ""
-  move_to(tab, "15")
+  set_time(tab, "15")
   expect text_of(tab, ".entry-notice") == "Ruby goes into a hot pan at 15.0 s, and 12 pop at once."
-  move_to(tab, "7")
+  set_time(tab, "7")
   expect text_of(tab, ".entry-notice") == ""
 }
 
@@ -229,11 +229,11 @@ test "a pan with no pops says how hot it gets once its kernels are in" {
   tab.click("Gold")
   tab.click("Tip out batch")
   draw_line(tab, "Pan A flame", 10.1, 19.9, 0.4)
-  move_to(tab, "6.5")
+  set_time(tab, "6.5")
   expect text_of(tab, ".summary") == "First pop 6.5 s · peak 12/s · last 6.5 s · all pop"
   expect ruby_dots(tab).starts_with("M6500 ")
   expect text_of(tab, ".entry-notice") == "Ruby goes into a hot pan at 6.5 s, and 12 pop at once."
-  move_to(tab, "7")
+  set_time(tab, "7")
   expect text_of(tab, ".summary")
     == "No pops yet. The pan reaches 143 °C once Ruby is in, and its first kernel needs 150 °C."
 }
@@ -264,12 +264,12 @@ test "a batch that never goes in is said not to, and isn't left unpopped" {
 
 test "a later batch has a marker in its color, where its band begins" {
   tab = open_piece()
-  move_to(tab, "15")
+  set_time(tab, "15")
   band = css(".band[fill='{Corn.ruby.color}']")
   expect tab.attribute(band, "x") == "15000" and tab.attribute(band, "width") == "5000"
   expect text_of(tab, ".entry-marker") == "Ruby 15.0 s"
   expect (tab.bounding_box(css(".entry-marker")).x - tab.bounding_box(band).x).abs() < 1.0
   expect tab.attribute(css(".entry-marker"), "style")?.contains("rgb(255, 125, 138)") == true
-  move_to(tab, "0")
+  set_time(tab, "0")
   expect tab.count(css(".entry-marker")) == 0 and tab.attribute(band, "width") == "20000"
 }

@@ -154,14 +154,14 @@ type Clump = Int where 1 <= it <= 40
 type Height = Int where 5 <= it <= 45
 
 // Whether the pops keep to the sketch, going by their times alone.
-fn keeps_to(sketch: Curve, pop_times: [Int], poured: Int) -> Bool {
+fn keeps_to(sketch: Curve, pop_times: [Int], held: Int) -> Bool {
   // These count in ten-thousandths of a pop.
   var asked = 0
   for quarter in 0..80 {
     a_second = 160 * sketch.at(quarter) * sketch.at(quarter)
     asked += a_second / 4
     ahead = pop_times.count(ms => ms / 250 <= quarter) - asked / 10_000
-    if ahead < 0 or (ahead > 5 and 20 * ahead > poured) { return false }
+    if ahead < 0 or (ahead > 5 and 20 * ahead > held) { return false }
     if pop_times.any(ms => ms / 250 == quarter) and 10_000 * (ahead - 5) > a_second { return false }
   }
 
@@ -181,6 +181,6 @@ test "the page says that a flame follows exactly when its pops keep to the sketc
   }
 
   pan.sketch = sketch
-  is_kept_to = keeps_to(sketch, forecast(:a, pan, 80).pop_times(), pan.poured())
+  is_kept_to = keeps_to(sketch, forecast(:a, pan, 80).pop_times(), pan.kernel_count())
   expect (text_of(open_with([pan]), ".verdict") == follows) == is_kept_to
 }

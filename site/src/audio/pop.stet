@@ -19,7 +19,7 @@ const snap_fade = 0.003
 const min_softening = 0.3
 const hiss = List.filled_by(4096, i => 2.0 * chance(0, i) - 1.0)
 
-// A fading sine wave, made by turning a point round the origin and shrinking it a little each
+// A fading sine wave, made by turning a point round a circle and shrinking it a little each
 // frame.
 type Partial { x: F64, y: F64 = 0.0, turn_x: F64, turn_y: F64 }
 

@@ -115,22 +115,22 @@ test "a pop that the page has counted is heard once, whatever change cuts in bef
 
 // The playhead goes on for `ms` while the sound stands still, and then the page tells it this.
 type News = step | pause | jump_to(u8) | edited
-data Stretch { ms: u8, news: News }
+data Standstill { ms: u8, news: News }
 
 test "a stall piles up just its last tenth of a second, whatever the page does meanwhile" (
-  stretches: List<Stretch>,
+  standstills: List<Standstill>,
 ) {
   // There's a pop in each millisecond, so every one that the playhead passes is counted.
   score = Score(List.filled_by(1000, id => note(id, id)))
   var synth = playing(score), playhead = 0, counted = List<Int>()
-  for stretch in stretches {
-    for _ in 0..min(Int(stretch.ms), 1000 - playhead) {
+  for standstill in standstills {
+    for _ in 0..min(Int(standstill.ms), 1000 - playhead) {
       counted.push(playhead)
       playhead += 1
     }
 
     plain = Update { counted_to: playhead, score: none, pass: none, motion: :carry_on }
-    match stretch.news {
+    match standstill.news {
       :step => synth.follow(plain)
       :edited => synth.follow(Update { ..plain, score })
       :pause => {

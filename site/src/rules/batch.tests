@@ -30,7 +30,7 @@ test "retuning a batch leaves its popping temperatures alone" (
     == batch.kernels().map(kernel => kernel.pops_at)
 }
 
-test "moving a batch changes nothing about its kernels but their time" (
+test "changing a batch's time changes nothing else about its kernels" (
   batch: Batch,
   goes_in: EntryStep,
 ) {

@@ -8,7 +8,7 @@ import ./heat {
 }
 import ./pan { Burner, Pan }
 import ./proposal {
-  Proposal, Standing, bursts, count_popped, count_with_burst, is_off_since_owed, is_owed,
+  Proposal, Standing, has_burst_at, count_popped, count_with_burst, is_off_since_owed, is_owed,
   has_popped, is_within_allowance, propose, true_standing,
 }
 import ./swell { first_shortage, parts_per_pop, running_demand }
@@ -44,7 +44,7 @@ pub fn forecast(burner: Burner, pan: Pan, steps: StepCount) -> Forecast {
   claim terminates
 
   // There's one fate for each kernel in the pan's batches, and a fate has room for only one pop.
-  claim result.fates.size == pan.poured()
+  claim result.fates.size == pan.kernel_count()
 
   // No kernel is there twice, and each is as its batch made it.
   claim if pan.has_no_batch_twice(burner) { have_different_ids(result.fates) }
@@ -126,7 +126,7 @@ pub fn forecast(burner: Burner, pan: Pan, steps: StepCount) -> Forecast {
 }
 
 fn kernels_in(pan: Pan) -> List<Kernel> {
-  claim result.size == pan.poured()
+  claim result.size == pan.kernel_count()
   claim identical(result, pan.batches.flat_map(it => it.kernels()))
   claim every kernel in result { pan.batches.any(it => it.includes(kernel)) }
   claim every later in 0..result.size {

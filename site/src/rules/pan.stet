@@ -44,8 +44,8 @@ pub type PanEdit =
   | change_batch(Batch)
   | tip_out(Corn)
 
-// This counts the kernels of every batch, whenever it goes in.
-pub fn Pan.poured(self) -> Int { @batches.sum(batch => batch.count) }
+// This includes the kernels that are still to come.
+pub fn Pan.kernel_count(self) -> Int { @batches.sum(batch => batch.count) }
 
 pub fn Pan.has_room(self) -> Bool { @batches.size < max_batches }
 
@@ -91,7 +91,7 @@ pub fn Pan.apply(edit self, change: PanEdit) {
   claim if change is :tip_out(corn) { @batches == was.batches.filter(it => it.corn != corn) }
   claim if change is :tip_out(corn) {
     every batch in was.batches {
-      batch.corn != corn or @poured() == was.poured() - batch.count
+      batch.corn != corn or @kernel_count() == was.kernel_count() - batch.count
     }
   }
 

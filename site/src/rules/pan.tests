@@ -2,7 +2,7 @@ test "a pan takes four batches, each of its own color" {
   var pan = Pan {}
   for _ in 0..6 { pan.apply(:pour(pan.next_batch(:a, 1))) }
   expect pan.batches.map(batch => batch.corn) == [:gold, :ruby, :blue, :jade]
-  expect pan.poured() == 1200
+  expect pan.kernel_count() == 1200
 }
 
 test "changing a batch that has been tipped out doesn't bring it back" {

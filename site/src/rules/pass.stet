@@ -103,7 +103,7 @@ pub fn Pass.advance(edit self, fates: [Fate], to: Int) -> List<Fate> {
 // How many milliseconds ago the kernel popped, or none if it hasn't in this pass.
 pub fn Pass.time_since_pop(self, fate: Fate) -> Int? { @popped.get(fate.id).map(ms => @now - ms) }
 
-// A kernel that has popped stays in the pan, even if its batch is then moved ahead of the playhead.
+// A kernel that has popped stays in the pan, even if its batch is then given a later time.
 pub fn Pass.has_poured(self, fate: Fate) -> Bool {
   (fate.poured_at is some(ms) and ms <= @now) or @popped.has(fate.id)
 }

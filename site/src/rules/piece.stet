@@ -38,7 +38,7 @@ pub fn Piece.steps(self) -> StepCount { @seconds * steps_per_second }
 
 pub fn Piece.length_ms(self) -> Int { @seconds * 1000 }
 
-pub fn Piece.poured(self) -> Int { @pans.values().sum(pan => pan.poured()) }
+pub fn Piece.kernel_count(self) -> Int { @pans.values().sum(pan => pan.kernel_count()) }
 
 pub fn Piece.free_burner(self) -> Burner? {
   Burner.all.first_where(burner => not @pans.has(burner))
@@ -121,7 +121,7 @@ pub fn Piece.move_batch(edit self, from: Spot, to: Burner) -> Corn? {
 
   // No batch is lost and none is made, and the stove has as many kernels as before.
   claim every id: Int { @has_batch(id) == was.has_batch(id) }
-  claim @poured() == was.poured()
+  claim @kernel_count() == was.kernel_count()
 
   // Nothing changes in the other pans, or in their timing.
   claim @seconds == was.seconds
@@ -141,14 +141,14 @@ pub fn Piece.move_batch(edit self, from: Spot, to: Burner) -> Corn? {
   moved = Batch { ..batch, corn, origin: batch.poured_in(from.burner) }
   source.apply(:tip_out(from.corn))
   target.apply(:pour(moved))
-  prove @pans.get(from.burner)?.poured() == source.poured() + batch.count
-  prove @pans.get(to)?.poured() == target.poured() - batch.count
+  prove @pans.get(from.burner)?.kernel_count() == source.kernel_count() + batch.count
+  prove @pans.get(to)?.kernel_count() == target.kernel_count() - batch.count
 
   var pans = @pans
   pans[from.burner] = source
-  prove pans.values().sum(pan => pan.poured()) == @poured() - batch.count
+  prove pans.values().sum(pan => pan.kernel_count()) == @kernel_count() - batch.count
   pans[to] = target
-  prove pans.values().sum(pan => pan.poured()) == @poured()
+  prove pans.values().sum(pan => pan.kernel_count()) == @kernel_count()
 
   proof a_move_copies_no_batch(@pans, pans, from.burner, to, batch, moved)
   proof a_move_loses_no_batch(@pans, pans, from.burner, to, batch, moved)

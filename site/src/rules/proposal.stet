@@ -27,18 +27,18 @@ pub type Standing = on_time | too_slow | out_of_kernels | bunched
 
 pub data Proposal { flame: Curve, standings: List<Standing> }
 
-// How a pan that holds `poured` kernels stands after a step in which the sketch has this height,
+// How a pan with `held` kernels in it stands after a step in which the sketch has this height,
 // the count of popped kernels goes from `before` to `popped`, and that of due ones gets to `due`.
 pub spec fn true_standing(
-  poured: Int,
+  held: Int,
   before: Int,
   popped: Int,
   due: Int,
   height: Percent,
 ) -> Standing {
-  if popped < due and popped < poured { return :too_slow }
-  if due > poured and height > 0 { return :out_of_kernels }
-  if popped - due > 5 and 20 * (popped - due) > poured { return :bunched }
+  if popped < due and popped < held { return :too_slow }
+  if due > held and height > 0 { return :out_of_kernels }
+  if popped - due > 5 and 20 * (popped - due) > held { return :bunched }
   if popped > before and not is_within_allowance(popped - due, height) {
     :bunched
   } else {
@@ -97,7 +97,7 @@ pub spec fn is_off_since_owed(
 }
 
 // Whether a batch that goes in at this step bursts, in a pan that's this hot.
-pub spec fn bursts(kernels: [Kernel], step: Int, heat: Temperature) -> Bool {
+pub spec fn has_burst_at(kernels: [Kernel], step: Int, heat: Temperature) -> Bool {
   kernels.any(kernel => kernel.goes_in == step and kernel.pops_at <= heat)
 }
 
@@ -116,7 +116,7 @@ pub spec fn is_never_early(
   if rival.is_empty() { return true }
   (step, heat) = (rival.size - 1, heat_after(metal, rival))
   is_never_early(metal, kernels, demand, levels[..step], rival[..step])
-    and not bursts(kernels, step + 1, heat)
+    and not has_burst_at(kernels, step + 1, heat)
     and every cooler: Temperature {
       not (demand[step] / parts_per_pop
         <= count_at(metal, kernels, levels[..step], cooler)
@@ -183,7 +183,7 @@ pub fn propose(metal: Metal, kernels: [Kernel], swell: Curve, steps: StepCount) 
 
   // A batch bursts only if the pan has done all that it can to cool since its last pop was owed.
   claim every step in 0..steps {
-    if bursts(kernels, step, heat_after(metal, flame[..step])) {
+    if has_burst_at(kernels, step, heat_after(metal, flame[..step])) {
       is_off_since_owed(metal, kernels, asked, flame[..step])
     }
   }
@@ -360,9 +360,9 @@ fn popped_at(points: [Temperature], peak: Temperature) -> Size {
 
 // A flame moves by whole percents, so a few early kernels are to be expected. A step with no pops
 // isn't held to the sketch's rate, which may have fallen since the pan got ahead.
-fn is_far_ahead(poured: Size, before: Size, popped: Size, due: Size, height: Percent) -> Bool {
+fn is_far_ahead(held: Size, before: Size, popped: Size, due: Size, height: Percent) -> Bool {
   ahead = popped - due
-  ahead > max(5, poured / 20) or (popped > before and ahead > 5 + pops_in_a_second(height))
+  ahead > max(5, held / 20) or (popped > before and ahead > 5 + pops_in_a_second(height))
 }
 
 // How hot the pan has to get to pop this many of the sorted kernels, or else all that there are.

@@ -87,9 +87,9 @@ test "neighboring steps join into stretches" {
 }
 
 // The pops that are due in the last step bring along `early` others that share their temperature.
-fn standing_with_early_pops(poured: Int, height: Percent, early: Int) -> Standing {
+fn standing_with_early_pops(held: Int, height: Percent, early: Int) -> Standing {
   clump = 4 * height * height / 1000 + early
-  points = List.filled_by(poured, i => Temperature(if i < clump { 150_000 } else { 250_000 }))
+  points = List.filled_by(held, i => Temperature(if i < clump { 150_000 } else { 250_000 }))
   propose_for(:copper, points, plateau(39, 39, height), 40).standings[39]
 }
 

@@ -37,7 +37,7 @@ view EarlierMenu() {
   <menus.Menu class="ghost tool">
     view label() { <Icon name={icons.history}/>"Earlier pieces" }
     for place, entry in library.earlier_pieces key place {
-      kernels = entry.piece.poured().with_noun("kernel", "kernels")
+      kernels = entry.piece.kernel_count().with_noun("kernel", "kernels")
       <menus.MenuItem class="earlier-piece" on.click={library.open_earlier(entry)}>
         "{locale.date_time(entry.replaced_at)} · {entry.piece.seconds} s · {kernels}"
       </menus.MenuItem>

@@ -25,7 +25,7 @@ proof fn counts_its_burst(burner: Burner, pan: Pan, steps: StepCount, step: Int)
   spec told = forecast(burner, pan, steps)
   spec (kernels, levels) = (told.fates.map(it => it.kernel), told.flame.heights[..step])
   claim told.popped_in(step) + told.burst_at(step) == count_with_burst(pan.metal, kernels, levels)
-  claim if told.burst_at(step) > 0 { bursts(kernels, step, heat_after(pan.metal, levels)) }
+  claim if told.burst_at(step) > 0 { has_burst_at(kernels, step, heat_after(pan.metal, levels)) }
 
   counts_by_its_peak(burner, pan, steps, step)
   pops_by_its_peak(pan.metal, told.flame, steps, hottest, 0, step)

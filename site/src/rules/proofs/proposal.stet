@@ -175,7 +175,7 @@ spec fn Plan.keeps_the_rules(self, levels: [Percent], height: Percent, told: Sta
     )
     and (is_owed(@metal, @kernels, @demand, earlier)
       or popped == count_with_burst(@metal, @kernels, earlier))
-    and (not bursts(@kernels, step, heat_after(@metal, earlier))
+    and (not has_burst_at(@kernels, step, heat_after(@metal, earlier))
       or is_off_since_owed(@metal, @kernels, @demand, earlier))
 }
 
@@ -210,13 +210,13 @@ proof fn goes_in(
   claim is_in_order(points) and points.size == count_held(plan.kernels, step) and now <= peak
   claim starts.size == plan.demand.size + 1
   claim popped_at(old_points, old_peak) == count_popped(plan.metal, plan.kernels, levels)
-  claim not bursts(plan.kernels, step, now)
+  claim not has_burst_at(plan.kernels, step, now)
     or is_off_since_owed(plan.metal, plan.kernels, plan.demand, levels)
 
   lines_up(plan, levels, old_points, old_peak, points, peak)
   counts_the_popped(plan, levels, old_points, old_peak)
   the_limit_is_unbeaten(plan, levels)
-  prove bursts(plan.kernels, step, now) == (now > plan.limits[step])
+  prove has_burst_at(plan.kernels, step, now) == (now > plan.limits[step])
 }
 
 proof fn counts_the_popped(
