@@ -81,11 +81,6 @@ test "the pan is marked too slow exactly where fewer have popped than were due" 
   }
 }
 
-test "neighboring steps join into stretches" {
-  found = stretches([:too_slow, :too_slow, :out_of_kernels, :too_slow], :too_slow)
-  expect found.map(it => (it.from_ms, it.to_ms)) == [(0, 500), (750, 1000)]
-}
-
 // The pops that are due in the last step bring along `early` others that share their temperature.
 fn standing_with_early_pops(held: Int, height: Percent, early: Int) -> Standing {
   clump = 4 * height * height / 1000 + early

@@ -1,12 +1,13 @@
 // A pan's two lanes: the cloud of pops, and below it the flame that causes them.
 import ../rules/forecast { Fate }
 import ../rules/heat { degree }
-import ../rules/proposal { Standing, stretches }
+import ../rules/proposal { Standing }
 import ../rules/timeline { step_ms }
 import ../state/current { Track }
 import ../state/playhead
 import ./drawing_surface { DrawingSurface }
 import ./paths
+import ./stretches { stretches }
 
 const flash_ms = 160
 

@@ -1,11 +1,11 @@
 // Says how well a proposed flame follows its sketch, and offers to keep it.
 import ../rules/curve { Curve }
 import ../rules/pan { PanEdit }
-import ../rules/proposal { stretches }
 import ../rules/swell { first_shortage, shrunk_to_fit }
 import ../state/current { Track }
 import ../state/studio
 import ./entries { EntryNotices }
+import ./stretches { stretches }
 import ./words
 
 pub view ProposalBar(track: Track, sketch: Curve) {

@@ -3,9 +3,9 @@ import ../rules/batch { Batch }
 import ../rules/density { landmarks }
 import ../rules/forecast { Forecast }
 import ../rules/heat { degree }
-import ../rules/proposal { Stretch }
 import ../rules/swell { Shortage }
 import ../rules/timeline { StepCount, step_ms }
+import ./stretches { Stretch }
 
 pub fn seconds(ms: Int) -> Text { "{ms / 1000}.{ms % 1000 / 100} s" }
 
