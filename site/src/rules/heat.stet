@@ -22,7 +22,7 @@ pub table Metal | label: Str  | manner: Str | inertia: Int {
 pub Metal is Json
 
 // Where a pan would settle if it were left over this flame.
-pub fn settling_point(level: Percent) -> Temperature { room_temperature + level * heat_per_percent }
+fn settling_point(level: Percent) -> Temperature { room_temperature + level * heat_per_percent }
 
 // A pan's temperature after one more step over this flame.
 pub fn warm(metal: Metal, now: Temperature, level: Percent) -> Temperature {

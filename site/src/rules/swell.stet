@@ -4,14 +4,12 @@ import ./curve { Curve, Percent }
 import ./timeline { max_steps, step_ms, steps_per_second }
 
 // Pops a second, at a swell's full height.
-pub const top_rate = 160
+const top_rate = 160
 
 // Pops are added up in parts of this size, so that a thin swell isn't rounded away.
 pub const parts_per_pop = 1000
 
-pub fn rate_at_height(height: Percent) -> F64 { F64(top_rate * height * height) / 10_000.0 }
-
-// The same rate, in whole pops.
+// The rate at this height, in whole pops.
 pub fn pops_in_a_second(height: Percent) -> Int { top_rate * height * height / 10_000 }
 
 pub fn height_of_rate(rate: Int) -> F64 { 100.0 * (F64(rate) / F64(top_rate)).sqrt() }

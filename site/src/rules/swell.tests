@@ -3,7 +3,7 @@ import ./timeline { StepCount }
 fn holding(kernels: Size, steps: StepCount) -> List<Size> { List.filled(steps, kernels) }
 
 test "half of the full height is forty pops a second" {
-  expect rate_at_height(50) == 40.0 and height_of_rate(40) == 50.0
+  expect pops_in_a_second(50) == 40 and height_of_rate(40) == 50.0
   expect running_demand(Curve { heights: [0, 50, 50] }, holding(5, 4))
     == [0, 10_000, 20_000, 20_000]
 }

@@ -136,10 +136,7 @@ task keep_in_step {
 task pause_on_leaving {
   // This event comes to the document, and doesn't go on to the window.
   document.on("freeze", _ => pause())
-  loop {
-    await Window.wait_for(["pagehide"])
-    pause()
-  }
+  window.on("pagehide", _ => pause())
 }
 
 // A hidden tab has no frames, so it's a timer that ends the pass.
