@@ -6,33 +6,21 @@ import assert from "node:assert/strict"
 import { setTimeout as sleep } from "node:timers/promises"
 import { assertHeardAt, goldAndRuby, listening } from "../test/support/bursts.mjs"
 import { inChromium, isPaused, playButton, timer } from "../test/support/chromium.mjs"
+import { tapSpeakers } from "../test/support/speakers.mjs"
 
 // Matinee's loudest twentieth of a second is at -13.5 dB when nothing disturbs it.
 const ceiling = -13.5 + 5
 
-// This runs in the page before its own script, and meters whatever it connects to the speakers.
-function meter() {
-  window.loudest = -Infinity
-  const connect = AudioNode.prototype.connect
-  AudioNode.prototype.connect = function (target) {
-    if (target instanceof AudioDestinationNode) {
-      const ear = connect.call(this, new AnalyserNode(this.context, { fftSize: 2048 }))
-      setInterval(() => listen(ear), 10)
-    }
-
-    return connect.apply(this, arguments)
-  }
-
-  function listen(ear) {
-    const samples = new Float32Array(ear.fftSize)
-    ear.getFloatTimeDomainData(samples)
-    const power = samples.reduce((sum, sample) => sum + sample * sample, 0) / samples.length
-    window.loudest = Math.max(window.loudest, 10 * Math.log10(power))
-  }
+// This runs in the page, and notes the loudest level so far.
+function noteLevel(samples) {
+  const power = samples.reduce((sum, sample) => sum + sample * sample, 0) / samples.length
+  window.loudest = Math.max(window.loudest, 10 * Math.log10(power))
 }
 
+const metering = tapSpeakers(noteLevel, { samples: 2048, everyMs: 10, globals: "var loudest = -Infinity" })
+
 async function loudestAfter({ run, until, click, stall, load }, seconds, from) {
-  await load(undefined, `(${meter})()`)
+  await load(undefined, metering)
   await click(playButton)
   await until("the time to stall", `parseFloat(${timer}) >= ${from}`)
   await run("loudest = -Infinity")

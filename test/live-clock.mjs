@@ -3,12 +3,12 @@
 // there's a frame before each step.
 import assert from "node:assert/strict"
 import { setTimeout as sleep } from "node:timers/promises"
+import { copperPiece } from "./support/bursts.mjs"
 import { inChromium, isPaused, playButton, popped, set, timer } from "./support/chromium.mjs"
 
 // All thirty kernels pop at 1,634 ms.
 const batch = { corn: "gold", count: 30, coolest: 150, hottest: 150 }
-const pan = { metal: "copper", batches: [batch], flame: { heights: Array(8).fill(100) } }
-const piece = { seconds: 90, pans: [["a", pan]] }
+const piece = copperPiece([batch], { seconds: 90, steps: 8 })
 
 // This runs in the page, and makes each of its longer timers early or late by `timerError`.
 function skewTimers() {

@@ -2,12 +2,12 @@
 // Listens to the built page for the pops at the very start and end of playing.
 import assert from "node:assert/strict"
 import { setTimeout as sleep } from "node:timers/promises"
-import { assertHeardAt, burst, counts, hotPan, listening } from "./support/bursts.mjs"
+import { assertHeardAt, burst, copperPiece, counts, listening } from "./support/bursts.mjs"
 import { inChromium, isPaused, playButton, set, timer } from "./support/chromium.mjs"
 
 async function hearsTheFirstPops(page, from, delayMs) {
   const { run, until, click, load, network } = page
-  await load(hotPan(burst("gold", 12, 15)), listening)
+  await load(copperPiece([burst("gold", 12, 15)]), listening)
   await run(set("Playhead", from))
   network.delayMs = delayMs
   await click(playButton)
@@ -19,8 +19,7 @@ async function hearsTheFirstPops(page, from, delayMs) {
 
 // All thirty kernels pop at 9,999 ms.
 const batch = { corn: "gold", count: 30, coolest: 142, hottest: 142 }
-const flame = { heights: Array(40).fill(0).fill(100, 34) }
-const lastMoment = { seconds: 10, pans: [["a", { metal: "copper", batches: [batch], flame }]] }
+const lastMoment = copperPiece([batch], { seconds: 10, steps: 6, after: 34 })
 
 async function hearsTheLastPops({ run, until, click, load }, isLooping, passes) {
   await load(lastMoment, listening)

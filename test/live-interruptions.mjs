@@ -2,7 +2,7 @@
 // Leaves the built page while it plays, or has Chromium stop its sound, and then plays on.
 import assert from "node:assert/strict"
 import { setTimeout as sleep } from "node:timers/promises"
-import { assertHeardAt, burst, counts, hotPan, listening } from "./support/bursts.mjs"
+import { assertHeardAt, burst, copperPiece, counts, listening } from "./support/bursts.mjs"
 import { inChromium, isPaused, playButton, timer } from "./support/chromium.mjs"
 
 async function leaveAndGoBack({ command, run, until, url }) {
@@ -20,7 +20,7 @@ async function suspendTheSound({ run }) {
 
 async function carriesOnInStep(page, interrupt) {
   const { run, until, click, load } = page
-  await load(hotPan(burst("gold", 30, 10), burst("ruby", 30, 18)), listening)
+  await load(copperPiece([burst("gold", 30, 10), burst("ruby", 30, 18)]), listening)
   await click('[aria-label="Loop"]')
   await click(playButton)
   await until("two seconds", `parseFloat(${timer}) >= 2`)

@@ -6,51 +6,35 @@
 // so a slow machine can't fail it.
 import assert from "node:assert/strict"
 import { setTimeout as sleep } from "node:timers/promises"
-import { inChromium, popped } from "./support/chromium.mjs"
+import { copperPiece } from "./support/bursts.mjs"
+import { inChromium, playButton, popped, set } from "./support/chromium.mjs"
+import { tapSpeakers } from "./support/speakers.mjs"
 
 // Thirty kernels that all ring at C5, and pop 1.6 s into each loop of ten.
 const hertz = 523.25
 const batch = {
   corn: "gold", count: 30, chord: "octaves", low_octave: 5, high_octave: 5, coolest: 150, hottest: 150,
 }
-const pan = { metal: "copper", batches: [batch], flame: { heights: Array(40).fill(100) } }
-const piece = { seconds: 10, pans: [["a", pan]] }
+const piece = copperPiece([batch], { seconds: 10 })
 
-// This runs in the page before its own script, and taps whatever it connects to the speakers.
-function tap() {
-  window.isSounding = false
-  window.loudest = { decibels: -Infinity }
-  window.soundings = 0
+// This runs in the page, and notes whether there's any sound, and the loudest pitch so far.
+function noteSound(samples, ear) {
+  window.isSounding = samples.some(sample => Math.abs(sample) > 0.001)
+  if (window.isSounding) window.soundings += 1
 
-  const connect = AudioNode.prototype.connect
-  AudioNode.prototype.connect = function (target) {
-    if (target instanceof AudioDestinationNode) {
-      const ear = new AnalyserNode(this.context, { fftSize: 32768, smoothingTimeConstant: 0 })
-      connect.call(this, ear)
-      setInterval(() => listen(ear), 50)
-    }
-
-    return connect.apply(this, arguments)
-  }
-
-  function listen(ear) {
-    const samples = new Float32Array(ear.fftSize)
-    ear.getFloatTimeDomainData(samples)
-    window.isSounding = samples.some(sample => Math.abs(sample) > 0.001)
-    if (window.isSounding) window.soundings += 1
-
-    const spectrum = new Float32Array(ear.frequencyBinCount)
-    ear.getFloatFrequencyData(spectrum)
-    spectrum.forEach((decibels, bin) => {
-      if (decibels <= window.loudest.decibels) return
-      window.loudest = { decibels, hertz: (bin * ear.context.sampleRate) / ear.fftSize }
-    })
-  }
+  const spectrum = new Float32Array(ear.frequencyBinCount)
+  ear.getFloatFrequencyData(spectrum)
+  spectrum.forEach((decibels, bin) => {
+    if (decibels <= window.loudest.decibels) return
+    window.loudest = { decibels, hertz: (bin * ear.context.sampleRate) / ear.fftSize }
+  })
 }
 
+const globals = "var isSounding = false, soundings = 0, loudest = { decibels: -Infinity }"
+
 async function playAndListen({ run, until, click, load }) {
-  await load(piece, `(${tap})()`)
-  await click(".transport .primary")
+  await load(piece, tapSpeakers(noteSound, { samples: 32768, everyMs: 50, globals }))
+  await click(playButton)
   for (const loop of ["first", "next"]) {
     await until(`the ${loop} loop's pops`, "isSounding")
     await until(`the ${loop} loop's pops to die away`, "!isSounding")
@@ -70,21 +54,17 @@ async function playAndListen({ run, until, click, load }) {
 
   // What has been heard counts as popped, even if a pause or an edit comes before the next frame.
   // A page test can't try this, since it draws a frame before each step.
-  const chooseIron = `
-    var metal = document.querySelector('[aria-label="Metal"]')
-    metal.value = "iron"
-    for (const type of ["input", "change"]) metal.dispatchEvent(new Event(type, { bubbles: true }))`
-  for (const edit of ["", chooseIron]) {
+  for (const edit of ["", set("Metal", "iron")]) {
     await click('[aria-label="Back to the start"]')
     await until("a new pass", `${popped} == "0"`)
     await run("heldFrames = []")
     await until("the pops to be heard again", "isSounding")
     await run(edit)
-    await click(".transport .primary")
+    await click(playButton)
     await run("releaseFrames()")
     await until("the pops to die away", "!isSounding")
     assert.equal(await run(popped), "30", "Kernels that were heard don't count as popped.")
-    await click(".transport .primary")
+    await click(playButton)
   }
 }
 
