@@ -5,10 +5,16 @@ import { setTimeout as sleep } from "node:timers/promises"
 import { assertHeardAt, counts, goldAndRuby, listening } from "./support/bursts.mjs"
 import { inChromium, isPaused, playButton, timer } from "./support/chromium.mjs"
 
-async function setVisibility({ command, until }, state) {
+async function setVisibility({ command, run, until }, state) {
+  if ((await run("document.visibilityState")) == state) return
   const { windowId } = await command("Browser.getWindowForTarget")
-  const windowState = state == "hidden" ? "minimized" : "normal"
-  await command("Browser.setWindowBounds", { windowId, bounds: { windowState } })
+
+  // Chromium now and then shows a tab whose window is still minimized, and only hides it again once
+  // that window has been restored.
+  for (const windowState of state == "hidden" ? ["normal", "minimized"] : ["normal"]) {
+    await command("Browser.setWindowBounds", { windowId, bounds: { windowState } })
+  }
+
   await until(`the tab to be ${state}`, `document.visibilityState == "${state}"`)
 }
 
