@@ -22,7 +22,10 @@ test "a stroke draws the flame under the pointer, and is one step to undo" {
 test "a full flame under the cold pan pops every kernel, as README.md shows" {
   tab = open_tab("/")
   open_example(tab, "One cold pan")
-  draw_line(tab, "Pan A flame", 0.1, 29.9, 99.6)
+  tab.point_at("Pan A flame", 5000.0, 50.0)
+  tab.pointer_down()
+  for ms in [-500.0, 30_500.0] { tab.point_at("Pan A flame", ms, -20.0) }
+  tab.pointer_up()
   expect text_of(tab, ".summary") == "First pop 3.3 s · peak 179/s · last 6.3 s · all pop"
 }
 
