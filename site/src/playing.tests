@@ -1,5 +1,5 @@
 import test_tabs { BrowserTab, css, open_tab, wait }
-import ./ear { Ear, open_timed }
+import ./ear { Ear, keep_exact_time }
 import ./helpers { count_dots, count_flashes, counts, open_example, open_with, set_metal, text_of }
 import ./rules/batch { Batch }
 import ./rules/sample_pans { gold_then_ruby, hot_pan }
@@ -7,9 +7,14 @@ import ./state/output { Output }
 
 with test_tabs
 
-fn open_piece() -> BrowserTab { open_timed([gold_then_ruby], frame_rate: 5) }
+fn open_piece() -> BrowserTab {
+  tab = open_with([gold_then_ruby])
+  tab.set_frame_rate(5)
+  tab
+}
 
 test "kernels are counted as they pop, and a pause holds everything still" with Output = Ear {} {
+  keep_exact_time()
   tab = open_piece()
   expect text_of(tab, ".tally") == "0 popped + 42 unpopped = 42 poured"
   tab.click("Play")
@@ -71,6 +76,7 @@ test "a paused edit begins a new pass for every pan that it changes" {
 
 test "changing the length while it's paused begins a new pass, from the same place"
     with Output = Ear {} {
+  keep_exact_time()
   tab = open_piece()
   tab.click("Play")
   wait(3s)
